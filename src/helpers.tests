@@ -1,0 +1,3 @@
+import ./codes { Code }
+
+pub fn code(text: Str) -> Code { codes.parse(text) else panic("the test's code is valid") }
