@@ -1,0 +1,48 @@
+import ./helpers { code }
+
+const header = "Account,Description,Amount\n"
+
+test "titles, blank rows and repeated headers are skipped" {
+  text = "\u{feff}Town of Alder\r\n\r\n{header},,\n{header} 01.4210.110 ,Wages,\"$1,200.50\"\n"
+  expect parse(text, "Amount") == [
+    Line {
+      row: 6,
+      code: code("01-4210-110"),
+      spelling: "01.4210.110",
+      name: "Wages",
+      amount: 1200.50,
+      stated_kind: none,
+    },
+  ]
+}
+
+test "columns are found by their titles" {
+  text = "kind,ACTUAL,Budget,account_name,Account Number\nDetail,5,7,Wages,1-2\n"
+  lines = parse(text.replace(",", each(",", ";", "\t")), "Actual")
+  expect lines[0].amount == 5 and lines[0].name == "Wages" and lines[0].stated_kind == :detail
+}
+
+test "words in the code's column are part of the name" {
+  lines = parse("{header}Police\nTotal,Police,5\n", "Amount")
+  expect lines.map(line => line.name) == ["Police", "Total Police"]
+  expect lines.all(line => line.code is none) and lines[0].amount is none
+}
+
+test "a file that isn't UTF-8 is read as Latin-1" {
+  expect parse(concat([header, "1-2,Caf", [0xe9], ",5"]), "Amount")[0].name == "Café"
+}
+
+test "a row that can't be read is refused by its number" {
+  row = each("1-2,Wages,n/a", "1-2,Wages,1,200", "1-2,Wages,-10000000000000000")
+  expect parse("{header}1-1,Fuel,0.01\n{row}", "Amount") fails Invalid { row: some(3), .. }
+  expect parse("Code,Name,Amount,Kind\n1,a,1,sum", "Amount") fails Invalid { row: some(2), .. }
+}
+
+test "a file without a usable header is refused" {
+  expect parse(each("", "1-2,Wages,5", "Code,Name,Budget", "\""), "Amount") fails Invalid {
+    row: none,
+    ..,
+  }
+
+  expect parse("Code,Name,Amount,Amount", "Amount") fails Invalid { row: some(1), .. }
+}
