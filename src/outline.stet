@@ -1,0 +1,116 @@
+// Decides which lines of an export are headings, details and subtotals.
+import unicode
+import ./codes { Code }
+import ./exports { Line }
+import ./money { Usd }
+import ./sheets { Invalid }
+
+pub data Entry { line: Line, role: Role }
+
+pub type Role = heading | detail(code: Code, amount: Usd) | subtotal(scope: Scope, amount: Usd)
+
+// The detail lines that a subtotal is meant to add up.
+pub type Scope =
+  | under(stem: Code)     // those in this group, wherever they are in the export
+  | since(heading: Size)  // those after the heading with this index
+  | above                 // those above it, back to the start of some section
+
+// What the export as a whole shows about its chart of accounts.
+data Chart { groups: Set<Code>, depth: Size }
+
+pub fn classify(lines: [Line]) -> List<Entry> {
+  chart = chart_of(lines)
+  var entries = List<Entry>(), headings = Map<Text, Scope>()
+  for at, line in lines {
+    role = role_of(line, chart, headings.get(subject(line.name)))
+    if role is :heading and not subject(line.name).is_empty() {
+      headings[subject(line.name)] = chart.group_scope(line) else :since(at)
+    }
+
+    entries.push(Entry { line, role })
+  }
+
+  entries
+}
+
+fn chart_of(lines: [Line]) -> Chart {
+  var chart = Chart { groups: Set(), depth: 0 }
+  for line in lines {
+    code = line.code else continue
+    if line.amount is none or says_total(line.name) { continue }
+    chart.groups.extend(code.parents())
+    chart.depth = max(chart.depth, code.segments.size)
+  }
+
+  chart
+}
+
+// Returns none unless other accounts are under the line's code.
+fn Chart.group_scope(self, line: Line) -> Scope? {
+  stem = (try line.code).stem()
+  if @groups.has(stem) { :under(stem) } else { none }
+}
+
+fn Chart.is_complete(self, code: Code) -> Bool { code.stem().segments.size >= @depth }
+
+// `section` is the scope of the latest heading that has the same subject as the line.
+fn role_of(line: Line, chart: Chart, section: Scope?) -> Role {
+  match line.stated_kind else kind_of(line, chart, section is not none) {
+    :heading => :heading
+    :detail => {
+      code = line.code
+        else fail Invalid { row: line.row, message: "a detail line needs an account code" }
+      :detail(code, line.amount else 0)
+    }
+    :subtotal => :subtotal(scope_of(line, chart, section), line.amount else 0)
+  }
+}
+
+fn kind_of(line: Line, chart: Chart, names_heading: Bool) -> exports.Kind {
+  code = line.code else return if line.amount is none { :heading } else { :subtotal }
+  is_group = chart.group_scope(line) is not none
+  if line.amount is none {
+    return if chart.is_complete(code) and not is_group { :detail } else { :heading }
+  }
+
+  // The word alone isn't enough, since a highway department can buy a "Total station".
+  is_total = says_total(line.name)
+    and (names_heading
+      or subject(line.name).is_empty()
+      or not chart.is_complete(code)
+      or ends_in_nines(code))
+  if is_group or is_total { :subtotal } else { :detail }
+}
+
+fn scope_of(line: Line, chart: Chart, section: Scope?) -> Scope {
+  if chart.group_scope(line) is some(scope) { return scope }
+  if section is some(scope) { return scope }
+  if words(line.name).has("grand") and subject(line.name).is_empty() {
+    :under(Code { segments: [] })
+  } else {
+    :above
+  }
+}
+
+fn ends_in_nines(code: Code) -> Bool {
+  code.segments.last() is some(segment) and segment.bytes.all(byte => byte == '9')
+}
+
+const total_words: List<Text> = ["total", "totals", "subtotal", "subtotals"]
+const linking_words: List<Text> = ["sub", "grand", "for"]
+
+pub fn says_total(name: Str) -> Bool { words(name).any(word => total_words.has(word)) }
+
+// Returns what a line is about, which is "police" for both "POLICE:" and "Sub-total for Police".
+fn subject(name: Str) -> Text {
+  words(name).filter(word => not total_words.has(word) and not linking_words.has(word)).join(" ")
+}
+
+const punctuation = ascii_set(" \t\r\n-:*.,()/=_")
+
+fn words(name: Str) -> List<Text> {
+  unicode.lower(name)
+    .split_in(punctuation)
+    .filter(word => not word.is_empty())
+    .map(word => Text(word))
+}

@@ -1,0 +1,68 @@
+import ./helpers { code, lines_of }
+
+// Returns a letter for each line's role.
+fn roles(rows: [Str]) -> Text {
+  classify(lines_of(rows))
+    .map(entry => match entry.role {
+      :heading => "h"
+      :detail(_, _) => "d"
+      :subtotal(_, _) => "s"
+    })
+    .join("")
+}
+
+test "a group's code makes a subtotal, above or below its details" {
+  group = each("01-4210,Police,5", "01-4210-000,Police,5", "01-4210-XXX,Police,5", "01,Fund,5")
+  expect roles([group, "01-4210-110,Wages,5"]) == "sd"
+  expect roles(["01-4210-110,Wages,5", group]) == "ds"
+}
+
+test "a subtotal is still one when its amount is wrong" {
+  total = each(
+    ",Total Police,9",
+    ",,9",
+    "01-4210-999,Dept total,9",
+    "01-4210-998,POLICE TOTALS:,9",
+    "01-4210-110,Sub-total,9",
+    "4210,Total safety,9",
+  )
+  expect roles([",Police,", "01-4210-110,Wages,5", total]) == "hds"
+}
+
+test "a lump sum with nothing under it is a detail" {
+  expect roles(["01-4210-110,Wages,5", "01-4900-000,Reserve,7", "01-4910,Library,2"]) == "ddd"
+  expect roles(["01-4900-000,Reserve,7", "01-4900-999,Total Reserve,7"]) == "ds"
+}
+
+test "a group is made of whole segments" {
+  expect roles(["01-42,Clerk,5", "01-4210-110,Wages,5"]) == "dd"
+}
+
+test "the word total doesn't make an account a subtotal" {
+  expect roles(["01-4312-110,Wages,5", "01-4312-740,Total station,9"]) == "dd"
+}
+
+test "a blank amount is a heading, or zero for a complete code" {
+  expect roles(["01-4210-000,Police,", "01-4210-110,Wages,5", "01-4210-120,Overtime,"]) == "hdd"
+}
+
+test "the Kind column overrules the rest" {
+  expect roles(["1-0,General,5,detail", "1-1,Wages,5,subtotal", "1-2,Fuel,0,heading"]) == "dsh"
+  expect roles([",Reserve,5,detail"]) fails Invalid { row: some(2), .. }
+}
+
+test "a subtotal covers the heading that it names" {
+  entries = classify(lines_of([
+    ",Safety,",
+    "1-2,Police,",
+    "1-2-3,Wages,5",
+    ",Subtotal,5",
+    ",Total for police,5",
+    ",Safety total,5",
+    ",Grand total,5",
+  ]))
+  expect entries[3].role == :subtotal(:above, 5)
+  expect entries[4].role == :subtotal(:under(code("1-2")), 5)
+  expect entries[5].role == :subtotal(:since(0), 5)
+  expect entries[6].role == :subtotal(:under(Code { segments: [] }), 5)
+}
