@@ -38,3 +38,18 @@ fn is_padding(segment: Str) -> Bool { segment.bytes.all(byte => byte is '0' | 'X
 pub fn Code.parents(self) -> List<Code> {
   List.filled_by(@stem().segments.size, count => @prefix(count))
 }
+
+// Returns the stems of the round numbers that could stand for a range with this code in it. For
+// 1-4210-110 they're 1-4000, 1-4200 and 1-4210-100.
+pub fn Code.ranges(self) -> List<Code> {
+  var ranges = List<Code>()
+  for at, segment in @segments {
+    for kept in 1..segment.size {
+      if segment[kept] == '0' { continue }
+      round = segment.first_bytes(kept).pad_end(segment.size, '0')
+      ranges.push(Code { segments: @prefix(at).segments + [round] })
+    }
+  }
+
+  ranges
+}

@@ -12,6 +12,7 @@ pub type Role = heading | detail(code: Code, amount: Usd) | subtotal(scope: Scop
 // The detail lines that a subtotal is meant to add up.
 pub type Scope =
   | under(stem: Code)     // those in this group, wherever they are in the export
+  | range(stem: Code)     // those that this round number stands for, as 4200 does for 4201 to 4299
   | since(heading: Size)  // those after the heading with this index
   | above                 // those above it, back to the start of some section
 

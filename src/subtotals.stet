@@ -11,13 +11,15 @@ pub fn check(entries: [Entry]) -> List<Check> {
   // No subtotal goes unchecked.
   claim result.size == entries.count(entry => entry.role is :subtotal(_, _))
 
-  by_group = group_totals(entries)
+  by_group = totals_by(entries, code => code.parents() + [code.stem()])
+  by_range = totals_by(entries, code => code.ranges())
   var checks = List<Check>(), sections = Sections.new(), totals_before = List<Usd>()
   for entry in entries {
     totals_before.push(sections.total)
     if entry.role is :subtotal(scope, stated) {
       actual = match scope {
         :under(stem) => by_group.get(stem) else 0
+        :range(stem) => by_range.get(stem) else 0
         :since(heading) => sections.total - totals_before[heading]
         :above => if sections.add_up_to(stated) { stated } else { sections.latest_total() }
       }
@@ -32,11 +34,11 @@ pub fn check(entries: [Entry]) -> List<Check> {
 }
 
 // A group that has no details is left out.
-fn group_totals(entries: [Entry]) -> Map<Code, Usd> {
+fn totals_by(entries: [Entry], groups_of: fn(Code) -> List<Code>) -> Map<Code, Usd> {
   var totals = Map<Code, Usd>()
   for entry in entries {
     :detail(code, amount) = entry.role else continue
-    for count in 0..=code.segments.size { totals.get_or_insert(code.prefix(count), 0) += amount }
+    for group in groups_of(code) { totals.get_or_insert(group, 0) += amount }
   }
 
   totals

@@ -1,0 +1,85 @@
+// Settles the lines whose code and wording leave their role in doubt, by whether they add up. That
+// can be a coincidence, so each one is reported for the clerk to confirm.
+import ./codes { Code }
+import ./money { Usd }
+import ./outline { Entry }
+import ./sheets { Invalid }
+import ./subtotals { Sections }
+
+// Returns the indexes of the entries that were in doubt, in order.
+pub fn settle(edit entries: List<Entry>) -> List<Size> {
+  var doubtful = settle_by_section(edit entries)
+  doubtful += settle_by_range(edit entries)
+  doubtful.sort()
+  doubtful.dedup()
+  doubtful
+}
+
+fn settle_by_section(edit entries: List<Entry>) -> List<Size> {
+  is_segmented = entries.any(entry => entry.role is :detail(code, _) and code.segments.size > 1)
+  var doubtful = List<Size>(), sections = Sections.new()
+  for at in 0..entries.size {
+    edit entry = entries[at]
+    if entry.line.stated_kind is none
+        and entry.line.amount is some(amount)
+        and amount != 0
+        and is_doubtful(entry, is_segmented) {
+      doubtful.push(at)
+      if sections.add_up_to(amount) {
+        entry.role = :subtotal(:above, amount)
+      } else if entry.line.code is none {
+        fail Invalid {
+          row: entry.line.row,
+          message: "this amount has no account code, and isn't the total of the lines above it",
+        }
+      }
+    }
+
+    sections.advance(entry.role)
+  }
+
+  doubtful
+}
+
+fn is_doubtful(entry: Entry, is_segmented: Bool) -> Bool {
+  name = entry.line.name
+  match entry.role {
+    :heading => false
+    :detail(code, _) => outline.says_total(name) or (is_segmented and code.segments.size == 1)
+    :subtotal(scope, _) => scope is :above and not name.is_empty() and not outline.says_total(name)
+  }
+}
+
+data Range { total: Usd = 0, lines: Int = 0 }
+
+// Finds lines such as 01-4200-000 Public safety, which adds up departments 4210 and 4220.
+fn settle_by_range(edit entries: List<Entry>) -> List<Size> {
+  var details = List<(Code, Usd, Size)>()
+  for at, entry in entries {
+    if entry.role is :detail(code, amount) and amount != 0 { details.push((code, amount, at)) }
+  }
+
+  // A range's members sort after it, so going backward settles an inner range before an outer one.
+  details.sort_by(detail => detail.0)
+  var doubtful = List<Size>(), ranges = Map<Code, Range>()
+  for (code, amount, at) in reverse details {
+    members = ranges.get(code.stem()) else Range {}
+    if members.total == amount and entries[at].line.stated_kind is none {
+      doubtful.push(at)
+
+      // One equal neighbor is more likely a second account with the same round budget.
+      if members.lines > 1 {
+        entries[at].role = :subtotal(:range(code.stem()), amount)
+        continue
+      }
+    }
+
+    for stem in code.ranges() {
+      edit range = ranges.get_or_insert(stem, Range {})
+      range.total += amount
+      range.lines += 1
+    }
+  }
+
+  doubtful
+}
