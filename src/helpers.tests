@@ -1,5 +1,7 @@
 import ./codes { Code }
 import ./exports { Line }
+import ./ledgers { Ledger }
+import ./money { Usd }
 
 pub fn code(text: Str) -> Code { codes.parse(text) else panic("the test's code is valid") }
 
@@ -7,3 +9,7 @@ pub fn code(text: Str) -> Code { codes.parse(text) else panic("the test's code i
 pub fn export_of(rows: [Str]) -> Text { "Account,Description,Amount,Kind\n" + rows.join("\n") }
 
 pub fn lines_of(rows: [Str]) -> List<Line> { exports.parse(export_of(rows), "Amount") }
+
+pub fn ledger(amounts: [(Str, Usd)]) -> Ledger {
+  Ledger { amounts: Map.of(amounts, ((account, amount)) => (code(account), amount)) }
+}
