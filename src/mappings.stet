@@ -1,0 +1,105 @@
+// Rules that send old account codes to new ones, and which of them applies to an account.
+import ./codes { Code }
+
+const wildcard = "*"
+
+// The leading segments of a code, any of which may be the wildcard.
+pub data Pattern { segments: List<Text> }
+
+pub type Percent = Decimal(4)
+pub type Share = Percent where 0 < it <= 100
+
+pub data Target { to: Pattern, share: Share, row: Size }
+
+// A mapping with several targets divides an account. `row` is its first in the table of changes.
+pub data Mapping { from: Pattern, targets: List<Target>, row: Size } where targets.size > 0
+
+// Two mappings match an account equally well, and no other matches it better.
+pub data Tie { code: Code, first_row: Size, second_row: Size }
+
+pub fn parse_pattern(text: Str) -> Pattern? {
+  segments = codes.split(text)
+  if not segments.all(segment => segment == wildcard or codes.is_segment(segment)) { return none }
+  Pattern { segments }
+}
+
+pub fn Pattern.text(self) -> Text { @segments.join("-") }
+
+pub fn Pattern.has_wildcard_past(self, other: Pattern) -> Bool {
+  @segments.find_last_where(segment => segment == wildcard) is some(at)
+    and at >= other.segments.size
+}
+
+pub spec fn Mapping.covers(self, code: Code) -> Bool {
+  @from.segments.size <= code.segments.size
+    and every at, segment in @from.segments { segment == "*" or segment == code.segments[at] }
+}
+
+// The more segments a mapping spells out, the more specific it is.
+pub spec fn Mapping.specificity(self) -> Int { @from.segments.count(segment => segment != "*") }
+
+// The mapping at this index covers the code, and is more specific than every other one that does.
+pub spec fn wins(mappings: [Mapping], winner: Int, code: Code) -> Bool {
+  0 <= winner < mappings.size and mappings[winner].covers(code) and every at, other in mappings {
+    if at != winner and other.covers(code) { other.specificity() < mappings[winner].specificity() }
+  }
+}
+
+// Returns how many of the code's segments the mapping names, or none if it doesn't match.
+fn Mapping.rank(self, code: Code) -> Int? {
+  claim (result is not none) == @covers(code)
+  claim if result is some(rank) { rank == @specificity() }
+
+  if @from.segments.size > code.segments.size { return none }
+  for at, segment in @from.segments {
+    if segment != code.segments[at] and segment != wildcard { return none }
+  }
+
+  @from.segments.count(segment => segment != wildcard)
+}
+
+// Returns the index of the most specific mapping that matches the code.
+pub fn choose(mappings: [Mapping], code: Code) -> Size? {
+  claim if succeeds {
+    (result is none) == every mapping in mappings { not mapping.covers(code) }
+  }
+
+  claim if succeeds and result is some(at) { wins(mappings, at, code) }
+
+  // It only refuses when mappings match and none of them wins.
+  claim if fails {
+    any mapping in mappings { mapping.covers(code) }
+  }
+
+  claim if fails {
+    every at in 0..mappings.size { not wins(mappings, at, code) }
+  }
+
+  var best: Size? = none, rival: Size? = none, best_rank = -1
+  for at, mapping in mappings {
+    rank = mapping.rank(code) else continue
+    if rank > best_rank {
+      (best, rival, best_rank) = (at, none, rank)
+    } else if rank == best_rank {
+      rival = at
+    }
+  }
+
+  if best is some(first) and rival is some(second) {
+    fail Tie { code, first_row: mappings[first].row, second_row: mappings[second].row }
+  }
+
+  best
+}
+
+// Replaces the segments that the mapping matched with the target's, and keeps any that follow. A
+// wildcard in the target keeps the segment in that position.
+pub fn Mapping.new_code(self, target: Target, code: Code) -> Code {
+  var segments = List<Text>()
+  for at, segment in target.to.segments {
+    segments.push(if segment == wildcard { code.segments[at] } else { segment })
+  }
+
+  segments.extend(code.segments[@from.segments.size..])
+  Code { segments }
+}
