@@ -77,6 +77,23 @@ pub fn choose(mappings: [Mapping], code: Code) -> Size? {
 
   var best: Size? = none, rival: Size? = none, best_rank = -1
   for at, mapping in mappings {
+    invariant if best is some(first) {
+      first < at and mappings[first].rank(code) == best_rank
+    } else {
+      best_rank == -1 and rival is none
+    }
+
+    invariant if rival is some(second) {
+      second < at and rival != best and mappings[second].rank(code) == best_rank
+    }
+
+    invariant every seen in 0..at {
+      if mappings[seen].covers(code) {
+        mappings[seen].specificity() <= best_rank
+          and (rival is not none or best == seen or mappings[seen].specificity() < best_rank)
+      }
+    }
+
     rank = mapping.rank(code) else continue
     if rank > best_rank {
       (best, rival, best_rank) = (at, none, rank)
