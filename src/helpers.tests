@@ -1,3 +1,4 @@
+import ./changes { Revision }
 import ./codes { Code }
 import ./exports { Line }
 import ./ledgers { Ledger }
@@ -13,3 +14,7 @@ pub fn lines_of(rows: [Str]) -> List<Line> { exports.parse(export_of(rows), "Amo
 pub fn ledger(amounts: [(Str, Usd)]) -> Ledger {
   Ledger { amounts: Map.of(amounts, ((account, amount)) => (code(account), amount)) }
 }
+
+pub fn changes_of(rows: [Str]) -> Text { "Year,From,To,Share\n" + rows.join("\n") }
+
+pub fn revisions_of(rows: [Str]) -> List<Revision> { changes.parse(changes_of(rows)) }
