@@ -1,0 +1,78 @@
+// How one export spells and names its accounts, and their groups.
+import ./codes { Code }
+import ./outline { Entry }
+
+pub data Label { spelling: Text, name: Text }
+
+pub data Labels { accounts: Map<Code, Label>, groups: Map<Code, Label> }
+
+// A run of detail lines, by how many details come before its start and its end.
+data Span { start: Int, end: Int }
+
+// A group is the accounts that share their first `level` segments.
+pub fn Labels.new(entries: [Entry], level: Size) -> Labels {
+  var accounts = Map<Code, Label>(), groups = Map<Code, Label>()
+  var spans = Map<Code, Span>(), details = 0
+  for entry in entries {
+    :detail(code, _) = entry.role else continue
+    line = entry.line
+    if not accounts.has(code) {
+      accounts[code] = Label { spelling: line.spelling, name: line.name }
+    }
+
+    group = code.prefix(level)
+    if not groups.has(group) {
+      name = if group == code { line.name } else { "" }
+      groups[group] = Label { spelling: line.spelling.first_bytes(group.text().size), name }
+    }
+
+    spans.get_or_insert(group, Span { start: details, end: details }).end = details + 1
+    details += 1
+  }
+
+  by_stem = names_by_stem(entries)
+  by_span = headings_by_span(entries)
+  for group, span in spans {
+    if (by_stem.get(group) else by_span.get(span)) is some(name) { groups[group].name = name }
+  }
+
+  Labels { accounts, groups }
+}
+
+// Returns the names of the headings and subtotals that have codes. The first for each code wins.
+fn names_by_stem(entries: [Entry]) -> Map<Code, Text> {
+  var names = Map<Code, Text>()
+  for entry in entries {
+    stem = entry.line.code?.stem() else continue
+    if entry.role is not :detail(_, _) and not names.has(stem) { names[stem] = entry.line.name }
+  }
+
+  names
+}
+
+// A heading covers the details down to the next heading, or to a total that names it. Where two
+// cover the same details, the outer one wins.
+fn headings_by_span(entries: [Entry]) -> Map<Span, Text> {
+  var names = Map<Span, Text>(), starts = Map<Size, Int>(), latest: Size? = none, details = 0
+  for at, entry in entries {
+    if entry.role is :detail(_, _) { details += 1 }
+    if entry.role is :heading {
+      starts[at] = details
+      latest = at
+    }
+
+    ends_section = at + 1 == entries.size or entries[at + 1].role is :heading
+    if ends_section and latest is some(heading) {
+      _ = names.get_or_insert(
+        Span { start: starts[heading], end: details },
+        entries[heading].line.name,
+      )
+    }
+
+    if entry.role is :subtotal(:since(heading), _) {
+      names[Span { start: starts[heading], end: details }] = entries[heading].line.name
+    }
+  }
+
+  names
+}

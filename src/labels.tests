@@ -1,0 +1,22 @@
+import ./helpers { code, lines_of }
+
+fn group_labels(rows: [Str], level: Size) -> List<Text> {
+  labels = Labels(outline.classify(lines_of(rows)), level)
+  labels.groups.map((_, label) => "{label.spelling} {label.name}")
+}
+
+test "an account keeps its export's spelling and its first name" {
+  labels = Labels(outline.classify(lines_of(["a1.20,Chief,5", "A1-20,Deputy,4"])), 1)
+  expect labels.accounts[code("A1-20")] == Label { spelling: "a1.20", name: "Chief" }
+}
+
+test "a group is named by the line that has its code" {
+  expect group_labels(["1.2.0,Police,", "1.2.3,Wages,5", "1.2,Total Police,5"], 2) == ["1.2 Police"]
+}
+
+test "a heading with no code names only a group that it covers exactly" {
+  rows = [",Safety,", ",Police,", "1-2-1,Wages,5", ",Fire,", "1-3-1,Wages,5", ",Total Safety,10"]
+  expect group_labels(rows, 2) == ["1-2 Police", "1-3 Fire"]
+  expect group_labels(rows, 1) == ["1 Safety"]
+  expect group_labels(rows[..5], 1) == ["1 "]
+}
