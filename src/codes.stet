@@ -4,6 +4,9 @@ pub data Code { segments: List<Text> }
 
 pub Code is Ordered
 
+// How many leading segments the accounts of a group share.
+pub type Level = Int where it >= 1
+
 // Splits at hyphens and dots, which mean the same. So do upper and lower case.
 pub fn split(text: Str) -> List<Text> {
   text.upper_ascii().replace(".", "-").split('-').map(segment => Text(segment))
@@ -24,7 +27,7 @@ pub fn parse(text: Str) -> Code? {
 pub fn Code.text(self) -> Text { @segments.join("-") }
 
 // Returns at most the first `count` segments.
-pub fn Code.prefix(self, count: Size) -> Code { Code { segments: @segments.first_items(count) } }
+pub fn Code.prefix(self, count: Int) -> Code { Code { segments: @segments.first_items(count) } }
 
 // Drops the segments that only pad a group's code to full length: 01-4210-000 becomes 01-4210.
 pub fn Code.stem(self) -> Code {

@@ -1,7 +1,7 @@
 // Splits each difference between two years into reclassification and real change.
 import ./budgets { Budget, Year }
 import ./changes { Revision }
-import ./codes { Code }
+import ./codes { Code, Level }
 import ./ledgers { Ledger }
 import ./money { Usd }
 import ./restating { Move }
@@ -68,7 +68,7 @@ fn sorted_items(by_code: Map<Code, Figures>) -> List<Item> {
 }
 
 // Adds up the accounts that share their first `level` segments.
-pub fn Comparison.groups(self, level: Size) -> List<Item> {
+pub fn Comparison.groups(self, level: Level) -> List<Item> {
   var by_code = Map<Code, Figures>()
   for account in @accounts {
     by_code.get_or_insert(account.code.prefix(level), Figures {}).add(account.figures)

@@ -1,5 +1,5 @@
 // How one export spells and names its accounts, and their groups.
-import ./codes { Code }
+import ./codes { Code, Level }
 import ./outline { Entry }
 
 pub data Label { spelling: Text, name: Text }
@@ -10,7 +10,7 @@ pub data Labels { accounts: Map<Code, Label>, groups: Map<Code, Label> }
 data Span { start: Int, end: Int }
 
 // A group is the accounts that share their first `level` segments.
-pub fn Labels.new(entries: [Entry], level: Size) -> Labels {
+pub fn Labels.new(entries: [Entry], level: Level) -> Labels {
   var accounts = Map<Code, Label>(), groups = Map<Code, Label>()
   var spans = Map<Code, Span>(), details = 0
   for entry in entries {

@@ -1,6 +1,6 @@
 import ./helpers { code, lines_of }
 
-fn group_labels(rows: [Str], level: Size) -> List<Text> {
+fn group_labels(rows: [Str], level: Level) -> List<Text> {
   labels = Labels(outline.classify(lines_of(rows)), level)
   labels.groups.map((_, label) => "{label.spelling} {label.name}")
 }

@@ -1,0 +1,68 @@
+// Everything that a run works out: each earlier year, compared with the current one.
+import ./budgets { Budget, Year }
+import ./changes { Revision }
+import ./codes { Code, Level }
+import ./comparisons { Comparison, Item }
+import ./labels { Label, Labels }
+
+pub type Study {
+  pub readonly budgets: List<Budget>,  // These run from the earliest year to the current one.
+  pub readonly revisions: List<Revision>,
+  pub readonly comparisons: List<Comparison>,
+  pub readonly level: Level,
+  labels: Map<Year, Labels>,
+}
+
+pub fn Study.new(
+  take budgets: List<Budget>,
+  take revisions: List<Revision>,
+  level: Level?,
+) -> Study {
+  require budgets.size >= 2
+
+  budgets.sort_by(budget => budget.year)
+  current = budgets[budgets.size - 1]
+  compared =
+    budgets[..budgets.size - 1].map(earlier => comparisons.compare(earlier, current, revisions))
+  group_level = level else default_level(current)
+  labels = Map.of(budgets, budget => (budget.year, Labels(budget.entries, group_level)))
+  Study { budgets, revisions, comparisons: compared, level: group_level, labels }
+}
+
+// The last segment is usually the kind of expense, so the ones before it name a department.
+fn default_level(current: Budget) -> Level {
+  var level: Level = 1
+  for code, _ in current.spending.amounts { level = max(level, code.segments.size - 1) }
+  level
+}
+
+pub fn Study.current(self) -> read Budget { @budgets[@budgets.size - 1] }
+
+pub fn Study.account_label(self, code: Code, earlier: Year) -> Label {
+  @find_label(code, earlier, labels => labels.accounts.get(code))
+}
+
+pub fn Study.group_label(self, code: Code, earlier: Year) -> Label {
+  @find_label(code, earlier, labels => labels.groups.get(code))
+}
+
+// Prefers the current chart's label, and then that of the year it's compared with.
+fn Study.find_label(self, code: Code, earlier: Year, find: fn(Labels) -> Label?) -> Label {
+  preferred: List<Year> = [@current().year, earlier]
+  for year in preferred + @labels.keys() {
+    if find(@labels[year]) is some(label) { return label }
+  }
+
+  Label { spelling: code.text(), name: "" }
+}
+
+// Says whether restated money is left under a code that the current export doesn't have. Either
+// the spending ended, or a mapping is missing or mistyped.
+pub fn Study.is_stranded(self, account: Item) -> Bool {
+  account.figures.restated != 0 and not @current().spending.has(account.code)
+}
+
+pub fn Study.remark(self, account: Item) -> Text {
+  if @is_stranded(account) { return "not in {@current().year}" }
+  if account.figures.restated == 0 and account.figures.current != 0 { "new" } else { "" }
+}
