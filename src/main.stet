@@ -6,6 +6,7 @@ import ./budgets { Budget, Year }
 import ./changes { Revision }
 import ./codes { Level }
 import ./exports
+import ./findings
 import ./report
 import ./sheets { Invalid }
 import ./studies { Study }
@@ -83,9 +84,14 @@ fn main() -> u8 {
     }
   }
 
-  io.with_stdout(add => add(report.text(study))) catch e {
+  warnings = findings.warnings(study)
+  io.with_stdout(add => add(report.text(study, warnings))) catch e {
     return io.report(3, "restate: the output is incomplete: {e}")
   }
 
-  0
+  for warning in warnings {
+    Log.line("restate: warning: {system.unquoted_line(warning)}")
+  }
+
+  if warnings.is_empty() { 0 } else { 1 }
 }

@@ -52,6 +52,27 @@ test "money under a code that the current chart lacks stays visible" with scenar
   })
 }
 
+test "a comparison that needs a look is written, with warnings" with scenarios {
+  with_example(() => {
+    write_file("2026.csv", export_of(["01-1,Wages,5", "01-2,Total station,9", ",Total,15"]))
+    write_file("changes.csv", changes_of(["2027,1,2", "2026,01,03"]))
+    warnings = [
+      "2026 export, row 4: the subtotal is 15.00, but its detail lines come to 14.00",
+      "2026 export, row 3: \"Total station\" was taken for spending; write detail or subtotal in a Kind column to settle it",
+      "changes, row 2: 1 moved no account in 2027",
+    ]
+    result = run_command(usual)
+    expect result.exit_code == 1
+    expect result.stderr == warnings.map(warning => "restate: warning: {warning}\n").join("")
+    expect warnings.all(warning => shows(result, "- {warning}"))
+    expect shows(result, "2026 2 0 of 1")
+    expect shows(
+      result,
+      "The changes for 2026 don't fall between these exports, and weren't applied.",
+    )
+  })
+}
+
 test "bad input is refused by its file and row" with scenarios {
   with_example(() => {
     expect run_command("{usual} 2020.csv") == refused("\"2020.csv\": no such file or folder")

@@ -1,12 +1,19 @@
 // Lays a study out as text, for people to read.
+import printf
 import unicode { Align }
 import ./comparisons { Comparison, Figures }
+import ./findings
 import ./labels { Label }
 import ./money
 import ./studies { Study }
 
-pub fn text(study: Study) -> Text {
+pub fn text(study: Study, warnings: [Text]) -> Text {
   var sections = List<Text>()
+  if not warnings.is_empty() {
+    lines = warnings.map(warning => "- {printf.replace_control_chars(warning)}\n")
+    sections.push(section("Warnings", lines.join("")))
+  }
+
   for _, comparison in reverse study.comparisons {
     years = "{comparison.year} to {study.current().year}"
     sections.push(section("{years}: summary", summary(study, comparison)))
@@ -14,6 +21,7 @@ pub fn text(study: Study) -> Text {
     sections.push(section("{years}: money that was reclassified", moves(study, comparison)))
   }
 
+  sections.push(section("Checks", checks(study)))
   sections.join("\n")
 }
 
@@ -97,4 +105,23 @@ fn moves(study: Study, comparison: Comparison) -> Text {
   }
 
   unicode.format_table(rows, [:left, :left, :left, :right, :right])
+}
+
+fn checks(study: Study) -> Text {
+  var rows: List<List<Text>> = [["Year", "Detail lines", "Subtotals that add up"]]
+  for budget in study.budgets {
+    details = budget.entries.count(entry => entry.role is :detail(_, _))
+    passed = budget.checks.count(check => check.adds_up())
+    rows.push(["{budget.year}", "{details}", "{passed} of {budget.checks.size}"])
+  }
+
+  var body = unicode.format_table(rows, [:left, :right, :right])
+  unapplied = findings.unapplied_years(study).join(", ")
+  if not unapplied.is_empty() {
+    body.add(
+      "\nThe changes for {unapplied} don't fall between these exports, and weren't applied.\n"
+    )
+  }
+
+  body
 }
