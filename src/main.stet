@@ -9,6 +9,7 @@ import ./exports
 import ./findings
 import ./report
 import ./sheets { Invalid }
+import ./spreadsheet
 import ./studies { Study }
 
 // Restates earlier budgets under the latest one's chart of accounts, and shows how much of each
@@ -19,6 +20,7 @@ data Options {
   changes: cli.File,        // the table of codes that were moved, merged or divided
   amount: Text = "Amount",  // the title of the exports' column to compare
   level: Level?,            // group by the first N segments, and not by all but the last
+  csv: Bool,                // write a row for each account as CSV, in place of the report
 } where exports.size >= 2, "name the exports of at least two years"
 
 Options is cli.Cli { exports as "EXPORT", amount as "--amount TITLE" }
@@ -85,7 +87,8 @@ fn main() -> u8 {
   }
 
   warnings = findings.warnings(study)
-  io.with_stdout(add => add(report.text(study, warnings))) catch e {
+  output = if options.csv { spreadsheet.text(study) } else { report.text(study, warnings) }
+  io.with_stdout(add => add(output)) catch e {
     return io.report(3, "restate: the output is incomplete: {e}")
   }
 

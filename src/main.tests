@@ -73,6 +73,22 @@ test "a comparison that needs a look is written, with warnings" with scenarios {
   })
 }
 
+test "the spreadsheet has a row for each account, and runs no formula" with scenarios {
+  with_example(() => {
+    write_file("2026.csv", export_of(["A1.5,=1+1,1000", ",Total,1000"]))
+    write_file("2027.csv", export_of(["A2,Police,", "A2.5,\"Pay, day\",1003.50"]))
+    write_file("changes.csv", changes_of(["2027,A1,A2"]))
+    result = run_command("{usual} --csv")
+    expect result.exit_code == 0
+    expect result.stdout.split_text("\r\n").list() == [
+      "\u{feff}Year,Current year,Group,Group name,Account,Description,Reported,Restated,Current,Difference,Reclassified,Real change,Remark",
+      `"2026","2027","A1","","A1.5","'=1+1","1000.00","0.00","0.00","-1000.00","-1000.00","0.00",""`,
+      "2026,2027,A2,Police,A2.5,\"Pay, day\",0.00,1000.00,1003.50,1003.50,1000.00,3.50,",
+      "",
+    ]
+  })
+}
+
 test "bad input is refused by its file and row" with scenarios {
   with_example(() => {
     expect run_command("{usual} 2020.csv") == refused("\"2020.csv\": no such file or folder")
