@@ -23,7 +23,7 @@ fn settle_by_section(edit entries: List<Entry>) -> List<Size> {
     if entry.line.stated_kind is none
         and entry.line.amount is some(amount)
         and amount != 0
-        and is_doubtful(entry, is_segmented) {
+        and is_doubtful(entry, is_segmented, sections.add_up_to(amount)) {
       doubtful.push(at)
       if sections.add_up_to(amount) {
         entry.role = :subtotal(:above, amount)
@@ -41,11 +41,13 @@ fn settle_by_section(edit entries: List<Entry>) -> List<Size> {
   doubtful
 }
 
-fn is_doubtful(entry: Entry, is_segmented: Bool) -> Bool {
+fn is_doubtful(entry: Entry, is_segmented: Bool, adds_up: Bool) -> Bool {
   name = entry.line.name
   match entry.role {
     :heading => false
-    :detail(code, _) => outline.says_total(name) or (is_segmented and code.segments.size == 1)
+    :detail(code, _) => outline.says_total(name)
+      or (is_segmented and code.segments.size == 1)
+      or (adds_up and outline.ends_in_nines(code))
     :subtotal(scope, _) => scope is :above and not name.is_empty() and not outline.says_total(name)
   }
 }
@@ -64,11 +66,13 @@ fn settle_by_range(edit entries: List<Entry>) -> List<Size> {
   var doubtful = List<Size>(), ranges = Map<Code, Range>()
   for (code, amount, at) in reverse details {
     members = ranges.get(code.stem()) else Range {}
-    if members.total == amount and entries[at].line.stated_kind is none {
+    adds_up = members.total == amount
+    looks_like_group = code.stem() != code and members.lines > 0
+    if (adds_up or looks_like_group) and entries[at].line.stated_kind is none {
       doubtful.push(at)
 
       // One equal neighbor is more likely a second account with the same round budget.
-      if members.lines > 1 {
+      if adds_up and members.lines > 1 {
         entries[at].role = :subtotal(:range(code.stem()), amount)
         continue
       }

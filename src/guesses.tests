@@ -50,3 +50,13 @@ test "nothing is in doubt once the Kind column says" {
     ",Roads,20,subtotal",
   ]).is_empty()
 }
+
+test "a code that ends in nines is in doubt only if it adds up" {
+  expect guesses_for(["1-11,Wages,5", "1-12,Fuel,2", "1-99,Police,7"]) == [("Police", false)]
+  expect guesses_for(["1-11,Wages,5", "1-12,Fuel,2", "1-99,Other,3"]).is_empty()
+}
+
+test "a padded round number that doesn't add up its range is never counted silently" {
+  expect guesses_for(["1-4200-000,Safety,19", "1-4210-110,Wages,10", "1-4220-110,Wages,8"])
+    == [("Safety", true)]
+}

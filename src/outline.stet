@@ -38,7 +38,13 @@ fn chart_of(lines: [Line]) -> Chart {
   var chart = Chart { groups: Set(), depth: 0 }
   for line in lines {
     code = line.code else continue
-    if line.amount is none or says_total(line.name) { continue }
+    may_be_account = if line.stated_kind is some(kind) {
+      kind is :detail
+    } else {
+      not says_total(line.name)
+    }
+
+    if line.amount is none or not may_be_account { continue }
     chart.groups.extend(code.parents())
     chart.depth = max(chart.depth, code.segments.size)
   }
@@ -93,7 +99,7 @@ fn scope_of(line: Line, chart: Chart, section: Scope?) -> Scope {
   }
 }
 
-fn ends_in_nines(code: Code) -> Bool {
+pub fn ends_in_nines(code: Code) -> Bool {
   code.segments.last() is some(segment) and segment.bytes.all(byte => byte == '9')
 }
 

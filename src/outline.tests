@@ -66,3 +66,7 @@ test "a subtotal covers the heading that it names" {
   expect entries[5].role == :subtotal(:since(0), 5)
   expect entries[6].role == :subtotal(:under(Code { segments: [] }), 5)
 }
+
+test "a line that's marked as a detail makes its group's line a subtotal" {
+  expect roles(["1-00,Roads,5", "1-74,Total station,5,detail"]) == "sd"
+}
