@@ -1,0 +1,167 @@
+// Compares whole runs, from the files' text to the CSV, with a plain model of the rules.
+import csv
+import ./helpers { lines_of, revisions_of }
+import ./mappings { Tie }
+import ./findings
+import ./exports
+import ./report
+import ./spreadsheet
+
+// The town has three departments with three objects each, so that mappings often overlap.
+type Part = Int where 1 <= it <= 3
+type Cents = Int where -99_999 <= it <= 99_999
+type WholePercent = Int where 1 <= it <= 99
+
+data Posting { department: Part, object: Part, cents: Cents }
+
+// A missing part is a wildcard. A rule that divides an account sends the rest to department 4.
+data Rule {
+  department: Part?,
+  object: Part?,
+  to_department: Part,
+  to_object: Part?,
+  share: WholePercent?,
+}
+
+type Balances = Map<(Int, Int), Int>
+
+fn dollars(cents: Int) -> Text {
+  "{if cents < 0 { "-" } else { "" }}{cents.abs() / 100}.{(cents.abs() % 100).zero_pad(2)}"
+}
+
+fn part_text(part: Part?) -> Text {
+  if part is some(number) { "{number}" } else { "*" }
+}
+
+fn export_text(postings: [Posting]) -> Text {
+  var text = ""
+  for department, lines in postings.group_by(posting => posting.department) {
+    total = dollars(lines.sum(line => line.cents))
+    text.add(",Office {department},\n{department}-0,Office,{total}\n")
+    for line in lines {
+      text.add("{department}-{line.object},Item,{dollars(line.cents)}\n")
+    }
+
+    text.add(",Subtotal,{total}\n{department}-9,Total office {department},{total}\n")
+  }
+
+  text + ",Grand total,{dollars(postings.sum(posting => posting.cents))}"
+}
+
+fn rule_text(year: Int, rule: Rule) -> Text {
+  from = "{year},{part_text(rule.department)}-{part_text(rule.object)}"
+  first = "{from},{rule.to_department}-{part_text(rule.to_object)}"
+  share = rule.share else return first
+  "{first},{share}\n{from},4-{part_text(rule.to_object)},{100 - share}"
+}
+
+fn balances_of(postings: [Posting]) -> Balances {
+  var balances: Balances = Map()
+  for posting in postings {
+    balances.get_or_insert((posting.department, posting.object), 0) += posting.cents
+  }
+
+  balances
+}
+
+fn Rule.named_parts(self) -> Int { Int(@department is not none) + Int(@object is not none) }
+
+// Returns none if two rules tie.
+fn model_carry(balances: Balances, rules: [Rule]) -> Balances? {
+  var next: Balances = Map()
+  for (department, object), cents in balances {
+    matching = rules.filter(
+      rule => (rule.department else department) == department
+        and (rule.object else object) == object
+    )
+    best = matching.max_by(rule => rule.named_parts()) else {
+      next.get_or_insert((department, object), 0) += cents
+      continue
+    }
+
+    if matching.count(rule => rule.named_parts() == best.named_parts()) > 1 { return none }
+
+    percent: Int = if best.share is some(share) { share } else { 100 }
+    first = cents.sign() * ((cents.abs() * percent + 50) / 100)
+    next.get_or_insert((best.to_department, best.to_object else object), 0) += first
+    if percent < 100 {
+      next.get_or_insert((4, best.to_object else object), 0) += cents - first
+    }
+  }
+
+  next
+}
+
+fn model_rows(reported: Balances, restated: Balances, current: Balances) -> List<Text> {
+  Set.of(reported.keys() + restated.keys() + current.keys()).keys().sorted().map(key => {
+    (before, moved, now) =
+      (reported.get(key) else 0, restated.get(key) else 0, current.get(key) else 0)
+    figures = [before, moved, now, now - before, moved - before, now - moved]
+    "{key.0}-{key.1} {figures.map(cents => dollars(cents)).join(" ")}"
+  })
+}
+
+// A table can have only one mapping for each pattern in a year.
+fn distinct(rules: [Rule]) -> List<Rule> {
+  Map.of(rules, rule => ((rule.department, rule.object), rule)).values()
+}
+
+type Postings = List<Posting> where it.size > 0
+
+test "the spreadsheet matches a plain model" (
+  earlier: Postings,
+  current: Postings,
+  first: List<Rule>,
+  second: List<Rule>,
+) {
+  table_rows = distinct(second).map(rule => rule_text(2027, rule))
+    + distinct(first).map(rule => rule_text(2026, rule))
+  revisions = revisions_of([table_rows.join("\n")])
+  years: List<Budget> = [
+    Budget(2027, lines_of([export_text(current)])),
+    Budget(2025, lines_of([export_text(earlier)])),
+  ]
+  expect years.all(
+    budget => budget.doubtful.is_empty() and budget.checks.all(check => check.adds_up())
+  )
+
+  halfway = model_carry(balances_of(earlier), distinct(first))
+  restated = (if halfway is some(balances) {
+    model_carry(balances, distinct(second))
+  } else {
+    none
+  }) else {
+    expect Study(years, revisions, none) fails Tie { .. }
+    return
+  }
+
+  rows = csv.rows(spreadsheet.text(Study(years, revisions, none)), ',')
+  expect rows[1..].map(row => "{row[4].trim_prefix("'")} {row[6..12].join(" ")}")
+    == model_rows(balances_of(earlier), restated, balances_of(current))
+}
+
+const example_export: [u8] = embed "../example/2025.csv"
+const example_changes: [u8] = embed "../example/changes.csv"
+
+test "damaged files are refused or restated, and never change the total" (
+  damage: List<(u16, u8)>,
+  hits_table: Bool,
+) {
+  var export = copy example_export, table_of_changes = copy example_changes
+  edit damaged = if hits_table { table_of_changes } else { export }
+  for (position, byte) in damage { damaged[Int(position) % damaged.size] = byte }
+
+  study = Study(
+    [
+      Budget(2025, exports.parse(export, "Amount")),
+      Budget(2027, exports.parse(example_export, "Amount")),
+    ],
+    changes.parse(table_of_changes),
+    none,
+  ) catch _ {
+    return
+  }
+
+  expect comparisons.total(study.comparisons[0].groups(study.level)).reclassified() == 0
+  expect report.text(study, findings.warnings(study)).contains("2025 to 2027")
+}
