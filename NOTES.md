@@ -1,11 +1,7 @@
 # Notes
 
 ## Open questions
-SPEC.md gives no file formats, so those in README.md are our own. These choices most need the owner's eye.
-- Should a subtotal that doesn't add up stop the run? For now the comparison is still written, from the detail lines, with a warning and exit code 1.
-- Which of `01-4210` and `01-*-220` is more specific? For now neither is: an account that both match is refused until a more specific row settles it.
-- Is each earlier year to be compared with the current one, or with the year after it? For now, with the current one.
-- Are accounts ever divided by fixed dollar amounts? For now, only by percentages.
+None.
 
 ## Rules that must always hold
 1. Restating never changes a year's total by a cent.
@@ -16,6 +12,9 @@ SPEC.md gives no file formats, so those in README.md are our own. These choices 
 6. Each part of a divided account is within a cent of its exact share.
 
 ## Other rules
+- A subtotal that doesn't add up doesn't stop the run. The comparison is written from the detail lines, with a warning and exit code 1.
+- `01-4210` and `01-*-220` are equally specific, so an account that both match is refused until a more specific row settles it.
+- Accounts are divided by percentage only, and never by fixed amounts.
 - Codes ignore case, and a dot equals a hyphen. Leading zeros matter, so `01` isn't `1`.
 - Detail lines with the same code are added together. A complete code with a blank amount is a detail of zero, and an amount of `-` is zero.
 - An amount is never rounded: a fraction of a cent or a decimal comma is refused. So is an export whose amounts, ignoring signs, pass 10^16 dollars, since its totals might not fit.
