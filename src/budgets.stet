@@ -1,9 +1,9 @@
 // One year's spending, as its own export reports it.
 import ./codes { Code }
 import ./exports { Line }
-import ./guesses
 import ./ledgers { Ledger }
 import ./outline { Entry }
+import ./readings { Reading }
 import ./sheets { Invalid }
 import ./subtotals { Check }
 
@@ -29,15 +29,20 @@ spec fn spent_cents_on(entry: Entry, account: Code) -> Int {
 }
 
 pub fn Budget.new(year: Year, lines: [Line]) -> Budget {
-  var entries = outline.classify(lines)
-  doubtful = guesses.settle(edit entries)
+  Reading { entries, guesses, checks } = take Reading(lines)
+  if guesses.unexplained.first() is some(at) {
+    fail Invalid {
+      row: entries[at].line.row,
+      message: "this amount has no account code, and isn't the total of the lines above it",
+    }
+  }
+
   spending = spending_of(entries)
   if spending.amounts.is_empty() {
     fail Invalid { row: none, message: "there are no detail lines" }
   }
 
-  checks = subtotals.check(entries)
-  Budget { year, entries, doubtful, checks, spending }
+  Budget { year, entries, doubtful: guesses.doubtful, checks, spending }
 }
 
 fn spending_of(entries: [Entry]) -> Ledger {

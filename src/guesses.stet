@@ -3,42 +3,43 @@
 import ./codes { Code }
 import ./money { Usd }
 import ./outline { Entry }
-import ./sheets { Invalid }
 import ./subtotals { Sections }
 
-// Returns the indexes of the entries that were in doubt, in order.
-pub fn settle(edit entries: List<Entry>) -> List<Size> {
-  var doubtful = settle_by_section(edit entries)
-  doubtful += settle_by_range(edit entries)
-  doubtful.sort()
-  doubtful.dedup()
-  doubtful
+// These hold indexes of entries, in order.
+pub data Guesses {
+  doubtful: List<Size> = [],
+  unexplained: List<Size> = [],  // These have no code and don't add up, so they may be spending.
 }
 
-fn settle_by_section(edit entries: List<Entry>) -> List<Size> {
+pub fn settle(edit entries: List<Entry>) -> Guesses {
+  var guesses = settle_by_section(edit entries)
+  guesses.doubtful += settle_by_range(edit entries)
+  guesses.doubtful.sort()
+  guesses.doubtful.dedup()
+  guesses
+}
+
+fn settle_by_section(edit entries: List<Entry>) -> Guesses {
   is_segmented = entries.any(entry => entry.role is :detail(code, _) and code.segments.size > 1)
-  var doubtful = List<Size>(), sections = Sections.new()
+  var guesses = Guesses {}, sections = Sections.new()
   for at in 0..entries.size {
     edit entry = entries[at]
     if entry.line.stated_kind is none
         and entry.line.amount is some(amount)
         and amount != 0
         and is_doubtful(entry, is_segmented, sections.add_up_to(amount)) {
-      doubtful.push(at)
+      guesses.doubtful.push(at)
       if sections.add_up_to(amount) {
         entry.role = :subtotal(:above, amount)
       } else if entry.line.code is none {
-        fail Invalid {
-          row: entry.line.row,
-          message: "this amount has no account code, and isn't the total of the lines above it",
-        }
+        guesses.unexplained.push(at)
       }
     }
 
     sections.advance(entry.role)
   }
 
-  doubtful
+  guesses
 }
 
 fn is_doubtful(entry: Entry, is_segmented: Bool, adds_up: Bool) -> Bool {

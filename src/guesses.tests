@@ -1,11 +1,13 @@
+import ./budgets { Budget }
 import ./helpers { lines_of }
+import ./sheets { Invalid }
 
 // Returns the name of each line that was in doubt, and whether it's counted as spending.
 fn guesses_for(rows: [Str]) -> List<(Text, Bool)> {
-  var entries = outline.classify(lines_of(rows))
-  doubtful = settle(edit entries)
-  expect subtotals.check(entries).all(check => check.adds_up())
-  doubtful.map(at => (entries[at].line.name, entries[at].role is :detail(_, _)))
+  budget = Budget(2026, lines_of(rows))
+  entries = budget.entries
+  expect budget.checks.all(check => check.adds_up())
+  budget.doubtful.map(at => (entries[at].line.name, entries[at].role is :detail(_, _)))
 }
 
 test "an account that's called a total is one only if it adds up" {
