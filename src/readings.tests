@@ -1,0 +1,150 @@
+import ./budgets { Budget }
+import ./findings
+import ./helpers { code, lines_of }
+import ./ledgers { Ledger }
+import ./money { Usd }
+import ./studies { Study }
+
+fn budget_of(rows: [Text]) -> Budget { Budget(2027, lines_of([rows.join("\n")])) }
+
+fn warnings_for(budget: Budget) -> List<Text> {
+  findings.warnings(Study([Budget(2026, lines_of(["1-1,Wages,5"])), budget], [], none))
+}
+
+// What a town uses an object's project 000 for.
+type Zeros = unused | account | subtotal_above | subtotal_below
+
+// The ways to print a department's total.
+type Total = named | unnamed | unworded | group_code | short_code | nines | worded_nines
+
+type ProjectCount = Int where 1 <= it <= 2
+type ObjectShape = lone_account | with_projects(ProjectCount, Zeros)
+type ObjectShapes = List<ObjectShape> where 1 <= it.size <= 3
+data DepartmentShape { objects: ObjectShapes, total: Total }
+type TownShape = List<DepartmentShape> where 1 <= it.size <= 4
+
+// Writes an export, and keeps what was really spent. Each amount is twice the one before, so that
+// no two sets of accounts have the same sum.
+data Books { rows: List<Text> = [], spent: Ledger = Ledger {}, next: Usd = 1 }
+
+fn Books.spend(edit self, account: Str) {
+  @rows.push("{account},Item,{@next}")
+  @spent.add(code(account), @next)
+  @next += @next
+}
+
+fn Books.add_object(edit self, stem: Str, shape: ObjectShape) {
+  :with_projects(count, zeros) = shape else return @spend("{stem}-000")
+  (top, first) = (@rows.size, @next)
+  if zeros is :account { @spend("{stem}-000") }
+  for project in 1..=count { @spend("{stem}-00{project}") }
+  subtotal = "{stem}-000,Item,{@next - first}"
+  if zeros is :subtotal_above { @rows.insert(top, subtotal) }
+  if zeros is :subtotal_below { @rows.push(subtotal) }
+}
+
+fn Books.add_department(edit self, number: Int, shape: DepartmentShape) {
+  first = @next
+  @rows.push(",Office {number},")
+  for at, object in shape.objects { @add_object("1-{number}-{at + 1}1", object) }
+  label = match shape.total {
+    :named => ",Total Office {number}"
+    :unnamed => ",Subtotal"
+    :unworded => ",Department"
+    :group_code => "1-{number}-00-000,Department"
+    :short_code => "1-{number},Department"
+    :nines => "1-{number}-99-999,Department"
+    :worded_nines => "1-{number}-99-999,Department total"
+  }
+
+  @rows.push("{label},{@next - first}")
+}
+
+test "where an export's totals are right, every account keeps its money, and no more" (
+  town: TownShape,
+) {
+  var books = Books {}
+  for at, department in town { books.add_department(at + 1, department) }
+  budget = budget_of(books.rows)
+  expect budget.spending == books.spent
+  expect budget.checks.all(check => check.adds_up())
+}
+
+// The rest of this file's generated exports have few amounts, so that sums tie and totals are often
+// wrong. Each object has a line for project 000.
+type Dollars = Int where -1 <= it <= 3
+type Projects = List<Dollars> where it.size <= 2
+data Object { zeros: Dollars, is_marked_detail: Bool, projects: Projects }
+type Objects = List<Object> where 1 <= it.size <= 3
+type Printed = counting_them | leaving_them_out | other(Dollars) | missing
+data Department { objects: Objects, total: Printed }
+type Departments = List<Department> where 1 <= it.size <= 4
+
+fn Object.may_be_subtotal(self) -> Bool { not @is_marked_detail and not @projects.is_empty() }
+
+fn Object.is_in_question(self) -> Bool { @may_be_subtotal() and @zeros != @projects.sum() }
+
+fn Object.is_counted(self, counts_them: Bool) -> Bool {
+  not @may_be_subtotal() or (counts_them and @is_in_question())
+}
+
+fn Department.sum(self, counts_them: Bool) -> Int {
+  @objects.sum(
+    object => object.projects.sum() + if object.is_counted(counts_them) { object.zeros } else { 0 }
+  )
+}
+
+fn Department.printed(self) -> Int? {
+  match @total {
+    :counting_them => @sum(true)
+    :leaving_them_out => @sum(false)
+    :other(amount) => amount
+    :missing => none
+  }
+}
+
+test "lines in question are judged as a plain model does, and always with a warning" (
+  town: Departments,
+) {
+  counts_them = town.count(department => department.printed() == department.sum(true))
+    > town.count(department => department.printed() == department.sum(false))
+  var rows = List<Text>(), spent = Ledger {}, questioned_rows = List<Int>(), wrong_totals = 0
+  for number, department in town {
+    rows.push(",Office {number},")
+    for at, object in department.objects {
+      stem = "1-{number + 1}-{at + 1}"
+      rows.push(
+        "{stem}-000,Item,{object.zeros},{if object.is_marked_detail { "detail" } else { "" }}"
+      )
+      if object.is_in_question() { questioned_rows.push(rows.size + 1) }
+      if object.is_counted(counts_them) { spent.add(code("{stem}-000"), Usd(object.zeros)) }
+      for project, amount in object.projects {
+        rows.push("{stem}-00{project + 1},Item,{amount}")
+        spent.add(code("{stem}-00{project + 1}"), Usd(amount))
+      }
+    }
+
+    total = department.printed() else continue
+    rows.push(",Total Office {number},{total}")
+    if total != department.sum(counts_them) { wrong_totals += 1 }
+  }
+
+  budget = budget_of(rows)
+  expect budget.spending == spent
+
+  warnings = warnings_for(budget)
+  about_kind = warnings.filter(warning => warning.contains("Kind column"))
+  expect warnings.size == about_kind.size + wrong_totals
+  if counts_them {
+    expect about_kind.size == 1
+    expect about_kind[0].contains(
+      " {questioned_rows.map(row => "{row}").join(", ")}: taken for spending"
+    )
+  } else {
+    expect about_kind.size == questioned_rows.size
+    for at, row in questioned_rows {
+      expect about_kind[at].starts_with("2027 export, row {row}: the subtotal is")
+      expect about_kind[at].contains("writing detail in a Kind column would count it")
+    }
+  }
+}
