@@ -13,6 +13,7 @@ pub type Budget {
   pub readonly year: Year,
   pub readonly entries: List<Entry>,
   pub readonly doubtful: List<Size>,  // These are the indexes of entries whose roles were guessed.
+  pub readonly in_question: List<Size>,  // These are of the ones that may be a group or an account.
   pub readonly checks: List<Check>,
   pub readonly spending: Ledger,
 }
@@ -29,7 +30,8 @@ spec fn spent_cents_on(entry: Entry, account: Code) -> Int {
 }
 
 pub fn Budget.new(year: Year, lines: [Line]) -> Budget {
-  Reading { entries, guesses, checks } = take Reading(lines)
+  (reading, in_question) = readings.choose(lines)
+  Reading { entries, guesses, checks } = take reading
   if guesses.unexplained.first() is some(at) {
     fail Invalid {
       row: entries[at].line.row,
@@ -42,7 +44,7 @@ pub fn Budget.new(year: Year, lines: [Line]) -> Budget {
     fail Invalid { row: none, message: "there are no detail lines" }
   }
 
-  Budget { year, entries, doubtful: guesses.doubtful, checks, spending }
+  Budget { year, entries, doubtful: guesses.doubtful, in_question, checks, spending }
 }
 
 fn spending_of(entries: [Entry]) -> Ledger {

@@ -37,6 +37,13 @@ pub fn Code.stem(self) -> Code {
 
 fn is_padding(segment: Str) -> Bool { segment.bytes.all(byte => byte is '0' | 'X') }
 
+// This is true of 01-4210-110-000, but not of 01-4210-000-000.
+pub fn Code.ends_in_one_zero_segment(self) -> Bool {
+  @segments.last_items(2) is [before, last] and is_zeros(last) and not is_zeros(before)
+}
+
+fn is_zeros(segment: Str) -> Bool { segment.bytes.all(byte => byte == '0') }
+
 // Returns the stems of the groups that this code is in, starting with the whole town's empty one.
 pub fn Code.parents(self) -> List<Code> {
   List.filled_by(@stem().segments.size, count => @prefix(count))

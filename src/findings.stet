@@ -5,17 +5,36 @@ import ./restating
 import ./studies { Study }
 
 pub fn warnings(study: Study) -> List<Text> {
-  study.budgets.flat_map(budget => wrong_subtotals(budget) + guessed_lines(budget))
-    + idle_mappings(study)
+  study.budgets.flat_map(
+    budget => wrong_subtotals(budget) + counted_in_question(budget) + guessed_lines(budget)
+  ) + idle_mappings(study)
 }
 
 fn wrong_subtotals(budget: Budget) -> List<Text> {
-  budget.checks
-    .filter(check => not check.adds_up())
-    .map(
-      check => "{budget.year} export, row {check.row}: the subtotal is {money.show(check.stated)}, "
-        + "but its detail lines come to {money.show(check.actual)}"
-    )
+  rows_in_question = Set.of(budget.in_question.map(at => budget.entries[at].line.row))
+  budget.checks.filter(check => not check.adds_up()).map(check => {
+    advice = if rows_in_question.has(check.row) {
+      "; if it's spending, writing detail in a Kind column would count it"
+    } else {
+      ""
+    }
+
+    "{budget.year} export, row {check.row}: the subtotal is {money.show(check.stated)}, "
+      + "but its detail lines come to {money.show(check.actual)}{advice}"
+  })
+}
+
+// They were counted all together, so they share one warning.
+fn counted_in_question(budget: Budget) -> List<Text> {
+  rows = budget.in_question
+    .filter(at => budget.entries[at].role is :detail(_, _))
+    .map(at => "{budget.entries[at].line.row}")
+  if rows.is_empty() { return [] }
+  [
+    "{budget.year} export, {if rows.size == 1 { "row" } else { "rows" }} {rows.join(", ")}: "
+      + "taken for spending despite a code that ends in zeros, since more subtotals add up that way; "
+      + "write detail or subtotal in a Kind column to settle it",
+  ]
 }
 
 fn guessed_lines(budget: Budget) -> List<Text> {

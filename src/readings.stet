@@ -1,15 +1,88 @@
 // Decides what each line of an export is, and checks the subtotals that this gives.
+//
+// A code such as 01-4210-110-000 is an ordinary account in some towns, and in others the subtotal
+// of 01-4210-110-001 and its siblings. Where such a line doesn't equal them, it's "in question",
+// and the export's other subtotals decide.
+import ./codes { Code }
 import ./exports { Line }
 import ./guesses { Guesses }
+import ./money { Usd }
 import ./outline { Entry }
 import ./subtotals { Check }
 
 // One way to take an export's lines.
 pub data Reading { entries: List<Entry>, guesses: Guesses, checks: List<Check> }
 
-pub fn Reading.new(lines: [Line]) -> Reading {
+// Returns the reading that the export's totals favor, and the indexes of its lines in question.
+pub fn choose(lines: [Line]) -> (Reading, List<Size>) {
+  leaving_out = Reading(lines)
+  in_question = leaving_out.lines_in_question()
+  if in_question.is_empty() { return (leaving_out, in_question) }
+
+  // The whole export is read again, since other lines are judged by whether they add up.
+  var marked = copy lines
+  for at in in_question { marked[at].stated_kind = :detail }
+  counting = Reading(marked)
+  (if counting.passed() > leaving_out.passed() { counting } else { leaving_out }, in_question)
+}
+
+fn Reading.new(lines: [Line]) -> Reading {
   var entries = outline.classify(lines)
   guessed = guesses.settle(edit entries)
   checks = subtotals.check(entries)
   Reading { entries, guesses: guessed, checks }
+}
+
+fn Reading.passed(self) -> Int { @checks.count(check => check.adds_up()) }
+
+// A subtotal that doesn't add up, and that only the zeros at the end of its code made one.
+data Suspect { at: Size, code: Code, check: Check }
+
+fn Reading.suspects(self) -> List<Suspect> {
+  failed = Map.of(@checks.filter(check => not check.adds_up()), check => (check.row, check))
+  var suspects = List<Suspect>()
+  for at, entry in @entries {
+    line = entry.line
+    if failed.get(line.row) is some(check)
+        and line.code is some(code)
+        and code.ends_in_one_zero_segment()
+        and line.stated_kind is none
+        and not outline.says_total(line.name) {
+      suspects.push(Suspect { at, code, check })
+    }
+  }
+
+  suspects
+}
+
+fn Reading.lines_in_question(self) -> List<Size> {
+  var suspects = @suspects()
+  if suspects.is_empty() { return [] }
+  by_length = totals_by_length(@entries)
+
+  // Inner groups come first, since a line may equal its accounts once theirs are counted.
+  suspects.sort_by(suspect => -suspect.code.stem().segments.size)
+  var in_question = List<Size>(), questioned_under = Map<Code, Usd>()
+  for Suspect { at, code, check } in suspects {
+    siblings = by_length.get((code.stem(), code.segments.size)) else continue
+    if_counted = check.actual + (questioned_under.get(code.stem()) else 0)
+    if check.stated == siblings or check.stated == if_counted { continue }
+    in_question.push(at)
+    for group in code.parents() { questioned_under.get_or_insert(group, 0) += check.stated }
+  }
+
+  in_question.sorted()
+}
+
+// Adds up the details under each group, keeping apart codes with different numbers of segments.
+fn totals_by_length(entries: [Entry]) -> Map<(Code, Size), Usd> {
+  var totals = Map<(Code, Size), Usd>()
+  for entry in entries {
+    :detail(code, amount) = entry.role else continue
+    for group in code.parents() {
+      totals.get_or_insert((group, code.segments.size), 0) += amount
+    }
+  }
+
+  totals
 }

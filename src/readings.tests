@@ -1,14 +1,84 @@
 import ./budgets { Budget }
 import ./findings
-import ./helpers { code, lines_of }
+import ./helpers { code, ledger, lines_of }
 import ./ledgers { Ledger }
 import ./money { Usd }
+import ./sheets { Invalid }
 import ./studies { Study }
 
 fn budget_of(rows: [Text]) -> Budget { Budget(2027, lines_of([rows.join("\n")])) }
 
 fn warnings_for(budget: Budget) -> List<Text> {
   findings.warnings(Study([Budget(2026, lines_of(["1-1,Wages,5"])), budget], [], none))
+}
+
+fn rows_in_question(rows: [Str]) -> List<Size> {
+  budget = Budget(2027, lines_of(rows))
+  budget.in_question.map(at => budget.entries[at].line.row)
+}
+
+test "a line that ends in zeros and differs from its accounts is in question" {
+  line = each("1-2-0,Wages,5", "1.2.000,Wages,5", "1-2-0,Wages,0", "1-X-0,Wages,5")
+  expect rows_in_question([line, "1-2-1,Grant,1"]) == [2]
+  expect rows_in_question(["1-2-1,Grant,1", line]) == [3]
+}
+
+test "a line that misses any one condition isn't in question" {
+  line = each(
+    "1-2-X,Wages,5",
+    "1-0-0,Wages,5",
+    "1-0,Wages,5",
+    "0,Wages,5",
+    "1-3-0,Wages,5",
+    "1-2-0,Wages,",
+    "1-2-0,Wages,1",
+    "1-2-0,Wages,5,subtotal",
+    "1-2-0,Total wages,5",
+  )
+  expect rows_in_question([line, "1-2-1,Grant,1", ",Grand total,6"]).is_empty()
+}
+
+test "a sibling with a blank amount leaves an account as it was" {
+  budget = budget_of(["1-2-0,Wages,5", "1-2-1,Grant,"])
+  expect budget.spending == ledger([("1-2-0", 5), ("1-2-1", 0)])
+}
+
+test "among longer codes, a line that equals its accounts in any sense stays a subtotal" {
+  // These are the sums of the codes as long as its own, of all but Wages, and of all.
+  amount = each(7, 8, 13)
+  budget = budget_of([
+    "1-2-0,Police,{amount}",
+    "1-2-3,Health,7",
+    "1-2-4-0,Wages,5",
+    "1-2-4-1,Grant,1",
+    ",Total,13",
+    ",Grand total,13",  // It takes two to outvote a Police line that adds up without Wages.
+  ])
+  expect budget.spending == ledger([("1-2-3", 7), ("1-2-4-0", 5), ("1-2-4-1", 1)])
+}
+
+test "a line is compared with its accounts, and not with the subtotals among them" {
+  expect rows_in_question(["1-000,Police,7", "1-110,Wages,5", "1-120,Fuel,2", "1-999,Police,7"])
+    .is_empty()
+}
+
+test "a round number that adds up its range can show a line to be spending" {
+  budget = budget_of(["1-100-0,Payroll,6", "1-110-0,Wages,5", "1-110-1,Grant,1"])
+  expect budget.spending == ledger([("1-110-0", 5), ("1-110-1", 1)])
+}
+
+test "a counted line isn't guessed at again" {
+  budget = budget_of([
+    "1-100-0,Wages,5", "1-100-1,Grant,1", "1-110-1,Fuel,2", "1-120-1,Oil,3", ",Total,11",
+  ])
+  expect budget.spending.amount(code("1-100-0")) == 5
+  expect warnings_for(budget).size == 1
+}
+
+test "an amount with no code is refused if it doesn't add up in the chosen reading" {
+  rows: List<Text> = ["1-1-0,Wages,5", "1-1-1,Grant,1"]
+  expect budget_of(rows + [",Police,9"]) fails Invalid { row: some(4), .. }
+  expect budget_of(rows + [",Police,9", ",Grand total,6"]) fails Invalid { row: some(4), .. }
 }
 
 // What a town uses an object's project 000 for.
