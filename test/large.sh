@@ -27,3 +27,27 @@ echo 'Total 1,105,000.00 1,105,000.00 1,105,900.00 +900.00 0.00 +900.00 +0.1%' |
 
 "$PROGRAM" --changes changes.csv --csv 2018.csv 2027.csv > sheet
 test "$(cut -d, -f12 sheet | grep -cxF '"0.09"')" = 10000
+
+# Here half of the 10,000 accounts are lines in question, and one warning has to list them all.
+for year in 2026 2027; do
+  awk 'BEGIN {
+    print "Account,Description,Amount"
+    for (department = 1001; department <= 1500; department++) {
+      for (object = 111; object <= 201; object += 10) {
+        printf "01-%d-%d-000,Wages,100\n", department, object
+        printf "01-%d-%d-001,Grant wages,7\n", department, object
+      }
+      print ",Subtotal,1070"
+    }
+  }' > "$year.csv"
+done
+
+echo 'Year,From,To' > changes.csv
+code=0
+"$PROGRAM" --changes changes.csv 2026.csv 2027.csv > report 2> warnings || code=$?
+test "$code" = 1
+grep '^Total' report | tail -n 1 | tr -s ' ' > total
+echo 'Total 535,000.00 535,000.00 535,000.00 0.00 0.00 0.00 0.0%' | diff - total
+test "$(wc -l < warnings)" -eq 2
+rows=$(awk '/-000,/ { printf "%s%d", separator, NR; separator = ", " }' 2027.csv)
+grep -qF "2027 export, rows $rows: taken for spending" warnings
