@@ -1,7 +1,7 @@
 # Notes
 
 ## Open questions
-None.
+- Is a line in question if it differs from the accounts with as many segments, but equals all the accounts under it, longer codes included? For now it isn't, by rule 9. That also goes for a line that equals them once the longer lines in question are counted.
 
 ## Rules that must always hold
 1. Restating never changes a year's total by a cent.
@@ -10,6 +10,9 @@ None.
 4. An account with no mapping stays visible under its old code, with all its money.
 5. Every difference is exactly its reclassification plus its real change, and the reclassifications cancel out across the town.
 6. Each part of a divided account is within a cent of its exact share.
+7. An account ending in zeros keeps its money when a sibling is added, where the export's totals show that it's spending, by README.md's rule for lines in question.
+8. A line in question is never counted, or left out, without a warning.
+9. A line that equals the accounts under it stays a subtotal, unless Kind says otherwise.
 
 ## Other rules
 - A subtotal that doesn't add up doesn't stop the run. The comparison is written from the detail lines, with a warning and exit code 1.
@@ -22,6 +25,8 @@ None.
 - A subtotal covers the accounts under its code, or else the heading that it names. A "Grand total" covers everything. Any other has to equal the details above it, back to some heading, some subtotal or the top.
 - An amount that has no code, isn't worded as a total and doesn't add up is refused, since it may be spending that would be lost.
 - A subtotal with an ordinary account's code and no word "total" looks just like a detail, and needs the Kind column.
+- Lines in question are weighed by reading the export twice, once as if their Kind were detail. Totals that are only recognized by adding up have a say, and an amount with no code is refused only if it doesn't add up in the reading that's chosen.
+- A sibling with a blank amount, or one that's worded as a total and has no Kind, doesn't turn an account ending in zeros into a subtotal or put it in question.
 - A divided account's spare cents go to the parts that lost most by rounding, and to the earlier row in a tie.
 - Changes apply even for a year that has no export. Those dated in or before the earliest export's year, or after the latest's, aren't applied, and the text report says so.
 - A mapping that applies but moves no account gets a warning. Warnings head the text report, and always go to standard error too.

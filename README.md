@@ -25,13 +25,28 @@ The exit code is 0 if all is well, 1 if the comparison was written with warnings
 Each is a CSV file with a four-digit year in its name, and the columns Account, Description and Amount. Titles above those, and other columns, are ignored. A code's segments are separated by hyphens or dots. Amounts can be written as `1200`, `"$1,200.50"`, `-75` or `(75.00)`.
 
 A heading has no amount. A line with an amount is a **subtotal** if:
-- other accounts are under its code, as `01-4210-110` is under `01-4210` and `01-4210-000`
+- other accounts are under its code, as `01-4210-110` is under `01-4210` and `01-4210-000`, but see [Codes that end in zeros](#codes-that-end-in-zeros)
 - it has no code
 - it says "total" or "subtotal", and either says nothing else, names a heading above it, or has a code that's short, padded or ends in a segment of nines
 
-The other lines are **details**, and only they are spending. A subtotal that doesn't add up gets a warning.
+The other lines are **details**, and only they are spending. A subtotal that doesn't add up gets a warning, and doesn't stop the run.
 
 Some lines could be either, such as `01-4312-740 Total station`, or a `01-4200-000` that equals departments 4210 and 4220 together. These are judged by whether they add up, with a warning. To settle any line yourself, add a Kind column and write `detail`, `subtotal` or `heading` there.
+
+### Codes that end in zeros
+`01-4210-110-000` is an ordinary account in some towns, and in others the subtotal of `01-4210-110-001` and its siblings. The export's own totals decide. A line is **in question** when all of these hold:
+- Its last segment is zeros, and the one before isn't.
+- Accounts with as many segments are under it.
+- It has an amount, which differs from their sum.
+- It has no Kind, and isn't worded as a total.
+
+An export's lines in question are taken all together. If counting them makes more of its other subtotals add up than leaving them out does, they're details, and one warning lists their rows as "taken for spending". Otherwise they stay subtotals that don't add up, and each one's warning says that writing `detail` in a Kind column would count it. Either way the exit code is 1.
+
+The rule has limits, where you need the Kind column:
+- An account that happens to equal the accounts under it is taken for their subtotal, **with no warning** of its own. That includes one that equals them only with longer codes added in.
+- If no other subtotal covers the lines in question, or as many add up either way, they're left out.
+- If some of an export's lines in question are accounts and others are wrong subtotals, they're still all counted or all left out.
+- An account that ends in two segments of zeros, or is worded as a total, is a subtotal once there are accounts under it.
 
 ## The table of changes
     Year,From,To,Share,Note
@@ -55,4 +70,4 @@ Proved, for every run that gives an answer:
 - Each part of a divided account is less than a cent from its exact share.
 - A difference is its reclassification plus its real change.
 
-Only tested: reading the files, telling details from subtotals, the sum that a subtotal is checked against, sending money to the chosen mapping's new codes, the summaries, the warnings and the printing. Those tests include a comparison with a plain model on generated towns.
+Only tested: reading the files, telling details from subtotals (including the lines in question), the sum that a subtotal is checked against, sending money to the chosen mapping's new codes, the summaries, the warnings and the printing. Those tests include comparisons with plain models on generated towns.
