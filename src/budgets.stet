@@ -13,7 +13,7 @@ pub type Budget {
   pub readonly year: Year,
   pub readonly entries: List<Entry>,
   pub readonly doubtful: List<Size>,  // These are the indexes of entries whose roles were guessed.
-  pub readonly in_question: List<Size>,  // These are of the ones that may be a group or an account.
+  pub readonly in_question: List<Size>,  // These are indexes too. README.md gives the rule.
   pub readonly checks: List<Check>,
   pub readonly spending: Ledger,
 }

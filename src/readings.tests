@@ -43,6 +43,11 @@ test "a sibling with a blank amount leaves an account as it was" {
   expect budget.spending == ledger([("1-2-0", 5), ("1-2-1", 0)])
 }
 
+test "a sibling that's worded as a total leaves an account as it was" {
+  budget = budget_of(["1-2-0,Tools,5", "1-2-1,Total station,9"])
+  expect budget.spending == ledger([("1-2-0", 5), ("1-2-1", 9)])
+}
+
 test "among longer codes, a line that equals its accounts in any sense stays a subtotal" {
   // These are the sums of the codes as long as its own, of all but Wages, and of all.
   amount = each(7, 8, 13)
