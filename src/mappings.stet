@@ -45,6 +45,12 @@ pub spec fn wins(mappings: [Mapping], winner: Int, code: Code) -> Bool {
   }
 }
 
+// Some mappings cover the code, and none of them wins.
+pub spec fn is_tied(mappings: [Mapping], code: Code) -> Bool {
+  (any mapping in mappings { mapping.covers(code) })
+    and every at in 0..mappings.size { not wins(mappings, at, code) }
+}
+
 // Returns how many of the code's segments the mapping names, or none if it doesn't match.
 fn Mapping.rank(self, code: Code) -> Int? {
   claim (result is not none) == @covers(code)
@@ -66,14 +72,7 @@ pub fn choose(mappings: [Mapping], code: Code) -> Size? {
 
   claim if succeeds and result is some(at) { wins(mappings, at, code) }
 
-  // It only refuses when mappings match and none of them wins.
-  claim if fails {
-    any mapping in mappings { mapping.covers(code) }
-  }
-
-  claim if fails {
-    every at in 0..mappings.size { not wins(mappings, at, code) }
-  }
+  claim if fails tie { tie.code == code and is_tied(mappings, code) }
 
   var best: Size? = none, rival: Size? = none, best_rank = -1
   for at, mapping in mappings {
@@ -109,9 +108,27 @@ pub fn choose(mappings: [Mapping], code: Code) -> Size? {
   best
 }
 
+// `to` has the target's segments, or the old code's where the target has a wildcard, and then
+// whatever the old code has after the segments of From.
+pub spec fn Mapping.leads(self, target: Target, code: Code, to: Code) -> Bool {
+  written = target.to.segments
+  @from.segments.size <= code.segments.size
+    and written.size <= to.segments.size
+    and to.segments[written.size..] == code.segments[@from.segments.size..]
+    and every at, segment in written {
+      if segment == "*" {
+        at < code.segments.size and to.segments[at] == code.segments[at]
+      } else {
+        to.segments[at] == segment
+      }
+    }
+}
+
 // Replaces the segments that the mapping matched with the target's, and keeps any that follow. A
 // wildcard in the target keeps the segment in that position.
 pub fn Mapping.new_code(self, target: Target, code: Code) -> Code {
+  claim @leads(target, code, result)
+
   var segments = List<Text>()
   for at, segment in target.to.segments {
     segments.push(if segment == wildcard { code.segments[at] } else { segment })

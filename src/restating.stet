@@ -12,12 +12,65 @@ pub data Move { year: Year, row: Size, from: Code, to: Code, amount: Usd }
 
 pub data Restatement { spending: Ledger, moves: List<Move> }
 
-spec fn cents_moved_to(moves: [Move], code: Code) -> Int {
+pub spec fn cents_moved_to(moves: [Move], code: Code) -> Int {
   moves.sum(move => if move.to == code { move.amount.units } else { 0 })
 }
 
+// What an account holds after these moves.
+pub spec fn balance(spending: Ledger, moves: [Move], code: Code) -> Int {
+  spending.amount(code).units
+    + cents_moved_to(moves, code)
+    - moves_from(moves, code).sum(move => move.amount.units)
+}
+
+spec fn moves_from(moves: [Move], code: Code) -> [Move] { moves.filter(move => move.from == code) }
+
 spec fn is_unmapped(revision: Revision, code: Code) -> Bool {
   every mapping in revision.mappings { not mapping.covers(code) }
+}
+
+// There's a move for each of the mapping's targets, to that target's new code. Together they take
+// all of the account's cents, and each is less than a cent from its exact share.
+spec fn is_division(moves: [Move], code: Code, cents: Int, mapping: Mapping) -> Bool {
+  whole = mapping.targets.sum(target => target.share.units)
+  moves.size == mapping.targets.size
+    and moves.sum(move => move.amount.units) == cents
+    and every at, target in mapping.targets {
+      moves[at].row == target.row
+        and mapping.leads(target, code, moves[at].to)
+        and (moves[at].amount.units * whole - cents * target.share.units).abs() < whole
+    }
+}
+
+// `moves` are the right ones out of an account that holds `cents` when the revision takes effect.
+spec fn is_outflow(moves: [Move], code: Code, cents: Int, revision: Revision) -> Bool {
+  if is_unmapped(revision, code) { return moves.is_empty() }
+  (cents == 0 and moves.is_empty()) or any at, mapping in revision.mappings {
+    mappings.wins(revision.mappings, at, code) and is_division(moves, code, cents, mapping)
+  }
+}
+
+// Each account's moves in the revision's year are the right ones for what it holds by then.
+spec fn follows(moves: [Move], spending: Ledger, revision: Revision) -> Bool {
+  earlier = moves.filter(move => move.year < revision.year)
+  that_year = moves.filter(move => move.year == revision.year)
+  every code: Code {
+    is_outflow(moves_from(that_year, code), code, balance(spending, earlier, code), revision)
+  }
+}
+
+// These are the moves that the revisions after `year`, up to `current`, call for, and no others.
+pub spec fn is_history(
+  moves: [Move],
+  spending: Ledger,
+  year: Year,
+  current: Year,
+  revisions: [Revision],
+) -> Bool {
+  due = revisions.filter(revision => year < revision.year <= current)
+  (every revision in due { follows(moves, spending, revision) }) and every move in moves {
+    any revision in due { move.year == revision.year }
+  }
 }
 
 // A year's export already uses the codes that took effect in that year.
@@ -45,10 +98,40 @@ pub fn restate(spending: Ledger, year: Year, current: Year, revisions: [Revision
     }
   }
 
+  // Money moves as the winning mappings say, and an account changes by just what's moved.
+  claim if succeeds { is_history(result.moves, spending, year, current, revisions) }
+  claim if succeeds {
+    every code: Code {
+      result.spending.amount(code).units == balance(spending, result.moves, code)
+    }
+  }
+
+  // Nothing but a tie stops it.
+  claim if fails tie {
+    any revision in revisions {
+      year < revision.year <= current and mappings.is_tied(revision.mappings, tie.code)
+    }
+  }
+
   var restated = Restatement { spending, moves: [] }
-  for revision in revisions {
+  for at, revision in revisions {
+    invariant every code: Code {
+      restated.spending.amount(code).units == balance(spending, restated.moves, code)
+    }
+
+    invariant is_history(restated.moves, spending, year, current, revisions[..at])
+
     if not applies(revision, year, current) { continue }
+    prove every earlier in revisions[..at] { earlier.year < revision.year }
+    prove every move in restated.moves { move.year < revision.year }
     step = carry(restated.spending, revision)
+    proof one_more_year(restated.moves, step.moves, spending, revision)
+    prove every earlier in revisions[..at] {
+      if year < earlier.year <= current { follows(restated.moves + step.moves, spending, earlier) }
+    } by {
+      later_moves(restated.moves, step.moves, spending, earlier)
+    }
+
     restated.spending = step.spending
     restated.moves += step.moves
   }
@@ -69,8 +152,39 @@ fn carry(spending: Ledger, revision: Revision) -> Restatement {
     }
   }
 
+  // A mapped account's money leaves its old code, for the new codes of the mapping that wins.
+  claim if succeeds {
+    every code: Code {
+      is_outflow(moves_from(result.moves, code), code, spending.amount(code).units, revision)
+    }
+  }
+
+  claim if succeeds {
+    every code: Code {
+      result.spending.amount(code).units
+        == cents_moved_to(result.moves, code)
+          + if is_unmapped(revision, code) { spending.amount(code).units } else { 0 }
+    }
+  }
+
+  claim if succeeds {
+    every move in result.moves { move.year == revision.year }
+  }
+
+  claim if fails tie {
+    spending.has(tie.code) and mappings.is_tied(revision.mappings, tie.code)
+  }
+
   var carried = Ledger {}, moves = List<Move>()
   for code, amount in spending.amounts {
+    invariant every done: Code {
+      if spending.has(done) and not _rest.has(done) {
+        is_outflow(moves_from(moves, done), done, spending.amount(done).units, revision)
+      } else {
+        moves_from(moves, done).is_empty()
+      }
+    }
+
     invariant every done: Code {
       if spending.has(done) and not _rest.has(done) and is_unmapped(revision, done) {
         carried.has(done) and carried.amount(done) == spending.amount(done)
@@ -103,14 +217,8 @@ fn deliver(edit ledger: Ledger, moves: [Move]) {
 }
 
 fn divide(code: Code, amount: Usd, mapping: Mapping, year: Year) -> List<Move> {
-  claim result.size == mapping.targets.size
-  claim result.sum(move => move.amount.units) == amount.units
-
-  // Each part is less than a cent from its exact share.
-  spec whole = mapping.targets.sum(target => target.share.units)
-  claim every at, target in mapping.targets {
-    (result[at].amount.units * whole - amount.units * target.share.units).abs() < whole
-  }
+  claim is_division(result, code, amount.units, mapping)
+  claim every move in result { move.from == code and move.year == year }
 
   parts = decimal.split_by_weights(amount.units, mapping.targets.map(target => target.share.units))
     else panic("a mapping has a target, and every share is positive")
@@ -121,4 +229,30 @@ fn divide(code: Code, amount: Usd, mapping: Mapping, year: Year) -> List<Move> {
   }
 
   moves
+}
+
+// A year's moves can be told from the earlier ones by their year.
+proof fn one_more_year(before: [Move], added: [Move], spending: Ledger, revision: Revision) {
+  require every move in before { move.year < revision.year }
+  require every move in added { move.year == revision.year }
+  require every code: Code {
+    is_outflow(moves_from(added, code), code, balance(spending, before, code), revision)
+  }
+
+  claim follows(before + added, spending, revision)
+
+  prove (before + added).filter(move => move.year < revision.year) == before
+  prove (before + added).filter(move => move.year == revision.year) == added
+}
+
+// Later moves don't disturb what's known of an earlier year.
+proof fn later_moves(before: [Move], added: [Move], spending: Ledger, revision: Revision) {
+  require follows(before, spending, revision)
+  require every move in added { move.year > revision.year }
+  claim follows(before + added, spending, revision)
+
+  prove (before + added).filter(move => move.year < revision.year)
+    == before.filter(move => move.year < revision.year)
+  prove (before + added).filter(move => move.year == revision.year)
+    == before.filter(move => move.year == revision.year)
 }
