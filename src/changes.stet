@@ -6,10 +6,17 @@ import ./sheets { Invalid, Row }
 // The mappings that took effect together. `year` is the first whose export uses the new codes.
 pub data Revision { year: Year, mappings: List<Mapping> }
 
+// Each year has one revision at most, and the earliest comes first.
+pub spec fn is_in_order(revisions: [Revision]) -> Bool {
+  every at in 1..revisions.size { revisions[at - 1].year < revisions[at].year }
+}
+
 data Columns { year: Size?, from: Size?, to: Size?, share: Size? }
 
 // Returns the revisions from the earliest to the latest.
 pub fn parse(bytes: [u8]) -> List<Revision> {
+  claim if succeeds { is_in_order(result) }
+
   rows = sheets.rows(bytes)
   header_at = rows.find_where(
     row => row.has_title(["Year"]) and row.has_title(["From"]) and row.has_title(["To"])
@@ -42,6 +49,9 @@ pub fn parse(bytes: [u8]) -> List<Revision> {
 
   var revisions = List<Revision>()
   for year, by_source in by_year {
+    invariant revisions.all_distinct(revision => revision.year)
+    invariant every done in revisions { not _rest.has(done.year) }
+
     var revision = Revision { year, mappings: [] }
     for from, targets in by_source { revision.mappings.push(whole_mapping(from, targets)) }
     revisions.push(revision)

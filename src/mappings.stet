@@ -9,10 +9,13 @@ pub data Pattern { segments: List<Text> }
 pub type Percent = Decimal(4)
 pub type Share = Percent where 0 < it <= 100
 
+pub const whole_share: Share = 100
+
 pub data Target { to: Pattern, share: Share, row: Size }
 
 // A mapping with several targets divides an account. `row` is its first in the table of changes.
-pub data Mapping { from: Pattern, targets: List<Target>, row: Size } where targets.size > 0
+pub data Mapping { from: Pattern, targets: List<Target>, row: Size }
+  where targets.size > 0 and targets.sum(target => target.share.units) == whole_share.units
 
 // Two mappings match an account equally well, and no other matches it better.
 pub data Tie { code: Code, first_row: Size, second_row: Size }

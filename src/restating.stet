@@ -32,7 +32,7 @@ spec fn is_unmapped(revision: Revision, code: Code) -> Bool {
 // There's a move for each of the mapping's targets, to that target's new code. Together they take
 // all of the account's cents, and each is less than a cent from its exact share.
 spec fn is_division(moves: [Move], code: Code, cents: Int, mapping: Mapping) -> Bool {
-  whole = mapping.targets.sum(target => target.share.units)
+  whole = mappings.whole_share.units
   moves.size == mapping.targets.size
     and moves.sum(move => move.amount.units) == cents
     and every at, target in mapping.targets {
