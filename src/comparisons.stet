@@ -23,6 +23,12 @@ claim every figures: Figures {
 // An account, or a group of them.
 pub data Item { code: Code, figures: Figures }
 
+spec fn has_one_row_each(items: [Item]) -> Bool { items.all_distinct(item => item.code) }
+
+spec fn has_row(items: [Item], code: Code) -> Bool {
+  any item in items { item.code == code }
+}
+
 pub type Comparison {
   pub readonly year: Year,
   pub readonly accounts: List<Item>,  // These are sorted by code.
@@ -31,8 +37,35 @@ pub type Comparison {
   // Across the town, reclassifications cancel out.
   claim @accounts.sum(item => item.figures.restated.units)
     == @accounts.sum(item => item.figures.reported.units)
+  claim has_one_row_each(@accounts)
+
+// The moves are those that the revisions call for, each row has its own account's figures, and no
+// account that's in either export or that holds restated money lacks a row.
+pub spec fn Comparison.is_of(
+  self,
+  earlier: Budget,
+  current: Budget,
+  revisions: [Revision],
+) -> Bool {
+  @year == earlier.year
+    and restating.is_history(@moves, earlier.spending, earlier.year, current.year, revisions)
+    and (every account in @accounts {
+      account.figures.reported == earlier.spending.amount(account.code)
+        and account.figures.restated.units
+          == restating.balance(earlier.spending, @moves, account.code)
+        and account.figures.current == current.spending.amount(account.code)
+    })
+    and every code: Code {
+      if earlier.spending.has(code)
+          or current.spending.has(code)
+          or restating.balance(earlier.spending, @moves, code) != 0 {
+        has_row(@accounts, code)
+      }
+    }
+}
 
 pub fn compare(earlier: Budget, current: Budget, revisions: [Revision]) -> Comparison {
+  claim if succeeds { result.is_of(earlier, current, revisions) }
   claim if succeeds {
     result.accounts.sum(item => item.figures.restated.units) == earlier.spending.total_cents()
       and result.accounts.sum(item => item.figures.current.units) == current.spending.total_cents()
@@ -47,21 +80,69 @@ fn side_by_side(reported: Ledger, restated: Ledger, current: Ledger) -> Map<Code
   claim result.values().sum(figures => figures.reported.units) == reported.total_cents()
   claim result.values().sum(figures => figures.restated.units) == restated.total_cents()
   claim result.values().sum(figures => figures.current.units) == current.total_cents()
+  claim every code: Code {
+    result.has(code) == (reported.has(code) or restated.has(code) or current.has(code))
+  }
+
+  claim every code: Code {
+    figures_in(result, code) == Figures {
+      reported: reported.amount(code),
+      restated: restated.amount(code),
+      current: current.amount(code),
+    }
+  }
 
   var by_code = Map<Code, Figures>()
   for code, amount in reported.amounts {
+    invariant every other: Code {
+      figures_in(by_code, other)
+        == Figures { reported: if _rest.has(other) { 0 } else { reported.amount(other) } }
+    }
+
     by_code.get_or_insert(code, Figures {}).reported += amount
   }
 
   for code, amount in restated.amounts {
+    invariant every other: Code {
+      figures_in(by_code, other) == Figures {
+        reported: reported.amount(other),
+        restated: if _rest.has(other) { 0 } else { restated.amount(other) },
+      }
+    }
+
     by_code.get_or_insert(code, Figures {}).restated += amount
   }
 
-  for code, amount in current.amounts { by_code.get_or_insert(code, Figures {}).current += amount }
+  for code, amount in current.amounts {
+    invariant every other: Code {
+      figures_in(by_code, other) == Figures {
+        reported: reported.amount(other),
+        restated: restated.amount(other),
+        current: if _rest.has(other) { 0 } else { current.amount(other) },
+      }
+    }
+
+    by_code.get_or_insert(code, Figures {}).current += amount
+  }
+
   by_code
 }
 
+spec fn figures_in(by_code: Map<Code, Figures>, code: Code) -> Figures {
+  by_code.get(code) else Figures {}
+}
+
 fn sorted_items(by_code: Map<Code, Figures>) -> List<Item> {
+  claim has_one_row_each(result)
+  claim every item in result { by_code.get(item.code) == item.figures }
+  claim every code, _ in by_code { has_row(result, code) }
+  claim result.sum(item => item.figures.reported.units)
+    == by_code.values().sum(figures => figures.reported.units)
+  claim result.sum(item => item.figures.restated.units)
+    == by_code.values().sum(figures => figures.restated.units)
+  claim result.sum(item => item.figures.current.units)
+    == by_code.values().sum(figures => figures.current.units)
+
   by_code.entry_list()
     .map(entry => Item { code: entry.key, figures: entry.value })
     .sorted_by(item => item.code)
