@@ -148,10 +148,47 @@ fn sorted_items(by_code: Map<Code, Figures>) -> List<Item> {
     .sorted_by(item => item.code)
 }
 
+spec fn Figures.adds_up(self, items: [Item]) -> Bool {
+  @reported.units == items.sum(item => item.figures.reported.units)
+    and @restated.units == items.sum(item => item.figures.restated.units)
+    and @current.units == items.sum(item => item.figures.current.units)
+}
+
+spec fn Item.is_in(self, group: Code, level: Int) -> Bool {
+  group.segments == @code.segments[..max(0, min(level, @code.segments.size))]
+}
+
 // Adds up the accounts that share their first `level` segments.
 pub fn Comparison.groups(self, level: Level) -> List<Item> {
+  claim has_one_row_each(result)
+  claim every account in @accounts {
+    any group in result { account.is_in(group.code, level) }
+  }
+
+  claim every group in result {
+    group.figures.adds_up(@accounts.filter(account => account.is_in(group.code, level)))
+  }
+
   var by_code = Map<Code, Figures>()
-  for account in @accounts {
+  for at, account in @accounts {
+    invariant every group: Code {
+      figures_in(by_code, group).adds_up(@accounts[..at].filter(done => done.is_in(group, level)))
+    }
+
+    invariant every done in @accounts[..at] {
+      any group, _ in by_code { done.is_in(group, level) }
+    }
+
+    prove every group: Code {
+      account.is_in(group, level) == (group == account.code.prefix(level))
+    }
+
+    prove every group: Code {
+      @accounts[..at + 1].filter(done => done.is_in(group, level))
+        == @accounts[..at].filter(done => done.is_in(group, level))
+          + if account.is_in(group, level) { [account] } else { [] }
+    }
+
     by_code.get_or_insert(account.code.prefix(level), Figures {}).add(account.figures)
   }
 
@@ -159,12 +196,18 @@ pub fn Comparison.groups(self, level: Level) -> List<Item> {
 }
 
 pub fn total(items: [Item]) -> Figures {
+  claim result.adds_up(items)
+
   var sum = Figures {}
   for item in items { sum.add(item.figures) }
   sum
 }
 
 fn Figures.add(edit self, other: Figures) {
+  claim @reported.units == old @reported.units + other.reported.units
+  claim @restated.units == old @restated.units + other.restated.units
+  claim @current.units == old @current.units + other.current.units
+
   @reported += other.reported
   @restated += other.restated
   @current += other.current

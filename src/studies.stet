@@ -12,6 +12,12 @@ pub type Study {
   pub readonly level: Level,
   labels: Map<Year, Labels>,
 }
+  // The latest year is the current one, and each of the others is compared with it.
+  claim @budgets.size == @comparisons.size + 1
+  claim every budget in @budgets { budget.year <= @budgets[@comparisons.size].year }
+  claim every at, comparison in @comparisons {
+    comparison.is_of(@budgets[at], @budgets[@comparisons.size], @revisions)
+  }
 
 pub fn Study.new(
   take budgets: List<Budget>,
@@ -19,6 +25,10 @@ pub fn Study.new(
   level: Level?,
 ) -> Study {
   require budgets.size >= 2
+
+  claim if succeeds {
+    is_permutation(result.budgets, old budgets) and result.revisions == old revisions
+  }
 
   budgets.sort_by(budget => budget.year)
   current = budgets[budgets.size - 1]
