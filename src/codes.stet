@@ -29,8 +29,19 @@ pub fn Code.text(self) -> Text { @segments.join("-") }
 // Returns at most the first `count` segments.
 pub fn Code.prefix(self, count: Int) -> Code { Code { segments: @segments.first_items(count) } }
 
+// How many segments come before the zeros and Xs that end the code.
+pub spec fn Code.stem_size(self) -> Int {
+  claim 0 <= result <= @segments.size
+
+  1
+    + (@segments.find_last_where(segment => segment.bytes.any(byte => byte != '0' and byte != 'X'))
+      else -1)
+}
+
 // Drops the segments that only pad a group's code to full length: 01-4210-000 becomes 01-4210.
 pub fn Code.stem(self) -> Code {
+  claim result.segments == @segments[..@stem_size()]
+
   last = @segments.find_last_where(segment => not is_padding(segment))
   @prefix(if last is some(at) { at + 1 } else { 0 })
 }
@@ -44,22 +55,114 @@ pub fn Code.ends_in_one_zero_segment(self) -> Bool {
 
 fn is_zeros(segment: Str) -> Bool { segment.bytes.all(byte => byte == '0') }
 
+// The code begins with the group's, and the group's doesn't reach into the code's padding.
+pub spec fn Code.is_under(self, group: Code) -> Bool {
+  group.segments.is_prefix_of(@segments) and group.segments.size <= @stem_size()
+}
+
 // Returns the stems of the groups that this code is in, starting with the whole town's empty one.
 pub fn Code.parents(self) -> List<Code> {
-  List.filled_by(@stem().segments.size, count => @prefix(count))
+  claim result.all_distinct(group => group)
+  claim every group: Code {
+    result.has(group) == (@is_under(group) and group.segments.size < @stem_size())
+  }
+
+  parents = List.filled_by(@stem().segments.size, count => @prefix(count))
+  prove every group: Code {
+    if @is_under(group) and group.segments.size < @stem_size() {
+      parents[group.segments.size] == group
+    }
+  }
+
+  parents
+}
+
+// `round` has the first `kept` bytes of the segment, and then zeros. The first byte that it drops
+// isn't a zero.
+spec fn rounds_to(segment: [u8], kept: Int, round: [u8]) -> Bool {
+  1 <= kept < segment.size
+    and segment[kept] != '0'
+    and round.size == segment.size
+    and every at, byte in round {
+      byte == if at < kept { segment[at] } else { '0' }
+    }
+}
+
+// The range's code is the start of this one, with its last segment rounded down.
+pub spec fn Code.is_in_range(self, range: Code) -> Bool {
+  last = range.segments.size - 1
+  0 <= last < @segments.size
+    and range.segments[..last] == @segments[..last]
+    and any kept in 1..@segments[last].size {
+      rounds_to(@segments[last], kept, range.segments[last])
+    }
 }
 
 // Returns the stems of the round numbers that could stand for a range with this code in it. For
 // 1-4210-110 they're 1-4000, 1-4200 and 1-4210-100.
 pub fn Code.ranges(self) -> List<Code> {
+  claim result.all_distinct(range => range)
+  claim every range: Code { result.has(range) == @is_in_range(range) }
+
   var ranges = List<Code>()
   for at, segment in @segments {
-    for kept in 1..segment.size {
-      if segment[kept] == '0' { continue }
-      round = segment.first_bytes(kept).pad_end(segment.size, '0')
-      ranges.push(Code { segments: @prefix(at).segments + [round] })
+    invariant ranges.all_distinct(range => range)
+    invariant every range: Code {
+      ranges.has(range) == (@is_in_range(range) and range.segments.size <= at)
     }
+
+    rounds = round_numbers(segment)
+    added = rounds.map(round => Code { segments: @prefix(at).segments + [round] })
+    prove every i, range in added {
+      range.segments.size == at + 1
+        and range.segments[at] == rounds[i]
+        and range.segments[..at] == @segments[..at]
+    }
+
+    prove every range: Code {
+      if range.segments.size == at + 1 and range.segments[..at] == @segments[..at] {
+        every i, round in rounds {
+          if round == range.segments[at] { added[i] == range }
+        }
+      }
+    }
+
+    prove every range: Code {
+      added.has(range) == (@is_in_range(range) and range.segments.size == at + 1)
+    }
+
+    ranges += added
   }
 
   ranges
+}
+
+fn round_numbers(segment: Str) -> List<Text> {
+  claim result.all_distinct(round => round)
+  claim every round: Text {
+    result.has(round) == any kept in 1..segment.size { rounds_to(segment, kept, round) }
+  }
+
+  var rounds = List<Text>()
+  for kept in 1..segment.size {
+    invariant rounds.all_distinct(round => round)
+    invariant every round: Text {
+      rounds.has(round) == any done in 1..kept { rounds_to(segment, done, round) }
+    }
+
+    if segment[kept] == '0' { continue }
+    round = segment[..kept] + "0".repeat(segment.size - kept)
+    prove rounds_to(segment, kept, round)
+    prove every other: Text {
+      if rounds_to(segment, kept, other) { other == round }
+    }
+
+    prove every done in 1..kept { not rounds_to(segment, done, round) } by {
+      prove round[done] == segment[done]
+    }
+
+    rounds.push(round)
+  }
+
+  rounds
 }
