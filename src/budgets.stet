@@ -2,7 +2,7 @@
 import ./codes { Code }
 import ./exports { Line }
 import ./ledgers { Ledger }
-import ./outline { Entry }
+import ./outline { Entry, spent_cents }
 import ./readings { Reading }
 import ./sheets { Invalid }
 import ./subtotals { Check }
@@ -17,12 +17,17 @@ pub type Budget {
   pub readonly checks: List<Check>,
   pub readonly spending: Ledger,
 }
-  // Spending is the detail lines, each counted once, and nothing else.
-  claim @spending.total_cents() == @entries.sum(entry => spent_cents(entry))
-  claim @checks.size == @entries.count(entry => entry.role is :subtotal(_, _))
+  // Spending is the detail lines, each counted once under its own code, and nothing else.
+  claim @spending.total_cents() == spent_cents(@entries)
+  claim is_spending_of(@spending, @entries)
+  claim subtotals.are_checked(@entries, @checks)
 
-spec fn spent_cents(entry: Entry) -> Int {
-  if entry.role is :detail(_, amount) { amount.units } else { 0 }
+spec fn is_spending_of(spending: Ledger, entries: [Entry]) -> Bool {
+  every account: Code {
+    spending.amount(account).units == entries.sum(entry => spent_cents_on(entry, account))
+      and spending.has(account)
+        == any entry in entries { entry.role is :detail(code, _) and code == account }
+  }
 }
 
 spec fn spent_cents_on(entry: Entry, account: Code) -> Int {
@@ -48,10 +53,8 @@ pub fn Budget.new(year: Year, lines: [Line]) -> Budget {
 }
 
 fn spending_of(entries: [Entry]) -> Ledger {
-  claim result.total_cents() == entries.sum(entry => spent_cents(entry))
-  claim every code: Code {
-    result.amount(code).units == entries.sum(entry => spent_cents_on(entry, code))
-  }
+  claim result.total_cents() == spent_cents(entries)
+  claim is_spending_of(result, entries)
 
   var spending = Ledger {}
   for entry in entries {

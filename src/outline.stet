@@ -16,6 +16,10 @@ pub type Scope =
   | since(heading: Size)  // those after the heading with this index
   | above                 // those above it, back to the start of some section
 
+pub spec fn spent_cents(entries: [Entry]) -> Int {
+  entries.sum(entry => if entry.role is :detail(_, amount) { amount.units } else { 0 })
+}
+
 // What the export as a whole shows about its chart of accounts.
 data Chart { groups: Set<Code>, depth: Size }
 

@@ -1,44 +1,133 @@
 // Checks an export's subtotals against its detail lines.
 import ./codes { Code }
+import ./ledgers { Ledger }
 import ./money { Usd }
-import ./outline { Entry, Role }
+import ./outline { Entry, Role, Scope, spent_cents }
 
 pub data Check { row: Size, stated: Usd, actual: Usd }
 
 pub fn Check.adds_up(self) -> Bool { @stated == @actual }
 
-pub fn check(entries: [Entry]) -> List<Check> {
-  // No subtotal goes unchecked.
-  claim result.size == entries.count(entry => entry.role is :subtotal(_, _))
+pub spec fn cents_under(entries: [Entry], group: Code) -> Int {
+  entries.sum(entry => if entry.role is :detail(code, amount) and code.is_under(group) {
+    amount.units
+  } else {
+    0
+  })
+}
 
-  by_group = totals_by(entries, code => code.parents() + [code.stem()])
-  by_range = totals_by(entries, code => code.ranges())
+spec fn cents_in_range(entries: [Entry], range: Code) -> Int {
+  entries.sum(entry => if entry.role is :detail(code, amount) and code.is_in_range(range) {
+    amount.units
+  } else {
+    0
+  })
+}
+
+spec fn starts_section(entries: [Entry], at: Int) -> Bool {
+  at == 0
+    or (0 < at < entries.size
+      and (entries[at].role is :heading
+        or (entries[at].role is :detail(_, _) and entries[at - 1].role is :subtotal(_, _))))
+}
+
+// The details come to this, from the start of some section to the end of these entries.
+spec fn is_section_total(entries: [Entry], cents: Int) -> Bool {
+  any start in 0..=entries.size {
+    starts_section(entries, start) and spent_cents(entries) - spent_cents(entries[..start]) == cents
+  }
+}
+
+// This is the check of the subtotal at this index, against the details in its scope.
+pub spec fn Check.is_of(self, entries: [Entry], at: Int) -> Bool {
+  if not (0 <= at < entries.size) { return false }
+  :subtotal(scope, stated) = entries[at].role else return false
+  actual = @actual.units
+  @row == entries[at].line.row and @stated == stated and match scope {
+    :under(stem) => actual == cents_under(entries, stem)
+    :range(stem) => actual == cents_in_range(entries, stem)
+    :since(heading) => heading <= at and actual == spent_cents(entries[heading..at])
+    :above => is_section_total(entries[..at], actual)
+      and (@actual == stated or not is_section_total(entries[..at], stated.units))
+  }
+}
+
+// Every subtotal has its check, and there are no others.
+pub spec fn are_checked(entries: [Entry], checks: [Check]) -> Bool {
+  checks.size == entries.count(entry => entry.role is :subtotal(_, _))
+    and (every at, entry in entries {
+      if entry.role is :subtotal(_, _) {
+        any check in checks { check.is_of(entries, at) }
+      }
+    })
+    and every check in checks {
+      any at in 0..entries.size { check.is_of(entries, at) }
+    }
+}
+
+pub fn check(entries: [Entry]) -> List<Check> {
+  claim are_checked(entries, result)
+
+  by_group = group_totals(entries)
+  by_range = range_totals(entries)
   var checks = List<Check>(), sections = Sections.new(), totals_before = List<Usd>()
-  for entry in entries {
+  for at, entry in entries {
+    invariant sections.has_followed(entries[..at])
+    invariant totals_before.size == at
+      and every i, total in totals_before { total.units == spent_cents(entries[..i]) }
+    invariant checks.size == entries[..at].count(done => done.role is :subtotal(_, _))
+    invariant every i in 0..at {
+      if entries[i].role is :subtotal(_, _) {
+        any check in checks { check.is_of(entries, i) }
+      }
+    }
+
+    invariant every check in checks {
+      any i in 0..at { check.is_of(entries, i) }
+    }
+
     totals_before.push(sections.total)
     if entry.role is :subtotal(scope, stated) {
       actual = match scope {
-        :under(stem) => by_group.get(stem) else 0
-        :range(stem) => by_range.get(stem) else 0
+        :under(stem) => by_group.amount(stem)
+        :range(stem) => by_range.amount(stem)
         :since(heading) => sections.total - totals_before[heading]
         :above => if sections.add_up_to(stated) { stated } else { sections.latest_total() }
       }
 
+      prove Check { row: entry.line.row, stated, actual }.is_of(entries, at)
       checks.push(Check { row: entry.line.row, stated, actual })
     }
 
+    spec before = sections
     sections.advance(entry.role)
+    proof one_more_entry(before, sections, entries[..at], entry)
+    prove entries[..at + 1] == entries[..at] + [entry]
   }
 
   checks
 }
 
-// A group that has no details is left out.
-fn totals_by(entries: [Entry], groups_of: fn(Code) -> List<Code>) -> Map<Code, Usd> {
-  var totals = Map<Code, Usd>()
+fn group_totals(entries: [Entry]) -> Ledger {
+  claim every group: Code { result.amount(group).units == cents_under(entries, group) }
+
+  var totals = Ledger {}
   for entry in entries {
     :detail(code, amount) = entry.role else continue
-    for group in groups_of(code) { totals.get_or_insert(group, 0) += amount }
+    groups = code.parents() + [code.stem()]
+    prove every group: Code { groups.has(group) == code.is_under(group) }
+    totals.add_to_each(groups, amount)
+  }
+
+  totals
+}
+
+fn range_totals(entries: [Entry]) -> Ledger {
+  claim every range: Code { result.amount(range).units == cents_in_range(entries, range) }
+
+  var totals = Ledger {}
+  for entry in entries {
+    if entry.role is :detail(code, amount) { totals.add_to_each(code.ranges(), amount) }
   }
 
   totals
@@ -48,11 +137,53 @@ fn totals_by(entries: [Entry], groups_of: fn(Code) -> List<Code>) -> Map<Code, U
 // detail after a subtotal. Each start is kept as the total of the details before it.
 pub type Sections { total: Usd, starts: Set<Usd>, latest_start: Usd, is_after_subtotal: Bool }
 
+spec fn Sections.has_followed(self, entries: [Entry]) -> Bool {
+  @total.units == spent_cents(entries)
+    and @is_after_subtotal
+      == (entries.size > 0 and entries[entries.size - 1].role is :subtotal(_, _))
+    and @starts.has(@latest_start)
+    and (every total in @starts {
+      any start in 0..=entries.size {
+        starts_section(entries, start) and spent_cents(entries[..start]) == total.units
+      }
+    })
+    and every start in 0..=entries.size {
+      if starts_section(entries, start) {
+        any total in @starts { total.units == spent_cents(entries[..start]) }
+      }
+    }
+}
+
+spec fn Sections.is_step(self, next: Sections, role: Role) -> Bool {
+  is_start = role is :heading or (role is :detail(_, _) and @is_after_subtotal)
+  next.total.units == @total.units + (if role is :detail(_, amount) { amount.units } else { 0 })
+    and next.is_after_subtotal == (role is :subtotal(_, _))
+    and next.latest_start == (if is_start { @total } else { @latest_start })
+    and every total: Usd {
+      next.starts.has(total) == (@starts.has(total) or (is_start and total == @total))
+    }
+}
+
+proof fn one_more_entry(before: Sections, after: Sections, entries: [Entry], entry: Entry) {
+  require before.has_followed(entries), before.is_step(after, entry.role)
+  claim after.has_followed(entries + [entry])
+
+  spec all = entries + [entry]
+  prove every start in 0..=entries.size { all[..start] == entries[..start] }
+  prove every start in 0..entries.size {
+    starts_section(all, start) == starts_section(entries, start)
+  }
+
+  prove entries[..entries.size] == entries
+}
+
 pub fn Sections.new() -> Sections {
   Sections { total: 0, starts: Set.of([Usd(0)]), latest_start: 0, is_after_subtotal: false }
 }
 
 pub fn Sections.advance(edit self, role: Role) {
+  claim (old self).is_step(self, role)
+
   match role {
     :heading => @start_section()
     :detail(_, amount) => {
