@@ -35,6 +35,11 @@ spec fn spent_cents_on(entry: Entry, account: Code) -> Int {
 }
 
 pub fn Budget.new(year: Year, lines: [Line]) -> Budget {
+  // No line is dropped, and each keeps its code, its amount and its stated Kind.
+  claim if succeeds {
+    result.year == year and outline.are_read_from(result.entries, lines)
+  }
+
   (reading, in_question) = readings.choose(lines)
   Reading { entries, guesses, checks } = take reading
   if guesses.unexplained.first() is some(at) {

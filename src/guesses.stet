@@ -11,7 +11,25 @@ pub data Guesses {
   unexplained: List<Size> = [],  // These have no code and don't add up, so they may be spending.
 }
 
+// A guess can only turn a line with no Kind into a subtotal of the same amount. It's always
+// reported, and never overrules a subtotal that covers the accounts under a code.
+pub spec fn are_settled(before: [Entry], after: [Entry], doubtful: [Size]) -> Bool {
+  after.size == before.size and every at, entry in after {
+    entry.line == before[at].line
+      and (entry.role == before[at].role
+        or (doubtful.has(at)
+          and entry.line.stated_kind is none
+          and entry.role is :subtotal(_, _)
+          and entry.role.fits(entry.line)
+          and before[at].role is not :subtotal(:under(_), _)))
+  }
+}
+
 pub fn settle(edit entries: List<Entry>) -> Guesses {
+  proved require every entry in entries { entry.role.fits(entry.line) }
+
+  claim are_settled(old entries, entries, result.doubtful)
+
   var guesses = settle_by_section(edit entries)
   guesses.doubtful += settle_by_range(edit entries)
   guesses.doubtful.sort()
@@ -20,9 +38,13 @@ pub fn settle(edit entries: List<Entry>) -> Guesses {
 }
 
 fn settle_by_section(edit entries: List<Entry>) -> Guesses {
+  claim are_settled(old entries, entries, result.doubtful)
+
   is_segmented = entries.any(entry => entry.role is :detail(code, _) and code.segments.size > 1)
   var guesses = Guesses {}, sections = Sections.new()
   for at in 0..entries.size {
+    invariant are_settled(old entries, entries, guesses.doubtful)
+
     edit entry = entries[at]
     if entry.line.stated_kind is none
         and entry.line.amount is some(amount)
@@ -57,8 +79,16 @@ data Range { total: Usd = 0, lines: Int = 0 }
 
 // Finds lines such as 01-4200-000 Public safety, which adds up departments 4210 and 4220.
 fn settle_by_range(edit entries: List<Entry>) -> List<Size> {
+  proved require every entry in entries { entry.role.fits(entry.line) }
+
+  claim are_settled(old entries, entries, result)
+
   var details = List<(Code, Usd, Size)>()
   for at, entry in entries {
+    invariant every detail in details {
+      detail.2 < entries.size and entries[detail.2].role == :detail(detail.0, detail.1)
+    }
+
     if entry.role is :detail(code, amount) and amount != 0 { details.push((code, amount, at)) }
   }
 
@@ -66,6 +96,8 @@ fn settle_by_range(edit entries: List<Entry>) -> List<Size> {
   details.sort_by(detail => detail.0)
   var doubtful = List<Size>(), ranges = Map<Code, Range>()
   for (code, amount, at) in reverse details {
+    invariant are_settled(old entries, entries, doubtful)
+
     members = ranges.get(code.stem()) else Range {}
     adds_up = members.total == amount
     looks_like_group = code.stem() != code and members.lines > 0

@@ -16,6 +16,26 @@ pub type Scope =
   | since(heading: Size)  // those after the heading with this index
   | above                 // those above it, back to the start of some section
 
+// The role has the line's own code and amount, and is the Kind that the line states, if any. Only
+// Kind can make a heading of a line with an amount, so any other is spending or is checked.
+pub spec fn Role.fits(self, line: Line) -> Bool {
+  kind = line.stated_kind
+  match self {
+    :heading => kind == :heading or (kind is none and line.amount is none)
+    :detail(code, amount) =>
+      (kind is none or kind == :detail) and line.code == code and amount == (line.amount else 0)
+    :subtotal(_, amount) => (kind is none or kind == :subtotal) and amount == (line.amount else 0)
+  }
+}
+
+// There's an entry for each line, in order. Its copy of the line may have gained a Kind.
+pub spec fn are_read_from(entries: [Entry], lines: [Line]) -> Bool {
+  entries.size == lines.size and every at, entry in entries {
+    entry.line == Line { ..lines[at], stated_kind: entry.line.stated_kind }
+      and entry.role.fits(lines[at])
+  }
+}
+
 pub spec fn spent_cents(entries: [Entry]) -> Int {
   entries.sum(entry => if entry.role is :detail(_, amount) { amount.units } else { 0 })
 }
@@ -24,6 +44,11 @@ pub spec fn spent_cents(entries: [Entry]) -> Int {
 data Chart { groups: Set<Code>, depth: Size }
 
 pub fn classify(lines: [Line]) -> List<Entry> {
+  claim if succeeds {
+    result.size == lines.size
+      and every at, entry in result { entry.line == lines[at] and entry.role.fits(entry.line) }
+  }
+
   chart = chart_of(lines)
   var entries = List<Entry>(), headings = Map<Text, Scope>()
   for at, line in lines {
@@ -66,6 +91,8 @@ fn Chart.is_complete(self, code: Code) -> Bool { code.stem().segments.size >= @d
 
 // `section` is the scope of the latest heading that has the same subject as the line.
 fn role_of(line: Line, chart: Chart, section: Scope?) -> Role {
+  claim if succeeds { result.fits(line) }
+
   match line.stated_kind else kind_of(line, chart, section is not none) {
     :heading => :heading
     :detail => {

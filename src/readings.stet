@@ -15,18 +15,37 @@ pub data Reading { entries: List<Entry>, guesses: Guesses, checks: List<Check> }
 
 // Returns the reading that the export's totals favor, and the indexes of its lines in question.
 pub fn choose(lines: [Line]) -> (Reading, List<Size>) {
+  claim if succeeds { outline.are_read_from(result.0.entries, lines) }
+  claim if succeeds { subtotals.are_checked(result.0.entries, result.0.checks) }
+
   leaving_out = Reading(lines)
   in_question = leaving_out.lines_in_question()
   if in_question.is_empty() { return (leaving_out, in_question) }
 
   // The whole export is read again, since other lines are judged by whether they add up.
   var marked = copy lines
-  for at in in_question { marked[at].stated_kind = :detail }
+  for at in in_question {
+    invariant marked.size == lines.size and every i, line in marked {
+      line == lines[i]
+        or (lines[i].stated_kind is none and line == Line { ..lines[i], stated_kind: :detail })
+    }
+
+    marked[at].stated_kind = :detail
+  }
+
   counting = Reading(marked)
   (if counting.passed() > leaving_out.passed() { counting } else { leaving_out }, in_question)
 }
 
 fn Reading.new(lines: [Line]) -> Reading {
+  claim if succeeds {
+    result.entries.size == lines.size and every at, entry in result.entries {
+      entry.line == lines[at] and entry.role.fits(entry.line)
+    }
+  }
+
+  claim if succeeds { subtotals.are_checked(result.entries, result.checks) }
+
   var entries = outline.classify(lines)
   guessed = guesses.settle(edit entries)
   checks = subtotals.check(entries)
@@ -39,6 +58,10 @@ fn Reading.passed(self) -> Int { @checks.count(check => check.adds_up()) }
 data Suspect { at: Size, code: Code, check: Check }
 
 fn Reading.suspects(self) -> List<Suspect> {
+  claim every suspect in result {
+    suspect.at < @entries.size and @entries[suspect.at].line.stated_kind is none
+  }
+
   failed = Map.of(@checks.filter(check => not check.adds_up()), check => (check.row, check))
   var suspects = List<Suspect>()
   for at, entry in @entries {
@@ -56,6 +79,8 @@ fn Reading.suspects(self) -> List<Suspect> {
 }
 
 fn Reading.lines_in_question(self) -> List<Size> {
+  claim every at in result { at < @entries.size and @entries[at].line.stated_kind is none }
+
   var suspects = @suspects()
   if suspects.is_empty() { return [] }
   by_length = totals_by_length(@entries)
