@@ -11,15 +11,16 @@ pub fn warnings(study: Study) -> List<Text> {
 }
 
 fn wrong_subtotals(budget: Budget) -> List<Text> {
-  rows_in_question = Set.of(budget.in_question.map(at => budget.entries[at].line.row))
+  in_question = Set.of(budget.in_question)
   budget.checks.filter(check => not check.adds_up()).map(check => {
-    advice = if rows_in_question.has(check.row) {
+    advice = if in_question.has(check.at) {
       "; if it's spending, writing detail in a Kind column would count it"
     } else {
       ""
     }
 
-    "{budget.year} export, row {check.row}: the subtotal is {money.show(check.stated)}, "
+    row = budget.entries[check.at].line.row
+    "{budget.year} export, row {row}: the subtotal is {money.show(check.stated)}, "
       + "but its detail lines come to {money.show(check.actual)}{advice}"
   })
 }

@@ -55,23 +55,22 @@ fn Reading.new(lines: [Line]) -> Reading {
 fn Reading.passed(self) -> Int { @checks.count(check => check.adds_up()) }
 
 // A subtotal that doesn't add up, and that only the zeros at the end of its code made one.
-data Suspect { at: Size, code: Code, check: Check }
+data Suspect { code: Code, check: Check }
 
 fn Reading.suspects(self) -> List<Suspect> {
   claim every suspect in result {
-    suspect.at < @entries.size and @entries[suspect.at].line.stated_kind is none
+    suspect.check.at < @entries.size and @entries[suspect.check.at].line.stated_kind is none
   }
 
-  failed = Map.of(@checks.filter(check => not check.adds_up()), check => (check.row, check))
   var suspects = List<Suspect>()
-  for at, entry in @entries {
-    line = entry.line
-    if failed.get(line.row) is some(check)
+  for check in @checks {
+    line = @entries[check.at].line
+    if not check.adds_up()
         and line.code is some(code)
         and code.ends_in_one_zero_segment()
         and line.stated_kind is none
         and not outline.says_total(line.name) {
-      suspects.push(Suspect { at, code, check })
+      suspects.push(Suspect { code, check })
     }
   }
 
@@ -88,11 +87,11 @@ fn Reading.lines_in_question(self) -> List<Size> {
   // Inner groups come first, since a line may equal its accounts once theirs are counted.
   suspects.sort_by(suspect => -suspect.code.stem().segments.size)
   var in_question = List<Size>(), questioned_under = Map<Code, Usd>()
-  for Suspect { at, code, check } in suspects {
+  for Suspect { code, check } in suspects {
     siblings = by_length.get((code.stem(), code.segments.size)) else continue
     if_counted = check.actual + (questioned_under.get(code.stem()) else 0)
     if check.stated == siblings or check.stated == if_counted { continue }
-    in_question.push(at)
+    in_question.push(check.at)
     for group in code.parents() { questioned_under.get_or_insert(group, 0) += check.stated }
   }
 

@@ -4,7 +4,8 @@ import ./ledgers { Ledger }
 import ./money { Usd }
 import ./outline { Entry, Role, Scope, spent_cents }
 
-pub data Check { row: Size, stated: Usd, actual: Usd }
+// `at` is the index of the subtotal's entry.
+pub data Check { at: Size, stated: Usd, actual: Usd }
 
 pub fn Check.adds_up(self) -> Bool { @stated == @actual }
 
@@ -38,30 +39,29 @@ spec fn is_section_total(entries: [Entry], cents: Int) -> Bool {
   }
 }
 
-// This is the check of the subtotal at this index, against the details in its scope.
-pub spec fn Check.is_of(self, entries: [Entry], at: Int) -> Bool {
-  if not (0 <= at < entries.size) { return false }
-  :subtotal(scope, stated) = entries[at].role else return false
+// The check is of a subtotal, against the details in its scope.
+spec fn Check.is_right(self, entries: [Entry]) -> Bool {
+  if @at >= entries.size { return false }
+  :subtotal(scope, stated) = entries[@at].role else return false
   actual = @actual.units
-  @row == entries[at].line.row and @stated == stated and match scope {
+  above = entries[..@at]
+  @stated == stated and match scope {
     :under(stem) => actual == cents_under(entries, stem)
     :range(stem) => actual == cents_in_range(entries, stem)
-    :since(heading) => heading <= at and actual == spent_cents(entries[heading..at])
-    :above => is_section_total(entries[..at], actual)
-      and (@actual == stated or not is_section_total(entries[..at], stated.units))
+    :since(heading) => heading <= @at and actual == spent_cents(above[heading..])
+    :above => is_section_total(above, actual)
+      and (@actual == stated or not is_section_total(above, stated.units))
   }
 }
 
 // Every subtotal has its check, and there are no others.
 pub spec fn are_checked(entries: [Entry], checks: [Check]) -> Bool {
   checks.size == entries.count(entry => entry.role is :subtotal(_, _))
-    and (every at, entry in entries {
+    and (every check in checks { check.is_right(entries) })
+    and every at, entry in entries {
       if entry.role is :subtotal(_, _) {
-        any check in checks { check.is_of(entries, at) }
+        any check in checks { check.at == at }
       }
-    })
-    and every check in checks {
-      any at in 0..entries.size { check.is_of(entries, at) }
     }
 }
 
@@ -76,14 +76,11 @@ pub fn check(entries: [Entry]) -> List<Check> {
     invariant totals_before.size == at
       and every i, total in totals_before { total.units == spent_cents(entries[..i]) }
     invariant checks.size == entries[..at].count(done => done.role is :subtotal(_, _))
+    invariant every check in checks { check.is_right(entries) }
     invariant every i in 0..at {
       if entries[i].role is :subtotal(_, _) {
-        any check in checks { check.is_of(entries, i) }
+        any check in checks { check.at == i }
       }
-    }
-
-    invariant every check in checks {
-      any i in 0..at { check.is_of(entries, i) }
     }
 
     totals_before.push(sections.total)
@@ -95,8 +92,8 @@ pub fn check(entries: [Entry]) -> List<Check> {
         :above => if sections.add_up_to(stated) { stated } else { sections.latest_total() }
       }
 
-      prove Check { row: entry.line.row, stated, actual }.is_of(entries, at)
-      checks.push(Check { row: entry.line.row, stated, actual })
+      prove Check { at, stated, actual }.is_right(entries)
+      checks.push(Check { at, stated, actual })
     }
 
     spec before = sections

@@ -30,18 +30,18 @@ test "a subtotal that's a cent out is the only one blamed" {
   at = each(0, 5, 7, 8, 11, 12, 14, 15, 16)
   var rows = copy nested
   rows[at] += ".01"
-  expect failures([rows.join("\n")]).map(failure => failure.row) == [at + 2]
+  expect failures([rows.join("\n")]).map(failure => failure.at) == [at]
 }
 
 test "a subtotal that misses its section's first line fails" {
   expect failures([",Police,", "1-1,Wages,100", "1-2,Fuel,20", ",Subtotal,20"])
-    == [Check { row: 5, stated: 20, actual: 120 }]
+    == [Check { at: 3, stated: 20, actual: 120 }]
 }
 
 test "a named total can't pass as some other section's" {
   total = each(",Total Safety,20", ",Grand total,20")
   expect failures([",Safety,", "1-1,Wages,100", ",Fire,", "2-1,Wages,20", total])
-    == [Check { row: 6, stated: 20, actual: 120 }]
+    == [Check { at: 4, stated: 20, actual: 120 }]
 }
 
 test "a group includes a detail that has the group's own code" {
