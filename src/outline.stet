@@ -36,6 +36,36 @@ pub spec fn are_read_from(entries: [Entry], lines: [Line]) -> Bool {
   }
 }
 
+pub spec fn is_worded_as_total(line: Line) -> Bool {
+  says_total(line.name) returns _ and says_total(line.name)
+}
+
+// The line has an amount, and a code that's under the stem and longer than it. It may be an
+// account, going by its Kind or else its wording.
+spec fn is_account_under(line: Line, stem: Code) -> Bool {
+  line.code is some(code)
+    and code.is_under(stem)
+    and stem.segments.size < code.stem_size()
+    and line.amount is not none
+    and (line.stated_kind == :detail or (line.stated_kind is none and not is_worded_as_total(line)))
+}
+
+pub spec fn has_accounts_under(lines: [Line], code: Code) -> Bool {
+  any line in lines { is_account_under(line, code.stem()) }
+}
+
+// Of the lines with a code, an amount and no Kind, one that has accounts under it is their
+// subtotal. Any other is spending, unless it's worded as a total or its role was guessed.
+pub spec fn Role.follows_chart(self, line: Line, lines: [Line], was_guessed: Bool) -> Bool {
+  if line.amount is none or line.stated_kind is not none { return true }
+  code = line.code else return true
+  if has_accounts_under(lines, code) {
+    self is :subtotal(:under(stem), _) and stem == code.stem()
+  } else {
+    self is :detail(_, _) or is_worded_as_total(line) or was_guessed
+  }
+}
+
 pub spec fn spent_cents(entries: [Entry]) -> Int {
   entries.sum(entry => if entry.role is :detail(_, amount) { amount.units } else { 0 })
 }
@@ -49,9 +79,15 @@ pub fn classify(lines: [Line]) -> List<Entry> {
       and every at, entry in result { entry.line == lines[at] and entry.role.fits(entry.line) }
   }
 
+  claim if succeeds {
+    every entry in result { entry.role.follows_chart(entry.line, lines, false) }
+  }
+
   chart = chart_of(lines)
   var entries = List<Entry>(), headings = Map<Text, Scope>()
   for at, line in lines {
+    invariant every entry in entries { entry.role.follows_chart(entry.line, lines, false) }
+
     role = role_of(line, chart, headings.get(subject(line.name)))
     if role is :heading and not subject(line.name).is_empty() {
       headings[subject(line.name)] = chart.group_scope(line) else :since(at)
@@ -64,8 +100,16 @@ pub fn classify(lines: [Line]) -> List<Entry> {
 }
 
 fn chart_of(lines: [Line]) -> Chart {
+  claim every stem: Code {
+    result.groups.has(stem) == any line in lines { is_account_under(line, stem) }
+  }
+
   var chart = Chart { groups: Set(), depth: 0 }
-  for line in lines {
+  for at, line in lines {
+    invariant every stem: Code {
+      chart.groups.has(stem) == any done in lines[..at] { is_account_under(done, stem) }
+    }
+
     code = line.code else continue
     may_be_account = if line.stated_kind is some(kind) {
       kind is :detail
@@ -92,6 +136,16 @@ fn Chart.is_complete(self, code: Code) -> Bool { code.stem().segments.size >= @d
 // `section` is the scope of the latest heading that has the same subject as the line.
 fn role_of(line: Line, chart: Chart, section: Scope?) -> Role {
   claim if succeeds { result.fits(line) }
+  claim if succeeds
+      and line.code is some(code)
+      and line.amount is not none
+      and line.stated_kind is none {
+    if chart.groups.has(code.stem()) {
+      result is :subtotal(:under(stem), _) and stem == code.stem()
+    } else {
+      result is :detail(_, _) or is_worded_as_total(line)
+    }
+  }
 
   match line.stated_kind else kind_of(line, chart, section is not none) {
     :heading => :heading

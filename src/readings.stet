@@ -46,6 +46,12 @@ fn Reading.new(lines: [Line]) -> Reading {
 
   claim if succeeds { subtotals.are_checked(result.entries, result.checks) }
 
+  claim if succeeds {
+    every at, entry in result.entries {
+      entry.role.follows_chart(entry.line, lines, result.guesses.doubtful.has(at))
+    }
+  }
+
   var entries = outline.classify(lines)
   guessed = guesses.settle(edit entries)
   checks = subtotals.check(entries)
