@@ -60,18 +60,19 @@ pub spec fn Code.is_under(self, group: Code) -> Bool {
   group.segments.is_prefix_of(@segments) and group.segments.size <= @stem_size()
 }
 
+// The code is under the group's, and isn't just the group's own code with padding.
+pub spec fn Code.is_inside(self, group: Code) -> Bool {
+  @is_under(group) and group.segments.size < @stem_size()
+}
+
 // Returns the stems of the groups that this code is in, starting with the whole town's empty one.
 pub fn Code.parents(self) -> List<Code> {
   claim result.all_distinct(group => group)
-  claim every group: Code {
-    result.has(group) == (@is_under(group) and group.segments.size < @stem_size())
-  }
+  claim every group: Code { result.has(group) == @is_inside(group) }
 
   parents = List.filled_by(@stem().segments.size, count => @prefix(count))
   prove every group: Code {
-    if @is_under(group) and group.segments.size < @stem_size() {
-      parents[group.segments.size] == group
-    }
+    if @is_inside(group) { parents[group.segments.size] == group }
   }
 
   parents

@@ -40,12 +40,11 @@ pub spec fn is_worded_as_total(line: Line) -> Bool {
   says_total(line.name) returns _ and says_total(line.name)
 }
 
-// The line has an amount, and a code that's under the stem and longer than it. It may be an
-// account, going by its Kind or else its wording.
+// The line has an amount and a code inside this group. It may be an account, going by its Kind or
+// else its wording.
 spec fn is_account_under(line: Line, stem: Code) -> Bool {
   line.code is some(code)
-    and code.is_under(stem)
-    and stem.segments.size < code.stem_size()
+    and code.is_inside(stem)
     and line.amount is not none
     and (line.stated_kind == :detail or (line.stated_kind is none and not is_worded_as_total(line)))
 }

@@ -6,6 +6,7 @@
 import ./codes { Code }
 import ./exports { Line }
 import ./guesses { Guesses }
+import ./ledgers { Ledger }
 import ./money { Usd }
 import ./outline { Entry }
 import ./subtotals { Check }
@@ -63,13 +64,84 @@ fn Reading.passed(self) -> Int { @checks.count(check => check.adds_up()) }
 // A subtotal that doesn't add up, and that only the zeros at the end of its code made one.
 data Suspect { code: Code, check: Check }
 
+spec fn is_suspect(entries: [Entry], check: Check) -> Bool {
+  line = entries.get(check.at)?.line else return false
+  check.stated != check.actual
+    and line.code is some(code)
+    and code.ends_in_one_zero_segment()
+    and line.stated_kind is none
+    and not outline.is_worded_as_total(line)
+}
+
+// The entry is a detail inside this group, whose code has this many segments.
+spec fn is_sibling(entry: Entry, group: Code, size: Int) -> Bool {
+  entry.role is :detail(code, _) and code.is_inside(group) and code.segments.size == size
+}
+
+spec fn sibling_cents(entries: [Entry], group: Code, size: Int) -> Int {
+  entries.sum(entry => if is_sibling(entry, group, size) and entry.role is :detail(_, amount) {
+    amount.units
+  } else {
+    0
+  })
+}
+
+// Adds up the lines at these indexes that are inside the group.
+spec fn questioned_cents(entries: [Entry], indexes: [Size], group: Code) -> Int {
+  indexes.sum(
+    at => if entries.get(at) is some(entry)
+        and entry.line.code is some(code)
+        and code.is_inside(group)
+        and entry.role is :subtotal(_, amount) {
+      amount.units
+    } else {
+      0
+    }
+  )
+}
+
+// A suspect is in question if it has siblings, and equals neither them nor all that's under it once
+// the inner lines in question are counted.
+spec fn is_in_question(entries: [Entry], check: Check, in_question: [Size]) -> Bool {
+  code = entries.get(check.at)?.line.code else return false
+  is_suspect(entries, check)
+    and (any entry in entries { is_sibling(entry, code.stem(), code.segments.size) })
+    and check.stated.units != sibling_cents(entries, code.stem(), code.segments.size)
+    and check.stated.units
+      != check.actual.units + questioned_cents(entries, in_question, code.stem())
+}
+
+spec fn Reading.has_in_question(self, in_question: [Size]) -> Bool {
+  in_question.all_distinct(at => at)
+    and (every at in in_question {
+      any check in @checks { check.at == at }
+    })
+    and every check in @checks {
+      in_question.has(check.at) == is_in_question(@entries, check, in_question)
+    }
+}
+
 fn Reading.suspects(self) -> List<Suspect> {
+  proved require @checks.all_distinct(check => check.at)
+
+  claim result.all_distinct(suspect => suspect.check.at)
   claim every suspect in result {
-    suspect.check.at < @entries.size and @entries[suspect.check.at].line.stated_kind is none
+    @checks.has(suspect.check)
+      and is_suspect(@entries, suspect.check)
+      and @entries[suspect.check.at].line.code == suspect.code
+  }
+
+  claim every check in @checks {
+    if is_suspect(@entries, check) {
+      any suspect in result { suspect.check == check }
+    }
   }
 
   var suspects = List<Suspect>()
-  for check in @checks {
+  for done, check in @checks {
+    invariant suspects.all_distinct(suspect => suspect.check.at)
+    invariant every suspect in suspects { @checks[..done].has(suspect.check) }
+
     line = @entries[check.at].line
     if not check.adds_up()
         and line.code is some(code)
@@ -84,7 +156,9 @@ fn Reading.suspects(self) -> List<Suspect> {
 }
 
 fn Reading.lines_in_question(self) -> List<Size> {
-  claim every at in result { at < @entries.size and @entries[at].line.stated_kind is none }
+  proved require subtotals.are_checked(@entries, @checks)
+
+  claim @has_in_question(result)
 
   var suspects = @suspects()
   if suspects.is_empty() { return [] }
@@ -92,27 +166,86 @@ fn Reading.lines_in_question(self) -> List<Size> {
 
   // Inner groups come first, since a line may equal its accounts once theirs are counted.
   suspects.sort_by(suspect => -suspect.code.stem().segments.size)
-  var in_question = List<Size>(), questioned_under = Map<Code, Usd>()
-  for Suspect { code, check } in suspects {
-    siblings = by_length.get((code.stem(), code.segments.size)) else continue
-    if_counted = check.actual + (questioned_under.get(code.stem()) else 0)
-    if check.stated == siblings or check.stated == if_counted { continue }
-    in_question.push(check.at)
-    for group in code.parents() { questioned_under.get_or_insert(group, 0) += check.stated }
+  prove every i in 0..suspects.size {
+    every j in 0..i { suspects[j].code.stem_size() >= suspects[i].code.stem_size() }
   }
 
-  in_question.sorted()
+  prove suspects.all_distinct(suspect => suspect.check.at)
+  prove every suspect in suspects {
+    @checks.has(suspect.check)
+      and is_suspect(@entries, suspect.check)
+      and @entries[suspect.check.at].line.code == suspect.code
+  }
+
+  var in_question = List<Size>(), questioned_under = Ledger {}
+  for done, Suspect { code, check } in suspects {
+    invariant in_question.all_distinct(at => at)
+    invariant every at in in_question {
+      any suspect in suspects[..done] { suspect.check.at == at }
+    }
+
+    invariant every group: Code {
+      questioned_under.amount(group).units == questioned_cents(@entries, in_question, group)
+    }
+
+    invariant every suspect in suspects[..done] {
+      in_question.has(suspect.check.at) == is_in_question(@entries, suspect.check, in_question)
+    }
+
+    prove not in_question.has(check.at)
+    siblings = by_length.get((code.stem(), code.segments.size)) else continue
+    if_counted = check.actual + questioned_under.amount(code.stem())
+    if check.stated == siblings or check.stated == if_counted { continue }
+    prove every suspect in suspects[..done + 1] {
+      questioned_cents(@entries, in_question + [check.at], suspect.code.stem())
+        == questioned_cents(@entries, in_question, suspect.code.stem())
+    }
+
+    in_question.push(check.at)
+    questioned_under.add_to_each(code.parents(), check.stated)
+  }
+
+  prove @has_in_question(in_question)
+  spec unsorted = in_question
+  sorted = in_question.sorted()
+  prove every group: Code {
+    questioned_cents(@entries, sorted, group) == questioned_cents(@entries, unsorted, group)
+  }
+
+  sorted
 }
 
 // Adds up the details under each group, keeping apart codes with different numbers of segments.
 fn totals_by_length(entries: [Entry]) -> Map<(Code, Size), Usd> {
+  claim are_sibling_totals(result, entries)
+
   var totals = Map<(Code, Size), Usd>()
-  for entry in entries {
+  for at, entry in entries {
+    invariant are_sibling_totals(totals, entries[..at])
+
     :detail(code, amount) = entry.role else continue
-    for group in code.parents() {
+    parents = code.parents()
+    spec before = totals
+    for done, group in parents {
+      invariant every key: (Code, Size) {
+        if parents[..done].has(key.0) and key.1 == code.segments.size {
+          totals.get(key) is some(total)
+            and total.units == (before.get(key) else 0).units + amount.units
+        } else {
+          totals.get(key) == before.get(key)
+        }
+      }
+
       totals.get_or_insert((group, code.segments.size), 0) += amount
     }
   }
 
   totals
+}
+
+spec fn are_sibling_totals(totals: Map<(Code, Size), Usd>, entries: [Entry]) -> Bool {
+  every key: (Code, Size) {
+    totals.has(key) == (any entry in entries { is_sibling(entry, key.0, key.1) })
+      and (totals.get(key) else 0).units == sibling_cents(entries, key.0, key.1)
+  }
 }

@@ -57,6 +57,7 @@ spec fn Check.is_right(self, entries: [Entry]) -> Bool {
 // Every subtotal has its check, and there are no others.
 pub spec fn are_checked(entries: [Entry], checks: [Check]) -> Bool {
   checks.size == entries.count(entry => entry.role is :subtotal(_, _))
+    and checks.all_distinct(check => check.at)
     and (every check in checks { check.is_right(entries) })
     and every at, entry in entries {
       if entry.role is :subtotal(_, _) {
@@ -76,7 +77,8 @@ pub fn check(entries: [Entry]) -> List<Check> {
     invariant totals_before.size == at
       and every i, total in totals_before { total.units == spent_cents(entries[..i]) }
     invariant checks.size == entries[..at].count(done => done.role is :subtotal(_, _))
-    invariant every check in checks { check.is_right(entries) }
+    invariant every check in checks { check.at < at and check.is_right(entries) }
+    invariant checks.all_distinct(check => check.at)
     invariant every i in 0..at {
       if entries[i].role is :subtotal(_, _) {
         any check in checks { check.at == i }
