@@ -21,6 +21,7 @@ pub type Budget {
   claim @spending.total_cents() == spent_cents(@entries)
   claim is_spending_of(@spending, @entries)
   claim subtotals.are_checked(@entries, @checks)
+  claim readings.are_decided(@entries, @checks, @in_question)
 
 spec fn is_spending_of(spending: Ledger, entries: [Entry]) -> Bool {
   every account: Code {
@@ -38,6 +39,16 @@ pub fn Budget.new(year: Year, lines: [Line]) -> Budget {
   // No line is dropped, and each keeps its code, its amount and its stated Kind.
   claim if succeeds {
     result.year == year and outline.are_read_from(result.entries, lines)
+  }
+
+  claim if succeeds {
+    readings.follow_chart(result.entries, lines, result.doubtful, result.in_question)
+  }
+
+  claim if succeeds {
+    readings.choose(lines) returns (chosen, questioned)
+      and result.entries == chosen.entries
+      and result.in_question == questioned
   }
 
   (reading, in_question) = readings.choose(lines)

@@ -14,28 +14,108 @@ import ./subtotals { Check }
 // One way to take an export's lines.
 pub data Reading { entries: List<Entry>, guesses: Guesses, checks: List<Check> }
 
+// The lines in question are all counted, or else all are subtotals that don't add up.
+pub spec fn are_decided(entries: [Entry], checks: [Check], in_question: [Size]) -> Bool {
+  (every at in in_question { at < entries.size and entries[at].role is :detail(_, _) })
+    or every at in in_question {
+      any check in checks { check.at == at and check.stated != check.actual }
+    }
+}
+
+// Any line that isn't in question has the role that the chart of accounts gives it.
+pub spec fn follow_chart(
+  entries: [Entry],
+  lines: [Line],
+  doubtful: [Size],
+  in_question: [Size],
+) -> Bool {
+  entries.size == lines.size and every at, line in lines {
+    in_question.has(at) or entries[at].role.follows_chart(line, lines, doubtful.has(at))
+  }
+}
+
+// The line has no Kind, and equals all the details under it, or those with as many segments.
+spec fn equals_its_accounts(line: Line, lines: [Line], entries: [Entry]) -> Bool {
+  line.code is some(code)
+    and line.amount is some(amount)
+    and line.stated_kind is none
+    and outline.has_accounts_under(lines, code)
+    and (amount.units == subtotals.cents_under(entries, code.stem())
+      or amount.units == sibling_cents(entries, code.stem(), code.segments.size))
+}
+
 // Returns the reading that the export's totals favor, and the indexes of its lines in question.
 pub fn choose(lines: [Line]) -> (Reading, List<Size>) {
-  claim if succeeds { outline.are_read_from(result.0.entries, lines) }
-  claim if succeeds { subtotals.are_checked(result.0.entries, result.0.checks) }
+  claim if succeeds and result is (chosen, questioned) {
+    outline.are_read_from(chosen.entries, lines)
+      and subtotals.are_checked(chosen.entries, chosen.checks)
+      and follow_chart(chosen.entries, lines, chosen.guesses.doubtful, questioned)
+      and are_decided(chosen.entries, chosen.checks, questioned)
+  }
+
+  claim if succeeds {
+    Reading(lines) returns first and first.has_in_question(result.1)
+  }
+
+  // The lines in question keep their money just when more subtotals add up with them counted.
+  claim if succeeds and result is (chosen, questioned) and not questioned.is_empty() {
+    Reading(lines) returns first
+      and Reading(as_details(lines, questioned)) returns second
+      and if second.passed() > first.passed() {
+        chosen == second and every at in questioned { chosen.entries[at].role is :detail(_, _) }
+      } else {
+        chosen == first
+      }
+  }
+
+  // A line that equals the accounts under it is never counted on top of them.
+  claim if succeeds and Reading(lines) returns first {
+    every at, line in lines {
+      if equals_its_accounts(line, lines, first.entries) {
+        result.0.entries[at].role is :subtotal(_, _)
+      }
+    }
+  }
 
   leaving_out = Reading(lines)
   in_question = leaving_out.lines_in_question()
+  prove every at in in_question {
+    at < lines.size and lines[at].stated_kind is none and not outline.is_worded_as_total(lines[at])
+  }
+
+  prove every check in leaving_out.checks {
+    if lines[check.at].code is some(code)
+        and leaving_out.entries[check.at].role is :subtotal(:under(stem), _)
+        and stem == code.stem()
+        and check.stated.units == subtotals.cents_under(leaving_out.entries, stem) {
+      not in_question.has(check.at)
+    }
+  }
+
+  prove every at, line in lines {
+    if equals_its_accounts(line, lines, leaving_out.entries) { not in_question.has(at) }
+  }
+
   if in_question.is_empty() { return (leaving_out, in_question) }
 
   // The whole export is read again, since other lines are judged by whether they add up.
-  var marked = copy lines
-  for at in in_question {
-    invariant marked.size == lines.size and every i, line in marked {
-      line == lines[i]
-        or (lines[i].stated_kind is none and line == Line { ..lines[i], stated_kind: :detail })
-    }
-
-    marked[at].stated_kind = :detail
+  marked = as_details(lines, in_question)
+  prove every code: Code {
+    outline.has_accounts_under(marked, code) == outline.has_accounts_under(lines, code)
   }
 
   counting = Reading(marked)
   (if counting.passed() > leaving_out.passed() { counting } else { leaving_out }, in_question)
+}
+
+fn as_details(lines: [Line], indexes: [Size]) -> List<Line> {
+  claim result.size == lines.size and every at, line in lines {
+    result[at] == if indexes.has(at) { Line { ..line, stated_kind: :detail } } else { line }
+  }
+
+  var marked = copy lines
+  for at in indexes { marked[at].stated_kind = :detail }
+  marked
 }
 
 fn Reading.new(lines: [Line]) -> Reading {
@@ -59,7 +139,11 @@ fn Reading.new(lines: [Line]) -> Reading {
   Reading { entries, guesses: guessed, checks }
 }
 
-fn Reading.passed(self) -> Int { @checks.count(check => check.adds_up()) }
+fn Reading.passed(self) -> Int {
+  claim result == @checks.count(check => check.stated == check.actual)
+
+  @checks.count(check => check.adds_up())
+}
 
 // A subtotal that doesn't add up, and that only the zeros at the end of its code made one.
 data Suspect { code: Code, check: Check }
