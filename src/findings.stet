@@ -3,48 +3,74 @@ import ./budgets { Budget }
 import ./money
 import ./restating
 import ./studies { Study }
+import ./subtotals { Check }
 
 pub fn warnings(study: Study) -> List<Text> {
-  study.budgets.flat_map(
-    budget => wrong_subtotals(budget) + counted_in_question(budget) + guessed_lines(budget)
-  ) + idle_mappings(study)
+  claim every budget in study.budgets {
+    budget_warnings(budget).all(warning => result.has(warning))
+  }
+
+  // A run never seems clean while a line is in question, a role was guessed or a subtotal is wrong.
+  claim if result.is_empty() {
+    every budget in study.budgets {
+      budget.in_question.is_empty()
+        and budget.doubtful.is_empty()
+        and every check in budget.checks { check.stated == check.actual }
+    }
+  }
+
+  study.budgets.flat_map(budget => budget_warnings(budget)) + idle_mappings(study)
 }
 
-fn wrong_subtotals(budget: Budget) -> List<Text> {
-  in_question = Set.of(budget.in_question)
-  budget.checks.filter(check => not check.adds_up()).map(check => {
-    advice = if in_question.has(check.at) {
-      "; if it's spending, writing detail in a Kind column would count it"
-    } else {
-      ""
+fn budget_warnings(budget: Budget) -> List<Text> {
+  claim every check in budget.checks {
+    if check.stated != check.actual {
+      result.has(wrong_subtotal(budget, check, budget.in_question.has(check.at)))
     }
+  }
 
-    row = budget.entries[check.at].line.row
-    "{budget.year} export, row {row}: the subtotal is {money.show(check.stated)}, "
-      + "but its detail lines come to {money.show(check.actual)}{advice}"
-  })
+  // A line in question that's left out has one of those, with advice. Otherwise it's listed here.
+  claim every at in budget.in_question {
+    (any check in budget.checks { check.at == at and check.stated != check.actual })
+      or result.has(counted_in_question(budget, budget.in_question))
+  }
+
+  claim every at in budget.doubtful { result.has(guessed_line(budget, at)) }
+
+  in_question = Set.of(budget.in_question)
+  var found = budget.checks
+    .filter(check => not check.adds_up())
+    .map(check => wrong_subtotal(budget, check, in_question.has(check.at)))
+  counted = budget.in_question.filter(at => budget.entries[at].role is :detail(_, _))
+  if not counted.is_empty() { found.push(counted_in_question(budget, counted)) }
+  found + budget.doubtful.map(at => guessed_line(budget, at))
+}
+
+fn wrong_subtotal(budget: Budget, check: Check, is_in_question: Bool) -> Text {
+  advice = if is_in_question {
+    "; if it's spending, writing detail in a Kind column would count it"
+  } else {
+    ""
+  }
+
+  row = budget.entries[check.at].line.row
+  "{budget.year} export, row {row}: the subtotal is {money.show(check.stated)}, "
+    + "but its detail lines come to {money.show(check.actual)}{advice}"
 }
 
 // They were counted all together, so they share one warning.
-fn counted_in_question(budget: Budget) -> List<Text> {
-  rows = budget.in_question
-    .filter(at => budget.entries[at].role is :detail(_, _))
-    .map(at => "{budget.entries[at].line.row}")
-  if rows.is_empty() { return [] }
-  [
-    "{budget.year} export, {if rows.size == 1 { "row" } else { "rows" }} {rows.join(", ")}: "
-      + "taken for spending despite a code that ends in zeros, since more subtotals add up that way; "
-      + "write detail or subtotal in a Kind column to settle it",
-  ]
+fn counted_in_question(budget: Budget, counted: [Size]) -> Text {
+  rows = counted.map(at => "{budget.entries[at].line.row}")
+  "{budget.year} export, {if rows.size == 1 { "row" } else { "rows" }} {rows.join(", ")}: "
+    + "taken for spending despite a code that ends in zeros, since more subtotals add up that way; "
+    + "write detail or subtotal in a Kind column to settle it"
 }
 
-fn guessed_lines(budget: Budget) -> List<Text> {
-  budget.doubtful.map(at => {
-    entry = budget.entries[at]
-    taken_for = if entry.role is :detail(_, _) { "spending" } else { "a subtotal" }
-    "{budget.year} export, row {entry.line.row}: \"{entry.line.name}\" was taken for {taken_for}; "
-      + "write detail or subtotal in a Kind column to settle it"
-  })
+fn guessed_line(budget: Budget, at: Size) -> Text {
+  entry = budget.entries[at]
+  taken_for = if entry.role is :detail(_, _) { "spending" } else { "a subtotal" }
+  "{budget.year} export, row {entry.line.row}: \"{entry.line.name}\" was taken for {taken_for}; "
+    + "write detail or subtotal in a Kind column to settle it"
 }
 
 // A mapping that moves nothing is often mistyped, as when a spreadsheet turns 01 into 1.
