@@ -45,8 +45,24 @@ pub fn parse(bytes: [u8], amount_title: Str) -> List<Line> {
     kind: header.column(["Kind"]),
   }
 
+  parse_lines(header, rows[header_at + 1..], columns)
+}
+
+fn parse_lines(header: Row, rows: [Row], columns: Columns) -> List<Line> {
+  // Each row gives a line, unless it only repeats the header.
+  spec kept = rows.filter(row => row.cells != header.cells)
+  claim if succeeds {
+    result.size == kept.size
+      and every at, row in kept { parse_line(row, columns) returns line and result[at] == line }
+  }
+
   var lines = List<Line>(), gross: Usd = 0
-  for row in rows[header_at + 1..] {
+  for done, row in rows {
+    spec so_far = rows[..done].filter(each => each.cells != header.cells)
+
+    invariant lines.size == so_far.size
+      and every at, each in so_far { parse_line(each, columns) returns line and lines[at] == line }
+
     if row.cells == header.cells { continue }  // A paged report repeats its header.
     row.check_width(header)
     line = parse_line(row, columns)
@@ -65,6 +81,15 @@ pub fn parse(bytes: [u8], amount_title: Str) -> List<Line> {
 }
 
 fn parse_line(row: Row, columns: Columns) -> Line {
+  // An amount or a Kind is only missing if its cell is empty.
+  claim if succeeds {
+    result.row == row.number
+      and result.code == codes.parse(row.cell(columns.code))
+      and (result.amount is none) == row.cell(columns.amount).is_empty()
+      and (result.amount is none or result.amount == money.parse(row.cell(columns.amount)))
+      and (result.stated_kind?.name else "") == row.cell(columns.kind).lower_ascii()
+  }
+
   written = row.cell(columns.code)
   description = row.cell(columns.name)
   code = codes.parse(written)
