@@ -2,6 +2,8 @@
 import csv
 import server/scenarios { CommandResult, run_command, start_command, write_file }
 import ./helpers { changes_of, export_of }
+import ./outputs
+import ./towns { Depth, Rules, Town, Years }
 
 const earlier: Str = embed "../example/2026.csv"
 const current: Str = embed "../example/2027.csv"
@@ -247,6 +249,42 @@ test "the spreadsheet has a row for each account, and runs no formula" with scen
       "2026,2027,A2,Police,A2.5,\"Pay, day\",0.00,1000.00,1003.50,1003.50,1000.00,3.50,",
       "",
     ]
+  })
+}
+
+// Runs on a drawn town, and checks the warnings and the exit code. Returns what was printed, or
+// none if the run was rightly refused for a tie.
+fn output_for(town: Town, level: Depth?, option: Str) -> Text? {
+  write_file("changes.csv", town.changes_text())
+  for export in town.exports { write_file("{export.year}.csv", export.text()) }
+
+  // The current year is named neither first nor last, unless there are only two.
+  var names = town.exports.map(export => "{export.year}.csv")
+  names.swap(names.size - 1, names.size - 2)
+  grouping = if level is some(count) { " --level {count}" } else { "" }
+  result = run_command("--changes changes.csv {names.join(" ")}{grouping}{option}")
+  warnings = outputs.warnings(town) catch _ {
+    expect result.exit_code == 2 and result.stdout == ""
+    expect result.stderr.contains("are equally specific")
+    return none
+  }
+
+  expect result.stderr == warnings.map(warning => "restate: warning: {warning}\n").join("")
+  expect result.exit_code == if warnings.is_empty() { 0 } else { 1 }
+  result.stdout
+}
+
+fn level_for(town: Town, level: Depth?) -> Int {
+  if level is some(count) { count } else { max(town.current().books.depth - 1, 1) }
+}
+
+test "a drawn town's spreadsheet matches a plain model" (years: Years, rules: Rules, level: Depth?)
+    with scenarios {
+  town = Town(years, rules)
+  with_example(() => {
+    printed = output_for(town, level, " --csv") else return
+    rows = csv.rows(printed, ',')[1..].map(row => row.map(cell => Text(cell.trim_prefix("'"))))
+    expect rows == outputs.spreadsheet(town, level_for(town, level))
   })
 }
 
