@@ -288,6 +288,26 @@ test "a drawn town's spreadsheet matches a plain model" (years: Years, rules: Ru
   })
 }
 
+test "a drawn town's report matches a plain model" (years: Years, rules: Rules, level: Depth?)
+    with scenarios {
+  town = Town(years, rules)
+  with_example(() => {
+    printed = output_for(town, level, "") else return
+    expect outputs.sections_of(printed) == outputs.report(town, level_for(town, level))
+  })
+}
+
+const earliest: Str = embed "../example/2025.csv"
+const example_report: Str = embed "../example/report.txt"
+
+// The drawn towns' reports are read without their padding, so this is what checks the layout.
+test "the example's report has each figure under its title" with scenarios {
+  with_example(() => {
+    write_file("2025.csv", earliest)
+    expect run_command("{usual} 2025.csv") == CommandResult { exit_code: 0, stdout: example_report }
+  })
+}
+
 test "bad input is refused by its file and row" with scenarios {
   with_example(() => {
     expect run_command("{usual} 2020.csv") == refused("\"2020.csv\": no such file or folder")

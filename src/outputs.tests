@@ -94,3 +94,109 @@ pub fn warnings(town: Town) -> List<Text> {
 
   found
 }
+
+// A section of the text report. Its lines have no padding, and blank ones are left out.
+pub data Section { title: Text, lines: List<Text> }
+
+fn line_of(cells: [Text]) -> Text { cells.filter(cell => not cell.is_empty()).join(" ") }
+
+fn signed(cents: Int) -> Text { "{if cents > 0 { "+" } else { "" }}{shown(cents)}" }
+
+fn Row.cells(self) -> List<Text> {
+  var cells =
+    [@before, @moved, @now].map(cents => shown(cents)) + @changes().map(cents => signed(cents))
+  if @moved > 0 {
+    percent = 100.0 * (F64(@now - @moved) / 100.0) / (F64(@moved) / 100.0)
+    cells.push("{if @now > @moved { "+" } else { "" }}{percent.to_fixed(1)}%")
+  }
+
+  cells
+}
+
+fn figures_table(town: Town, restated: Restated, level: Int) -> List<Text> {
+  (earlier, current) = (restated.export, town.current())
+  var lines: List<Text> = [
+    "Code Name {earlier.year} reported {earlier.year} restated {current.year} Difference Reclassified Real change Real %",
+  ]
+  for row in rows(town, restated, level) {
+    note = if level == account_level { remark(town, row) } else { "" }
+    lines.push(line_of(label(town, earlier, row.code, level) + row.cells() + [note]))
+  }
+
+  total = Row { code: [], before: earlier.total(), moved: earlier.total(), now: current.total() }
+  lines + ["Total {line_of(total.cells())}"]
+}
+
+fn stranded_note(town: Town, restated: Restated) -> List<Text> {
+  stranded = rows(town, restated, account_level).filter(row => is_stranded(town, row))
+  if stranded.is_empty() { return [] }
+  count = if stranded.size == 1 { "1 account" } else { "{stranded.size} accounts" }
+  change = signed(-stranded.sum(row => row.moved))
+  ["The real change includes {change} from {count} that {town.current().year} doesn't have."]
+}
+
+// These are sorted, since no rule gives the order of one year's moves.
+fn transfers(town: Town, restated: Restated) -> List<Text> {
+  if restated.transfers.is_empty() { return ["None."] }
+  var lines = restated.transfers.map(transfer => {
+    from = label(town, restated.export, transfer.from, account_level)[0]
+    to = label(town, restated.export, transfer.to, account_level)[0]
+    "{transfer.change.year} {from} {to} {shown(transfer.cents)} {transfer.change.row}"
+  })
+
+  lines.push("In From To {restated.export.year} amount Row of changes")
+  lines.sorted()
+}
+
+fn checks(town: Town) -> List<Text> {
+  var lines: List<Text> = ["Year Detail lines Subtotals that add up"]
+  for export in town.exports {
+    subtotals = export.text().count(",Total,") + 1
+    passed = subtotals - Int(export.books.has_wrong_total)
+    lines.push("{export.year} {export.books.postings.size} {passed} of {subtotals}")
+  }
+
+  years = Set.of(town.changes.map(change => change.year)).keys().sorted()
+  unapplied = years.filter(year => not is_due(town, year)).map(year => "{year}").join(", ")
+  if not unapplied.is_empty() {
+    lines.push("The changes for {unapplied} don't fall between these exports, and weren't applied.")
+  }
+
+  lines
+}
+
+pub fn report(town: Town, level: Int) -> List<Section> {
+  var sections = List<Section>()
+  listed = warnings(town).map(warning => "- {warning}")
+  if not listed.is_empty() { sections.push(Section { title: "Warnings", lines: listed }) }
+  for restated in town.restated().reversed() {
+    years = "{restated.export.year} to {town.current().year}"
+    summary = figures_table(town, restated, level) + stranded_note(town, restated)
+    sections.extend([
+      Section { title: "{years}: summary", lines: summary },
+      Section { title: "{years}: accounts", lines: figures_table(town, restated, account_level) },
+      Section { title: "{years}: money that was reclassified", lines: transfers(town, restated) },
+    ])
+  }
+
+  sections + [Section { title: "Checks", lines: checks(town) }]
+}
+
+// Reads a printed report into the same form.
+pub fn sections_of(printed: Str) -> List<Section> {
+  var sections = List<Section>()
+  lines = printed.lines().filter(line => not line.is_empty())
+  for at, line in lines {
+    if lines.get(at + 1) == "=".repeat(line.size) {
+      sections.push(Section { title: line, lines: [] })
+    } else if not line.starts_with("=") {
+      sections[sections.size - 1].lines.push(line.words().list().join(" "))
+    }
+  }
+
+  for edit section in sections {
+    if section.title.ends_with("reclassified") { section.lines.sort() }
+  }
+
+  sections
+}
