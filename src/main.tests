@@ -278,22 +278,33 @@ fn level_for(town: Town, level: Depth?) -> Int {
   if level is some(count) { count } else { max(town.current().books.depth - 1, 1) }
 }
 
+fn expect_spreadsheet(town: Town, level: Depth?) {
+  printed = output_for(town, level, " --csv") else return
+  rows = csv.rows(printed, ',')[1..].map(row => row.map(cell => Text(cell.trim_prefix("'"))))
+  expect rows == outputs.spreadsheet(town, level_for(town, level))
+}
+
+fn expect_report(town: Town, level: Depth?) {
+  printed = output_for(town, level, "") else return
+  expect outputs.sections_of(printed) == outputs.report(town, level_for(town, level))
+}
+
 test "a drawn town's spreadsheet matches a plain model" (years: Years, rules: Rules, level: Depth?)
     with scenarios {
-  town = Town(years, rules)
-  with_example(() => {
-    printed = output_for(town, level, " --csv") else return
-    rows = csv.rows(printed, ',')[1..].map(row => row.map(cell => Text(cell.trim_prefix("'"))))
-    expect rows == outputs.spreadsheet(town, level_for(town, level))
-  })
+  with_example(() => expect_spreadsheet(Town(years, rules), level))
 }
 
 test "a drawn town's report matches a plain model" (years: Years, rules: Rules, level: Depth?)
     with scenarios {
-  town = Town(years, rules)
+  with_example(() => expect_report(Town(years, rules), level))
+}
+
+test "a busy town's report and spreadsheet match a plain model" with scenarios {
+  seed = each(0..towns.busy_towns)
+  (town, level) = (Town.busy(u64(seed)), Depth.of(seed % 5))
   with_example(() => {
-    printed = output_for(town, level, "") else return
-    expect outputs.sections_of(printed) == outputs.report(town, level_for(town, level))
+    expect_report(town, level)
+    expect_spreadsheet(town, level)
   })
 }
 

@@ -1,5 +1,6 @@
 // Drawn towns, their files, and a plain model of how their money is restated. None of this calls
 // the program's own code.
+import random { Rng }
 
 pub type Account = List<Text>
 pub type Balances = Map<Account, Int>
@@ -55,6 +56,48 @@ pub fn Town.new(years: Years, rules: Rules) -> Town {
   }
 
   Town { exports, changes }
+}
+
+// Generated values lean toward short lists, and seldom divide an account four ways or move it
+// twice. These towns are as full as the types allow.
+pub fn Town.busy(seed: u64) -> Town {
+  var rng = random.new(seed), years = List<Books>(), rules = List<Rule>()
+  for _ in 0..4 {
+    postings = List.filled_by(8, _ => Posting {
+      segments: [rng.below(3), rng.below(3), rng.below(3), rng.below(3)],
+      cents: rng.below(110_000) - 10_000,
+    })
+
+    years.push(Books {
+      gap: 1,
+      depth: 3 + rng.below(2),
+      has_dots: rng.below(2) == 0,
+      has_wrong_total: false,
+      postings,
+    })
+  }
+
+  for _ in 0..8 {
+    var others = List<(Shape, Millionths)>()
+    for _ in 0..rng.below(4) {
+      // Equal shares make parts tie for the spare cents.
+      share = if rng.below(2) == 0 { 250_000 } else { 1 + rng.below(333_333) }
+      others.push((shape(edit rng), share))
+    }
+
+    rules.push(Rule {
+      year: 2022 + rng.below(3),
+      from: shape(edit rng),
+      to: shape(edit rng),
+      others,
+    })
+  }
+
+  Town(years, rules)
+}
+
+fn shape(edit rng: Rng) -> List<Segment?> {
+  List.filled_by(1 + rng.below(4), _ => Segment.of(rng.below(4)))
 }
 
 // A wildcard isn't allowed from `wildcards_end` on, so a segment that no export has takes its
@@ -194,4 +237,34 @@ fn Town.restate(self, export: Export) -> Restated {
   }
 
   Restated { export, balances, transfers }
+}
+
+pub const busy_towns = 100
+
+test "the busy towns have four-way splits, money that moves twice, and ties" {
+  var four_ways = 0, twice = 0, ties = 0
+  for seed in 0..busy_towns {
+    town = Town.busy(u64(seed))
+    transfers = town.restate(town.exports[0]).transfers catch _ {
+      ties += 1
+      continue
+    }
+
+    four_ways += Int(
+      transfers.any(
+        one => transfers.count(
+          other => other.from == one.from and other.change.year == one.change.year
+        ) == 4
+      )
+    )
+    twice += Int(
+      transfers.any(
+        one => transfers.any(other => other.from == one.to and other.change.year > one.change.year)
+      )
+    )
+  }
+
+  expect four_ways >= 20
+  expect twice >= 20
+  expect 5 <= ties <= 40
 }
