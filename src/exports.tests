@@ -46,3 +46,10 @@ test "a file without a usable header is refused" {
 
   expect parse("Code,Name,Amount,Amount", "Amount") fails Invalid { row: some(1), .. }
 }
+
+test "refunds count toward the limit on amounts" {
+  expect parse("{header}1-1,Refund,-10000000000000000\n1-2,Fuel,0.01", "Amount") fails Invalid {
+    row: some(3),
+    ..,
+  }
+}

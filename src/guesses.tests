@@ -62,3 +62,11 @@ test "a padded round number that doesn't add up its range is never counted silen
   expect guesses_for(["1-4200-000,Safety,19", "1-4210-110,Wages,10", "1-4220-110,Wages,8"])
     == [("Safety", true)]
 }
+
+test "an amount of zero is never in doubt, since it can't be lost or doubled" {
+  expect guesses_for(["1-99,Other,0", "1-74,Total station,0", ",Reserve,0"]).is_empty()
+}
+
+test "a line that's in doubt for two reasons is reported once" {
+  expect guesses_for(["1-70,Total station,9", "1-71,Tripod,9"]) == [("Total station", true)]
+}

@@ -76,6 +76,36 @@ test "a comparison that needs a look is written, with warnings" with scenarios {
   })
 }
 
+test "warnings name the sheet's own rows, and can't break the report's lines" with scenarios {
+  with_example(() => {
+    write_file(
+      "2026.csv",
+      "Town of Alder\n\n" + export_of([
+        "1-1-0,Wages,5", "", "1-1-1,Grant,1", ",\"Police\nDept\",6", ",Grand total,7",
+      ]),
+    )
+    write_file("changes.csv", changes_of([]))
+    expect run_command(usual).stdout.lines()[2..6] == [
+      "- 2026 export, row 8: the subtotal is 7.00, but its detail lines come to 6.00",
+      "- {counted("2026 export, row 4")}",
+      "- 2026 export, row 7: \"Police\u{fffd}Dept\" was taken for a subtotal; write detail or subtotal in a Kind column to settle it",
+      "",
+    ]
+  })
+}
+
+test "another column can be compared in place of Amount" with scenarios {
+  with_example(() => {
+    write_file("2026.csv", "Account,Description,Amount,Spent\n1-1,Wages,5,4")
+    write_file("2027.csv", "Account,Description,Spent,Amount\n1-1,Wages,6,9")
+    write_file("changes.csv", changes_of([]))
+    expect shows(
+      run_command("{usual} --amount Spent"),
+      "Total 4.00 4.00 6.00 +2.00 0.00 +2.00 +50.0%",
+    )
+  })
+}
+
 // Runs on these two exports. Each account is given as its code, its restated and current amounts,
 // and its remark.
 data Outcome { exit_code: Int, accounts: List<Text>, warnings: List<Text> }
@@ -233,6 +263,21 @@ test "a line that no total shows to be spending is left out, with advice" with s
     expect outcome_of([before], [after]) == left_out
     expect outcome_of([before], [after, "01-4583-000,Celebrations,50", ",Grand total,1350"])
       == Outcome { ..left_out, accounts: left_out.accounts + ["01-4583-000 0.00 50.00 new"] }
+  })
+}
+
+test "the largest amounts can be divided and compared" with scenarios {
+  with_example(() => {
+    expect outcome_of(
+      ["1-1,Refund,-10000000000000000"],
+      ["1-2,Wages,10000000000000000"],
+      ["2027,1-1,1-2,99.9999", "2027,1-1,1-3,0.0001"],
+    ).accounts
+      == [
+        "1-1 0.00 0.00",
+        "1-2 -9999990000000000.00 10000000000000000.00",
+        "1-3 -10000000000.00 0.00 not in 2027",
+      ]
   })
 }
 

@@ -47,3 +47,13 @@ test "a named total can't pass as some other section's" {
 test "a group includes a detail that has the group's own code" {
   expect failures(["1-0,General,5,detail", "1-1,Wages,7", "1,Police,12"]).is_empty()
 }
+
+test "a wrong subtotal that names no heading is shown the total of the latest section" {
+  expect failures(["1-1,Wages,100", ",Subtotal,100", "2-1,Wages,20", ",Subtotal,21"])
+    == [Check { at: 3, stated: 21, actual: 20 }]
+}
+
+test "a total isn't the town's just because its subject is grand" {
+  expect failures(["1-1,Wages,100", ",Subtotal,100", "2-1,Paving,20", ",Total Grand Avenue,20"])
+    .is_empty()
+}

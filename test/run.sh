@@ -25,6 +25,11 @@ expect_exit 0 "$PROGRAM" --changes changes.csv 2026.csv 2027.csv
 tr -s ' ' < out > squeezed
 expect_text squeezed '2-1 Dispatch 0.00 100.00 103.00 +103.00 +100.00 +3.00 +3.0%'
 
+if [ -w /dev/full ]; then
+  expect_exit 3 sh -c '"$PROGRAM" --changes changes.csv 2026.csv 2027.csv > /dev/full'
+  expect_text err 'the output is incomplete'
+fi
+
 expect_exit 2 "$PROGRAM" --changes missing.csv 2026.csv 2027.csv
 expect_text err 'no such file or folder'
 
