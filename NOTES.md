@@ -2,6 +2,7 @@
 
 ## Open questions
 - Is a line in question if it differs from the accounts with as many segments, but equals all the accounts under it, longer codes included? For now it isn't, by rule 9. That also goes for a line that equals them once the longer lines in question are counted.
+- In rule 9, which accounts are under a line, if a guess changes once the lines in question are counted? For now they're the details found with those lines left out. So of `1-1-0` 5, `1-1-1` 5 and `1-1-9` 10, the first is in question and is counted, with a warning, though it equals the one account that's then under it.
 
 ## Rules that must always hold
 1. Restating never changes a year's total by a cent.

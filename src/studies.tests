@@ -1,10 +1,13 @@
 // Compares whole runs, from the files' text to the CSV, with a plain model of the rules.
 import csv
+import random
 import ./helpers { lines_of, revisions_of }
 import ./mappings { Tie }
+import ./money
 import ./findings
 import ./exports
 import ./report
+import ./sheets { Invalid }
 import ./spreadsheet
 
 // The town has three departments with three objects each, so that mappings often overlap.
@@ -164,4 +167,37 @@ test "damaged files are refused or restated, and never change the total" (
 
   expect comparisons.total(study.comparisons[0].groups(study.level)).reclassified() == 0
   expect report.text(study, findings.warnings(study)).contains("2025 to 2027")
+}
+
+// Any mix of codes, wording and Kinds, with amounts so small that sums often agree by chance.
+const odd_segments: List<Text> = ["0", "1", "10", "11", "12", "99", "X"]
+
+const odd_names: List<Text> = [
+  "", "Police", "Total Police", "Subtotal", "Grand total", "Total station",
+]
+
+fn odd_row(edit rng: random.Rng) -> Text {
+  segments = List.filled_by(rng.below(4), _ => odd_segments[rng.below(odd_segments.size)])
+  amount = if rng.below(5) == 0 { "" } else { "{rng.below(5) - 1}" }
+  kind = if rng.below(8) == 0 { exports.Kind.all[rng.below(3)].name } else { "" }
+  "{segments.join("-")},{odd_names[rng.below(odd_names.size)]},{amount},{kind}"
+}
+
+// The claims say nothing of a run that panics, so this looks for one.
+test "an odd export is refused or reported, and its details are all that's spent" (seed: u64) {
+  var rng = random.new(seed)
+  rows = List.filled_by(1 + rng.below(10), _ => odd_row(edit rng))
+  lines = lines_of([rows.join("\n")])
+  budget = Budget(2026, lines) catch Invalid { row, .. } {
+    expect row is none or lines.any(line => line.row == row and line.code is none)
+    return
+  }
+
+  study = Study([budget, Budget(2027, lines)], [], Level.of(rng.below(4)))
+  spent = budget.entries
+    .filter(entry => entry.role is :detail(_, _))
+    .sum(entry => entry.line.amount else 0)
+  sheet = csv.rows(spreadsheet.text(study), ',')[1..]
+  expect sheet.sum(row => money.parse(row[7]) else panic("the sheet has amounts")) == spent
+  expect report.text(study, findings.warnings(study)).contains("2026 to 2027")
 }
