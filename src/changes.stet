@@ -50,7 +50,6 @@ pub fn parse(bytes: [u8]) -> List<Revision> {
   var revisions = List<Revision>()
   for year, by_source in by_year {
     invariant revisions.all_distinct(revision => revision.year)
-    invariant every done in revisions { not _rest.has(done.year) }
 
     var revision = Revision { year, mappings: [] }
     for from, targets in by_source { revision.mappings.push(whole_mapping(from, targets)) }

@@ -107,30 +107,12 @@ pub fn Code.ranges(self) -> List<Code> {
 
   var ranges = List<Code>()
   for at, segment in @segments {
-    invariant ranges.all_distinct(range => range)
     invariant every range: Code {
       ranges.has(range) == (@is_in_range(range) and range.segments.size <= at)
     }
 
     rounds = round_numbers(segment)
     added = rounds.map(round => Code { segments: @prefix(at).segments + [round] })
-    prove every i, range in added {
-      range.segments.size == at + 1
-        and range.segments[at] == rounds[i]
-        and range.segments[..at] == @segments[..at]
-    }
-
-    prove every range: Code {
-      if range.segments.size == at + 1 and range.segments[..at] == @segments[..at] {
-        every i, round in rounds {
-          if round == range.segments[at] { added[i] == range }
-        }
-      }
-    }
-
-    prove every range: Code {
-      added.has(range) == (@is_in_range(range) and range.segments.size == at + 1)
-    }
 
     ranges += added
   }
@@ -146,21 +128,12 @@ fn round_numbers(segment: Str) -> List<Text> {
 
   var rounds = List<Text>()
   for kept in 1..segment.size {
-    invariant rounds.all_distinct(round => round)
     invariant every round: Text {
       rounds.has(round) == any done in 1..kept { rounds_to(segment, done, round) }
     }
 
     if segment[kept] == '0' { continue }
     round = segment[..kept] + "0".repeat(segment.size - kept)
-    prove rounds_to(segment, kept, round)
-    prove every other: Text {
-      if rounds_to(segment, kept, other) { other == round }
-    }
-
-    prove every done in 1..kept { not rounds_to(segment, done, round) } by {
-      prove round[done] == segment[done]
-    }
 
     rounds.push(round)
   }

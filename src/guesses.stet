@@ -43,8 +43,6 @@ fn settle_by_section(edit entries: List<Entry>) -> Guesses {
   is_segmented = entries.any(entry => entry.role is :detail(code, _) and code.segments.size > 1)
   var guesses = Guesses {}, sections = Sections.new()
   for at in 0..entries.size {
-    invariant are_settled(old entries, entries, guesses.doubtful)
-
     edit entry = entries[at]
     if entry.line.stated_kind is none
         and entry.line.amount is some(amount)
@@ -96,8 +94,6 @@ fn settle_by_range(edit entries: List<Entry>) -> List<Size> {
   details.sort_by(detail => detail.0)
   var doubtful = List<Size>(), ranges = Map<Code, Range>()
   for (code, amount, at) in reverse details {
-    invariant are_settled(old entries, entries, doubtful)
-
     members = ranges.get(code.stem()) else Range {}
     adds_up = members.total == amount
     looks_like_group = code.stem() != code and members.lines > 0

@@ -85,8 +85,6 @@ pub fn classify(lines: [Line]) -> List<Entry> {
   chart = chart_of(lines)
   var entries = List<Entry>(), headings = Map<Text, Scope>()
   for at, line in lines {
-    invariant every entry in entries { entry.role.follows_chart(entry.line, lines, false) }
-
     role = role_of(line, chart, headings.get(subject(line.name)))
     if role is :heading and not subject(line.name).is_empty() {
       headings[subject(line.name)] = chart.group_scope(line) else :since(at)

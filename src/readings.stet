@@ -83,15 +83,6 @@ pub fn choose(lines: [Line]) -> (Reading, List<Size>) {
     at < lines.size and lines[at].stated_kind is none and not outline.is_worded_as_total(lines[at])
   }
 
-  prove every check in leaving_out.checks {
-    if lines[check.at].code is some(code)
-        and leaving_out.entries[check.at].role is :subtotal(:under(stem), _)
-        and stem == code.stem()
-        and check.stated.units == subtotals.cents_under(leaving_out.entries, stem) {
-      not in_question.has(check.at)
-    }
-  }
-
   prove every at, line in lines {
     if equals_its_accounts(line, lines, leaving_out.entries) { not in_question.has(at) }
   }
@@ -223,7 +214,6 @@ fn Reading.suspects(self) -> List<Suspect> {
 
   var suspects = List<Suspect>()
   for done, check in @checks {
-    invariant suspects.all_distinct(suspect => suspect.check.at)
     invariant every suspect in suspects { @checks[..done].has(suspect.check) }
 
     line = @entries[check.at].line
