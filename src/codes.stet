@@ -107,36 +107,39 @@ pub fn Code.ranges(self) -> List<Code> {
 
   var ranges = List<Code>()
   for at, segment in @segments {
+    invariant ranges.all_distinct(range => range)
     invariant every range: Code {
       ranges.has(range) == (@is_in_range(range) and range.segments.size <= at)
     }
 
-    rounds = round_numbers(segment)
-    added = rounds.map(round => Code { segments: @prefix(at).segments + [round] })
+    spec before = ranges
+    for kept in 1..segment.size {
+      invariant ranges.all_distinct(range => range)
+      invariant every range: Code {
+        ranges.has(range)
+          == (before.has(range)
+            or (range.segments.size == at + 1
+              and range.segments[..at] == @segments[..at]
+              and any done in 1..kept { rounds_to(segment, done, range.segments[at]) }))
+      }
 
-    ranges += added
+      if segment[kept] == '0' { continue }
+      var segments = copy @segments[..at]
+      segments.push(rounded(segment, kept))
+      ranges.push(Code { segments })
+    }
   }
 
   ranges
 }
 
-fn round_numbers(segment: Str) -> List<Text> {
-  claim result.all_distinct(round => round)
-  claim every round: Text {
-    result.has(round) == any kept in 1..segment.size { rounds_to(segment, kept, round) }
-  }
+fn rounded(segment: Str, kept: Int) -> Text {
+  proved require 1 <= kept < segment.size and segment[kept] != '0'
 
-  var rounds = List<Text>()
-  for kept in 1..segment.size {
-    invariant every round: Text {
-      rounds.has(round) == any done in 1..kept { rounds_to(segment, done, round) }
-    }
+  claim every round: Text { rounds_to(segment, kept, round) == (round == result) }
+  claim every fewer in 1..kept { not rounds_to(segment, fewer, result) }
 
-    if segment[kept] == '0' { continue }
-    round = segment[..kept] + "0".repeat(segment.size - kept)
-
-    rounds.push(round)
-  }
-
-  rounds
+  var round = Text(segment[..kept])
+  for _ in kept..segment.size { round.push('0') }
+  round
 }
