@@ -5,7 +5,7 @@ A department can seem to double just because the accounts were reorganized. This
     stet build
     tmp/main --changes example/changes.csv example/2025.csv example/2026.csv example/2027.csv
 
-The latest export is the current year. For each earlier one, the report has a summary by department, a line for every account, and the money that each mapping moved. Two of the example's lines:
+The latest export is the current year. For each earlier one, the report has a summary by department, a line for every account, and the money that each mapping moved. Here are two lines of [the example's report](example/report.txt):
 
     Code     Name       2026 reported  2026 restated        2027   Difference  Reclassified  Real change  Real %
     01-4210  Police        236,000.00     475,800.00  487,000.00  +251,000.00   +239,800.00   +11,200.00   +2.4%
@@ -62,12 +62,45 @@ The rule has limits, where you need the Kind column:
 - **Share** is a percentage, for dividing an account over several rows. The shares have to come to 100, and a blank means 100.
 
 ## What's proved, and what's tested
-Proved, for every run that gives an answer:
+The proofs are about runs that give an answer, and don't rule out a crash. They go from an export's rows and the table's mappings as far as the figures, and stop before the printing.
+
+### Proved
+**Reading an export**
+- Each row below the header gives one line, unless it repeats the header. An amount or a Kind is only missing if its cell is empty.
+- Every line is taken for a heading, a detail or a subtotal, with its own code and amount. A stated Kind is obeyed, and only Kind can make a heading of a line that has an amount.
+- An account's spending is the sum of the details with its code, and nothing else is spending.
+- Take a line that has a code and an amount, has no Kind and isn't in question. If accounts are under it, it's their subtotal. If none are, it's spending, unless it's worded as a total or a warning reports it as a guess.
+- Each subtotal has one check, against the sum of the details in the group, range or section that it was taken to cover. One that's only known to cover the lines above it passes just when they add up from the start of some section.
+
+**Codes that end in zeros**
+- The lines in question are exactly those that meet the four conditions, and don't also equal all that's under them. The accounts under a line are those found while the lines in question are left out.
+- They're all counted if more subtotals add up that way, and otherwise all are left out.
+- A line with no Kind that equals the accounts under it stays a subtotal.
+- There's a warning for every line in question, every guess that's listed and every wrong subtotal, and then the exit code isn't 0.
+
+**Restating**
 - Restating never changes a year's total by a cent, and the accounts' reclassifications cancel out.
-- A year's spending is just the lines that were taken for details, and there's one check for each line that was taken for a subtotal.
 - The mapping that's chosen for an account is more specific than every other that matches it, and an account is refused only if the best ones tie.
+- In each year that applies, all of a mapped account's money leaves its old code for the new codes of that mapping. Each part is less than a cent from its exact share. No other money moves.
 - An account with no mapping keeps its code and its money, and gains only what's moved into it.
-- Each part of a divided account is less than a cent from its exact share.
+
+**Comparing**
+- Every export but the latest is compared with the latest.
+- Each account that's in either export, or holds restated money, has one row. That row has the account's own reported and current amounts, and its restated amount is the reported one plus what moved in, less what moved out.
+- Each account is in one row of the summary, and each of those rows is the sum of its accounts.
 - A difference is its reclassification plus its real change.
 
-Only tested: reading the files, telling details from subtotals (including the lines in question), the sum that a subtotal is checked against, sending money to the chosen mapping's new codes, the summaries, the warnings and the printing. Those tests include comparisons with plain models on generated towns.
+### Checked as it runs
+- An export's amounts can't be too large to add up, and a mapping's shares have to come to 100%.
+- The years' changes are applied in order. Reading the table is also proved to give that order.
+
+### Only tested
+- Splitting a file into rows, finding its header and columns, reading a code or an amount from a cell, and taking a year from a file's name.
+- Turning the table's rows into mappings, and which part of a divided account gets a spare cent.
+- Whether a line is worded as a total, and whether its code ends in just one segment of zeros. The proofs use the program's own answers to both.
+- What becomes of a line with a blank amount or one that's worded as a total, which lines are guessed at and how, and refusing an amount with no code.
+- Which heading or group a total's wording points to.
+- The names, the remarks, the percentages, the default level, the order of rows, the warnings' words and the warning for a mapping that moves nothing.
+- The text report and the CSV.
+
+The whole command is compared with a plain model on generated towns, in its text report, CSV, warnings and exit code. The towns have codes of one to four segments, splits of up to four ways, and up to three earlier years. Other tests use towns whose true spending is known, odd and damaged exports, and ten years of 10,000 accounts.
