@@ -107,14 +107,12 @@ pub fn Code.ranges(self) -> List<Code> {
 
   var ranges = List<Code>()
   for at, segment in @segments {
-    invariant ranges.all_distinct(range => range)
     invariant every range: Code {
       ranges.has(range) == (@is_in_range(range) and range.segments.size <= at)
     }
 
     spec before = ranges
     for kept in 1..segment.size {
-      invariant ranges.all_distinct(range => range)
       invariant every range: Code {
         ranges.has(range)
           == (before.has(range)
