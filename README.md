@@ -66,16 +66,18 @@ The proofs are about runs that give an answer, and don't rule out a crash. They 
 
 ### Proved
 **Reading an export**
-- Each row below the header gives one line, unless it repeats the header. An amount or a Kind is only missing if its cell is empty.
+- Each of the rows that were found below the header gives one line, unless it repeats the header. An amount or a Kind is only missing if its cell is empty.
 - Every line is taken for a heading, a detail or a subtotal, with its own code and amount. A stated Kind is obeyed, and only Kind can make a heading of a line that has an amount.
 - An account's spending is the sum of the details with its code, and nothing else is spending.
-- Take a line that has a code and an amount, has no Kind and isn't in question. If accounts are under it, it's their subtotal. If none are, it's spending, unless it's worded as a total or a warning reports it as a guess.
+- Take a line that has a code and an amount, has no Kind and isn't in question. If accounts are under it, it's their subtotal. If none are, it's spending, unless it's worded as a total or a warning reports it as a guess. Here an account is a line with a code and an amount, whose Kind is `detail`, or that has no Kind and isn't worded as a total.
 - Each subtotal has one check, against the sum of the details in the group, range or section that it was taken to cover. One that's only known to cover the lines above it passes just when they add up from the start of some section.
 
 **Codes that end in zeros**
-- The lines in question are exactly those that meet the four conditions, and don't also equal all that's under them. The accounts under a line are those found while the lines in question are left out.
+
+Here the accounts under a line are the details that are found while the lines in question are left out.
+- The lines in question are exactly the subtotals that don't add up and that meet the four conditions, apart from any that would add up if the lines in question under it were counted.
 - They're all counted if more subtotals add up that way, and otherwise all are left out.
-- A line with no Kind that equals the accounts under it stays a subtotal.
+- A line that has no Kind, and is a subtotal because accounts are under its code, stays one if it equals them.
 - There's a warning for every line in question, every guess that's listed and every wrong subtotal, and then the exit code isn't 0.
 
 **Restating**
@@ -95,7 +97,7 @@ The proofs are about runs that give an answer, and don't rule out a crash. They 
 - The years' changes are applied in order. Reading the table is also proved to give that order.
 
 ### Only tested
-- Splitting a file into rows, finding its header and columns, reading a code or an amount from a cell, and taking a year from a file's name.
+- Loading each file that's named, splitting it into rows, finding its header, its columns and the rows below the header, reading a code or an amount from a cell, and taking a year from a file's name.
 - Turning the table's rows into mappings, and which part of a divided account gets a spare cent.
 - Whether a line is worded as a total, and whether its code ends in just one segment of zeros. The proofs use the program's own answers to both.
 - What becomes of a line with a blank amount or one that's worded as a total, which lines are guessed at and how, and refusing an amount with no code.
