@@ -248,6 +248,15 @@ test "a right subtotal on a code that ends in zeros needs no warning" with scena
   })
 }
 
+test "a subtotal isn't doubled when its only account ends in zeros" with scenarios {
+  with_example(() => {
+    subtotal = each("01-4210-110", "01-4210-110-XXX")
+    rows = "{subtotal},Wages,5000\n01-4210-110-000,Regular wages,5000"
+    expect outcome_of([rows], [rows])
+      == Outcome { exit_code: 0, accounts: ["01-4210-110-000 5000.00 5000.00"], warnings: [] }
+  })
+}
+
 test "a line that no total shows to be spending is left out, with advice" with scenarios {
   with_example(() => {
     before = ",Police,\n01-4210-110,Wages,1000\n01-4210-120,Overtime,200"
