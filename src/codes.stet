@@ -48,6 +48,13 @@ pub fn Code.stem(self) -> Code {
 
 fn is_padding(segment: Str) -> Bool { segment.bytes.all(byte => byte is '0' | 'X') }
 
+// Ranks codes that have the same stem. 01-4210-110-000 is fuller than 01-4210-110, and both are
+// fuller than 01-4210-110-XXX, whose Xs stand for any project.
+pub fn Code.fullness(self) -> Size {
+  is_masked = @segments.last() is some(last) and is_padding(last) and not is_zeros(last)
+  if is_masked { 0 } else { @segments.size }
+}
+
 // This is true of 01-4210-110-000, but not of 01-4210-000-000.
 pub fn Code.ends_in_one_zero_segment(self) -> Bool {
   @segments.last_items(2) is [before, last] and is_zeros(last) and not is_zeros(before)

@@ -40,17 +40,25 @@ pub spec fn is_worded_as_total(line: Line) -> Bool {
   says_total(line.name) returns _ and says_total(line.name)
 }
 
-// The line has an amount and a code inside this group. It may be an account, going by its Kind or
-// else its wording.
-spec fn is_account_under(line: Line, stem: Code) -> Bool {
-  line.code is some(code)
-    and code.is_inside(stem)
-    and line.amount is not none
+// The line has an amount, and may be an account, going by its Kind or else its wording.
+spec fn is_account(line: Line) -> Bool {
+  line.amount is not none
     and (line.stated_kind == :detail or (line.stated_kind is none and not is_worded_as_total(line)))
 }
 
+spec fn is_account_inside(line: Line, stem: Code) -> Bool {
+  is_account(line) and line.code is some(code) and code.is_inside(stem)
+}
+
+// Some account is inside the code's group, or has the same stem and is written more fully.
 pub spec fn has_accounts_under(lines: [Line], code: Code) -> Bool {
-  any line in lines { is_account_under(line, code.stem()) }
+  any line in lines {
+    is_account_inside(line, code.stem())
+      or (is_account(line)
+        and line.code is some(account)
+        and account.stem() == code.stem()
+        and account.fullness() > code.fullness())
+  }
 }
 
 // Of the lines with a code, an amount and no Kind, one that has accounts under it is their
@@ -98,13 +106,13 @@ pub fn classify(lines: [Line]) -> List<Entry> {
 
 fn chart_of(lines: [Line]) -> Chart {
   claim every stem: Code {
-    result.groups.has(stem) == any line in lines { is_account_under(line, stem) }
+    result.groups.has(stem) == any line in lines { is_account_inside(line, stem) }
   }
 
   var chart = Chart { groups: Set(), depth: 0 }
   for at, line in lines {
     invariant every stem: Code {
-      chart.groups.has(stem) == any done in lines[..at] { is_account_under(done, stem) }
+      chart.groups.has(stem) == any done in lines[..at] { is_account_inside(done, stem) }
     }
 
     code = line.code else continue

@@ -99,8 +99,12 @@ type Zeros = unused | account | subtotal_above | subtotal_below
 // The ways to print a department's total.
 type Total = named | unnamed | unworded | group_code | short_code | nines | worded_nines
 
+// The code of an object's own total, which no account could have.
+type ObjectTotal = short | masked
+
 type ProjectCount = Int where 1 <= it <= 2
-type ObjectShape = lone_account | with_projects(ProjectCount, Zeros)
+type Accounts = lone_account | with_projects(ProjectCount, Zeros)
+data ObjectShape { accounts: Accounts, total: ObjectTotal? }
 type ObjectShapes = List<ObjectShape> where 1 <= it.size <= 3
 data DepartmentShape { objects: ObjectShapes, total: Total }
 type TownShape = List<DepartmentShape> where 1 <= it.size <= 4
@@ -116,7 +120,14 @@ fn Books.spend(edit self, account: Str) {
 }
 
 fn Books.add_object(edit self, stem: Str, shape: ObjectShape) {
-  :with_projects(count, zeros) = shape else return @spend("{stem}-000")
+  first = @next
+  @add_accounts(stem, shape.accounts)
+  total = shape.total else return
+  @rows.push("{stem}{if total is :masked { "-XXX" } else { "" }},Item,{@next - first}")
+}
+
+fn Books.add_accounts(edit self, stem: Str, accounts: Accounts) {
+  :with_projects(count, zeros) = accounts else return @spend("{stem}-000")
   (top, first) = (@rows.size, @next)
   if zeros is :account { @spend("{stem}-000") }
   for project in 1..=count { @spend("{stem}-00{project}") }
