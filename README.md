@@ -25,7 +25,7 @@ The exit code is 0 if all is well, 1 if the comparison was written with warnings
 Each is a CSV file with a four-digit year in its name, and the columns Account, Description and Amount. Titles above those, and other columns, are ignored. A code's segments are separated by hyphens or dots. Amounts can be written as `1200`, `"$1,200.50"`, `-75` or `(75.00)`.
 
 A heading has no amount. A line with an amount is a **subtotal** if:
-- other accounts are under its code, as `01-4210-110` is under `01-4210` and `01-4210-000`, but see [Codes that end in zeros](#codes-that-end-in-zeros)
+- other accounts are under its code, as `01-4210-110` is under `01-4210` and `01-4210-000`, and `01-4210-110-000` is under `01-4210-110` and `01-4210-110-XXX`, but see [Codes that end in zeros](#codes-that-end-in-zeros)
 - it has no code
 - it says "total" or "subtotal", and either says nothing else, names a heading above it, or has a code that's short, padded or ends in a segment of nines
 

@@ -78,7 +78,11 @@ pub spec fn spent_cents(entries: [Entry]) -> Int {
 }
 
 // What the export as a whole shows about its chart of accounts.
-data Chart { groups: Set<Code>, depth: Size }
+data Chart {
+  groups: Set<Code>,
+  fullest: Map<Code, Size>,  // For each stem, this is the fullness of its fullest account.
+  depth: Size,
+}
 
 pub fn classify(lines: [Line]) -> List<Entry> {
   claim if succeeds {
@@ -105,14 +109,12 @@ pub fn classify(lines: [Line]) -> List<Entry> {
 }
 
 fn chart_of(lines: [Line]) -> Chart {
-  claim every stem: Code {
-    result.groups.has(stem) == any line in lines { is_account_inside(line, stem) }
-  }
+  claim every code: Code { result.is_group(code) == has_accounts_under(lines, code) }
 
-  var chart = Chart { groups: Set(), depth: 0 }
+  var chart = Chart { groups: Set(), fullest: Map(), depth: 0 }
   for at, line in lines {
-    invariant every stem: Code {
-      chart.groups.has(stem) == any done in lines[..at] { is_account_inside(done, stem) }
+    invariant every code: Code {
+      chart.is_group(code) == has_accounts_under(lines[..at], code)
     }
 
     code = line.code else continue
@@ -124,16 +126,23 @@ fn chart_of(lines: [Line]) -> Chart {
 
     if line.amount is none or not may_be_account { continue }
     chart.groups.extend(code.parents())
+    edit fullest = chart.fullest.get_or_insert(code.stem(), 0)
+    fullest = max(fullest, code.fullness())
     chart.depth = max(chart.depth, code.segments.size)
   }
 
   chart
 }
 
-// Returns none unless other accounts are under the line's code.
+// Says whether other accounts are under the code.
+fn Chart.is_group(self, code: Code) -> Bool {
+  stem = code.stem()
+  @groups.has(stem) or (@fullest.get(stem) else 0) > code.fullness()
+}
+
 fn Chart.group_scope(self, line: Line) -> Scope? {
-  stem = (try line.code).stem()
-  if @groups.has(stem) { :under(stem) } else { none }
+  code = try line.code
+  if @is_group(code) { :under(code.stem()) } else { none }
 }
 
 fn Chart.is_complete(self, code: Code) -> Bool { code.stem().segments.size >= @depth }
@@ -145,7 +154,7 @@ fn role_of(line: Line, chart: Chart, section: Scope?) -> Role {
       and line.code is some(code)
       and line.amount is not none
       and line.stated_kind is none {
-    if chart.groups.has(code.stem()) {
+    if chart.is_group(code) {
       result is :subtotal(:under(stem), _) and stem == code.stem()
     } else {
       result is :detail(_, _) or is_worded_as_total(line)
