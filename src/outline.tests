@@ -29,6 +29,16 @@ test "a subtotal is still one when its amount is wrong" {
   expect roles([",Police,", "01-4210-110,Wages,5", total]) == "hds"
 }
 
+test "a line says total however it's punctuated, and in either column" {
+  total = each(
+    "01-4210-998,Total—Police,5",
+    "01-4210-998,Total\u{a0}Police,5",
+    "01-4210-998,[Total],5",
+    "01-4210-TOTAL,Police,5",
+  )
+  expect roles([",Police,", "01-4210-110,Wages,5", total]) == "hds"
+}
+
 test "a lump sum with nothing under it is a detail" {
   expect roles(["01-4210-110,Wages,5", "01-4900-000,Reserve,7", "01-4910,Library,2"]) == "ddd"
   expect roles(["01-4900-000,Reserve,7", "01-4900-999,Total Reserve,7"]) == "ds"
