@@ -39,6 +39,25 @@ test "a line says total however it's punctuated, and in either column" {
   expect roles([",Police,", "01-4210-110,Wages,5", total]) == "hds"
 }
 
+type TotalWord = total | totals | subtotal | subtotals
+
+test "only a letter or a digit beside the word total can hide it" (mark: Char, word: TotalWord) {
+  is_apart = not unicode.is_letter(mark) and not unicode.is_digit(mark)
+  name = each("{word.name}{mark}Police", "Police{mark}{word.name.upper_ascii()}")
+  if is_apart {
+    cell = "\"{name.replace("\"", "\"\"")}\""
+    expect roles([",Police,", "1-1,Wages,5", "1-8,{cell},5"]) == "hds"
+  } else {
+    expect not says_total("x{mark}{word.name}")
+  }
+}
+
+test "no segment of an account's code is the word total" (word: TotalWord) {
+  var segments: List<Text> = ["1", "8"]
+  segments.insert(each(0..=2), word.name)
+  expect roles(["1-1-1,Wages,5", "{segments.join(each("-", "."))},Police,5"]) == "ds"
+}
+
 test "a lump sum with nothing under it is a detail" {
   expect roles(["01-4210-110,Wages,5", "01-4900-000,Reserve,7", "01-4910,Library,2"]) == "ddd"
   expect roles(["01-4900-000,Reserve,7", "01-4900-999,Total Reserve,7"]) == "ds"
