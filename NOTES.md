@@ -20,6 +20,7 @@
 - `01-4210` and `01-*-220` are equally specific, so an account that both match is refused until a more specific row settles it.
 - Accounts are divided by percentage only, and never by fixed amounts.
 - Codes ignore case, and a dot equals a hyphen. Leading zeros matter, so `01` isn't `1`.
+- Words end at anything that isn't a letter or a digit. A cell such as `01-4210-TOTAL` is read as words, and not as a code.
 - Detail lines with the same code are added together. A complete code with a blank amount is a detail of zero, and an amount of `-` is zero.
 - An amount is never rounded: a fraction of a cent or a decimal comma is refused. So is an export whose amounts, ignoring signs, pass 10^16 dollars, since its totals might not fit.
 - Revenue isn't told from spending. Every detail line counts with its own sign.

@@ -1,4 +1,5 @@
 // Segmented account codes, such as 01-4210-110 for a fund, a department and an object.
+import ./wording
 
 pub data Code { segments: List<Text> }
 
@@ -16,11 +17,11 @@ pub fn is_segment(text: Str) -> Bool {
   not text.is_empty() and text.bytes.all(byte => byte.is_digit() or byte.is_letter())
 }
 
-// A code needs a digit, which tells it from a word in the same column.
+// A code needs a digit and can't say "total", which tells it from the words in the same column.
 pub fn parse(text: Str) -> Code? {
   segments = split(text)
   if not segments.all(segment => is_segment(segment)) { return none }
-  if not text.bytes.any(byte => byte.is_digit()) { return none }
+  if not text.bytes.any(byte => byte.is_digit()) or wording.says_total(text) { return none }
   Code { segments }
 }
 

@@ -4,6 +4,7 @@ import ./codes { Code }
 import ./money { Usd }
 import ./outline { Entry }
 import ./subtotals { Sections }
+import ./wording
 
 // These hold indexes of entries, in order.
 pub data Guesses {
@@ -66,10 +67,10 @@ fn is_doubtful(entry: Entry, is_segmented: Bool, adds_up: Bool) -> Bool {
   name = entry.line.name
   match entry.role {
     :heading => false
-    :detail(code, _) => outline.says_total(name)
+    :detail(code, _) => wording.says_total(name)
       or (is_segmented and code.segments.size == 1)
       or (adds_up and outline.ends_in_nines(code))
-    :subtotal(scope, _) => scope is :above and not name.is_empty() and not outline.says_total(name)
+    :subtotal(scope, _) => scope is :above and not name.is_empty() and not wording.says_total(name)
   }
 }
 

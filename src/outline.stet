@@ -1,9 +1,9 @@
 // Decides which lines of an export are headings, details and subtotals.
-import unicode
 import ./codes { Code }
 import ./exports { Line }
 import ./money { Usd }
 import ./sheets { Invalid }
+import ./wording { says_total, subject, words }
 
 pub data Entry { line: Line, role: Role }
 
@@ -200,23 +200,4 @@ fn scope_of(line: Line, chart: Chart, section: Scope?) -> Scope {
 
 pub fn ends_in_nines(code: Code) -> Bool {
   code.segments.last() is some(segment) and segment.bytes.all(byte => byte == '9')
-}
-
-const total_words: List<Text> = ["total", "totals", "subtotal", "subtotals"]
-const linking_words: List<Text> = ["sub", "grand", "for"]
-
-pub fn says_total(name: Str) -> Bool { words(name).any(word => total_words.has(word)) }
-
-// Returns what a line is about, which is "police" for both "POLICE:" and "Sub-total for Police".
-fn subject(name: Str) -> Text {
-  words(name).filter(word => not total_words.has(word) and not linking_words.has(word)).join(" ")
-}
-
-const punctuation = ascii_set(" \t\r\n-:*.,()/=_")
-
-fn words(name: Str) -> List<Text> {
-  unicode.lower(name)
-    .split_in(punctuation)
-    .filter(word => not word.is_empty())
-    .map(word => Text(word))
 }

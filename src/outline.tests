@@ -1,3 +1,4 @@
+import unicode
 import ./helpers { code, lines_of }
 
 // Returns a letter for each line's role.

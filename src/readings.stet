@@ -10,6 +10,7 @@ import ./ledgers { Ledger }
 import ./money { Usd }
 import ./outline { Entry }
 import ./subtotals { Check }
+import ./wording
 
 // One way to take an export's lines.
 pub data Reading { entries: List<Entry>, guesses: Guesses, checks: List<Check> }
@@ -221,7 +222,7 @@ fn Reading.suspects(self) -> List<Suspect> {
         and line.code is some(code)
         and code.ends_in_one_zero_segment()
         and line.stated_kind is none
-        and not outline.says_total(line.name) {
+        and not wording.says_total(line.name) {
       suspects.push(Suspect { code, check })
     }
   }
