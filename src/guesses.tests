@@ -39,6 +39,16 @@ test "a round number that adds up its range is a subtotal, at any depth" {
   ]) == [("Safety", false), ("Payroll", false)]
 }
 
+test "a total is found below lines that include a round number's subtotal" {
+  expect guesses_for([
+    "1-4210-100,Payroll,12",
+    "1-4210-110,Wages,10",
+    "1-4210-120,Overtime,2",
+    "1-4210-610,Fuel,3",
+    each("1-4210-999,Police,15", ",Police,15"),
+  ]) == [("Payroll", false), ("Police", false)]
+}
+
 test "a round number that equals one neighbor is counted, but reported" {
   expect guesses_for(["1-610,Paper,500", "1-611,Postage,500"]) == [("Paper", true)]
 }
