@@ -1,5 +1,7 @@
 import ./budgets { Budget }
-import ./helpers { lines_of }
+import ./helpers { code, lines_of }
+import ./ledgers { Ledger }
+import ./money { Usd }
 import ./sheets { Invalid }
 
 // Returns the name of each line that was in doubt, and whether it's counted as spending.
@@ -79,4 +81,68 @@ test "an amount of zero is never in doubt, since it can't be lost or doubled" {
 
 test "a line that's in doubt for two reasons is reported once" {
   expect guesses_for(["1-70,Total station,9", "1-71,Tripod,9"]) == [("Total station", true)]
+}
+
+// A town has functions such as 1-100, of two departments such as 1-110, whose accounts come in
+// pairs such as 110 and 120. Each of those may have a subtotal that only a guess can find.
+type Place = above | below
+type Total = nines | worded | no_code
+type Pairs = List<Place?> where 1 <= it.size <= 2
+data Department { pairs: Pairs, total: Total? }
+data Function { departments: [Department; 2], total: Place? }
+type Functions = List<Function> where 1 <= it.size <= 3
+
+// Each amount is three times the one before, so that a wrong sum is never right by chance.
+data Books { rows: List<Text> = [], spent: Ledger = Ledger {}, total: Usd = 0, next: Usd = 1 }
+
+fn Books.spend(edit self, account: Str) {
+  @rows.push("{account},Item,{@next}")
+  @spent.add(code(account), @next)
+  @total += @next
+  @next += @next + @next
+}
+
+// Adds the subtotal of what's been spent since the books were as in `before`.
+fn Books.add_round_number(edit self, account: Str, place: Place?, before: Books) {
+  at = if (place else return) is :above { before.rows.size } else { @rows.size }
+  @rows.insert(at, "{account},Group,{@total - before.total}")
+}
+
+fn Books.add_department(edit self, stem: Str, department: Department) {
+  start = @total
+  @rows.push(",Office,")
+  for at, place in department.pairs {
+    before = copy self
+    for account in 1..=2 { @spend("{stem}-{at + 1}{account}0") }
+    @add_round_number("{stem}-{at + 1}00", place, before)
+  }
+
+  label = match department.total else return {
+    :nines => "{stem}-999,Department"
+    :worded => "{stem}-998,Total costs"
+    :no_code => ",Department"
+  }
+
+  @rows.push("{label},{@total - start}")
+}
+
+fn books_of(town: Functions) -> Books {
+  var books = Books {}
+  for number, function in town {
+    before = copy books
+    for at, department in function.departments {
+      books.add_department("1-{number + 1}{at + 1}0", department)
+    }
+
+    books.add_round_number("1-{number + 1}00-000", function.total, before)
+  }
+
+  books
+}
+
+test "right subtotals are never spending, however their kinds are nested" (town: Functions) {
+  books = books_of(town)
+  budget = Budget(2026, lines_of([books.rows.join("\n")]))
+  expect budget.spending == books.spent
+  expect budget.checks.all(check => check.adds_up())
 }
