@@ -26,17 +26,31 @@ pub spec fn are_settled(before: [Entry], after: [Entry], doubtful: [Size]) -> Bo
   }
 }
 
+// A sum is only right once the subtotals inside it have been found. Sections and ranges can each
+// hold the other's subtotals, so the two searches take turns.
 pub fn settle(edit entries: List<Entry>) -> Guesses {
   proved require every entry in entries { entry.role.fits(entry.line) }
 
   claim are_settled(old entries, entries, result.doubtful)
 
   var guesses = settle_by_section(edit entries)
-  guesses.doubtful += settle_by_range(edit entries)
-  guesses.doubtful.sort()
-  guesses.doubtful.dedup()
-  guesses
+  loop {
+    invariant are_settled(old entries, entries, guesses.doubtful)
+
+    details = detail_count(entries)
+    guesses.doubtful += settle_by_range(edit entries)
+    guesses.doubtful.sort()
+    guesses.doubtful.dedup()
+    if detail_count(entries) == details { return guesses }
+
+    again = settle_by_section(edit entries)
+    guesses.doubtful += again.doubtful
+    still_unexplained = Set.of(again.unexplained)
+    guesses.unexplained.retain(at => still_unexplained.has(at))
+  }
 }
+
+fn detail_count(entries: [Entry]) -> Int { entries.count(entry => entry.role is :detail(_, _)) }
 
 fn settle_by_section(edit entries: List<Entry>) -> Guesses {
   claim are_settled(old entries, entries, result.doubtful)

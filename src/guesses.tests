@@ -51,6 +51,12 @@ test "a total is found below lines that include a round number's subtotal" {
   ]) == [("Payroll", false), ("Police", false)]
 }
 
+test "an amount with no code isn't refused just because a round number was guessed at" {
+  rows = ["1-100,Salaries,12", "1-110,Wages,10", "1-120,Overtime,2", ",Police,24"]
+  checks = Budget(2026, lines_of(rows)).checks
+  expect checks.map(check => (check.stated, check.actual)) == [(12, 12), (24, 12)]
+}
+
 test "a round number that equals one neighbor is counted, but reported" {
   expect guesses_for(["1-610,Paper,500", "1-611,Postage,500"]) == [("Paper", true)]
 }
