@@ -71,6 +71,11 @@ test "nothing is in doubt once the Kind column says" {
   ]).is_empty()
 }
 
+test "a round number still adds up its range once it's known to be a subtotal" {
+  subtotal = each("1-4200-000,Safety,18,subtotal", "1-4200-000,Total safety,18")
+  expect guesses_for([subtotal, "1-4210-110,Wages,10", "1-4220-110,Wages,8"]).is_empty()
+}
+
 test "a code that ends in nines is in doubt only if it adds up" {
   expect guesses_for(["1-11,Wages,5", "1-12,Fuel,2", "1-99,Police,7"]) == [("Police", false)]
   expect guesses_for(["1-11,Wages,5", "1-12,Fuel,2", "1-99,Other,3"]).is_empty()
