@@ -157,3 +157,20 @@ test "right subtotals are never spending, however their kinds are nested" (town:
   expect budget.spending == books.spent
   expect budget.checks.all(check => check.adds_up())
 }
+
+test "a clerk who confirms the guesses gets the same figures, and no new warning" (
+  town: Functions,
+  confirms_all: Bool,
+) {
+  books = books_of(town)
+  var rows = copy books.rows
+  guessed = Budget(2026, lines_of([rows.join("\n")])).doubtful
+  for at in guessed {
+    if confirms_all or at % 2 == 0 { rows[at] += ",subtotal" }
+  }
+
+  budget = Budget(2026, lines_of([rows.join("\n")]))
+  expect budget.spending == books.spent
+  expect budget.checks.all(check => check.adds_up())
+  expect budget.doubtful == guessed.filter(at => not rows[at].ends_with("subtotal"))
+}
