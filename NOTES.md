@@ -24,7 +24,7 @@
 - Detail lines with the same code are added together. A complete code with a blank amount is a detail of zero, and an amount of `-` is zero.
 - An amount is never rounded: a fraction of a cent or a decimal comma is refused. So is an export whose amounts, ignoring signs, pass 10^16 dollars, since its totals might not fit.
 - Revenue isn't told from spending. Every detail line counts with its own sign.
-- A subtotal covers the accounts under its code, or else the heading that it names. A "Grand total" covers everything. Any other has to equal the details above it, back to some heading, some subtotal or the top.
+- A subtotal covers the accounts under its code, or else the heading that it names. One on a round number, such as `01-4200-000`, covers its range if it adds that up. A "Grand total" covers everything. Any other has to equal the details above it, back to some heading, some subtotal or the top.
 - An amount that has no code, isn't worded as a total and doesn't add up is refused, since it may be spending that would be lost.
 - A subtotal with an ordinary account's code and no word "total" looks just like a detail, and needs the Kind column.
 - Lines in question are weighed by reading the export twice, once as if their Kind were detail. Totals that are only recognized by adding up have a say, and an amount with no code is refused only if it doesn't add up in the reading that's chosen.

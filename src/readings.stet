@@ -127,6 +127,7 @@ fn Reading.new(lines: [Line]) -> Reading {
 
   var entries = outline.classify(lines)
   guessed = guesses.settle(edit entries)
+  subtotals.find_ranges(edit entries)
   checks = subtotals.check(entries)
   Reading { entries, guesses: guessed, checks }
 }

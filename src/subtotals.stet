@@ -66,6 +66,33 @@ pub spec fn are_checked(entries: [Entry], checks: [Check]) -> Bool {
     }
 }
 
+// A subtotal on a round number covers its range if it adds that up, even when Kind or its wording
+// made it a subtotal and no guess was needed.
+pub fn find_ranges(edit entries: List<Entry>) {
+  claim entries.size == (old entries).size and every at, entry in entries {
+    entry == (old entries)[at] or is_given_range((old entries)[at], entry)
+  }
+
+  by_range = range_totals(entries)
+  for edit entry in entries {
+    if entry.role is :subtotal(scope, amount)
+        and scope is not :under(_)
+        and entry.line.code is some(code)
+        and amount != 0
+        and by_range.amount(code.stem()) == amount {
+      entry.role = :subtotal(:range(code.stem()), amount)
+    }
+  }
+}
+
+spec fn is_given_range(before: Entry, after: Entry) -> Bool {
+  after.line == before.line
+    and before.role is :subtotal(scope, stated)
+    and scope is not :under(_)
+    and after.role is :subtotal(:range(_), amount)
+    and amount == stated
+}
+
 pub fn check(entries: [Entry]) -> List<Check> {
   claim are_checked(entries, result)
 

@@ -48,6 +48,12 @@ test "a group includes a detail that has the group's own code" {
   expect failures(["1-0,General,5,detail", "1-1,Wages,7", "1,Police,12"]).is_empty()
 }
 
+test "a subtotal of nothing doesn't pass for an empty range" {
+  var entries = outline.classify(lines_of(["1-11,Wages,5", "1-90,Total,0"]))
+  find_ranges(edit entries)
+  expect check(entries) == [Check { at: 1, stated: 0, actual: 5 }]
+}
+
 test "a wrong subtotal that names no heading is shown the total of the latest section" {
   expect failures(["1-1,Wages,100", ",Subtotal,100", "2-1,Wages,20", ",Subtotal,21"])
     == [Check { at: 3, stated: 21, actual: 20 }]
