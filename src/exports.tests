@@ -22,6 +22,11 @@ test "columns are found by their titles" {
   expect lines[0].amount == 5 and lines[0].name == "Wages" and lines[0].stated_kind == :detail
 }
 
+test "a column called Code doesn't take the place of Account" {
+  lines = parse("Account,Description,Amount,Code\n1-1,Wages,5,E1\n2-1,Fuel,2,E1", "Amount")
+  expect lines.map(line => line.spelling) == ["1-1", "2-1"]
+}
+
 test "words in the code's column are part of the name" {
   lines = parse("{header}Police\nTotal,Police,5\n", "Amount")
   expect lines.map(line => line.name) == ["Police", "Total Police"]
