@@ -27,6 +27,23 @@ test "a column called Code doesn't take the place of Account" {
   expect lines.map(line => line.spelling) == ["1-1", "2-1"]
 }
 
+test "another column changes nothing, unless its title says that it has the account's code" {
+  title = each(
+    (code_titles + name_titles).filter(
+      title => not ["Account", "Description", "Account Code", "Account Number", "Account No"].has(
+        title
+      )
+    )
+  )
+  var titles: List<Text> = ["Account", "Description", "Amount"]
+  var cells: List<Text> = ["1-1", "Wages", "5"]
+  at = each(0..=3)
+  titles.insert(at, title)
+  cells.insert(at, "9")
+  expect parse("{titles.join(",")}\n{cells.join(",")}", "Amount")
+    == parse("{header}1-1,Wages,5", "Amount")
+}
+
 test "words in the code's column are part of the name" {
   lines = parse("{header}Police\nTotal,Police,5\n", "Amount")
   expect lines.map(line => line.name) == ["Police", "Total Police"]
