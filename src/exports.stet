@@ -14,7 +14,7 @@ pub data Line {
   stated_kind: Kind?,
 }
 
-const code_titles: List<Text> = ["Account Code", "Account Number", "Account No", "Code", "Account"]
+const code_titles: List<Text> = ["Account Code", "Account Number", "Account No", "Account", "Code"]
 const name_titles: List<Text> = ["Description", "Account Description", "Account Name", "Name"]
 
 // The most that an export's amounts may come to, ignoring signs. It leaves room in a Usd for any
