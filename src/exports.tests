@@ -44,6 +44,14 @@ test "another column changes nothing, unless its title says that it has the acco
     == parse("{header}1-1,Wages,5", "Amount")
 }
 
+test "a title doesn't hide the separator" {
+  text = each(
+    "Town of Alder\nAccount|Description|Amount\n1-1|Wages|5",
+    "Town of Alder, NH\nAccount\tDescription\tAmount\nPolice\n1-1\tWages, day\t5",
+  )
+  expect parse(text, "Amount").last()?.amount == 5
+}
+
 test "words in the code's column are part of the name" {
   lines = parse("{header}Police\nTotal,Police,5\n", "Amount")
   expect lines.map(line => line.name) == ["Police", "Total Police"]
