@@ -1,3 +1,4 @@
+import csv
 import ./helpers { code }
 
 const header = "Account,Description,Amount\n"
@@ -50,6 +51,29 @@ test "a title doesn't hide the separator" {
     "Town of Alder, NH\nAccount\tDescription\tAmount\nPolice\n1-1\tWages, day\t5",
   )
   expect parse(text, "Amount").last()?.amount == 5
+}
+
+type Mark = Int where 0 <= it <= 3
+const separators: List<csv.Separator> = [',', ';', '\t', '|']
+
+test "an export reads the same with any separator, whatever its titles and names hold" (
+  separator: Mark,
+  titles: List<Mark?>,
+  in_name: Mark,
+  has_heading: Bool,
+) {
+  name = "Wages{Char(separators[in_name])} day"
+  var sheet = csv.Writer.for_programs(separators[separator])
+  for mark in titles {
+    sheet.write_row([if mark is some(at) { "Alder{Char(separators[at])} NH" } else { "Alder" }])
+  }
+
+  sheet.write_row(["Account", "Description", "Amount"])
+  if has_heading { sheet.write_row(["Police"]) }
+  sheet.write_row(["1-1", name, "1,500.00"])
+  lines = parse(sheet.take_text(), "Amount")
+  expect lines.size == 1 + Int(has_heading)
+  expect lines.last() is some(line) and line.name == name and line.amount == 1500
 }
 
 test "words in the code's column are part of the name" {
