@@ -1,7 +1,7 @@
 // Reads the clerk's table of codes that were moved, merged or divided.
 import ./budgets { Year }
 import ./mappings { Mapping, Pattern, Percent, Share, Target }
-import ./sheets { Invalid, Row }
+import ./sheets { Invalid, Row, Sheet }
 
 // The mappings that took effect together. `year` is the first whose export uses the new codes.
 pub data Revision { year: Year, mappings: List<Mapping> }
@@ -17,11 +17,10 @@ data Columns { year: Size?, from: Size?, to: Size?, share: Size? }
 pub fn parse(bytes: [u8]) -> List<Revision> {
   claim if succeeds { is_in_order(result) }
 
-  rows = sheets.rows(bytes)
-  header_at = rows.find_where(
-    row => row.has_title(["Year"]) and row.has_title(["From"]) and row.has_title(["To"])
+  Sheet { header, rows } = sheets.parse(
+    bytes,
+    row => row.has_title(["Year"]) and row.has_title(["From"]) and row.has_title(["To"]),
   ) else fail Invalid { row: none, message: "no row has the column titles Year, From and To" }
-  header = rows[header_at]
   columns = Columns {
     year: header.column(["Year"]),
     from: header.column(["From"]),
@@ -30,7 +29,7 @@ pub fn parse(bytes: [u8]) -> List<Revision> {
   }
 
   var by_year = Map<Year, Map<Pattern, List<Target>>>()
-  for row in rows[header_at + 1..] {
+  for row in rows {
     row.check_width(header)
     year = parse_year(row, row.cell(columns.year))
     from = parse_pattern(row, row.cell(columns.from))

@@ -1,7 +1,7 @@
 // Reads the lines of a budget export, without yet deciding what each one is.
 import ./codes { Code }
 import ./money { Usd }
-import ./sheets { Invalid, Row }
+import ./sheets { Invalid, Row, Sheet }
 
 pub type Kind = heading | detail | subtotal
 
@@ -23,21 +23,19 @@ const max_gross: Usd = 10_000_000_000_000_000
 
 data Columns { code: Size?, name: Size?, amount: Size?, kind: Size? }
 
-// Rows above the header, such as the report's title, are skipped.
 pub fn parse(bytes: [u8], amount_title: Str) -> List<Line> {
-  rows = sheets.rows(bytes)
   amount_titles: List<Text> = [amount_title]
-  header_at = rows.find_where(
+  Sheet { header, rows } = sheets.parse(
+    bytes,
     row => row.has_title(code_titles)
       and row.has_title(name_titles)
-      and row.has_title(amount_titles)
+      and row.has_title(amount_titles),
   )
     else fail Invalid {
       row: none,
       message: "no row has the column titles Account, Description and {amount_title}",
     }
 
-  header = rows[header_at]
   columns = Columns {
     code: header.column(code_titles),
     name: header.column(name_titles),
@@ -45,7 +43,7 @@ pub fn parse(bytes: [u8], amount_title: Str) -> List<Line> {
     kind: header.column(["Kind"]),
   }
 
-  parse_lines(header, rows[header_at + 1..], columns)
+  parse_lines(header, rows, columns)
 }
 
 fn parse_lines(header: Row, rows: [Row], columns: Columns) -> List<Line> {

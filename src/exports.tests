@@ -101,6 +101,11 @@ test "a file without a usable header is refused" {
   expect parse("Code,Name,Amount,Amount", "Amount") fails Invalid { row: some(1), .. }
 }
 
+test "a stray quote is reported as one, and not as a missing header" {
+  expect parse("{header}1-1,6\" pipe,5", "Amount") fails Invalid { message, .. }
+    and message.contains("quote")
+}
+
 test "refunds count toward the limit on amounts" {
   expect parse("{header}1-1,Refund,-10000000000000000\n1-2,Fuel,0.01", "Amount") fails Invalid {
     row: some(3),

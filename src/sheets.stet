@@ -8,10 +8,35 @@ pub data Row { number: Size, cells: List<Text> }
 // Why a sheet can't be used, and the row that's at fault if there is one.
 pub data Invalid { row: Size?, message: Text }
 
-// Returns the rows that aren't blank, with their cells trimmed.
-pub fn rows(bytes: [u8]) -> List<Row> {
+// `rows` are those below the header. Any above it, such as the report's title, are left out.
+pub data Sheet { header: Row, rows: List<Row> }
+
+const separators: List<csv.Separator> = [',', ';', '\t', '|']
+
+// Returns none if no row is the header. A title can mislead the guess at the separator, so the
+// others are tried too.
+pub fn parse(bytes: [u8], is_header: fn(Row) -> Bool) -> Sheet? {
   text = if bytes.utf8() is some(valid) { Text(valid) } else { Text.from_latin1(bytes) }
-  var reader = csv.reader(text, csv.guess_separator(text)), filled = List<Row>()
+  guess = csv.guess_separator(text)
+  var problem: Invalid? = none
+  for separator in separators.sorted_by(candidate => candidate != guess) {
+    var rows = filled_rows(text, separator) catch e {
+      if separator == guess { problem = e }
+      continue
+    }
+
+    at = rows.find_where(row => is_header(row)) else continue
+    below = rows.split_off(at + 1)
+    return Sheet { header: rows[at], rows: below }
+  }
+
+  if problem is some(invalid) { fail invalid }
+  none
+}
+
+// Returns the rows that aren't blank, with their cells trimmed.
+fn filled_rows(text: Str, separator: csv.Separator) -> List<Row> {
+  var reader = csv.reader(text, separator), filled = List<Row>()
   loop {
     has_row = reader.next() catch e { fail Invalid { row: none, message: "{e}" } }
     if not has_row { return filled }
