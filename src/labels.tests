@@ -20,3 +20,11 @@ test "a heading with no code names only a group that it covers exactly" {
   expect group_labels(rows, 1) == ["1 Safety"]
   expect group_labels(rows[..5], 1) == ["1 "]
 }
+
+test "an account that's alone under a heading keeps its own name in the summary" {
+  expect group_labels([",Culture,", "4550,Library,5"], 1) == ["4550 Library"]
+}
+
+test "a department isn't called Total" {
+  expect group_labels([",Police,", "1-2-1,Wages,5", "1-2,Total,5"], 2) == ["1-2 Police"]
+}
