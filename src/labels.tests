@@ -28,3 +28,10 @@ test "an account that's alone under a heading keeps its own name in the summary"
 test "a department isn't called Total" {
   expect group_labels([",Police,", "1-2-1,Wages,5", "1-2,Total,5"], 2) == ["1-2 Police"]
 }
+
+test "a department has its heading's name, wherever a line that only says total is" {
+  var rows: List<Text> = ["{each("", "1-2", "1-2-0")},Police,", "1-2-1,Wages,5", "1-2-2,Fuel,2"]
+  total = "{each("", "1-2", "1-2-0", "1-2-X")},{each("", "Total", "Sub-total:")},7"
+  rows.insert(each(0..=3), total)
+  expect group_labels([rows.join("\n")], 2) == ["1-2 Police"]
+}

@@ -26,20 +26,11 @@ fn rows(town: Town, restated: Restated, level: Int) -> List<Row> {
 
 fn Row.changes(self) -> List<Int> { [@now - @before, @moved - @before, @now - @moved] }
 
-// In a summary, an account that's alone under its heading takes the heading's name.
-fn name(export: Export, code: Account, level: Int) -> Text {
-  parent = prefix(code, code.size - 1)
-  is_alone = code.size == export.books.depth
-    and code.size > 1
-    and export.balances().keys().count(account => prefix(account, parent.size) == parent) == 1
-  export.name(if is_alone and level != account_level { parent } else { code })
-}
-
 // Returns a code's spelling and name, from the current export if it can, and then the earlier one.
 fn label(town: Town, earlier: Export, code: Account, level: Int) -> List<Text> {
   for export in [town.current(), earlier] + town.exports {
     if export.balances().keys().any(account => prefix(account, level) == code) {
-      return [export.spelling(code), name(export, code, level)]
+      return [export.spelling(code), export.name(code)]
     }
   }
 
