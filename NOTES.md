@@ -32,6 +32,6 @@
 - A divided account's spare cents go to the parts that lost most by rounding, and to the earlier row in a tie.
 - Changes apply even for a year that has no export. Those dated in or before the earliest export's year, or after the latest's, aren't applied, and the text report says so.
 - A mapping that applies but moves no account gets a warning. Warnings head the text report, and always go to standard error too.
-- Names and spellings come from the current export, or else the year that it's compared with, or else the earliest that has them. A group with no line of its own code takes the name of a heading that covers just its accounts.
+- Names and spellings come from the current export if it has the account or group, or else the year that it's compared with, or else the earliest that has it. A group takes the name on a line of its own code, unless that's just "Total", or else that of a heading that covers just its accounts.
 - The codes are in the first that an export has of the columns Account Code, Account Number, Account No, Account and Code. The names are in Description, Account Description, Account Name or Name. Share may be called Percent.
 - Files may be separated by commas, semicolons, tabs or bars. One that isn't UTF-8 is read as Latin-1.

@@ -1,6 +1,7 @@
 // How one export spells and names its accounts, and their groups.
 import ./codes { Code, Level }
 import ./outline { Entry }
+import ./wording
 
 pub data Label { spelling: Text, name: Text }
 
@@ -22,8 +23,7 @@ pub fn Labels.new(entries: [Entry], level: Level) -> Labels {
 
     group = code.prefix(level)
     if not groups.has(group) {
-      name = if group == code { line.name } else { "" }
-      groups[group] = Label { spelling: line.spelling.first_bytes(group.text().size), name }
+      groups[group] = Label { spelling: line.spelling.first_bytes(group.text().size), name: "" }
     }
 
     spans.get_or_insert(group, Span { start: details, end: details }).end = details + 1
@@ -33,18 +33,21 @@ pub fn Labels.new(entries: [Entry], level: Level) -> Labels {
   by_stem = names_by_stem(entries)
   by_span = headings_by_span(entries)
   for group, span in spans {
-    if (by_stem.get(group) else by_span.get(span)) is some(name) { groups[group].name = name }
+    groups[group].name =
+      accounts.get(group)?.name else by_stem.get(group) else by_span.get(span) else ""
   }
 
   Labels { accounts, groups }
 }
 
-// Returns the names of the headings and subtotals that have codes. The first for each code wins.
+// Returns the names of the headings and subtotals that have codes. The first for each code wins,
+// unless it says no more than "Total".
 fn names_by_stem(entries: [Entry]) -> Map<Code, Text> {
   var names = Map<Code, Text>()
   for entry in entries {
     stem = entry.line.code?.stem() else continue
-    if entry.role is not :detail(_, _) and not names.has(stem) { names[stem] = entry.line.name }
+    if entry.role is :detail(_, _) or names.has(stem) { continue }
+    if not wording.subject(entry.line.name).is_empty() { names[stem] = entry.line.name }
   }
 
   names
