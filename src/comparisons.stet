@@ -10,14 +10,25 @@ import ./restating { Move }
 // one.
 pub data Figures { reported: Usd = 0, restated: Usd = 0, current: Usd = 0 }
 
-pub fn Figures.reclassified(self) -> Usd { @restated - @reported }
+pub fn Figures.reclassified(self) -> Usd {
+  claim @reported.units + result.units == @restated.units
 
-pub fn Figures.real_change(self) -> Usd { @current - @restated }
+  @restated - @reported
+}
 
-pub fn Figures.difference(self) -> Usd { @current - @reported }
+pub fn Figures.real_change(self) -> Usd {
+  claim @restated.units + result.units == @current.units
 
-claim every figures: Figures {
-  figures.difference().units == figures.reclassified().units + figures.real_change().units
+  @current - @restated
+}
+
+pub fn Figures.difference(self) -> Usd {
+  claim @reported.units + result.units == @current.units
+  claim if @reclassified() returns moved and @real_change() returns real {
+    result.units == moved.units + real.units
+  }
+
+  @current - @reported
 }
 
 // An account, or a group of them.
