@@ -61,6 +61,14 @@ pub spec fn has_accounts_under(lines: [Line], code: Code) -> Bool {
   }
 }
 
+// However codes are ranked, a line is never added to an account whose code only continues its own.
+pub proof fn longer_code_is_under(lines: [Line], line: Line, account: Code, code: Code) {
+  require lines.has(line), is_account(line), line.code == account
+  require code.segments.is_prefix_of(account.segments), code.segments.size < account.segments.size
+  require not account.segments[account.segments.size - 1].bytes.has('X')
+  claim has_accounts_under(lines, code)
+}
+
 // Of the lines with a code, an amount and no Kind, one that has accounts under it is their
 // subtotal. Any other is spending, unless it's worded as a total or its role was guessed.
 pub spec fn Role.follows_chart(self, line: Line, lines: [Line], was_guessed: Bool) -> Bool {
