@@ -1,6 +1,10 @@
 # Notes
 
 ## Open questions
+- Should any line that equals two or more accounts just above or below it get a warning? For now a subtotal that doesn't say "total" is **counted as spending, with no warning of its own,** if its code is an ordinary one (`01-4210-998`), is part of a segment (`01-42`, `01-4210-1XX`), or ends in nines and doesn't add up from a heading, a subtotal or the top. Only another total or the Kind column catches it. Such a warning would also fall on real accounts whose round amounts happen to add up.
+- Should a code such as `01-4210-110-000` count as complete, in a town whose ordinary accounts end that way? For now it's padded, like a heading's. So with a blank amount it's a heading, and may name its department, and as "Total station" it's a subtotal, left out with a warning if it doesn't add up.
+- Is `01-0000` a department, or the whole fund? For now the fund, so a right "Total Non-departmental" under that heading is reported as wrong. So is a total whose heading is repeated on a new page, since it's checked from the repeat. The figures are right in both.
+- Should a change that's dated the earliest export's year get a warning? It may be a clerk's slip for the year after. For now only the text report says that it wasn't applied, and `--csv` is silent.
 - Is a line in question if it differs from the accounts with as many segments, but equals all the accounts under it, longer codes included? For now it isn't, by rule 9. That also goes for a line that equals them once the longer lines in question are counted.
 - In rule 9, which accounts are under a line, if a guess changes once the lines in question are counted? For now they're the details found with those lines left out. So of `1-1-0` 5, `1-1-1` 5 and `1-1-9` 10, the first is in question and is counted, with a warning, though it equals the one account that's then under it.
 
@@ -25,8 +29,7 @@
 - An amount is never rounded: a fraction of a cent or a decimal comma is refused. So is an export whose amounts, ignoring signs, pass 10^16 dollars, since its totals might not fit.
 - Revenue isn't told from spending. Every detail line counts with its own sign.
 - A subtotal covers the accounts under its code, or else the heading that it names. One on a round number, such as `01-4200-000`, covers its range if it adds that up. A "Grand total" covers everything. Any other has to equal the details above it, back to some heading, some subtotal or the top.
-- An amount that has no code, isn't worded as a total and doesn't add up is refused, since it may be spending that would be lost.
-- A subtotal with an ordinary account's code and no word "total" looks just like a detail, and needs the Kind column.
+- An amount that has no code, isn't worded as a total and doesn't add up is refused, since it may be spending that would be lost. If it has no name, or a heading's name, it's a wrong subtotal, with a warning.
 - Lines in question are weighed by reading the export twice, once as if their Kind were detail. Totals that are only recognized by adding up have a say, and an amount with no code is refused only if it doesn't add up in the reading that's chosen.
 - A sibling with a blank amount, or one that's worded as a total and has no Kind, doesn't turn an account ending in zeros into a subtotal or put it in question.
 - A divided account's spare cents go to the parts that lost most by rounding, and to the earlier row in a tie.
@@ -34,4 +37,4 @@
 - A mapping that applies but moves no account gets a warning. Warnings head the text report, and always go to standard error too.
 - Names and spellings come from the current export if it has the account or group, or else the year that it's compared with, or else the earliest that has it. A group takes the name on a line of its own code, unless that's just "Total", or else that of a heading that covers just its accounts.
 - The codes are in the first that an export has of the columns Account Code, Account Number, Account No, Account and Code. The names are in Description, Account Description, Account Name or Name. Share may be called Percent.
-- Files may be separated by commas, semicolons, tabs or bars. One that isn't UTF-8 is read as Latin-1.
+- Files may be separated by commas, semicolons, tabs or bars. One that isn't UTF-8 is read as Latin-1, so Windows' curly quotes and long dashes don't show properly in names.

@@ -19,7 +19,7 @@ An account with no mapping stays under its old code. Look at any that are marked
 | `--amount Actual` | Compares the column with this title, in place of Amount. |
 | `--level 1` | Summarizes by this many leading segments. The default is all but the last. |
 
-The exit code is 0 if all is well, 1 if the comparison was written with warnings, 2 if an input was refused, and 3 if the output couldn't be written.
+The exit code is 0 if all is well, 1 if the comparison was written with warnings, 2 if an input was refused, and 3 if the output couldn't be written. A pipe that's closed early, as by `head`, gives 141.
 
 ## The exports
 Each is a CSV file with a four-digit year in its name, and the columns Account, Description and Amount. Titles above those, and other columns, are ignored. A code's segments are separated by hyphens or dots. Amounts can be written as `1200`, `"$1,200.50"`, `-75` or `(75.00)`.
@@ -31,7 +31,7 @@ A heading has no amount. A line with an amount is a **subtotal** if:
 
 The other lines are **details**, and only they are spending. A subtotal that doesn't add up gets a warning, and doesn't stop the run.
 
-Some lines could be either, such as `01-4312-740 Total station`, or a `01-4200-000` that equals departments 4210 and 4220 together. These are judged by whether they add up, with a warning. To settle any line yourself, add a Kind column and write `detail`, `subtotal` or `heading` there.
+Some lines could be either, such as `01-4312-740 Total station`, or a `01-4200-000` that equals departments 4210 and 4220 together. These are judged by whether they add up, with a warning. A subtotal that has an ordinary account's code and doesn't say "total" looks just like a detail, and **is counted**. To settle any line yourself, add a Kind column and write `detail`, `subtotal` or `heading` there.
 
 ### Codes that end in zeros
 `01-4210-110-000` is an ordinary account in some towns, and in others the subtotal of `01-4210-110-001` and its siblings. The export's own totals decide. A line is **in question** when all of these hold:
@@ -70,6 +70,7 @@ The proofs are about runs that give an answer, and don't rule out a crash. They 
 - Every line is taken for a heading, a detail or a subtotal, with its own code and amount. A stated Kind is obeyed, and only Kind can make a heading of a line that has an amount.
 - An account's spending is the sum of the details with its code, and nothing else is spending.
 - Take a line that has a code and an amount, has no Kind and isn't in question. If accounts are under it, it's their subtotal. If none are, it's spending, unless it's worded as a total or a warning reports it as a guess. Here an account is a line with a code and an amount, whose Kind is `detail`, or that has no Kind and isn't worded as a total.
+- An account whose code only continues a line's code, and doesn't end in a segment with an X, is always under that line.
 - Each subtotal has one check, against the sum of the details in the group, range or section that it was taken to cover. One that's only known to cover the lines above it passes just when they add up from the start of some section.
 
 **Codes that end in zeros**
@@ -90,7 +91,7 @@ Here the accounts under a line are the details that are found while the lines in
 - Every export but the latest is compared with the latest.
 - Each account that's in either export, or holds restated money, has one row. That row has the account's own reported and current amounts, and its restated amount is the reported one plus what moved in, less what moved out.
 - Each account is in one row of the summary, and each of those rows is the sum of its accounts.
-- A difference is its reclassification plus its real change.
+- The reclassification runs from the reported amount to the restated one, and the real change from there to the current one. The difference is their sum.
 
 ### Checked as it runs
 - An export's amounts can't be too large to add up, and a mapping's shares have to come to 100%.
@@ -99,9 +100,9 @@ Here the accounts under a line are the details that are found while the lines in
 ### Only tested
 - Loading each file that's named, splitting it into rows, finding its header, its columns and the rows below the header, reading a code or an amount from a cell, and taking a year from a file's name.
 - Turning the table's rows into mappings, and which part of a divided account gets a spare cent.
-- Whether a line is worded as a total, and whether its code ends in just one segment of zeros. The proofs use the program's own answers to both.
+- Whether a line is worded as a total, whether its code ends in just one segment of zeros, and which of two codes that differ only in their padding is the subtotal if one ends in Xs. The proofs use the program's own answers to these.
 - What becomes of a line with a blank amount or one that's worded as a total, which lines are guessed at and how, and refusing an amount with no code.
-- Which heading or group a total's wording points to.
+- Which heading, group or range a total's wording or round number points to.
 - The names, the remarks, the percentages, the default level, the order of rows, the warnings' words and the warning for a mapping that moves nothing.
 - The text report and the CSV.
 
