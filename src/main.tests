@@ -275,6 +275,58 @@ test "a line that no total shows to be spending is left out, with advice" with s
   })
 }
 
+const old_police: Str = ",Police,\n01-4210-110,Wages,1000\n01-4210-120,Overtime,200"
+const new_police: Str = ",Police,\n01-4210-110,Wages,1100\n01-4210-120,Overtime,200"
+const fire: Str = ",Fire,\n01-4220-110,Wages,500"
+const police_accounts: List<Text> = ["01-4210-110 1000.00 1100.00", "01-4210-120 200.00 200.00"]
+const fire_accounts: List<Text> = ["01-4220-110 0.00 500.00 new"]
+
+fn guessed(row: Int, name: Str, taken_for: Str) -> Text {
+  "2027 export, row {row}: \"{name}\" was taken for {taken_for}; write detail or subtotal in a Kind column to settle it"
+}
+
+test "a subtotal on part of a code doesn't double the town" with scenarios {
+  with_example(() => {
+    expect outcome_of([old_police], ["01-42,Public safety,1800", new_police, fire]) == Outcome {
+      exit_code: 1,
+      accounts: police_accounts + fire_accounts,
+      warnings: [guessed(2, "Public safety", "a subtotal")],
+    }
+  })
+}
+
+test "subtotals whose codes end in Xs are found inside each other, or marked" with scenarios {
+  with_example(() => {
+    kind = each("", "subtotal")
+    guesses = [guessed(2, "Public safety", "a subtotal"), guessed(6, "Payroll", "a subtotal")]
+    expect outcome_of(
+      [old_police],
+      [
+        "01-42XX-XXX,Public safety,1850,{kind}",
+        new_police,
+        "01-4210-1XX,Payroll,1300,{kind}",
+        "01-4210-610,Supplies,50",
+        fire,
+      ],
+    )
+      == Outcome {
+        exit_code: if kind == "" { 1 } else { 0 },
+        accounts: police_accounts + ["01-4210-610 0.00 50.00 new"] + fire_accounts,
+        warnings: if kind == "" { guesses } else { [] },
+      }
+  })
+}
+
+test "part of a code that doesn't equal its range is counted, with a warning" with scenarios {
+  with_example(() => {
+    expect outcome_of([old_police], ["01-42,Public safety,1801", new_police, fire]) == Outcome {
+      exit_code: 1,
+      accounts: ["01-42 0.00 1801.00 new"] + police_accounts + fire_accounts,
+      warnings: [guessed(2, "Public safety", "spending")],
+    }
+  })
+}
+
 test "the largest amounts can be divided and compared" with scenarios {
   with_example(() => {
     expect outcome_of(
