@@ -99,9 +99,17 @@ test "a line that's in doubt for two reasons is reported once" {
 type Place = above | below
 type Total = nines | worded | no_code
 type Pairs = List<Place?> where 1 <= it.size <= 2
-data Department { pairs: Pairs, total: Total? }
-data Function { departments: [Department; 2], total: Place? }
+data Department { pairs: Pairs, masks_pairs: Bool, total: Total? }
+data Function { departments: [Department; 2], total: Place?, form: Form }
 type Functions = List<Function> where 1 <= it.size <= 3
+
+// The ways to write a function's code after its first digit.
+table Form | ending: Str {
+  round    | "00-000"
+  masked   | "XX-XXX"
+  short    | ""
+  padded   | "-000"
+}
 
 // Each amount is three times the one before, so that a wrong sum is never right by chance.
 data Books { rows: List<Text> = [], spent: Ledger = Ledger {}, total: Usd = 0, next: Usd = 1 }
@@ -114,7 +122,7 @@ fn Books.spend(edit self, account: Str) {
 }
 
 // Adds the subtotal of what's been spent since the books were as in `before`.
-fn Books.add_round_number(edit self, account: Str, place: Place?, before: Books) {
+fn Books.add_subtotal(edit self, account: Str, place: Place?, before: Books) {
   at = if (place else return) is :above { before.rows.size } else { @rows.size }
   @rows.insert(at, "{account},Group,{@total - before.total}")
 }
@@ -125,7 +133,11 @@ fn Books.add_department(edit self, stem: Str, department: Department) {
   for at, place in department.pairs {
     before = copy self
     for account in 1..=2 { @spend("{stem}-{at + 1}{account}0") }
-    @add_round_number("{stem}-{at + 1}00", place, before)
+    @add_subtotal(
+      "{stem}-{at + 1}{if department.masks_pairs { "XX" } else { "00" }}",
+      place,
+      before,
+    )
   }
 
   label = match department.total else return {
@@ -145,7 +157,7 @@ fn books_of(town: Functions) -> Books {
       books.add_department("1-{number + 1}{at + 1}0", department)
     }
 
-    books.add_round_number("1-{number + 1}00-000", function.total, before)
+    books.add_subtotal("1-{number + 1}{function.form.ending}", function.total, before)
   }
 
   books
@@ -173,4 +185,63 @@ test "a clerk who confirms the guesses gets the same figures, and no new warning
   expect budget.spending == books.spent
   expect budget.checks.all(check => check.adds_up())
   expect budget.doubtful == guessed.filter(at => not rows[at].ends_with("subtotal"))
+}
+
+// The rest of this file compares the guesses with a plain model of README.md's words. No code here
+// is a round number or a group's, and there are few amounts, so that sums often tie.
+const sample_codes: List<Text> = [
+  "1-421-1", "1-421-11", "1-421-12", "1-421-21", "1-422-11", "1-431-11", "1-421-1X", "1-421-1XX",
+  "1-42X-XX", "1-42", "1-4XX", "1-4-00", "1-43X-00", "2-42",
+]
+
+type Sample = Int where 0 <= it < 14
+type Dollars = Int where -1 <= it <= 3
+type Marking = detail | subtotal
+
+// A line with no amount of its own equals its range.
+data Drawn { sample: Sample, dollars: Dollars?, kind: Marking? }
+type Export = List<Drawn> where it.size <= 10
+
+fn Drawn.code(self) -> Str { sample_codes[@sample] }
+
+fn Drawn.unpadded(self) -> Str { @code().trim_suffix("-XX").trim_suffix("-00") }
+
+fn Drawn.start(self) -> Str { @unpadded().trim_chars("X") }
+
+fn Drawn.stands_for(self, other: Drawn) -> Bool {
+  rest = other.code().strip_prefix(@start()) else return false
+  if rest.is_empty() or rest.starts_with("-") { return false }
+  if @unpadded().ends_with("X") { other.start() != @start() } else { rest.has('-') }
+}
+
+fn Drawn.range(self, export: Export) -> List<Int> {
+  export
+    .filter(other => @stands_for(other) and other.is_spending(export))
+    .map(other => other.amount(export))
+    .filter(amount => amount != 0)
+}
+
+fn Drawn.amount(self, export: Export) -> Int { @dollars else @range(export).sum() }
+
+fn Drawn.is_spending(self, export: Export) -> Bool {
+  if @kind is some(kind) { return kind is :detail }
+  (amount, range) = (@amount(export), @range(export))
+  amount == 0 or range.size < 2 or range.sum() != amount
+}
+
+fn Drawn.is_reported(self, export: Export) -> Bool {
+  @kind is none and @amount(export) != 0 and not @range(export).is_empty()
+}
+
+test "lines on part of a code are judged as a plain model does" (export: Export) {
+  rows = export.map(line => "{line.code()},Item,{line.amount(export)},{line.kind?.name else ""}")
+  budget = Budget(2026, lines_of([rows.join("\n"), "3-1-1,Reserve,7"]))
+  for at, line in export {
+    expect (budget.entries[at].role is :detail(_, _)) == line.is_spending(export)
+    expect budget.doubtful.has(at) == line.is_reported(export)
+    range = line.range(export)
+    if not range.is_empty() and range.sum() == line.amount(export) {
+      expect budget.checks.all(check => check.at != at or check.adds_up())
+    }
+  }
 }
