@@ -1,7 +1,7 @@
 # Notes
 
 ## Open questions
-- Should any line that equals two or more accounts just above or below it get a warning? For now a subtotal that doesn't say "total" is **counted as spending, with no warning of its own,** if its code is an ordinary one (`01-4210-998`), is part of a segment (`01-42`, `01-4210-1XX`), or ends in nines and doesn't add up from a heading, a subtotal or the top. Only another total or the Kind column catches it. Such a warning would also fall on real accounts whose round amounts happen to add up.
+- Should any line that equals two or more accounts just above or below it get a warning? For now a subtotal that doesn't say "total" is **counted as spending, with no warning of its own,** if its code is an ordinary one (`01-4210-998`), or ends in nines and doesn't add up from a heading, a subtotal or the top. Only another total or the Kind column catches it. Such a warning would also fall on real accounts whose round amounts happen to add up.
 - Should a code such as `01-4210-110-000` count as complete, in a town whose ordinary accounts end that way? For now it's padded, like a heading's. So with a blank amount it's a heading, and may name its department, and as "Total station" it's a subtotal, left out with a warning if it doesn't add up.
 - Is `01-0000` a department, or the whole fund? For now the fund, so a right "Total Non-departmental" under that heading is reported as wrong. So is a total whose heading is repeated on a new page, since it's checked from the repeat. The figures are right in both.
 - Should a change that's dated the earliest export's year get a warning? It may be a clerk's slip for the year after. For now only the text report says that it wasn't applied, and `--csv` is silent.
@@ -18,6 +18,7 @@
 7. An account ending in zeros keeps its money when a sibling is added, where the export's totals show that it's spending, by README.md's rule for lines in question.
 8. A line in question is never counted, or left out, without a warning.
 9. A line that equals the accounts under it stays a subtotal, unless Kind says otherwise.
+10. A line that stands for a range of accounts, by README.md's rule for part of a code, never adds money without a warning, unless Kind says so.
 
 ## Other rules
 - A subtotal that doesn't add up doesn't stop the run. The comparison is written from the detail lines, with a warning and exit code 1.
@@ -28,7 +29,8 @@
 - Detail lines with the same code are added together. A complete code with a blank amount is a detail of zero, and an amount of `-` is zero.
 - An amount is never rounded: a fraction of a cent or a decimal comma is refused. So is an export whose amounts, ignoring signs, pass 10^16 dollars, since its totals might not fit.
 - Revenue isn't told from spending. Every detail line counts with its own sign.
-- A subtotal covers the accounts under its code, or else the heading that it names. One on a round number, such as `01-4200-000`, covers its range if it adds that up. A "Grand total" covers everything. Any other has to equal the details above it, back to some heading, some subtotal or the top.
+- A subtotal covers the accounts under its code, or else the heading that it names. One on a round number, such as `01-4200-000`, or on part of a code, covers its range if it adds that up. A "Grand total" covers everything. Any other has to equal the details above it, back to some heading, some subtotal or the top.
+- Lines that stand for the same range aren't in each other's. `01-4200` is judged before `01-42XX`, and is in its range. Two lines with one code count as two of a range's accounts.
 - An amount that has no code, isn't worded as a total and doesn't add up is refused, since it may be spending that would be lost. If it has no name, or a heading's name, it's a wrong subtotal, with a warning.
 - Lines in question are weighed by reading the export twice, once as if their Kind were detail. Totals that are only recognized by adding up have a say, and an amount with no code is refused only if it doesn't add up in the reading that's chosen.
 - A sibling with a blank amount, or one that's worded as a total and has no Kind, doesn't turn an account ending in zeros into a subtotal or put it in question.

@@ -33,6 +33,11 @@ The other lines are **details**, and only they are spending. A subtotal that doe
 
 Some lines could be either, such as `01-4312-740 Total station`, or a `01-4200-000` that equals departments 4210 and 4220 together. These are judged by whether they add up, with a warning. A subtotal that has an ordinary account's code and doesn't say "total" looks just like a detail, and **is counted**. To settle any line yourself, add a Kind column and write `detail`, `subtotal` or `heading` there.
 
+### Part of a code
+`01-42`, `01-42XX-XXX` and `01-4210-1XX` each stand for a **range**. Drop the code's padding and closing Xs, and the range is the accounts that continue what's left partway through its last segment. If that segment had no Xs, they also need more segments than what's left, so `01-4550-6` is no range for `01-4550-61`.
+
+A line that equals its range, of two or more accounts, is their subtotal, and otherwise it's spending. Either way it gets a warning, unless its range is empty. Inner ranges are judged first, and lines of zero are ignored. Kind settles it, and a `subtotal` there that equals its range gets no warning.
+
 ### Codes that end in zeros
 `01-4210-110-000` is an ordinary account in some towns, and in others the subtotal of `01-4210-110-001` and its siblings. The export's own totals decide. A line is **in question** when all of these hold:
 - Its last segment is zeros, and the one before isn't.
@@ -102,7 +107,7 @@ Here the accounts under a line are the details that are found while the lines in
 - Turning the table's rows into mappings, and which part of a divided account gets a spare cent.
 - Whether a line is worded as a total, whether its code ends in just one segment of zeros, and which of two codes that differ only in their padding is the subtotal if one ends in Xs. The proofs use the program's own answers to these.
 - What becomes of a line with a blank amount or one that's worded as a total, which lines are guessed at and how, and refusing an amount with no code.
-- Which heading, group or range a total's wording or round number points to.
+- Which heading, group or range a total's wording, round number or partial code points to.
 - The names, the remarks, the percentages, the default level, the order of rows, the warnings' words and the warning for a mapping that moves nothing.
 - The text report and the CSV.
 

@@ -3,6 +3,7 @@
 import ./codes { Code }
 import ./money { Usd }
 import ./outline { Entry }
+import ./partials { Partial }
 import ./subtotals { Sections }
 import ./wording
 
@@ -88,45 +89,62 @@ fn is_doubtful(entry: Entry, is_segmented: Bool, adds_up: Bool) -> Bool {
   }
 }
 
-data Range { total: Usd = 0, lines: Int = 0 }
+// Some details whose amounts aren't zero.
+data Tally { total: Usd = 0, lines: Int = 0 }
 
-// Finds lines such as 01-4200-000 Public safety, which adds up departments 4210 and 4220.
+fn Tally.add(edit self, amount: Usd) {
+  @total += amount
+  @lines += 1
+}
+
+// One equal neighbor is more likely a second account with the same round budget.
+fn Tally.has_subtotal(self, amount: Usd) -> Bool { @total == amount and @lines > 1 }
+
+// Finds lines such as 01-4200-000 or 01-42 Public safety, which adds up departments 4210 and 4220.
 fn settle_by_range(edit entries: List<Entry>) -> List<Size> {
   proved require every entry in entries { entry.role.fits(entry.line) }
 
   claim are_settled(old entries, entries, result)
 
-  var details = List<(Code, Usd, Size)>()
+  var details = List<(Code, Usd, Size, Partial)>()
   for at, entry in entries {
     invariant every detail in details {
       detail.2 < entries.size and entries[detail.2].role == :detail(detail.0, detail.1)
     }
 
-    if entry.role is :detail(code, amount) and amount != 0 { details.push((code, amount, at)) }
+    if entry.role is :detail(code, amount) and amount != 0 {
+      details.push((code, amount, at, Partial(code)))
+    }
   }
 
-  // A range's members sort after it, so going backward settles an inner range before an outer one.
-  details.sort_by(detail => detail.0)
-  var doubtful = List<Size>(), ranges = Map<Code, Range>()
-  for (code, amount, at) in reverse details {
-    members = ranges.get(code.stem()) else Range {}
-    adds_up = members.total == amount
-    looks_like_group = code.stem() != code and members.lines > 0
-    if (adds_up or looks_like_group) and entries[at].line.stated_kind is none {
-      doubtful.push(at)
+  // Most exports have no code that's short or masked, and are spared the work on partial codes.
+  depth = details.map(detail => detail.0.segments.size).max() else 0
+  has_partials = details.any(detail => detail.3.is_masked or detail.3.start.segments.size < depth)
 
-      // One equal neighbor is more likely a second account with the same round budget.
-      if adds_up and members.lines > 1 {
+  // A range's members sort after it, so going backward settles an inner range before an outer one.
+  // Of 4200 and 42XX, which are each in the other's range, 4200 is the inner.
+  details.sort_by(detail => (entries[detail.2].line.stated_kind is not none, detail.3))
+  var doubtful = List<Size>(), by_round = Map<Code, Tally>(), by_partial = Map<Partial, Tally>()
+  for (code, amount, at, partial) in reverse details {
+    in_round = by_round.get(code.stem()) else Tally {}
+    in_partial = by_partial.get(partial) else Tally {}
+    looks_like_group = (code.stem() != code and in_round.lines > 0) or in_partial.lines > 0
+    if (in_round.total == amount or looks_like_group) and entries[at].line.stated_kind is none {
+      doubtful.push(at)
+      if in_round.has_subtotal(amount) {
         entries[at].role = :subtotal(:range(code.stem()), amount)
+        continue
+      }
+
+      if in_partial.has_subtotal(amount) {
+        entries[at].role = :subtotal(:partial(partial), amount)
         continue
       }
     }
 
-    for stem in code.ranges() {
-      edit range = ranges.get_or_insert(stem, Range {})
-      range.total += amount
-      range.lines += 1
-    }
+    for stem in code.ranges() { by_round.get_or_insert(stem, Tally {}).add(amount) }
+    if not has_partials { continue }
+    for range in partials.around(code) { by_partial.get_or_insert(range, Tally {}).add(amount) }
   }
 
   doubtful

@@ -94,6 +94,37 @@ test "a line that's in doubt for two reasons is reported once" {
   expect guesses_for(["1-70,Total station,9", "1-71,Tripod,9"]) == [("Total station", true)]
 }
 
+test "a code without Xs is no range for codes with as many segments" {
+  rows = "1-45-61,Magazines,30\n1-45-62,Films,40\n1-45-8,Programs,5"
+  expect guesses_for(["1-45-6,Books,70", rows]).is_empty()
+  expect guesses_for(["1-45-6X,Books,70", rows]) == [("Books", false)]
+}
+
+test "a round number is inside the same code with Xs, unless Kind says that's an account" {
+  rows = "1-110,Wages,10\n1-120,Overtime,2"
+  expect guesses_for(["1-1XX,Payroll,17", "1-100,Chief,5", rows]) == [("Payroll", false)]
+  expect guesses_for(["1-1XX,Payroll,12", "1-100,Pay,12", rows])
+    == [("Payroll", false), ("Pay", false)]
+  expect guesses_for(["1-1XX,Other,5,detail", "1-100,Pay,17", rows]) == [("Pay", false)]
+}
+
+test "a known subtotal on part of a code adds up its range" {
+  subtotal = each("1-42,Total safety,18", "1-42XX,Roads,18,subtotal", "1-44,Parks,0,subtotal")
+  expect guesses_for([
+    "1-4310,Roads,",
+    "1-4310-1,Wages,3",
+    subtotal,
+    "1-4210-1,Wages,10",
+    "1-4220-1,Wages,8",
+    "1-4410-1,Wages,0",
+  ]).is_empty()
+}
+
+test "a total on part of a code still covers the heading that it adds up from" {
+  budget = Budget(2026, lines_of([",Police,", "1-4210-1,Wages,5", "1-42,Total Police,5"]))
+  expect budget.entries[2].role == :subtotal(:since(0), 5)
+}
+
 // A town has functions such as 1-100, of two departments such as 1-110, whose accounts come in
 // pairs such as 110 and 120. Each of those may have a subtotal that only a guess can find.
 type Place = above | below

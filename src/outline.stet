@@ -2,6 +2,7 @@
 import ./codes { Code }
 import ./exports { Line }
 import ./money { Usd }
+import ./partials { Partial }
 import ./sheets { Invalid }
 import ./wording { says_total, subject, words }
 
@@ -13,6 +14,7 @@ pub type Role = heading | detail(code: Code, amount: Usd) | subtotal(scope: Scop
 pub type Scope =
   | under(stem: Code)     // those in this group, wherever they are in the export
   | range(stem: Code)     // those that this round number stands for, as 4200 does for 4201 to 4299
+  | partial(Partial)      // those that part of a code stands for, as 42XX does for 4200 to 4299
   | since(heading: Size)  // those after the heading with this index
   | above                 // those above it, back to the start of some section
 

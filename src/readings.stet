@@ -128,7 +128,13 @@ fn Reading.new(lines: [Line]) -> Reading {
   var entries = outline.classify(lines)
   guessed = guesses.settle(edit entries)
   subtotals.find_ranges(edit entries)
-  checks = subtotals.check(entries)
+  var checks = subtotals.check(entries)
+  failed = checks.filter(check => not check.adds_up()).map(check => check.at)
+  if not failed.is_empty() {
+    subtotals.find_partials(edit entries, failed)
+    checks = subtotals.check(entries)
+  }
+
   Reading { entries, guesses: guessed, checks }
 }
 

@@ -3,6 +3,7 @@ import ./codes { Code }
 import ./ledgers { Ledger }
 import ./money { Usd }
 import ./outline { Entry, Role, Scope, spent_cents }
+import ./partials { Partial }
 
 // `at` is the index of the subtotal's entry.
 pub data Check { at: Size, stated: Usd, actual: Usd }
@@ -19,6 +20,14 @@ pub spec fn cents_under(entries: [Entry], group: Code) -> Int {
 
 spec fn cents_in_range(entries: [Entry], range: Code) -> Int {
   entries.sum(entry => if entry.role is :detail(code, amount) and code.is_in_range(range) {
+    amount.units
+  } else {
+    0
+  })
+}
+
+spec fn cents_in_partial(entries: [Entry], range: Partial) -> Int {
+  entries.sum(entry => if entry.role is :detail(code, amount) and range.has(code) {
     amount.units
   } else {
     0
@@ -48,6 +57,7 @@ spec fn Check.is_right(self, entries: [Entry]) -> Bool {
   @stated == stated and match scope {
     :under(stem) => actual == cents_under(entries, stem)
     :range(stem) => actual == cents_in_range(entries, stem)
+    :partial(range) => actual == cents_in_partial(entries, range)
     :since(heading) => heading <= @at and actual == spent_cents(above[heading..])
     :above => is_section_total(above, actual)
       and (@actual == stated or not is_section_total(above, stated.units))
@@ -93,11 +103,28 @@ spec fn is_given_range(before: Entry, after: Entry) -> Bool {
     and amount == stated
 }
 
+// A subtotal that failed its check covers the range of its partial code, if it adds that up. Only
+// Kind lets it do so in place of a group.
+pub fn find_partials(edit entries: List<Entry>, failed: [Size]) {
+  by_partial = partial_totals(entries)
+  for at in failed {
+    edit entry = entries[at]
+    if entry.role is :subtotal(scope, amount)
+        and (scope is not :under(_) or entry.line.stated_kind is not none)
+        and entry.line.code is some(code)
+        and by_partial.get(Partial(code)) == amount {
+      entry.role = :subtotal(:partial(Partial(code)), amount)
+    }
+  }
+}
+
 pub fn check(entries: [Entry]) -> List<Check> {
   claim are_checked(entries, result)
 
   by_group = group_totals(entries)
   by_range = range_totals(entries)
+  has_partials = entries.any(entry => entry.role is :subtotal(:partial(_), _))
+  by_partial = if has_partials { partial_totals(entries) } else { Map<Partial, Usd>() }
   var checks = List<Check>(), sections = Sections.new(), totals_before = List<Usd>()
   for at, entry in entries {
     invariant sections.has_followed(entries[..at])
@@ -117,6 +144,7 @@ pub fn check(entries: [Entry]) -> List<Check> {
       actual = match scope {
         :under(stem) => by_group.amount(stem)
         :range(stem) => by_range.amount(stem)
+        :partial(range) => by_partial.get(range) else 0
         :since(heading) => sections.total - totals_before[heading]
         :above => if sections.add_up_to(stated) { stated } else { sections.latest_total() }
       }
@@ -157,6 +185,32 @@ fn range_totals(entries: [Entry]) -> Ledger {
   }
 
   totals
+}
+
+fn partial_totals(entries: [Entry]) -> Map<Partial, Usd> {
+  claim every range: Partial {
+    (result.get(range) else 0).units == cents_in_partial(entries, range)
+  }
+
+  var totals = Map<Partial, Usd>()
+  for entry in entries {
+    if entry.role is :detail(code, amount) {
+      add_to_each(edit totals, partials.around(code), amount)
+    }
+  }
+
+  totals
+}
+
+fn add_to_each(edit totals: Map<Partial, Usd>, ranges: [Partial], amount: Usd) {
+  proved require ranges.all_distinct(range => range)
+
+  claim every range: Partial {
+    (totals.get(range) else 0).units
+      == ((old totals).get(range) else 0).units + if ranges.has(range) { amount.units } else { 0 }
+  }
+
+  for range in ranges { totals.get_or_insert(range, 0) += amount }
 }
 
 // Follows the sections of an export from the top down. One starts at each heading, and at the first
