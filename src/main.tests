@@ -327,6 +327,46 @@ test "part of a code that doesn't equal its range is counted, with a warning" wi
   })
 }
 
+test "a line that equals the rest of its department is counted, with a warning" with scenarios {
+  with_example(() => {
+    expect outcome_of([old_police], [new_police, "01-4210-998,Police,1300", fire]) == Outcome {
+      exit_code: 1,
+      accounts: police_accounts + ["01-4210-998 0.00 1300.00 new"] + fire_accounts,
+      warnings: [guessed(5, "Police", "spending")],
+    }
+  })
+}
+
+test "a line that equals only some of its department needs no warning" with scenarios {
+  with_example(() => {
+    expect outcome_of(
+      [old_police],
+      [
+        new_police,
+        "01-4210-130,Special duty,1300",
+        "01-4210-610,Supplies,50",
+        ",Library,",
+        "01-4550-6,Books,70",
+        "01-4550-61,Magazines,30",
+        "01-4550-62,Films,40",
+        "01-4550-8,Programs,5",
+      ],
+    )
+      == Outcome {
+        exit_code: 0,
+        accounts: police_accounts + [
+          "01-4210-130 0.00 1300.00 new",
+          "01-4210-610 0.00 50.00 new",
+          "01-4550-6 0.00 70.00 new",
+          "01-4550-61 0.00 30.00 new",
+          "01-4550-62 0.00 40.00 new",
+          "01-4550-8 0.00 5.00 new",
+        ],
+        warnings: [],
+      }
+  })
+}
+
 test "the largest amounts can be divided and compared" with scenarios {
   with_example(() => {
     expect outcome_of(
