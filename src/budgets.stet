@@ -2,6 +2,7 @@
 import ./codes { Code }
 import ./exports { Line }
 import ./ledgers { Ledger }
+import ./lookalikes
 import ./outline { Entry, spent_cents }
 import ./readings { Reading }
 import ./sheets { Invalid }
@@ -22,6 +23,8 @@ pub type Budget {
   claim is_spending_of(@spending, @entries)
   claim subtotals.are_checked(@entries, @checks)
   claim readings.are_decided(@entries, @checks, @in_question)
+  // A line that equals all the rest of its department never adds money without a warning.
+  claim lookalikes.are_reported(@entries, @doubtful)
 
 spec fn is_spending_of(spending: Ledger, entries: [Entry]) -> Bool {
   every account: Code {

@@ -30,6 +30,13 @@ pub fn Code.text(self) -> Text { @segments.join("-") }
 // Returns at most the first `count` segments.
 pub fn Code.prefix(self, count: Int) -> Code { Code { segments: @segments.first_items(count) } }
 
+// Returns all but the last segment.
+pub fn Code.department(self) -> Code {
+  claim result.segments == @segments[..max(@segments.size - 1, 0)]
+
+  @prefix(max(@segments.size - 1, 0))
+}
+
 // How many segments come before the zeros and Xs that end the code.
 pub spec fn Code.stem_size(self) -> Int {
   claim 0 <= result <= @segments.size

@@ -260,19 +260,50 @@ fn Drawn.is_spending(self, export: Export) -> Bool {
   amount == 0 or range.size < 2 or range.sum() != amount
 }
 
-fn Drawn.is_reported(self, export: Export) -> Bool {
-  @kind is none and @amount(export) != 0 and not @range(export).is_empty()
+fn equals_the_rest(export: Export, at: Size) -> Bool {
+  line = export[at]
+  rest = (export[..at] + export[at + 1..]).filter(
+    other => other.is_spending(export)
+      and other.amount(export) != 0
+      and other.code().cut_last('-').0 == line.code().cut_last('-').0
+  )
+  [rest, rest.filter(other => other.sample != line.sample)].any(
+    others => others.size >= 2 and others.sum(other => other.amount(export)) == line.amount(export)
+  )
 }
 
-test "lines on part of a code are judged as a plain model does" (export: Export) {
+fn is_reported(export: Export, at: Size) -> Bool {
+  line = export[at]
+  line.kind is none
+    and line.amount(export) != 0
+    and (not line.range(export).is_empty() or equals_the_rest(export, at))
+}
+
+fn expect_as_modeled(export: Export) {
   rows = export.map(line => "{line.code()},Item,{line.amount(export)},{line.kind?.name else ""}")
   budget = Budget(2026, lines_of([rows.join("\n"), "3-1-1,Reserve,7"]))
   for at, line in export {
     expect (budget.entries[at].role is :detail(_, _)) == line.is_spending(export)
-    expect budget.doubtful.has(at) == line.is_reported(export)
+    expect budget.doubtful.count(each => each == at) == Int(is_reported(export, at))
     range = line.range(export)
     if not range.is_empty() and range.sum() == line.amount(export) {
       expect budget.checks.all(check => check.at != at or check.adds_up())
     }
   }
+}
+
+test "lines on part of a code are judged as a plain model does" (export: Export) {
+  expect_as_modeled(export)
+}
+
+// Four of the first five samples are in one department.
+type Neighbor = Int where 0 <= it <= 4
+
+test "a line is reported just when it equals the rest of its department" (
+  lines: [(Neighbor, Dollars); 5],
+  first_kind: Marking?,
+) {
+  var export = lines.map(((sample, dollars)) => Drawn { sample, dollars, kind: none })
+  export[0].kind = first_kind
+  expect_as_modeled(export)
 }

@@ -62,14 +62,46 @@ fn shown(cents: Int) -> Text { dollars(cents).with_commas() }
 
 fn is_due(town: Town, year: Int) -> Bool { town.exports[0].year < year <= town.current().year }
 
+data Item { row: Int, account: Account, cents: Int }
+
+// Warns of each item that equals the rest of its department.
+fn lookalikes(export: Export) -> List<Text> {
+  var items = List<Item>()
+  for at, line in export.text().lines() {
+    [code, name, amount] = line.split(',').list() else continue
+    if not name.starts_with("Item") { continue }
+    cents = amount.replace(".", "").to_int() else panic("an item has an amount")
+    account = code.replace(".", "-").split('-').map(segment => Text(segment))
+    if cents != 0 { items.push(Item { row: at + 1, account, cents }) }
+  }
+
+  level = export.books.depth - 1
+  items
+    .filter(item => {
+      rest = items.filter(
+        other => other != item and prefix(other.account, level) == prefix(item.account, level)
+      )
+      [rest, rest.filter(other => other.account != item.account)].any(
+        others => others.size >= 2 and others.sum(other => other.cents) == item.cents
+      )
+    })
+    .map(
+      item => "{export.year} export, row {item.row}: \"{export.name(item.account)}\" was taken for "
+        + "spending; write detail or subtotal in a Kind column to settle it"
+    )
+}
+
 pub fn warnings(town: Town) -> List<Text> {
   var found = List<Text>()
   for export in town.exports {
-    if not export.books.has_wrong_total { continue }
-    found.push(
-      "{export.year} export, row {export.text().count("\n")}: the subtotal is "
-        + "{shown(export.total() + 1)}, but its detail lines come to {shown(export.total())}"
-    )
+    if export.books.has_wrong_total {
+      found.push(
+        "{export.year} export, row {export.text().count("\n")}: the subtotal is "
+          + "{shown(export.total() + 1)}, but its detail lines come to {shown(export.total())}"
+      )
+    }
+
+    found += lookalikes(export)
   }
 
   used = town.restated().flat_map(restated => restated.transfers.map(transfer => transfer.change))

@@ -181,6 +181,13 @@ fn Object.is_counted(self, counts_them: Bool) -> Bool {
   not @may_be_subtotal() or (counts_them and @is_in_question())
 }
 
+fn Object.equals_the_rest(self, project: Int, counts_them: Bool) -> Bool {
+  @is_counted(counts_them)
+    and @projects.size == 2
+    and not ([@zeros] + @projects).has(0)
+    and @projects[project] == @zeros + @projects[1 - project]
+}
+
 fn Department.sum(self, counts_them: Bool) -> Int {
   @objects.sum(
     object => object.projects.sum() + if object.is_counted(counts_them) { object.zeros } else { 0 }
@@ -202,6 +209,7 @@ test "lines in question are judged as a plain model does, and always with a warn
   counts_them = town.count(department => department.printed() == department.sum(true))
     > town.count(department => department.printed() == department.sum(false))
   var rows = List<Text>(), spent = Ledger {}, questioned_rows = List<Int>(), wrong_totals = 0
+  var lookalike_rows = List<Int>()
   for number, department in town {
     rows.push(",Office {number},")
     for at, object in department.objects {
@@ -214,6 +222,7 @@ test "lines in question are judged as a plain model does, and always with a warn
       for project, amount in object.projects {
         rows.push("{stem}-00{project + 1},Item,{amount}")
         spent.add(code("{stem}-00{project + 1}"), Usd(amount))
+        if object.equals_the_rest(project, counts_them) { lookalike_rows.push(rows.size + 1) }
       }
     }
 
@@ -225,7 +234,11 @@ test "lines in question are judged as a plain model does, and always with a warn
   budget = budget_of(rows)
   expect budget.spending == spent
 
-  warnings = warnings_for(budget)
+  var warnings = warnings_for(budget)
+  lookalikes = warnings.split_off(max(warnings.size - lookalike_rows.size, 0))
+  expect lookalikes.map(warning => Text(warning.cut(';').0))
+    == lookalike_rows.map(row => "2027 export, row {row}: \"Item\" was taken for spending")
+
   about_kind = warnings.filter(warning => warning.contains("Kind column"))
   expect warnings.size == about_kind.size + wrong_totals
   if counts_them {
