@@ -1,7 +1,7 @@
 # Notes
 
 ## Open questions
-- Should any line that equals two or more accounts just above or below it get a warning? For now a subtotal that doesn't say "total" is **counted as spending, with no warning of its own,** if its code is an ordinary one (`01-4210-998`), or ends in nines and doesn't add up from a heading, a subtotal or the top. Only another total or the Kind column catches it. Such a warning would also fall on real accounts whose round amounts happen to add up.
+- Are the other lines of a detail's own code part of the rest of its department? For now it gets the warning if it equals the rest either with them or without them, so a total that's printed twice on one code is reported too.
 - Should a code such as `01-4210-110-000` count as complete, in a town whose ordinary accounts end that way? For now it's padded, like a heading's. So with a blank amount it's a heading, and may name its department, and as "Total station" it's a subtotal, left out with a warning if it doesn't add up.
 - Is `01-0000` a department, or the whole fund? For now the fund, so a right "Total Non-departmental" under that heading is reported as wrong. So is a total whose heading is repeated on a new page, since it's checked from the repeat. The figures are right in both.
 - Should a change that's dated the earliest export's year get a warning? It may be a clerk's slip for the year after. For now only the text report says that it wasn't applied, and `--csv` is silent.
@@ -19,6 +19,7 @@
 8. A line in question is never counted, or left out, without a warning.
 9. A line that equals the accounts under it stays a subtotal, unless Kind says otherwise.
 10. A line that stands for a range of accounts, by README.md's rule for part of a code, never adds money without a warning, unless Kind says so.
+11. Nor does a line that equals all the rest of its department, by README.md's rule for ordinary codes.
 
 ## Other rules
 - A subtotal that doesn't add up doesn't stop the run. The comparison is written from the detail lines, with a warning and exit code 1.

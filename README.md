@@ -31,7 +31,9 @@ A heading has no amount. A line with an amount is a **subtotal** if:
 
 The other lines are **details**, and only they are spending. A subtotal that doesn't add up gets a warning, and doesn't stop the run.
 
-Some lines could be either, such as `01-4312-740 Total station`, or a `01-4200-000` that equals departments 4210 and 4220 together. These are judged by whether they add up, with a warning. A subtotal that has an ordinary account's code and doesn't say "total" looks just like a detail, and **is counted**. To settle any line yourself, add a Kind column and write `detail`, `subtotal` or `heading` there.
+Some lines could be either, such as `01-4312-740 Total station`, or a `01-4200-000` that equals departments 4210 and 4220 together. These are judged by whether they add up, with a warning. To settle any line yourself, add a Kind column and write `detail`, `subtotal` or `heading` there.
+
+A subtotal that has an ordinary account's code and doesn't say "total", such as `01-4210-998 Police`, looks just like a detail, and **is counted**. It gets a warning if it equals all the other details whose codes differ from it only in the last segment, and at least two of them aren't zero. A line that equals only some of them gets **no warning**, since round budgets often do. So a subtotal of part of a department, or of several departments, needs the Kind column if it's on an ordinary code.
 
 ### Part of a code
 `01-42`, `01-42XX-XXX` and `01-4210-1XX` each stand for a **range**. Drop the code's padding and closing Xs, and the range is the accounts that continue what's left partway through its last segment. If that segment had no Xs, they also need more segments than what's left, so `01-4550-6` is no range for `01-4550-61`.
@@ -76,6 +78,7 @@ The proofs are about runs that give an answer, and don't rule out a crash. They 
 - An account's spending is the sum of the details with its code, and nothing else is spending.
 - Take a line that has a code and an amount, has no Kind and isn't in question. If accounts are under it, it's their subtotal. If none are, it's spending, unless it's worded as a total or a warning reports it as a guess. Here an account is a line with a code and an amount, whose Kind is `detail`, or that has no Kind and isn't worded as a total.
 - An account whose code only continues a line's code, and doesn't end in a segment with an X, is always under that line.
+- A detail that has no Kind and isn't zero always gets a warning if it equals two or more others that are all the rest of its department.
 - Each subtotal has one check, against the sum of the details in the group, range or section that it was taken to cover. One that's only known to cover the lines above it passes just when they add up from the start of some section.
 
 **Codes that end in zeros**

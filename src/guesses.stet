@@ -5,6 +5,7 @@ import ./money { Usd }
 import ./outline { Entry }
 import ./partials { Partial }
 import ./subtotals { Sections }
+import ./tallies { Tally }
 import ./wording
 
 // These hold indexes of entries, in order.
@@ -88,17 +89,6 @@ fn is_doubtful(entry: Entry, is_segmented: Bool, adds_up: Bool) -> Bool {
     :subtotal(scope, _) => scope is :above and not name.is_empty() and not wording.says_total(name)
   }
 }
-
-// Some details whose amounts aren't zero.
-data Tally { total: Usd = 0, lines: Int = 0 }
-
-fn Tally.add(edit self, amount: Usd) {
-  @total += amount
-  @lines += 1
-}
-
-// One equal neighbor is more likely a second account with the same round budget.
-fn Tally.has_subtotal(self, amount: Usd) -> Bool { @total == amount and @lines > 1 }
 
 // Finds lines such as 01-4200-000 or 01-42 Public safety, which adds up departments 4210 and 4220.
 fn settle_by_range(edit entries: List<Entry>) -> List<Size> {

@@ -78,7 +78,7 @@ test "a round number still adds up its range once it's known to be a subtotal" {
 
 test "a code that ends in nines is in doubt only if it adds up" {
   expect guesses_for(["1-11,Wages,5", "1-12,Fuel,2", "1-99,Police,7"]) == [("Police", false)]
-  expect guesses_for(["1-11,Wages,5", "1-12,Fuel,2", "1-99,Other,3"]).is_empty()
+  expect guesses_for(["1-11,Wages,5", "1-12,Fuel,2", "1-99,Other,4"]).is_empty()
 }
 
 test "a padded round number that doesn't add up its range is never counted silently" {
@@ -123,6 +123,13 @@ test "a known subtotal on part of a code adds up its range" {
 test "a total on part of a code still covers the heading that it adds up from" {
   budget = Budget(2026, lines_of([",Police,", "1-4210-1,Wages,5", "1-42,Total Police,5"]))
   expect budget.entries[2].role == :subtotal(:since(0), 5)
+}
+
+test "a department's total is reported once, whichever code it's on" {
+  rows = "1-11,Wages,5\n1-12,Fuel,2"
+  total = each("1-98,Police,7", "1-12,Police,7", "1-98,Police,7\n1-98,Refund,1")
+  expect guesses_for([rows, total]) == [("Police", true)]
+  expect guesses_for(["1-74,Total station,7", rows]) == [("Total station", true)]
 }
 
 // A town has functions such as 1-100, of two departments such as 1-110, whose accounts come in

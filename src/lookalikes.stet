@@ -2,6 +2,7 @@
 // export can't settle that, so they're still counted.
 import ./codes { Code }
 import ./outline { Entry }
+import ./tallies { Tally }
 
 // Returns the cents of a detail whose code is this one, or differs only in the last segment.
 spec fn cents_beside(entry: Entry, code: Code) -> Int {
@@ -34,4 +35,59 @@ pub spec fn are_reported(entries: [Entry], doubtful: [Size]) -> Bool {
   every at, entry in entries {
     if equals_the_rest(entries, entry) { doubtful.has(at) }
   }
+}
+
+// Returns their indexes.
+pub fn find(entries: [Entry]) -> List<Size> {
+  claim every at, entry in entries { result.has(at) == equals_the_rest(entries, entry) }
+
+  sums = Sums(entries)
+  var found = List<Size>()
+  for at, entry in entries {
+    invariant every i in 0..entries.size {
+      found.has(i) == (i < at and equals_the_rest(entries, entries[i]))
+    }
+
+    is_found = sums.has_lookalike(entry)
+    prove is_found == equals_the_rest(entries, entry)
+    if is_found { found.push(at) }
+  }
+
+  found
+}
+
+data Sums { by_department: Map<Code, Tally> = Map(), by_code: Map<Code, Tally> = Map() }
+
+fn Sums.new(entries: [Entry]) -> Sums {
+  claim result.are_of(entries)
+
+  var sums = Sums {}
+  for at, entry in entries {
+    invariant sums.are_of(entries[..at])
+
+    :detail(code, amount) = entry.role else continue
+    sums.by_department.get_or_insert(code.department(), Tally {}).add(amount)
+    sums.by_code.get_or_insert(code, Tally {}).add(amount)
+  }
+
+  sums
+}
+
+spec fn Sums.are_of(self, entries: [Entry]) -> Bool {
+  every code: Code {
+    department = @by_department.get(code.department()) else Tally {}
+    own = @by_code.get(code) else Tally {}
+    department.total.units == entries.sum(other => cents_beside(other, code))
+      and department.lines == entries.count(other => cents_beside(other, code) != 0)
+      and own.total.units == entries.sum(other => cents_on(other, code))
+      and own.lines == entries.count(other => cents_on(other, code) != 0)
+  }
+}
+
+fn Sums.has_lookalike(self, entry: Entry) -> Bool {
+  :detail(code, amount) = entry.role else return false
+  if amount == 0 or entry.line.stated_kind is not none { return false }
+  department = @by_department[code.department()]
+  department.without(Tally { total: amount, lines: 1 }).has_subtotal(amount)
+    or department.without(@by_code[code]).has_subtotal(amount)
 }

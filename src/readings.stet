@@ -7,6 +7,7 @@ import ./codes { Code }
 import ./exports { Line }
 import ./guesses { Guesses }
 import ./ledgers { Ledger }
+import ./lookalikes
 import ./money { Usd }
 import ./outline { Entry }
 import ./subtotals { Check }
@@ -52,6 +53,7 @@ pub fn choose(lines: [Line]) -> (Reading, List<Size>) {
       and subtotals.are_checked(chosen.entries, chosen.checks)
       and follow_chart(chosen.entries, lines, chosen.guesses.doubtful, questioned)
       and are_decided(chosen.entries, chosen.checks, questioned)
+      and lookalikes.are_reported(chosen.entries, chosen.guesses.doubtful)
   }
 
   claim if succeeds {
@@ -118,6 +120,9 @@ fn Reading.new(lines: [Line]) -> Reading {
   }
 
   claim if succeeds { subtotals.are_checked(result.entries, result.checks) }
+  claim if succeeds {
+    lookalikes.are_reported(result.entries, result.guesses.doubtful)
+  }
 
   claim if succeeds {
     every at, entry in result.entries {
@@ -126,7 +131,7 @@ fn Reading.new(lines: [Line]) -> Reading {
   }
 
   var entries = outline.classify(lines)
-  guessed = guesses.settle(edit entries)
+  var guessed = guesses.settle(edit entries)
   subtotals.find_ranges(edit entries)
   var checks = subtotals.check(entries)
   failed = checks.filter(check => not check.adds_up()).map(check => check.at)
@@ -135,6 +140,9 @@ fn Reading.new(lines: [Line]) -> Reading {
     checks = subtotals.check(entries)
   }
 
+  guessed.doubtful += lookalikes.find(entries)
+  guessed.doubtful.sort()
+  guessed.doubtful.dedup()
   Reading { entries, guesses: guessed, checks }
 }
 

@@ -109,6 +109,22 @@ fn distinct(rules: [Rule]) -> List<Rule> {
   Map.of(rules, rule => ((rule.department, rule.object), rule)).values()
 }
 
+// Counts the postings that equal the rest of their department.
+fn lookalike_count(postings: [Posting]) -> Int {
+  var count = 0
+  for at, posting in postings {
+    rest = (postings[..at] + postings[at + 1..]).filter(
+      other => other.department == posting.department and other.cents != 0
+    )
+    is_equal = [rest, rest.filter(other => other.object != posting.object)].any(
+      others => others.size >= 2 and others.sum(other => other.cents) == posting.cents
+    )
+    if is_equal and posting.cents != 0 { count += 1 }
+  }
+
+  count
+}
+
 type Postings = List<Posting> where it.size > 0
 
 test "the spreadsheet matches a plain model" (
@@ -124,9 +140,9 @@ test "the spreadsheet matches a plain model" (
     Budget(2027, lines_of([export_text(current)])),
     Budget(2025, lines_of([export_text(earlier)])),
   ]
-  expect years.all(
-    budget => budget.doubtful.is_empty() and budget.checks.all(check => check.adds_up())
-  )
+  expect years.all(budget => budget.checks.all(check => check.adds_up()))
+  expect years.map(budget => budget.doubtful.size)
+    == [lookalike_count(current), lookalike_count(earlier)]
 
   halfway = model_carry(balances_of(earlier), distinct(first))
   restated = (if halfway is some(balances) {

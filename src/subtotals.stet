@@ -1,5 +1,6 @@
 // Checks an export's subtotals against its detail lines.
 import ./codes { Code }
+import ./exports { Line }
 import ./ledgers { Ledger }
 import ./money { Usd }
 import ./outline { Entry, Role, Scope, spent_cents }
@@ -103,9 +104,28 @@ spec fn is_given_range(before: Entry, after: Entry) -> Bool {
     and amount == stated
 }
 
+// All that differs is what some subtotals cover. One with no Kind still covers any accounts under
+// its own code.
+spec fn are_rescoped(before: [Entry], after: [Entry]) -> Bool {
+  after.size == before.size and every at, entry in after {
+    entry == before[at]
+      or (entry.line == before[at].line
+        and before[at].role is :subtotal(scope, stated)
+        and entry.role is :subtotal(_, amount)
+        and amount == stated
+        and not (entry.line.stated_kind is none and is_own_group(scope, entry.line)))
+  }
+}
+
+fn is_own_group(scope: Scope, line: Line) -> Bool {
+  scope is :under(stem) and line.code is some(code) and stem == code.stem()
+}
+
 // A subtotal that failed its check covers the range of its partial code, if it adds that up. Only
 // Kind lets it do so in place of a group.
 pub fn find_partials(edit entries: List<Entry>, failed: [Size]) {
+  claim are_rescoped(old entries, entries)
+
   by_partial = partial_totals(entries)
   for at in failed {
     edit entry = entries[at]
