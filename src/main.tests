@@ -367,6 +367,29 @@ test "a line that equals only some of its department needs no warning" with scen
   })
 }
 
+test "a department keeps its total and its name across a page break" with scenarios {
+  with_example(() => {
+    expect outcome_of(
+      [old_police],
+      [
+        ",Police,",
+        "01-4210-110,Wages,1100",
+        "Town of Alder page 2",
+        "Account,Description,Amount,Kind",
+        ",Police,",
+        "01-4210-120,Overtime,200",
+        ",Total Police,1300",
+        fire,
+      ],
+    ) == Outcome { exit_code: 0, accounts: police_accounts + fire_accounts, warnings: [] }
+
+    expect shows(
+      run_command(usual),
+      "01-4210 Police 1,200.00 1,200.00 1,300.00 +100.00 0.00 +100.00 +8.3%",
+    )
+  })
+}
+
 test "the largest amounts can be divided and compared" with scenarios {
   with_example(() => {
     expect outcome_of(
