@@ -1,3 +1,4 @@
+import ./budgets { Budget }
 import ./helpers { code, lines_of }
 
 fn group_labels(rows: [Str], level: Level) -> List<Text> {
@@ -34,4 +35,57 @@ test "a department has its heading's name, wherever a line that only says total 
   total = "{each("", "1-2", "1-2-0", "1-2-X")},{each("", "Total", "Sub-total:")},7"
   rows.insert(each(0..=3), total)
   expect group_labels([rows.join("\n")], 2) == ["1-2 Police"]
+}
+
+// A fund has departments, and each of them has a heading and a total that names it. Any heading may
+// have a code, and each fund uses the same names.
+type Dollars = Int where 1 <= it <= 3
+type Amounts = List<Dollars> where 1 <= it.size <= 3
+data Department { has_code: Bool, amounts: Amounts, says_total: Bool }
+type Departments = List<Department> where 1 <= it.size <= 3
+data Fund { has_code: Bool, departments: Departments }
+type Funds = List<Fund> where 1 <= it.size <= 2
+
+// A page that ends after this row is followed by the headings that are still open.
+data Printed { row: Text, open: List<Text> }
+
+fn printed_rows(funds: Funds) -> List<Printed> {
+  var rows = List<Printed>()
+  for at, fund in funds {
+    number = at + 1
+    outer: Text = "{if fund.has_code { "{number}" } else { "" }},Fund {number},"
+    rows.push(Printed { row: outer, open: [outer] })
+    for place, department in fund.departments {
+      (stem, name) = ("{number}-{place + 1}", "Office {place + 1}")
+      inner: Text = "{if department.has_code { stem } else { "" }},{name},"
+      rows.push(Printed { row: inner, open: [outer, inner] })
+      for object, amount in department.amounts {
+        rows.push(Printed { row: "{stem}-{object + 1},Item,{amount}", open: [outer, inner] })
+      }
+
+      label = if department.says_total { "Total {name}" } else { name }
+      rows.push(Printed { row: ",{label},{department.amounts.sum()}", open: [outer] })
+    }
+
+    total = fund.departments.sum(department => department.amounts.sum())
+    rows.push(Printed { row: ",Total Fund {number},{total}", open: [] })
+  }
+
+  rows
+}
+
+test "page breaks change no check and no name" (funds: Funds, breaks: List<u8>) {
+  rows = printed_rows(funds)
+  var pages = rows.map(printed => printed.row)
+  for place in breaks {
+    at = Int(place) % rows.size
+    pages[at] += "\nTown of Alder\n{rows[at].open.join("\n")}"
+  }
+
+  whole = Budget(2026, lines_of([rows.map(printed => printed.row).join("\n")]))
+  paged = Budget(2026, lines_of([pages.join("\n")]))
+  expect paged.checks.size == whole.checks.size and paged.checks.all(check => check.adds_up())
+  for level in 1..=2 {
+    expect Labels(paged.entries, level) == Labels(whole.entries, level)
+  }
 }
