@@ -2,8 +2,9 @@
 
 ## Open questions
 - Are the other lines of a detail's own code part of the rest of its department? For now it gets the warning if it equals the rest either with them or without them, so a total that's printed twice on one code is reported too.
+- Should a page's own "Subtotal Police" stop the final "Total Police" from reaching back to the first page? For now it does, as any total that names the heading does, so that right total is reported as wrong. The figures are right.
 - Should a code such as `01-4210-110-000` count as complete, in a town whose ordinary accounts end that way? For now it's padded, like a heading's. So with a blank amount it's a heading, and may name its department, and as "Total station" it's a subtotal, left out with a warning if it doesn't add up.
-- Is `01-0000` a department, or the whole fund? For now the fund, so a right "Total Non-departmental" under that heading is reported as wrong. So is a total whose heading is repeated on a new page, since it's checked from the repeat. The figures are right in both.
+- Is `01-0000` a department, or the whole fund? For now the fund, so a right "Total Non-departmental" under that heading is reported as wrong. The figures are right.
 - Should a change that's dated the earliest export's year get a warning? It may be a clerk's slip for the year after. For now only the text report says that it wasn't applied, and `--csv` is silent.
 - Is a line in question if it differs from the accounts with as many segments, but equals all the accounts under it, longer codes included? For now it isn't, by rule 9. That also goes for a line that equals them once the longer lines in question are counted.
 - In rule 9, which accounts are under a line, if a guess changes once the lines in question are counted? For now they're the details found with those lines left out. So of `1-1-0` 5, `1-1-1` 5 and `1-1-9` 10, the first is in question and is counted, with a warning, though it equals the one account that's then under it.
@@ -20,6 +21,7 @@
 9. A line that equals the accounts under it stays a subtotal, unless Kind says otherwise.
 10. A line that stands for a range of accounts, by README.md's rule for part of a code, never adds money without a warning, unless Kind says so.
 11. Nor does a line that equals all the rest of its department, by README.md's rule for ordinary codes.
+12. A right total stays right when its heading is repeated, unless another total has named that heading before the repeat.
 
 ## Other rules
 - A subtotal that doesn't add up doesn't stop the run. The comparison is written from the detail lines, with a warning and exit code 1.
@@ -32,6 +34,7 @@
 - Revenue isn't told from spending. Every detail line counts with its own sign.
 - A subtotal covers the accounts under its code, or else the heading that it names. One on a round number, such as `01-4200-000`, or on part of a code, covers its range if it adds that up. A "Grand total" covers everything. Any other has to equal the details above it, back to some heading, some subtotal or the top.
 - Lines that stand for the same range aren't in each other's. `01-4200` is judged before `01-42XX`, and is in its range. Two lines with one code count as two of a range's accounts.
+- Once a total has added up from an earlier heading, the next total of that name is tried from there too, unless the heading comes again first. A subtotal of its own code's group or range only counts as naming a heading if it says "total".
 - An amount that has no code, isn't worded as a total and doesn't add up is refused, since it may be spending that would be lost. If it has no name, or a heading's name, it's a wrong subtotal, with a warning.
 - Lines in question are weighed by reading the export twice, once as if their Kind were detail. Totals that are only recognized by adding up have a say, and an amount with no code is refused only if it doesn't add up in the reading that's chosen.
 - A sibling with a blank amount, or one that's worded as a total and has no Kind, doesn't turn an account ending in zeros into a subtotal or put it in question.

@@ -31,6 +31,8 @@ A heading has no amount. A line with an amount is a **subtotal** if:
 
 The other lines are **details**, and only they are spending. A subtotal that doesn't add up gets a warning, and doesn't stop the run.
 
+A heading may be repeated on a new page. A total that doesn't add up from the heading it names is also tried from earlier headings of that name, nearest first, back to the last total that named it. If it adds up from one, that heading covers all those details, and can name them in the summary. So a department whose heading has no code needs such a total to keep its name across pages, and a page's own "Subtotal Police" makes the final total seem wrong.
+
 Some lines could be either, such as `01-4312-740 Total station`, or a `01-4200-000` that equals departments 4210 and 4220 together. These are judged by whether they add up, with a warning. To settle any line yourself, add a Kind column and write `detail`, `subtotal` or `heading` there.
 
 A subtotal that has an ordinary account's code and doesn't say "total", such as `01-4210-998 Police`, looks just like a detail, and **is counted**. It gets a warning if it equals all the other details whose codes differ from it only in the last segment, and at least two of them aren't zero. A line that equals only some of them gets **no warning**, since round budgets often do. So a subtotal of part of a department, or of several departments, needs the Kind column if it's on an ordinary code.

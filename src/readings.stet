@@ -10,6 +10,7 @@ import ./ledgers { Ledger }
 import ./lookalikes
 import ./money { Usd }
 import ./outline { Entry }
+import ./pages
 import ./subtotals { Check }
 import ./wording
 
@@ -137,6 +138,7 @@ fn Reading.new(lines: [Line]) -> Reading {
   failed = checks.filter(check => not check.adds_up()).map(check => check.at)
   if not failed.is_empty() {
     subtotals.find_partials(edit entries, failed)
+    pages.find_earlier_headings(edit entries, failed)
     checks = subtotals.check(entries)
   }
 

@@ -106,7 +106,7 @@ spec fn is_given_range(before: Entry, after: Entry) -> Bool {
 
 // All that differs is what some subtotals cover. One with no Kind still covers any accounts under
 // its own code.
-spec fn are_rescoped(before: [Entry], after: [Entry]) -> Bool {
+pub spec fn are_rescoped(before: [Entry], after: [Entry]) -> Bool {
   after.size == before.size and every at, entry in after {
     entry == before[at]
       or (entry.line == before[at].line
@@ -117,7 +117,7 @@ spec fn are_rescoped(before: [Entry], after: [Entry]) -> Bool {
   }
 }
 
-fn is_own_group(scope: Scope, line: Line) -> Bool {
+pub fn is_own_group(scope: Scope, line: Line) -> Bool {
   scope is :under(stem) and line.code is some(code) and stem == code.stem()
 }
 

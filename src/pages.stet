@@ -1,0 +1,53 @@
+// A paged export may repeat a heading on a new page, partway through its details.
+import ./money { Usd }
+import ./outline { Entry }
+import ./subtotals { are_rescoped, is_own_group }
+import ./wording
+
+// The headings of one name since the last total that named it. If that total reached back, and no
+// heading has come since, `earlier` has the one that it reached.
+data Namesakes { earlier: List<Size> = [], latest: Size? = none }
+
+// A total that failed its check covers the details from the nearest earlier heading of its name
+// that it adds up from.
+pub fn find_earlier_headings(edit entries: List<Entry>, failed: [Size]) {
+  claim are_rescoped(old entries, entries)
+
+  is_failed = Set.of(failed)
+  var by_name = Map<Text, Namesakes>(), total: Usd = 0, totals_before = List<Usd>()
+  for at in 0..entries.size {
+    edit entry = entries[at]
+    totals_before.push(total)
+    if entry.role is :detail(_, amount) {
+      total += amount
+      continue
+    }
+
+    name = wording.subject(entry.line.name)
+    if name.is_empty() { continue }
+    edit headings = by_name.get_or_insert(name, Namesakes {})
+    :subtotal(scope, stated) = entry.role else {
+      if headings.latest is some(latest) {
+        headings.earlier.push(latest)
+      } else {
+        headings.earlier.clear()
+      }
+
+      headings.latest = at
+      continue
+    }
+
+    // A group's own line may share a heading's name without being its total.
+    is_by_code = is_own_group(scope, entry.line) or scope is :range(_) | :partial(_)
+    if is_by_code and not wording.says_total(entry.line.name) { continue }
+    if is_failed.has(at)
+        and not is_own_group(scope, entry.line)
+        and headings.earlier.last_where(start => total - totals_before[start] == stated)
+          is some(start) {
+      entry.role = :subtotal(:since(start), stated)
+      headings = Namesakes { earlier: [start] }
+    } else {
+      headings = Namesakes {}
+    }
+  }
+}
