@@ -390,6 +390,19 @@ test "a department keeps its total and its name across a page break" with scenar
   })
 }
 
+test "a file that's saved on Windows keeps its apostrophes and dashes" with scenarios {
+  with_example(() => {
+    write_file("2027.csv", concat([
+      export_of(["1-1,Clerk"]),
+      [0x92],
+      "s office ",
+      [0x96],
+      " elections,5",
+    ]))
+    expect run_command(usual + each("", " --csv")).stdout.contains("Clerk’s office – elections")
+  })
+}
+
 test "the largest amounts can be divided and compared" with scenarios {
   with_example(() => {
     expect outcome_of(
