@@ -43,4 +43,4 @@
 - A mapping that applies but moves no account gets a warning. Warnings head the text report, and always go to standard error too.
 - Names and spellings come from the current export if it has the account or group, or else the year that it's compared with, or else the earliest that has it. A group takes the name on a line of its own code, unless that's just "Total", or else that of a heading that covers just its accounts.
 - The codes are in the first that an export has of the columns Account Code, Account Number, Account No, Account and Code. The names are in Description, Account Description, Account Name or Name. Share may be called Percent.
-- Files may be separated by commas, semicolons, tabs or bars. One that isn't UTF-8 is read as Latin-1, so Windows' curly quotes and long dashes don't show properly in names.
+- Files may be separated by commas, semicolons, tabs or bars. In Windows-1252, the five unassigned bytes are read as the control characters with those numbers.

@@ -22,7 +22,7 @@ An account with no mapping stays under its old code. Look at any that are marked
 The exit code is 0 if all is well, 1 if the comparison was written with warnings, 2 if an input was refused, and 3 if the output couldn't be written. A pipe that's closed early, as by `head`, gives 141.
 
 ## The exports
-Each is a CSV file with a four-digit year in its name, and the columns Account, Description and Amount. Titles above those, and other columns, are ignored. A code's segments are separated by hyphens or dots. Amounts can be written as `1200`, `"$1,200.50"`, `-75` or `(75.00)`.
+Each is a CSV file with a four-digit year in its name, and the columns Account, Description and Amount. Titles above those, and other columns, are ignored. A file that isn't UTF-8 is read as Windows-1252. A code's segments are separated by hyphens or dots. Amounts can be written as `1200`, `"$1,200.50"`, `-75` or `(75.00)`.
 
 A heading has no amount. A line with an amount is a **subtotal** if:
 - other accounts are under its code, as `01-4210-110` is under `01-4210` and `01-4210-000`, and `01-4210-110-000` is under `01-4210-110` and `01-4210-110-XXX`, but see [Codes that end in zeros](#codes-that-end-in-zeros)
@@ -108,7 +108,7 @@ Here the accounts under a line are the details that are found while the lines in
 - The years' changes are applied in order. Reading the table is also proved to give that order.
 
 ### Only tested
-- Loading each file that's named, splitting it into rows, finding its header, its columns and the rows below the header, reading a code or an amount from a cell, and taking a year from a file's name.
+- Loading each file that's named, decoding it, splitting it into rows, finding its header, its columns and the rows below the header, reading a code or an amount from a cell, and taking a year from a file's name.
 - Turning the table's rows into mappings, and which part of a divided account gets a spare cent.
 - Whether a line is worded as a total, whether its code ends in just one segment of zeros, and which of two codes that differ only in their padding is the subtotal if one ends in Xs. The proofs use the program's own answers to these.
 - What becomes of a line with a blank amount or one that's worded as a total, which lines are guessed at and how, and refusing an amount with no code.

@@ -82,7 +82,7 @@ test "words in the code's column are part of the name" {
   expect lines.all(line => line.code is none) and lines[0].amount is none
 }
 
-test "a file that isn't UTF-8 is read as Latin-1" {
+test "a file that isn't UTF-8 is read as Windows-1252" {
   expect parse(concat([header, "1-2,Caf", [0xe9], ",5"]), "Amount")[0].name == "Café"
 }
 

@@ -16,7 +16,7 @@ const separators: List<csv.Separator> = [',', ';', '\t', '|']
 // Returns none if no row is the header. A title can mislead the guess at the separator, so the
 // others are tried too.
 pub fn parse(bytes: [u8], is_header: fn(Row) -> Bool) -> Sheet? {
-  text = if bytes.utf8() is some(valid) { Text(valid) } else { Text.from_latin1(bytes) }
+  text = if bytes.utf8() is some(valid) { Text(valid) } else { from_windows_1252(bytes) }
   guess = csv.guess_separator(text)
   var problem: Invalid? = none
   for separator in separators.sorted_by(candidate => candidate != guess) {
@@ -32,6 +32,20 @@ pub fn parse(bytes: [u8], is_header: fn(Row) -> Bool) -> Sheet? {
 
   if problem is some(invalid) { fail invalid }
   none
+}
+
+// These are the characters for the bytes 0x80 to 0x9f. Five of those are unassigned, and like all
+// other bytes they mean what they do in Latin-1.
+const windows_chars: List<Char> =
+  "€\u{81}‚ƒ„…†‡ˆ‰Š‹Œ\u{8d}Ž\u{8f}\u{90}‘’“”•–—˜™š›œ\u{9d}žŸ".char_list()
+
+fn from_windows_1252(bytes: [u8]) -> Text {
+  var text = ""
+  for byte in bytes {
+    text.push_char(if byte is 0x80..=0x9f { windows_chars[byte - 0x80] } else { Char(byte) })
+  }
+
+  text
 }
 
 // Returns the rows that aren't blank, with their cells trimmed.
