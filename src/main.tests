@@ -403,6 +403,28 @@ test "a file that's saved on Windows keeps its apostrophes and dashes" with scen
   })
 }
 
+test "the spreadsheet's user is told of changes that weren't applied" with scenarios {
+  with_example(() => {
+    expect outcome_of(
+      [old_police],
+      [",Police,", "01-4211-110,Wages,1100", "01-4211-120,Overtime,200"],
+      ["2026,01-4210,01-4211"],
+    )
+      == Outcome {
+        exit_code: 0,
+        accounts: [
+          "01-4210-110 1000.00 0.00 not in 2027",
+          "01-4210-120 200.00 0.00 not in 2027",
+          "01-4211-110 0.00 1100.00 new",
+          "01-4211-120 0.00 200.00 new",
+        ],
+        warnings: [
+          "restate: The changes for 2026 don't fall between these exports, and weren't applied.",
+        ],
+      }
+  })
+}
+
 test "the largest amounts can be divided and compared" with scenarios {
   with_example(() => {
     expect outcome_of(
