@@ -473,7 +473,9 @@ fn output_for(town: Town, level: Depth?, option: Str) -> Text? {
     return none
   }
 
-  expect result.stderr == warnings.map(warning => "restate: warning: {warning}\n").join("")
+  var messages = warnings.map(warning => "warning: {warning}")
+  if option == " --csv" { messages += outputs.notes(town) }
+  expect result.stderr == messages.map(message => "restate: {message}\n").join("")
   expect result.exit_code == if warnings.is_empty() { 0 } else { 1 }
   result.stdout
 }

@@ -179,13 +179,15 @@ fn checks(town: Town) -> List<Text> {
     lines.push("{export.year} {export.books.postings.size} {passed} of {subtotals}")
   }
 
+  lines + notes(town)
+}
+
+// What the clerk is told in either format, apart from the warnings.
+pub fn notes(town: Town) -> List<Text> {
   years = Set.of(town.changes.map(change => change.year)).keys().sorted()
   unapplied = years.filter(year => not is_due(town, year)).map(year => "{year}").join(", ")
-  if not unapplied.is_empty() {
-    lines.push("The changes for {unapplied} don't fall between these exports, and weren't applied.")
-  }
-
-  lines
+  if unapplied.is_empty() { return [] }
+  ["The changes for {unapplied} don't fall between these exports, and weren't applied."]
 }
 
 pub fn report(town: Town, level: Int) -> List<Section> {
