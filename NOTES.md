@@ -5,7 +5,6 @@
 - Should a page's own "Subtotal Police" stop the final "Total Police" from reaching back to the first page? For now it does, as any total that names the heading does, so that right total is reported as wrong. The figures are right.
 - Should a code such as `01-4210-110-000` count as complete, in a town whose ordinary accounts end that way? For now it's padded, like a heading's. So with a blank amount it's a heading, and may name its department, and as "Total station" it's a subtotal, left out with a warning if it doesn't add up.
 - Is `01-0000` a department, or the whole fund? For now the fund, so a right "Total Non-departmental" under that heading is reported as wrong. The figures are right.
-- Should a change that's dated the earliest export's year get a warning? It may be a clerk's slip for the year after. For now only the text report says that it wasn't applied, and `--csv` is silent.
 - Is a line in question if it differs from the accounts with as many segments, but equals all the accounts under it, longer codes included? For now it isn't, by rule 9. That also goes for a line that equals them once the longer lines in question are counted.
 - In rule 9, which accounts are under a line, if a guess changes once the lines in question are counted? For now they're the details found with those lines left out. So of `1-1-0` 5, `1-1-1` 5 and `1-1-9` 10, the first is in question and is counted, with a warning, though it equals the one account that's then under it.
 
@@ -39,7 +38,7 @@
 - Lines in question are weighed by reading the export twice, once as if their Kind were detail. Totals that are only recognized by adding up have a say, and an amount with no code is refused only if it doesn't add up in the reading that's chosen.
 - A sibling with a blank amount, or one that's worded as a total and has no Kind, doesn't turn an account ending in zeros into a subtotal or put it in question.
 - A divided account's spare cents go to the parts that lost most by rounding, and to the earlier row in a tie.
-- Changes apply even for a year that has no export. Those dated in or before the earliest export's year, or after the latest's, aren't applied, and the text report says so.
+- Changes apply even for a year that has no export.
 - A mapping that applies but moves no account gets a warning. Warnings head the text report, and always go to standard error too.
 - Names and spellings come from the current export if it has the account or group, or else the year that it's compared with, or else the earliest that has it. A group takes the name on a line of its own code, unless that's just "Total", or else that of a heading that covers just its accounts.
 - The codes are in the first that an export has of the columns Account Code, Account Number, Account No, Account and Code. The names are in Description, Account Description, Account Name or Name. Share may be called Percent.

@@ -65,7 +65,7 @@ The rule has limits, where you need the Kind column:
     2027,01-4150-340,01-4150-340,60,Computer services are divided
     2027,01-4150-340,01-4210-340,40,
 
-- **Year** is the first year that uses the new code. Years apply in order, and one year's rows apply all at once.
+- **Year** is the first year that uses the new code. Years apply in order, and one year's rows apply all at once. Changes dated in or before the earliest export's year, or after the latest's, aren't applied. The text report says so, and with `--csv` the same sentence goes to standard error. It isn't a warning, and doesn't alter the exit code.
 - **From** is a code or its leading segments, and `*` matches any one segment. The mapping that spells out the most segments wins. If two tie for an account, the run is refused.
 - **To** replaces the segments that From has, and any later ones are kept. A `*` keeps the segment in that position. To merge a whole department into one account, write From as `01-4299-*`.
 - **Share** is a percentage, for dividing an account over several rows. The shares have to come to 100, and a blank means 100.

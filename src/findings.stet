@@ -93,10 +93,12 @@ fn idle_mappings(study: Study) -> List<Text> {
 }
 
 // A table may be kept for many years, so this is no cause for a warning.
-pub fn unapplied_years(study: Study) -> List<Text> {
-  study.revisions
+pub fn unapplied_note(study: Study) -> Text? {
+  years = study.revisions
     .filter(
       revision => not restating.applies(revision, study.budgets[0].year, study.current().year)
     )
     .map(revision => "{revision.year}")
+  if years.is_empty() { return none }
+  "The changes for {years.join(", ")} don't fall between these exports, and weren't applied."
 }

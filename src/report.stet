@@ -116,12 +116,6 @@ fn checks(study: Study) -> Text {
   }
 
   var body = unicode.format_table(rows, [:left, :right, :right])
-  unapplied = findings.unapplied_years(study).join(", ")
-  if not unapplied.is_empty() {
-    body.add(
-      "\nThe changes for {unapplied} don't fall between these exports, and weren't applied.\n"
-    )
-  }
-
+  if findings.unapplied_note(study) is some(note) { body.add("\n{note}\n") }
   body
 }
