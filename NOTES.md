@@ -3,10 +3,6 @@
 ## Open questions
 - Are the other lines of a detail's own code part of the rest of its department? For now it gets the warning if it equals the rest either with them or without them, so a total that's printed twice on one code is reported too.
 - Should a page's own "Subtotal Police" stop the final "Total Police" from reaching back to the first page? For now it does, as any total that names the heading does, so that right total is reported as wrong. The figures are right.
-- Should a code such as `01-4210-110-000` count as complete, in a town whose ordinary accounts end that way? For now it's padded, like a heading's. So with a blank amount it's a heading, and may name its department, and as "Total station" it's a subtotal, left out with a warning if it doesn't add up.
-- Is `01-0000` a department, or the whole fund? For now the fund, so a right "Total Non-departmental" under that heading is reported as wrong. The figures are right.
-- Is a line in question if it differs from the accounts with as many segments, but equals all the accounts under it, longer codes included? For now it isn't, by rule 9. That also goes for a line that equals them once the longer lines in question are counted.
-- In rule 9, which accounts are under a line, if a guess changes once the lines in question are counted? For now they're the details found with those lines left out. So of `1-1-0` 5, `1-1-1` 5 and `1-1-9` 10, the first is in question and is counted, with a warning, though it equals the one account that's then under it.
 
 ## Rules that must always hold
 1. Restating never changes a year's total by a cent.
@@ -36,6 +32,8 @@
 - Once a total has added up from an earlier heading, the next total of that name is tried from there too, unless the heading comes again first. A subtotal of its own code's group or range only counts as naming a heading if it says "total".
 - An amount that has no code, isn't worded as a total and doesn't add up is refused, since it may be spending that would be lost. If it has no name, or a heading's name, it's a wrong subtotal, with a warning.
 - Lines in question are weighed by reading the export twice, once as if their Kind were detail. Totals that are only recognized by adding up have a say, and an amount with no code is refused only if it doesn't add up in the reading that's chosen.
+- By rule 9, a line isn't in question if it equals all the accounts under it, longer codes included, or equals them once the longer lines in question are counted.
+- In rule 9, the accounts under a line are the details that are found with the lines in question left out. So of `1-1-0` 5, `1-1-1` 5 and `1-1-9` 10, the first is in question and is counted, with a warning, though it equals the one account that's then under it.
 - A sibling with a blank amount, or one that's worded as a total and has no Kind, doesn't turn an account ending in zeros into a subtotal or put it in question.
 - A divided account's spare cents go to the parts that lost most by rounding, and to the earlier row in a tie.
 - Changes apply even for a year that has no export.

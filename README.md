@@ -35,7 +35,11 @@ A heading may be repeated on a new page. A total that doesn't add up from the he
 
 Some lines could be either, such as `01-4312-740 Total station`, or a `01-4200-000` that equals departments 4210 and 4220 together. These are judged by whether they add up, with a warning. To settle any line yourself, add a Kind column and write `detail`, `subtotal` or `heading` there.
 
-A subtotal that has an ordinary account's code and doesn't say "total", such as `01-4210-998 Police`, looks just like a detail, and **is counted**. It gets a warning if it equals all the other details whose codes differ from it only in the last segment, and at least two of them aren't zero. A line that equals only some of them gets **no warning**, since round budgets often do. So a subtotal of part of a department, or of several departments, needs the Kind column if it's on an ordinary code.
+A subtotal that has an ordinary account's code and doesn't say "total", such as `01-4210-998 Police`, looks just like a detail, and **is counted**. It gets a warning if it equals all the other details whose codes differ from it only in the last segment, and at least two of them aren't zero. A line that equals only some of them gets **no warning**, since round budgets often do. So a subtotal of part of a department, or of several departments, needs the Kind column if it's on an ordinary code. The same goes for a code that ends in nines, unless it adds up from a heading, a subtotal or the top.
+
+Segments of zeros or Xs that end a code are **padding**, even in a town whose ordinary accounts end in `-000`. That has two limits:
+- With a blank amount, `01-4210-110-000` is a heading, and may name its department. As "Total station" it's a subtotal, and is left out, with a warning if it doesn't add up. Write `detail` as its Kind.
+- `01-0000` is the whole fund, and not a department. So a right "Total Non-departmental" under that heading is reported as wrong, though the figures are right. Take the code off the heading.
 
 ### Part of a code
 `01-42`, `01-42XX-XXX` and `01-4210-1XX` each stand for a **range**. Drop the code's padding and closing Xs, and the range is the accounts that continue what's left partway through its last segment. If that segment had no Xs, they also need more segments than what's left, so `01-4550-6` is no range for `01-4550-61`.
@@ -53,6 +57,7 @@ An export's lines in question are taken all together. If counting them makes mor
 
 The rule has limits, where you need the Kind column:
 - An account that happens to equal the accounts under it is taken for their subtotal, **with no warning** of its own. That includes one that equals them only with longer codes added in.
+- A line is compared with the accounts that are found while the lines in question are left out. If one of those turns out to be a total, the line may be counted, with a warning, though it equals the others.
 - If no other subtotal covers the lines in question, or as many add up either way, they're left out.
 - If some of an export's lines in question are accounts and others are wrong subtotals, they're still all counted or all left out.
 - An account that ends in two segments of zeros, or is worded as a total, is a subtotal once there are accounts under it.

@@ -100,3 +100,13 @@ test "a subtotal covers the heading that it names" {
 test "a line that's marked as a detail makes its group's line a subtotal" {
   expect roles(["1-00,Roads,5", "1-74,Total station,5,detail"]) == "sd"
 }
+
+test "a code that ends in zeros is padded, even where the ordinary accounts end that way" {
+  expect roles(["1-2-11-000,Wages,5", "1-2-12-000,Overtime,", "1-2-74-000,Total station,9"])
+    == "dhs"
+}
+
+test "a department of zeros is the whole fund" {
+  entries = classify(lines_of(["01-0000,Other,", "01-0000-1,Dues,5", ",Total Other,5"]))
+  expect entries[2].role == :subtotal(:under(code("01")), 5)
+}

@@ -86,7 +86,7 @@ test "an amount with no code is refused if it doesn't add up in the chosen readi
   expect budget_of(rows + [",Police,9", ",Grand total,6"]) fails Invalid { row: some(4), .. }
 }
 
-// This is one of NOTES.md's open questions. Leaving Wages out would count the department's total.
+// Leaving Wages out would count the department's total.
 test "the accounts under a line are those found with the lines in question left out" {
   rows = ["1-1-0,Wages,5", "1-1-1,Grant,5", "1-1-9,Department,10"]
   expect rows_in_question(rows) == [2]
