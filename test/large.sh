@@ -51,3 +51,29 @@ echo 'Total 535,000.00 535,000.00 535,000.00 0.00 0.00 0.00 0.0%' | diff - total
 test "$(wc -l < warnings)" -eq 2
 rows=$(awk '/-000,/ { printf "%s%d", separator, NR; separator = ", " }' 2027.csv)
 grep -qF "2027 export, rows $rows: taken for spending" warnings
+
+# Here each department has a page break, two subtotals on part of a code, and a line that equals the
+# rest of it.
+for year in 2026 2027; do
+  awk 'BEGIN {
+    print "Account,Description,Amount"
+    for (department = 1001; department <= 1500; department++) {
+      printf ",Office %d,\n01-%d1XX,Payroll,18\n01-%d,Office,36\n", department, department, department
+      for (object = 11; object <= 28; object++) {
+        printf "01-%d111-%d1,Item,1\n", department, object
+        if (object == 20) printf ",Office %d,\n", department
+      }
+      printf "01-%d211-111,Fuel,4\n01-%d211-121,Oil,5\n01-%d211-998,Tools,9\n", department, department, department
+      printf ",Total Office %d,36\n", department
+    }
+  }' > "$year.csv"
+done
+
+code=0
+"$PROGRAM" --changes changes.csv 2026.csv 2027.csv > report 2> warnings || code=$?
+test "$code" = 1
+grep '^Total' report | tail -n 1 | tr -s ' ' > total
+echo 'Total 18,000.00 18,000.00 18,000.00 0.00 0.00 0.00 0.0%' | diff - total
+test "$(grep -c 'was taken for a subtotal' warnings)" -eq 2000
+test "$(grep -c '"Tools" was taken for spending' warnings)" -eq 1000
+test "$(wc -l < warnings)" -eq 3000
