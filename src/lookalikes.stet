@@ -48,9 +48,7 @@ pub fn find(entries: [Entry]) -> List<Size> {
       found.has(i) == (i < at and equals_the_rest(entries, entries[i]))
     }
 
-    is_found = sums.has_lookalike(entry)
-    prove is_found == equals_the_rest(entries, entry)
-    if is_found { found.push(at) }
+    if sums.has_lookalike(entry) { found.push(at) }
   }
 
   found

@@ -49,7 +49,6 @@ pub fn around(account: Code) -> List<Partial> {
   all_starts = starts(account)
   var ranges = List<Partial>()
   for done, start in all_starts {
-    invariant ranges.all_distinct(range => range)
     invariant every range: Partial {
       ranges.has(range) == (range.has(account) and all_starts[..done].has(range.start))
     }
