@@ -35,7 +35,7 @@ A heading may be repeated on a new page. A total that doesn't add up from the he
 
 Some lines could be either, such as `01-4312-740 Total station`, or a `01-4200-000` that equals departments 4210 and 4220 together. These are judged by whether they add up, with a warning. To settle any line yourself, add a Kind column and write `detail`, `subtotal` or `heading` there.
 
-A subtotal that has an ordinary account's code and doesn't say "total", such as `01-4210-998 Police`, looks just like a detail, and **is counted**. It gets a warning if it equals all the other details whose codes differ from it only in the last segment, and at least two of them aren't zero. A line that equals only some of them gets **no warning**, since round budgets often do. So a subtotal of part of a department, or of several departments, needs the Kind column if it's on an ordinary code. The same goes for a code that ends in nines, unless it adds up from a heading, a subtotal or the top.
+A subtotal that has an ordinary account's code and doesn't say "total", such as `01-4210-998 Police`, looks just like a detail, and **is counted**. Unless it has a Kind or is zero, it gets a warning if it equals all the other details whose codes differ from it only in the last segment, and at least two of them aren't zero. A line that equals only some of them gets **no warning**, since round budgets often do. So a subtotal of part of a department, or of several departments, needs the Kind column if it's on an ordinary code. The same goes for a code that ends in nines, unless it adds up from a heading, a subtotal or the top.
 
 Segments of zeros or Xs that end a code are **padding**, even in a town whose ordinary accounts end in `-000`. That has two limits:
 - With a blank amount, `01-4210-110-000` is a heading, and may name its department. As "Total station" it's a subtotal, and is left out, with a warning if it doesn't add up. Write `detail` as its Kind.
@@ -85,7 +85,7 @@ The proofs are about runs that give an answer, and don't rule out a crash. They 
 - An account's spending is the sum of the details with its code, and nothing else is spending.
 - Take a line that has a code and an amount, has no Kind and isn't in question. If accounts are under it, it's their subtotal. If none are, it's spending, unless it's worded as a total or a warning reports it as a guess. Here an account is a line with a code and an amount, whose Kind is `detail`, or that has no Kind and isn't worded as a total.
 - An account whose code only continues a line's code, and doesn't end in a segment with an X, is always under that line.
-- A detail that has no Kind and isn't zero always gets a warning if it equals two or more others that are all the rest of its department.
+- A detail that has no Kind and isn't zero always gets a warning if it equals two or more others that are all the rest of its department, which is the codes that share all but its last segment.
 - Each subtotal has one check, against the sum of the details in the group, range or section that it was taken to cover. One that's only known to cover the lines above it passes just when they add up from the start of some section.
 
 **Codes that end in zeros**
@@ -117,7 +117,8 @@ Here the accounts under a line are the details that are found while the lines in
 - Turning the table's rows into mappings, and which part of a divided account gets a spare cent.
 - Whether a line is worded as a total, whether its code ends in just one segment of zeros, and which of two codes that differ only in their padding is the subtotal if one ends in Xs. The proofs use the program's own answers to these.
 - What becomes of a line with a blank amount or one that's worded as a total, which lines are guessed at and how, and refusing an amount with no code.
-- Which heading, group or range a total's wording, round number or partial code points to.
+- Judging a line on part of a code, and that it gets a warning.
+- Trying a total from earlier headings, and which heading, group or range a total's wording, round number or partial code points to.
 - The names, the remarks, the percentages, the default level, the order of rows, the warnings' words and the warning for a mapping that moves nothing.
 - The text report and the CSV.
 

@@ -112,7 +112,8 @@ fn settle_by_range(edit entries: List<Entry>) -> List<Size> {
   has_partials = details.any(detail => detail.3.is_masked or detail.3.start.segments.size < depth)
 
   // A range's members sort after it, so going backward settles an inner range before an outer one.
-  // Of 4200 and 42XX, which are each in the other's range, 4200 is the inner.
+  // Of 4200 and 42XX, which are each in the other's range, 4200 is the inner. Lines with a Kind are
+  // settled already, so they're added before any other is judged.
   details.sort_by(detail => (entries[detail.2].line.stated_kind is not none, detail.3))
   var doubtful = List<Size>(), by_round = Map<Code, Tally>(), by_partial = Map<Partial, Tally>()
   for (code, amount, at, partial) in reverse details {
