@@ -1,12 +1,11 @@
 # Notes
 
 ## Open questions
-- Are the other lines of a detail's own code part of the rest of its department? For now it gets the warning if it equals the rest either with them or without them, so a total that's printed twice on one code is reported too.
-- Should a page's own "Subtotal Police" stop the final "Total Police" from reaching back to the first page? For now it does, as any total that names the heading does, so that right total is reported as wrong. The figures are right.
+- Which export names a group in one side's summary, if the current export has the group only on the other side? For now it's still the current export, even if it gives no name.
 
 ## Rules that must always hold
-1. Restating never changes a year's total by a cent.
-2. A subtotal is checked, and is never counted as spending.
+1. Restating never changes a year's total, its revenue, its spending or its net by a cent.
+2. A subtotal or a net line is checked, and is never counted as revenue or spending.
 3. The most specific mapping wins, and the order of the table's rows never picks the winner.
 4. An account with no mapping stays visible under its old code, with all its money.
 5. Every difference is exactly its reclassification plus its real change, and the reclassifications cancel out across the town.
@@ -17,6 +16,7 @@
 10. A line that stands for a range of accounts, by README.md's rule for part of a code, never adds money without a warning, unless Kind says so.
 11. Nor does a line that equals all the rest of its department, by README.md's rule for ordinary codes.
 12. A right total stays right when its heading is repeated, unless another total has named that heading before the repeat.
+13. Every account is on exactly one side, and the net is exactly revenue less spending in every column of money.
 
 ## Other rules
 - A subtotal that doesn't add up doesn't stop the run. The comparison is written from the detail lines, with a warning and exit code 1.
@@ -26,7 +26,16 @@
 - Words end at anything that isn't a letter or a digit. A cell such as `01-4210-TOTAL` is read as words, and not as a code.
 - Detail lines with the same code are added together. A complete code with a blank amount is a detail of zero, and an amount of `-` is zero.
 - An amount is never rounded: a fraction of a cent or a decimal comma is refused. So is an export whose amounts, ignoring signs, pass 10^16 dollars, since its totals might not fit.
-- Revenue isn't told from spending. Every detail line counts with its own sign.
+- Without `--revenue`, every detail line is spending and counts with its own sign, and there are no net lines.
+- Spaces around a `--revenue` pattern are ignored, as they are around a From. An empty pattern is refused. A message quotes a pattern as it was typed.
+- A net line is one that names no heading above it. A heading further down makes no difference.
+- Net lines have a say on lines in question, like any subtotal. Each reading of the export decides from its own details whether revenue is reversed.
+- A wrong net's warning comes among those of the wrong subtotals, in the order of their rows. It gives the line's amount as it's written.
+- A warning that a line was "taken for spending" means that it was counted, on whichever side its code is.
+- Of several rows that would move an account to the other side, the one that's named is the first that's met in restating the earliest export that has one.
+- Each export whose signs were reversed has its own sentence, earliest first, after the one on changes that weren't applied.
+- A detail gets the warning for equaling the rest of its department either with the other lines of its own code or without them. So a total that's printed twice on one code is reported too.
+- A page's own "Subtotal Police" stops the final "Total Police" from reaching back to the first page, as any total that names the heading does. That total is then reported as wrong, and the figures are right.
 - A subtotal covers the accounts under its code, or else the heading that it names. One on a round number, such as `01-4200-000`, or on part of a code, covers its range if it adds that up. A "Grand total" covers everything. Any other has to equal the details above it, back to some heading, some subtotal or the top.
 - Lines that stand for the same range aren't in each other's. `01-4200` is judged before `01-42XX`, and is in its range. Two lines with one code count as two of a range's accounts.
 - Once a total has added up from an earlier heading, the next total of that name is tried from there too, unless the heading comes again first. A subtotal of its own code's group or range only counts as naming a heading if it says "total".
@@ -38,6 +47,6 @@
 - A divided account's spare cents go to the parts that lost most by rounding, and to the earlier row in a tie.
 - Changes apply even for a year that has no export.
 - A mapping that applies but moves no account gets a warning. Warnings head the text report, and always go to standard error too.
-- Names and spellings come from the current export if it has the account or group, or else the year that it's compared with, or else the earliest that has it. A group takes the name on a line of its own code, unless that's just "Total", or else that of a heading that covers just its accounts.
+- Names and spellings come from the current export if it has the account or group, or else the year that it's compared with, or else the earliest that has it. A group takes the name on a line of its own code, unless that's just "Total", or else that of a heading that covers just its accounts, or else that of one that covers just its accounts on the side that's shown. The CSV gives the name for the account's side.
 - The codes are in the first that an export has of the columns Account Code, Account Number, Account No, Account and Code. The names are in Description, Account Description, Account Name or Name. Share may be called Percent.
 - Files may be separated by commas, semicolons, tabs or bars. In Windows-1252, the five unassigned bytes are read as the control characters with those numbers.
