@@ -1,9 +1,9 @@
-// One year's spending, as its own export reports it.
+// One year's accounts, as its own export reports it.
 import ./codes { Code }
 import ./exports { Line }
 import ./ledgers { Ledger }
 import ./lookalikes
-import ./outline { Entry, spent_cents }
+import ./outline { Entry, detail_cents }
 import ./readings { Reading }
 import ./sheets { Invalid }
 import ./subtotals { Check }
@@ -16,25 +16,25 @@ pub type Budget {
   pub readonly doubtful: List<Size>,  // These are the indexes of entries whose roles were guessed.
   pub readonly in_question: List<Size>,  // These are indexes too. README.md gives the rule.
   pub readonly checks: List<Check>,
-  pub readonly spending: Ledger,
+  pub readonly ledger: Ledger,
 }
-  // Spending is the detail lines, each counted once under its own code, and nothing else.
-  claim @spending.total_cents() == spent_cents(@entries)
-  claim is_spending_of(@spending, @entries)
+  // The ledger has the detail lines, each counted once under its own code, and nothing else.
+  claim @ledger.total_cents() == detail_cents(@entries)
+  claim is_ledger_of(@ledger, @entries)
   claim subtotals.are_checked(@entries, @checks)
   claim readings.are_decided(@entries, @checks, @in_question)
   // A line that equals all the rest of its department never adds money without a warning.
   claim lookalikes.are_reported(@entries, @doubtful)
 
-spec fn is_spending_of(spending: Ledger, entries: [Entry]) -> Bool {
+spec fn is_ledger_of(ledger: Ledger, entries: [Entry]) -> Bool {
   every account: Code {
-    spending.amount(account).units == entries.sum(entry => spent_cents_on(entry, account))
-      and spending.has(account)
+    ledger.amount(account).units == entries.sum(entry => detail_cents_on(entry, account))
+      and ledger.has(account)
         == any entry in entries { entry.role is :detail(code, _) and code == account }
   }
 }
 
-spec fn spent_cents_on(entry: Entry, account: Code) -> Int {
+spec fn detail_cents_on(entry: Entry, account: Code) -> Int {
   if entry.role is :detail(code, amount) and code == account { amount.units } else { 0 }
 }
 
@@ -63,22 +63,22 @@ pub fn Budget.new(year: Year, lines: [Line]) -> Budget {
     }
   }
 
-  spending = spending_of(entries)
-  if spending.amounts.is_empty() {
+  ledger = ledger_of(entries)
+  if ledger.amounts.is_empty() {
     fail Invalid { row: none, message: "there are no detail lines" }
   }
 
-  Budget { year, entries, doubtful: guesses.doubtful, in_question, checks, spending }
+  Budget { year, entries, doubtful: guesses.doubtful, in_question, checks, ledger }
 }
 
-fn spending_of(entries: [Entry]) -> Ledger {
-  claim result.total_cents() == spent_cents(entries)
-  claim is_spending_of(result, entries)
+fn ledger_of(entries: [Entry]) -> Ledger {
+  claim result.total_cents() == detail_cents(entries)
+  claim is_ledger_of(result, entries)
 
-  var spending = Ledger {}
+  var ledger = Ledger {}
   for entry in entries {
-    if entry.role is :detail(code, amount) { spending.add(code, amount) }
+    if entry.role is :detail(code, amount) { ledger.add(code, amount) }
   }
 
-  spending
+  ledger
 }

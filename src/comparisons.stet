@@ -6,7 +6,7 @@ import ./ledgers { Ledger }
 import ./money { Usd }
 import ./restating { Move }
 
-// `reported` and `restated` are the earlier year's spending, under its own chart and the current
+// `reported` and `restated` are the earlier year's amounts, under its own chart and the current
 // one.
 pub data Figures { reported: Usd = 0, restated: Usd = 0, current: Usd = 0 }
 
@@ -59,17 +59,17 @@ pub spec fn Comparison.is_of(
   revisions: [Revision],
 ) -> Bool {
   @year == earlier.year
-    and restating.is_history(@moves, earlier.spending, earlier.year, current.year, revisions)
+    and restating.is_history(@moves, earlier.ledger, earlier.year, current.year, revisions)
     and (every account in @accounts {
-      account.figures.reported == earlier.spending.amount(account.code)
+      account.figures.reported == earlier.ledger.amount(account.code)
         and account.figures.restated.units
-          == restating.balance(earlier.spending, @moves, account.code)
-        and account.figures.current == current.spending.amount(account.code)
+          == restating.balance(earlier.ledger, @moves, account.code)
+        and account.figures.current == current.ledger.amount(account.code)
     })
     and every code: Code {
-      if earlier.spending.has(code)
-          or current.spending.has(code)
-          or restating.balance(earlier.spending, @moves, code) != 0 {
+      if earlier.ledger.has(code)
+          or current.ledger.has(code)
+          or restating.balance(earlier.ledger, @moves, code) != 0 {
         has_row(@accounts, code)
       }
     }
@@ -78,12 +78,12 @@ pub spec fn Comparison.is_of(
 pub fn compare(earlier: Budget, current: Budget, revisions: [Revision]) -> Comparison {
   claim if succeeds { result.is_of(earlier, current, revisions) }
   claim if succeeds {
-    result.accounts.sum(item => item.figures.restated.units) == earlier.spending.total_cents()
-      and result.accounts.sum(item => item.figures.current.units) == current.spending.total_cents()
+    result.accounts.sum(item => item.figures.restated.units) == earlier.ledger.total_cents()
+      and result.accounts.sum(item => item.figures.current.units) == current.ledger.total_cents()
   }
 
-  restated = restating.restate(earlier.spending, earlier.year, current.year, revisions)
-  accounts = sorted_items(side_by_side(earlier.spending, restated.spending, current.spending))
+  restated = restating.restate(earlier.ledger, earlier.year, current.year, revisions)
+  accounts = sorted_items(side_by_side(earlier.ledger, restated.ledger, current.ledger))
   Comparison { year: earlier.year, accounts, moves: restated.moves }
 }
 

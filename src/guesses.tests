@@ -204,7 +204,7 @@ fn books_of(town: Functions) -> Books {
 test "right subtotals are never spending, however their kinds are nested" (town: Functions) {
   books = books_of(town)
   budget = Budget(2026, lines_of([books.rows.join("\n")]))
-  expect budget.spending == books.spent
+  expect budget.ledger == books.spent
   expect budget.checks.all(check => check.adds_up())
 }
 
@@ -220,7 +220,7 @@ test "a clerk who confirms the guesses gets the same figures, and no new warning
   }
 
   budget = Budget(2026, lines_of([rows.join("\n")]))
-  expect budget.spending == books.spent
+  expect budget.ledger == books.spent
   expect budget.checks.all(check => check.adds_up())
   expect budget.doubtful == guessed.filter(at => not rows[at].ends_with("subtotal"))
 }

@@ -83,7 +83,7 @@ pub spec fn Role.follows_chart(self, line: Line, lines: [Line], was_guessed: Boo
   }
 }
 
-pub spec fn spent_cents(entries: [Entry]) -> Int {
+pub spec fn detail_cents(entries: [Entry]) -> Int {
   entries.sum(entry => if entry.role is :detail(_, amount) { amount.units } else { 0 })
 }
 

@@ -40,12 +40,12 @@ test "a line that misses any one condition isn't in question" {
 
 test "a sibling with a blank amount leaves an account as it was" {
   budget = budget_of(["1-2-0,Wages,5", "1-2-1,Grant,"])
-  expect budget.spending == ledger([("1-2-0", 5), ("1-2-1", 0)])
+  expect budget.ledger == ledger([("1-2-0", 5), ("1-2-1", 0)])
 }
 
 test "a sibling that's worded as a total leaves an account as it was" {
   budget = budget_of(["1-2-0,Tools,5", "1-2-1,Total station,9"])
-  expect budget.spending == ledger([("1-2-0", 5), ("1-2-1", 9)])
+  expect budget.ledger == ledger([("1-2-0", 5), ("1-2-1", 9)])
 }
 
 test "among longer codes, a line that equals its accounts in any sense stays a subtotal" {
@@ -59,7 +59,7 @@ test "among longer codes, a line that equals its accounts in any sense stays a s
     ",Total,13",
     ",Grand total,13",  // It takes two to outvote a Police line that adds up without Wages.
   ])
-  expect budget.spending == ledger([("1-2-3", 7), ("1-2-4-0", 5), ("1-2-4-1", 1)])
+  expect budget.ledger == ledger([("1-2-3", 7), ("1-2-4-0", 5), ("1-2-4-1", 1)])
 }
 
 test "a line is compared with its accounts, and not with the subtotals among them" {
@@ -69,14 +69,14 @@ test "a line is compared with its accounts, and not with the subtotals among the
 
 test "a round number that adds up its range can show a line to be spending" {
   budget = budget_of(["1-100-0,Payroll,6", "1-110-0,Wages,5", "1-110-1,Grant,1"])
-  expect budget.spending == ledger([("1-110-0", 5), ("1-110-1", 1)])
+  expect budget.ledger == ledger([("1-110-0", 5), ("1-110-1", 1)])
 }
 
 test "a counted line isn't guessed at again" {
   budget = budget_of([
     "1-100-0,Wages,5", "1-100-1,Grant,1", "1-110-1,Fuel,2", "1-120-1,Oil,3", ",Total,11",
   ])
-  expect budget.spending.amount(code("1-100-0")) == 5
+  expect budget.ledger.amount(code("1-100-0")) == 5
   expect warnings_for(budget).size == 1
 }
 
@@ -90,7 +90,7 @@ test "an amount with no code is refused if it doesn't add up in the chosen readi
 test "the accounts under a line are those found with the lines in question left out" {
   rows = ["1-1-0,Wages,5", "1-1-1,Grant,5", "1-1-9,Department,10"]
   expect rows_in_question(rows) == [2]
-  expect Budget(2027, lines_of(rows)).spending == ledger([("1-1-0", 5), ("1-1-1", 5)])
+  expect Budget(2027, lines_of(rows)).ledger == ledger([("1-1-0", 5), ("1-1-1", 5)])
 }
 
 // What a town uses an object's project 000 for.
@@ -159,7 +159,7 @@ test "where an export's totals are right, every account keeps its money, and no 
   var books = Books {}
   for at, department in town { books.add_department(at + 1, department) }
   budget = budget_of(books.rows)
-  expect budget.spending == books.spent
+  expect budget.ledger == books.spent
   expect budget.checks.all(check => check.adds_up())
 }
 
@@ -232,7 +232,7 @@ test "lines in question are judged as a plain model does, and always with a warn
   }
 
   budget = budget_of(rows)
-  expect budget.spending == spent
+  expect budget.ledger == spent
 
   var warnings = warnings_for(budget)
   lookalikes = warnings.split_off(max(warnings.size - lookalike_rows.size, 0))

@@ -1,4 +1,4 @@
-// Carries a year's spending through each later revision of the chart of accounts.
+// Carries a year's money through each later revision of the chart of accounts.
 import decimal
 import ./budgets { Year }
 import ./changes { Revision }
@@ -10,15 +10,15 @@ import ./money { Usd }
 // Money that changed accounts in `year`, because of `row` in the table of changes.
 pub data Move { year: Year, row: Size, from: Code, to: Code, amount: Usd }
 
-pub data Restatement { spending: Ledger, moves: List<Move> }
+pub data Restatement { ledger: Ledger, moves: List<Move> }
 
 pub spec fn cents_moved_to(moves: [Move], code: Code) -> Int {
   moves.sum(move => if move.to == code { move.amount.units } else { 0 })
 }
 
 // What an account holds after these moves.
-pub spec fn balance(spending: Ledger, moves: [Move], code: Code) -> Int {
-  spending.amount(code).units
+pub spec fn balance(ledger: Ledger, moves: [Move], code: Code) -> Int {
+  ledger.amount(code).units
     + cents_moved_to(moves, code)
     - moves_from(moves, code).sum(move => move.amount.units)
 }
@@ -51,24 +51,24 @@ spec fn is_outflow(moves: [Move], code: Code, cents: Int, revision: Revision) ->
 }
 
 // Each account's moves in the revision's year are the right ones for what it holds by then.
-spec fn follows(moves: [Move], spending: Ledger, revision: Revision) -> Bool {
+spec fn follows(moves: [Move], ledger: Ledger, revision: Revision) -> Bool {
   earlier = moves.filter(move => move.year < revision.year)
   that_year = moves.filter(move => move.year == revision.year)
   every code: Code {
-    is_outflow(moves_from(that_year, code), code, balance(spending, earlier, code), revision)
+    is_outflow(moves_from(that_year, code), code, balance(ledger, earlier, code), revision)
   }
 }
 
 // These are the moves that the revisions after `year`, up to `current`, call for, and no others.
 pub spec fn is_history(
   moves: [Move],
-  spending: Ledger,
+  ledger: Ledger,
   year: Year,
   current: Year,
   revisions: [Revision],
 ) -> Bool {
   due = revisions.filter(revision => year < revision.year <= current)
-  (every revision in due { follows(moves, spending, revision) }) and every move in moves {
+  (every revision in due { follows(moves, ledger, revision) }) and every move in moves {
     any revision in due { move.year == revision.year }
   }
 }
@@ -78,31 +78,31 @@ pub fn applies(revision: Revision, year: Year, current: Year) -> Bool {
   year < revision.year <= current
 }
 
-// Restates the spending of `year` under the chart of `current`.
-pub fn restate(spending: Ledger, year: Year, current: Year, revisions: [Revision]) -> Restatement {
+// Restates the ledger of `year` under the chart of `current`.
+pub fn restate(ledger: Ledger, year: Year, current: Year, revisions: [Revision]) -> Restatement {
   require every at in 1..revisions.size { revisions[at - 1].year < revisions[at].year }
 
   // Restating never changes a year's total by a cent.
-  claim if succeeds { result.spending.total_cents() == spending.total_cents() }
+  claim if succeeds { result.ledger.total_cents() == ledger.total_cents() }
 
   // An account with no mapping keeps its code and its money, and gains only what's moved into it.
   claim if succeeds {
     every code: Code {
-      if spending.has(code) and every revision in revisions {
+      if ledger.has(code) and every revision in revisions {
         if year < revision.year <= current { is_unmapped(revision, code) }
       } {
-        result.spending.has(code)
-          and result.spending.amount(code).units
-            == spending.amount(code).units + cents_moved_to(result.moves, code)
+        result.ledger.has(code)
+          and result.ledger.amount(code).units
+            == ledger.amount(code).units + cents_moved_to(result.moves, code)
       }
     }
   }
 
   // Money moves as the winning mappings say, and an account changes by just what's moved.
-  claim if succeeds { is_history(result.moves, spending, year, current, revisions) }
+  claim if succeeds { is_history(result.moves, ledger, year, current, revisions) }
   claim if succeeds {
     every code: Code {
-      result.spending.amount(code).units == balance(spending, result.moves, code)
+      result.ledger.amount(code).units == balance(ledger, result.moves, code)
     }
   }
 
@@ -113,26 +113,26 @@ pub fn restate(spending: Ledger, year: Year, current: Year, revisions: [Revision
     }
   }
 
-  var restated = Restatement { spending, moves: [] }
+  var restated = Restatement { ledger, moves: [] }
   for at, revision in revisions {
     invariant every code: Code {
-      restated.spending.amount(code).units == balance(spending, restated.moves, code)
+      restated.ledger.amount(code).units == balance(ledger, restated.moves, code)
     }
 
-    invariant is_history(restated.moves, spending, year, current, revisions[..at])
+    invariant is_history(restated.moves, ledger, year, current, revisions[..at])
 
     if not applies(revision, year, current) { continue }
     prove every earlier in revisions[..at] { earlier.year < revision.year }
     prove every move in restated.moves { move.year < revision.year }
-    step = carry(restated.spending, revision)
-    proof one_more_year(restated.moves, step.moves, spending, revision)
+    step = carry(restated.ledger, revision)
+    proof one_more_year(restated.moves, step.moves, ledger, revision)
     prove every earlier in revisions[..at] {
-      if year < earlier.year <= current { follows(restated.moves + step.moves, spending, earlier) }
+      if year < earlier.year <= current { follows(restated.moves + step.moves, ledger, earlier) }
     } by {
-      later_moves(restated.moves, step.moves, spending, earlier)
+      later_moves(restated.moves, step.moves, ledger, earlier)
     }
 
-    restated.spending = step.spending
+    restated.ledger = step.ledger
     restated.moves += step.moves
   }
 
@@ -140,14 +140,14 @@ pub fn restate(spending: Ledger, year: Year, current: Year, revisions: [Revision
 }
 
 // Applies one year's mappings all at once, so that two accounts can swap codes.
-fn carry(spending: Ledger, revision: Revision) -> Restatement {
-  claim if succeeds { result.spending.total_cents() == spending.total_cents() }
+fn carry(ledger: Ledger, revision: Revision) -> Restatement {
+  claim if succeeds { result.ledger.total_cents() == ledger.total_cents() }
   claim if succeeds {
     every code: Code {
-      if spending.has(code) and is_unmapped(revision, code) {
-        result.spending.has(code)
-          and result.spending.amount(code).units
-            == spending.amount(code).units + cents_moved_to(result.moves, code)
+      if ledger.has(code) and is_unmapped(revision, code) {
+        result.ledger.has(code)
+          and result.ledger.amount(code).units
+            == ledger.amount(code).units + cents_moved_to(result.moves, code)
       }
     }
   }
@@ -155,15 +155,15 @@ fn carry(spending: Ledger, revision: Revision) -> Restatement {
   // A mapped account's money leaves its old code, for the new codes of the mapping that wins.
   claim if succeeds {
     every code: Code {
-      is_outflow(moves_from(result.moves, code), code, spending.amount(code).units, revision)
+      is_outflow(moves_from(result.moves, code), code, ledger.amount(code).units, revision)
     }
   }
 
   claim if succeeds {
     every code: Code {
-      result.spending.amount(code).units
+      result.ledger.amount(code).units
         == cents_moved_to(result.moves, code)
-          + if is_unmapped(revision, code) { spending.amount(code).units } else { 0 }
+          + if is_unmapped(revision, code) { ledger.amount(code).units } else { 0 }
     }
   }
 
@@ -172,22 +172,22 @@ fn carry(spending: Ledger, revision: Revision) -> Restatement {
   }
 
   claim if fails tie {
-    spending.has(tie.code) and mappings.is_tied(revision.mappings, tie.code)
+    ledger.has(tie.code) and mappings.is_tied(revision.mappings, tie.code)
   }
 
   var carried = Ledger {}, moves = List<Move>()
-  for code, amount in spending.amounts {
+  for code, amount in ledger.amounts {
     invariant every done: Code {
-      if spending.has(done) and not _rest.has(done) {
-        is_outflow(moves_from(moves, done), done, spending.amount(done).units, revision)
+      if ledger.has(done) and not _rest.has(done) {
+        is_outflow(moves_from(moves, done), done, ledger.amount(done).units, revision)
       } else {
         moves_from(moves, done).is_empty()
       }
     }
 
     invariant every done: Code {
-      if spending.has(done) and not _rest.has(done) and is_unmapped(revision, done) {
-        carried.has(done) and carried.amount(done) == spending.amount(done)
+      if ledger.has(done) and not _rest.has(done) and is_unmapped(revision, done) {
+        carried.has(done) and carried.amount(done) == ledger.amount(done)
       } else {
         not carried.has(done)
       }
@@ -200,7 +200,7 @@ fn carry(spending: Ledger, revision: Revision) -> Restatement {
   }
 
   deliver(edit carried, moves)
-  Restatement { spending: carried, moves }
+  Restatement { ledger: carried, moves }
 }
 
 fn deliver(edit ledger: Ledger, moves: [Move]) {
@@ -232,24 +232,24 @@ fn divide(code: Code, amount: Usd, mapping: Mapping, year: Year) -> List<Move> {
 }
 
 // A year's moves can be told from the earlier ones by their year.
-proof fn one_more_year(before: [Move], added: [Move], spending: Ledger, revision: Revision) {
+proof fn one_more_year(before: [Move], added: [Move], ledger: Ledger, revision: Revision) {
   require every move in before { move.year < revision.year }
   require every move in added { move.year == revision.year }
   require every code: Code {
-    is_outflow(moves_from(added, code), code, balance(spending, before, code), revision)
+    is_outflow(moves_from(added, code), code, balance(ledger, before, code), revision)
   }
 
-  claim follows(before + added, spending, revision)
+  claim follows(before + added, ledger, revision)
 
   prove (before + added).filter(move => move.year < revision.year) == before
   prove (before + added).filter(move => move.year == revision.year) == added
 }
 
 // Later moves don't disturb what's known of an earlier year.
-proof fn later_moves(before: [Move], added: [Move], spending: Ledger, revision: Revision) {
-  require follows(before, spending, revision)
+proof fn later_moves(before: [Move], added: [Move], ledger: Ledger, revision: Revision) {
+  require follows(before, ledger, revision)
   require every move in added { move.year > revision.year }
-  claim follows(before + added, spending, revision)
+  claim follows(before + added, ledger, revision)
 
   prove (before + added).filter(move => move.year < revision.year)
     == before.filter(move => move.year < revision.year)

@@ -42,7 +42,7 @@ pub fn Study.new(
 // The last segment is usually the kind of expense, so the ones before it name a department.
 fn default_level(current: Budget) -> Level {
   var level: Level = 1
-  for code, _ in current.spending.amounts { level = max(level, code.segments.size - 1) }
+  for code, _ in current.ledger.amounts { level = max(level, code.segments.size - 1) }
   level
 }
 
@@ -69,7 +69,7 @@ fn Study.find_label(self, code: Code, earlier: Year, find: fn(Labels) -> Label?)
 // Says whether restated money is left under a code that the current export doesn't have. Either
 // the spending ended, or a mapping is missing or mistyped.
 pub fn Study.is_stranded(self, account: Item) -> Bool {
-  account.figures.restated != 0 and not @current().spending.has(account.code)
+  account.figures.restated != 0 and not @current().ledger.has(account.code)
 }
 
 pub fn Study.remark(self, account: Item) -> Text {

@@ -3,7 +3,7 @@ import ./codes { Code }
 import ./exports { Line }
 import ./ledgers { Ledger }
 import ./money { Usd }
-import ./outline { Entry, Role, Scope, spent_cents }
+import ./outline { Entry, Role, Scope, detail_cents }
 import ./partials { Partial }
 
 // `at` is the index of the subtotal's entry.
@@ -45,7 +45,8 @@ spec fn starts_section(entries: [Entry], at: Int) -> Bool {
 // The details come to this, from the start of some section to the end of these entries.
 spec fn is_section_total(entries: [Entry], cents: Int) -> Bool {
   any start in 0..=entries.size {
-    starts_section(entries, start) and spent_cents(entries) - spent_cents(entries[..start]) == cents
+    starts_section(entries, start)
+      and detail_cents(entries) - detail_cents(entries[..start]) == cents
   }
 }
 
@@ -59,7 +60,7 @@ spec fn Check.is_right(self, entries: [Entry]) -> Bool {
     :under(stem) => actual == cents_under(entries, stem)
     :range(stem) => actual == cents_in_range(entries, stem)
     :partial(range) => actual == cents_in_partial(entries, range)
-    :since(heading) => heading <= @at and actual == spent_cents(above[heading..])
+    :since(heading) => heading <= @at and actual == detail_cents(above[heading..])
     :above => is_section_total(above, actual)
       and (@actual == stated or not is_section_total(above, stated.units))
   }
@@ -149,7 +150,7 @@ pub fn check(entries: [Entry]) -> List<Check> {
   for at, entry in entries {
     invariant sections.has_followed(entries[..at])
     invariant totals_before.size == at
-      and every i, total in totals_before { total.units == spent_cents(entries[..i]) }
+      and every i, total in totals_before { total.units == detail_cents(entries[..i]) }
     invariant checks.size == entries[..at].count(done => done.role is :subtotal(_, _))
     invariant every check in checks { check.at < at and check.is_right(entries) }
     invariant checks.all_distinct(check => check.at)
@@ -238,18 +239,18 @@ fn add_to_each(edit totals: Map<Partial, Usd>, ranges: [Partial], amount: Usd) {
 pub type Sections { total: Usd, starts: Set<Usd>, latest_start: Usd, is_after_subtotal: Bool }
 
 spec fn Sections.has_followed(self, entries: [Entry]) -> Bool {
-  @total.units == spent_cents(entries)
+  @total.units == detail_cents(entries)
     and @is_after_subtotal
       == (entries.size > 0 and entries[entries.size - 1].role is :subtotal(_, _))
     and @starts.has(@latest_start)
     and (every total in @starts {
       any start in 0..=entries.size {
-        starts_section(entries, start) and spent_cents(entries[..start]) == total.units
+        starts_section(entries, start) and detail_cents(entries[..start]) == total.units
       }
     })
     and every start in 0..=entries.size {
       if starts_section(entries, start) {
-        any total in @starts { total.units == spent_cents(entries[..start]) }
+        any total in @starts { total.units == detail_cents(entries[..start]) }
       }
     }
 }
