@@ -6,12 +6,14 @@ import ./lookalikes
 import ./outline { Entry, detail_cents }
 import ./readings { Reading }
 import ./sheets { Invalid }
+import ./sides { Sides }
 import ./subtotals { Check }
 
 pub type Year = Int where 1000 <= it <= 9999
 
 pub type Budget {
   pub readonly year: Year,
+  pub readonly sides: Sides,
   pub readonly entries: List<Entry>,
   pub readonly doubtful: List<Size>,  // These are the indexes of entries whose roles were guessed.
   pub readonly in_question: List<Size>,  // These are indexes too. README.md gives the rule.
@@ -38,10 +40,10 @@ spec fn detail_cents_on(entry: Entry, account: Code) -> Int {
   if entry.role is :detail(code, amount) and code == account { amount.units } else { 0 }
 }
 
-pub fn Budget.new(year: Year, lines: [Line]) -> Budget {
+pub fn Budget.new(year: Year, lines: [Line], sides: Sides = Sides {}) -> Budget {
   // No line is dropped, and each keeps its code, its amount and its stated Kind.
   claim if succeeds {
-    result.year == year and outline.are_read_from(result.entries, lines)
+    result.year == year and result.sides == sides and outline.are_read_from(result.entries, lines)
   }
 
   claim if succeeds {
@@ -68,7 +70,7 @@ pub fn Budget.new(year: Year, lines: [Line]) -> Budget {
     fail Invalid { row: none, message: "there are no detail lines" }
   }
 
-  Budget { year, entries, doubtful: guesses.doubtful, in_question, checks, ledger }
+  Budget { year, sides, entries, doubtful: guesses.doubtful, in_question, checks, ledger }
 }
 
 fn ledger_of(entries: [Entry]) -> Ledger {

@@ -9,6 +9,7 @@ import ./exports
 import ./findings
 import ./report
 import ./sheets { Invalid }
+import ./sides { Sides }
 import ./spreadsheet
 import ./studies { Study }
 
@@ -17,13 +18,16 @@ import ./studies { Study }
 // its name.
 data Options {
   exports: List<cli.File>,
-  changes: cli.File,        // the table of codes that were moved, merged or divided
-  amount: Text = "Amount",  // the title of the exports' column to compare
-  level: Level?,            // group by the first N segments, and not by all but the last
-  csv: Bool,                // write a row for each account as CSV, in place of the report
+  changes: cli.File,           // the table of codes that were moved, merged or divided
+  amount: Text = "Amount",     // the title of the exports' column to compare
+  level: Level?,               // group by the first N segments, and not by all but the last
+  revenue: List<cli.AnyText>,  // keep these codes apart as revenue, as in '*-3*,09'
+  csv: Bool,                   // write a row for each account as CSV, in place of the report
 } where exports.size >= 2, "name the exports of at least two years"
 
-Options is cli.Cli { exports as "EXPORT", amount as "--amount TITLE" }
+Options is cli.Cli {
+  exports as "EXPORT", amount as "--amount TITLE", revenue as "--revenue PATTERNS"
+}
 
 // Why no comparison can be written.
 data Refusal { message: Text }
@@ -42,7 +46,13 @@ fn refusal(file: cli.File, invalid: Invalid) -> Refusal {
   Refusal { message: "{file.text()}{place}: {invalid.message}" }
 }
 
-fn read_budgets(options: Options) -> List<Budget> {
+fn read_sides(options: Options) -> Sides {
+  sides.parse(options.revenue.map(list => list.text())) catch e {
+    fail Refusal { message: "--revenue: \"{e.spelling}\" isn't a pattern, such as 09 or *-3*" }
+  }
+}
+
+fn read_budgets(options: Options, sides: Sides) -> List<Budget> {
   var loaded = List<Budget>()
   for file in options.exports {
     year = year_in(file.text()) else fail Refusal {
@@ -54,7 +64,10 @@ fn read_budgets(options: Options) -> List<Budget> {
     }
 
     bytes = io.read(file.path())
-    budget = Budget(year, exports.parse(bytes, options.amount)) catch e { fail refusal(file, e) }
+    budget = Budget(year, exports.parse(bytes, options.amount), sides) catch e {
+      fail refusal(file, e)
+    }
+
     loaded.push(budget)
   }
 
@@ -67,7 +80,7 @@ fn read_revisions(file: cli.File) -> List<Revision> {
 }
 
 fn read_study(options: Options) -> Study {
-  loaded = read_budgets(options)
+  loaded = read_budgets(options, read_sides(options))
   revisions = read_revisions(options.changes)
   Study(loaded, revisions, options.level) catch tie {
     fail refusal(options.changes, Invalid {

@@ -556,3 +556,40 @@ test "the year comes from the file's own name" {
   expect year_in(each("2026.csv", "hearing-2027/fy2026.csv", "FY2026-27 v2.csv")) == 2026
   expect year_in(each("2026/budget.csv", "2025-2026.csv", "20260701.csv", "0026.csv")) is none
 }
+
+// Runs on these two exports, with revenue under the codes whose second segment begins with 3.
+fn run_apart(
+  before: [Str],
+  after: [Str],
+  table_rows: [Str] = [],
+  options: Str = "",
+) -> CommandResult {
+  write_file("2026.csv", export_of(before))
+  write_file("2027.csv", export_of(after))
+  write_file("changes.csv", changes_of(table_rows))
+  run_command("{usual} --revenue *-3* {options}")
+}
+
+const fees_and_wages: Str = "01-3401-101,Detail fees,300\n01-4210-110,Wages,1000"
+
+test "the spreadsheet keeps its order, and gives each account's side" with scenarios {
+  with_example(() => {
+    rows = "09-4000-1,Rent,5\n{fees_and_wages}"
+    result = run_apart([rows], [rows], options: "--csv --revenue 09")
+    expect result.exit_code == 0
+    expect csv.rows(result.stdout, ',').map(row => "{row[4]} {row[12..].join(",")}") == [
+      "Account Remark,Side",
+      "'01-3401-101 ,revenue",
+      "'01-4210-110 ,spending",
+      "'09-4000-1 ,revenue",
+    ]
+  })
+}
+
+test "a bad pattern for revenue is refused and quoted" with scenarios {
+  with_example(() => {
+    pattern = each("01-3*1", "-*", "")
+    expect run_command("{usual} --revenue {pattern},09")
+      == refused("--revenue: \"{pattern}\" isn't a pattern, such as 09 or *-3*")
+  })
+}

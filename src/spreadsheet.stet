@@ -9,13 +9,15 @@ const titles: List<Text> = [
 
 pub fn text(study: Study) -> Text {
   var sheet = csv.Writer.for_people(',', [:general, :general, :words, :words, :words, :words])
-  sheet.write_row(titles)
+  has_sides = study.sides().are_apart()
+  sheet.write_row(if has_sides { titles + ["Side"] } else { titles })
   for comparison in study.comparisons {
     for account in comparison.accounts {
+      side = study.sides().side_of(account.code)
       group = study.group_label(account.code.prefix(study.level), comparison.year)
       label = study.account_label(account.code, comparison.year)
       figures = account.figures
-      sheet.write_row([
+      var cells: List<Text> = [
         "{comparison.year}",
         "{study.current().year}",
         group.spelling,
@@ -29,7 +31,9 @@ pub fn text(study: Study) -> Text {
         figures.reclassified().text(),
         figures.real_change().text(),
         study.remark(account),
-      ])
+      ]
+      if has_sides { cells.push(side.name) }
+      sheet.write_row(cells)
     }
   }
 

@@ -4,6 +4,7 @@ import ./changes { Revision }
 import ./codes { Code, Level }
 import ./comparisons { Comparison, Item }
 import ./labels { Label, Labels }
+import ./sides { Sides }
 
 pub type Study {
   pub readonly budgets: List<Budget>,  // These run from the earliest year to the current one.
@@ -15,6 +16,8 @@ pub type Study {
   // The latest year is the current one, and each of the others is compared with it.
   claim @budgets.size == @comparisons.size + 1
   claim every budget in @budgets { budget.year <= @budgets[@comparisons.size].year }
+  // A code is on the same side in every year.
+  claim every budget in @budgets { budget.sides == @budgets[@comparisons.size].sides }
   claim every at, comparison in @comparisons {
     comparison.is_of(@budgets[at], @budgets[@comparisons.size], @revisions)
   }
@@ -25,6 +28,7 @@ pub fn Study.new(
   level: Level?,
 ) -> Study {
   require budgets.size >= 2
+  require every budget in budgets { budget.sides == budgets[0].sides }
 
   claim if succeeds {
     is_permutation(result.budgets, old budgets) and result.revisions == old revisions
@@ -47,6 +51,8 @@ fn default_level(current: Budget) -> Level {
 }
 
 pub fn Study.current(self) -> read Budget { @budgets[@budgets.size - 1] }
+
+pub fn Study.sides(self) -> read Sides { @current().sides }
 
 pub fn Study.account_label(self, code: Code, earlier: Year) -> Label {
   @find_label(code, earlier, labels => labels.accounts.get(code))
