@@ -82,7 +82,7 @@ pub fn compare(earlier: Budget, current: Budget, revisions: [Revision]) -> Compa
       and result.accounts.sum(item => item.figures.current.units) == current.ledger.total_cents()
   }
 
-  restated = restating.restate(earlier.ledger, earlier.year, current.year, revisions)
+  restated = restating.restate(earlier.ledger, earlier.year, current.year, revisions, current.sides)
   accounts = sorted_items(side_by_side(earlier.ledger, restated.ledger, current.ledger))
   Comparison { year: earlier.year, accounts, moves: restated.moves }
 }

@@ -7,7 +7,9 @@ import ./changes { Revision }
 import ./codes { Level }
 import ./exports
 import ./findings
+import ./mappings { Tie }
 import ./report
+import ./restating { Crossing }
 import ./sheets { Invalid }
 import ./sides { Sides }
 import ./spreadsheet
@@ -80,12 +82,19 @@ fn read_revisions(file: cli.File) -> List<Revision> {
 }
 
 fn read_study(options: Options) -> Study {
-  loaded = read_budgets(options, read_sides(options))
+  sides = read_sides(options)
+  loaded = read_budgets(options, sides)
   revisions = read_revisions(options.changes)
-  Study(loaded, revisions, options.level) catch tie {
-    fail refusal(options.changes, Invalid {
-      row: tie.second_row,
-      message: "this and row {tie.first_row} are equally specific for {tie.code.text()}; add a row for that account",
+  Study(loaded, revisions, options.level) catch e {
+    fail refusal(options.changes, match e {
+      Tie(tie) => Invalid {
+        row: tie.second_row,
+        message: "this and row {tie.first_row} are equally specific for {tie.code.text()}; add a row for that account",
+      }
+      Crossing { move } => Invalid {
+        row: move.row,
+        message: "this moves {move.from.text()} from {sides.side_of(move.from).name} to {sides.side_of(move.to).name}",
+      }
     })
   }
 }

@@ -593,3 +593,38 @@ test "a bad pattern for revenue is refused and quoted" with scenarios {
       == refused("--revenue: \"{pattern}\" isn't a pattern, such as 09 or *-3*")
   })
 }
+
+test "a row that would move part of an account to the other side is refused" with scenarios {
+  with_example(() => {
+    expect run_apart(
+      [fees_and_wages],
+      ["01-3401-101,Detail fees,280", "01-4210-110,Wages,1100"],
+      ["2027,01-3401-101,01-3401-101,90", "2027,01-3401-101,01-4210-110,10"],
+    ) == refused("changes.csv, row 3: this moves 01-3401-101 from revenue to spending")
+  })
+}
+
+test "a move to the other side is refused for an account of zero, and if it's undone"
+    with scenarios {
+  with_example(() => {
+    write_file("2025.csv", export_of([fees_and_wages, "01-4299-110,Wages,{each("", "0", "5")}"]))
+    expect run_apart(
+      [fees_and_wages],
+      [fees_and_wages],
+      ["2027,01-3299,01-4299", "2026,01-4299,01-3299"],
+      "2025.csv",
+    ) == refused("changes.csv, row 3: this moves 01-4299-110 from spending to revenue")
+  })
+}
+
+test "a row between the sides that moves nothing only gets a warning" with scenarios {
+  with_example(() => {
+    result = run_apart(
+      [fees_and_wages],
+      [fees_and_wages],
+      ["2027,01-3401,01-4210", "2027,01-3401-101,01-3401-102"],
+    )
+    expect result.exit_code == 1
+    expect result.stderr == "restate: warning: changes, row 2: 01-3401 moved no account in 2027\n"
+  })
+}

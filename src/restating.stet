@@ -4,13 +4,17 @@ import ./budgets { Year }
 import ./changes { Revision }
 import ./codes { Code }
 import ./ledgers { Ledger }
-import ./mappings { Mapping }
+import ./mappings { Mapping, Tie }
 import ./money { Usd }
+import ./sides { Side, Sides }
 
 // Money that changed accounts in `year`, because of `row` in the table of changes.
 pub data Move { year: Year, row: Size, from: Code, to: Code, amount: Usd }
 
 pub data Restatement { ledger: Ledger, moves: List<Move> }
+
+// A move that would take an account, or part of one, to the other side.
+pub data Crossing { move: Move }
 
 pub spec fn cents_moved_to(moves: [Move], code: Code) -> Int {
   moves.sum(move => if move.to == code { move.amount.units } else { 0 })
@@ -79,11 +83,28 @@ pub fn applies(revision: Revision, year: Year, current: Year) -> Bool {
 }
 
 // Restates the ledger of `year` under the chart of `current`.
-pub fn restate(ledger: Ledger, year: Year, current: Year, revisions: [Revision]) -> Restatement {
+pub fn restate(
+  ledger: Ledger,
+  year: Year,
+  current: Year,
+  revisions: [Revision],
+  sides: Sides,
+) -> Restatement {
   require every at in 1..revisions.size { revisions[at - 1].year < revisions[at].year }
 
   // Restating never changes a year's total by a cent.
   claim if succeeds { result.ledger.total_cents() == ledger.total_cents() }
+
+  // Nor its revenue or its spending, and nothing crosses between them even for a year.
+  claim if succeeds {
+    every side: Side {
+      result.ledger.cents_on(sides, side) == ledger.cents_on(sides, side)
+    }
+  }
+
+  claim if succeeds {
+    every move in result.moves { sides.side_of(move.from) == sides.side_of(move.to) }
+  }
 
   // An account with no mapping keeps its code and its money, and gains only what's moved into it.
   claim if succeeds {
@@ -106,8 +127,12 @@ pub fn restate(ledger: Ledger, year: Year, current: Year, revisions: [Revision])
     }
   }
 
-  // Nothing but a tie stops it.
-  claim if fails tie {
+  // Nothing but a tie or a crossing stops it.
+  claim if fails Crossing(crossing) {
+    sides.side_of(crossing.move.from) != sides.side_of(crossing.move.to)
+  }
+
+  claim if fails Tie(tie) {
     any revision in revisions {
       year < revision.year <= current and mappings.is_tied(revision.mappings, tie.code)
     }
@@ -124,7 +149,7 @@ pub fn restate(ledger: Ledger, year: Year, current: Year, revisions: [Revision])
     if not applies(revision, year, current) { continue }
     prove every earlier in revisions[..at] { earlier.year < revision.year }
     prove every move in restated.moves { move.year < revision.year }
-    step = carry(restated.ledger, revision)
+    step = carry(restated.ledger, revision, sides)
     proof one_more_year(restated.moves, step.moves, ledger, revision)
     prove every earlier in revisions[..at] {
       if year < earlier.year <= current { follows(restated.moves + step.moves, ledger, earlier) }
@@ -140,8 +165,18 @@ pub fn restate(ledger: Ledger, year: Year, current: Year, revisions: [Revision])
 }
 
 // Applies one year's mappings all at once, so that two accounts can swap codes.
-fn carry(ledger: Ledger, revision: Revision) -> Restatement {
+fn carry(ledger: Ledger, revision: Revision, sides: Sides) -> Restatement {
   claim if succeeds { result.ledger.total_cents() == ledger.total_cents() }
+  claim if succeeds {
+    every side: Side {
+      result.ledger.cents_on(sides, side) == ledger.cents_on(sides, side)
+    }
+  }
+
+  claim if succeeds {
+    every move in result.moves { sides.side_of(move.from) == sides.side_of(move.to) }
+  }
+
   claim if succeeds {
     every code: Code {
       if ledger.has(code) and is_unmapped(revision, code) {
@@ -171,7 +206,11 @@ fn carry(ledger: Ledger, revision: Revision) -> Restatement {
     every move in result.moves { move.year == revision.year }
   }
 
-  claim if fails tie {
+  claim if fails Crossing(crossing) {
+    sides.side_of(crossing.move.from) != sides.side_of(crossing.move.to)
+  }
+
+  claim if fails Tie(tie) {
     ledger.has(tie.code) and mappings.is_tied(revision.mappings, tie.code)
   }
 
@@ -197,6 +236,10 @@ fn carry(ledger: Ledger, revision: Revision) -> Restatement {
       some(at) => moves += divide(code, amount, revision.mappings[at], revision.year)
       none => carried.add(code, amount)
     }
+  }
+
+  for move in moves {
+    if sides.side_of(move.from) != sides.side_of(move.to) { fail Crossing { move } }
   }
 
   deliver(edit carried, moves)

@@ -2,7 +2,7 @@ import ./helpers { ledger, revisions_of }
 
 // Restates 2024's spending under the chart of 2027.
 fn restated(amounts: [(Str, Usd)], rows: [Str]) -> Ledger {
-  restate(ledger(amounts), 2024, 2027, revisions_of(rows)).ledger
+  restate(ledger(amounts), 2024, 2027, revisions_of(rows), Sides {}).ledger
 }
 
 test "accounts are moved and merged, and the rest stay" {
