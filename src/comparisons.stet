@@ -5,6 +5,7 @@ import ./codes { Code, Level }
 import ./ledgers { Ledger }
 import ./money { Usd }
 import ./restating { Move }
+import ./sides { Side, Sides }
 
 // `reported` and `restated` are the earlier year's amounts, under its own chart and the current
 // one.
@@ -40,14 +41,32 @@ spec fn has_row(items: [Item], code: Code) -> Bool {
   any item in items { item.code == code }
 }
 
+spec fn reported_on(items: [Item], sides: Sides, side: Side) -> Int {
+  items.sum(item => if sides.side_of(item.code) == side { item.figures.reported.units } else { 0 })
+}
+
+spec fn restated_on(items: [Item], sides: Sides, side: Side) -> Int {
+  items.sum(item => if sides.side_of(item.code) == side { item.figures.restated.units } else { 0 })
+}
+
+spec fn current_on(items: [Item], sides: Sides, side: Side) -> Int {
+  items.sum(item => if sides.side_of(item.code) == side { item.figures.current.units } else { 0 })
+}
+
 pub type Comparison {
   pub readonly year: Year,
+  pub readonly sides: Sides,
   pub readonly accounts: List<Item>,  // These are sorted by code.
   pub readonly moves: List<Move>,
 }
   // Across the town, reclassifications cancel out.
   claim @accounts.sum(item => item.figures.restated.units)
     == @accounts.sum(item => item.figures.reported.units)
+  // So they do on each side.
+  claim every side: Side {
+    restated_on(@accounts, @sides, side) == reported_on(@accounts, @sides, side)
+  }
+
   claim has_one_row_each(@accounts)
 
 // The moves are those that the revisions call for, each row has its own account's figures, and no
@@ -59,6 +78,7 @@ pub spec fn Comparison.is_of(
   revisions: [Revision],
 ) -> Bool {
   @year == earlier.year
+    and @sides == current.sides
     and restating.is_history(@moves, earlier.ledger, earlier.year, current.year, revisions)
     and (every account in @accounts {
       account.figures.reported == earlier.ledger.amount(account.code)
@@ -84,7 +104,7 @@ pub fn compare(earlier: Budget, current: Budget, revisions: [Revision]) -> Compa
 
   restated = restating.restate(earlier.ledger, earlier.year, current.year, revisions, current.sides)
   accounts = sorted_items(side_by_side(earlier.ledger, restated.ledger, current.ledger))
-  Comparison { year: earlier.year, accounts, moves: restated.moves }
+  Comparison { year: earlier.year, sides: current.sides, accounts, moves: restated.moves }
 }
 
 fn side_by_side(reported: Ledger, restated: Ledger, current: Ledger) -> Map<Code, Figures> {
@@ -169,24 +189,56 @@ spec fn Item.is_in(self, group: Code, level: Int) -> Bool {
   group.segments == @code.segments[..max(0, min(level, @code.segments.size))]
 }
 
+pub fn Comparison.accounts_on(self, side: Side) -> List<Item> {
+  claim result == @accounts.filter(account => @sides.side_of(account.code) == side)
+
+  @accounts.filter(account => @sides.side_of(account.code) == side)
+}
+
+pub fn Comparison.total_on(self, side: Side) -> Figures {
+  claim result.reported.units == reported_on(@accounts, @sides, side)
+  claim result.restated.units == restated_on(@accounts, @sides, side)
+  claim result.current.units == current_on(@accounts, @sides, side)
+
+  total(@accounts_on(side))
+}
+
+pub fn Comparison.net(self) -> Figures {
+  claim if @total_on(:revenue) returns revenue and @total_on(:spending) returns spending {
+    result.reported.units == revenue.reported.units - spending.reported.units
+      and result.restated.units == revenue.restated.units - spending.restated.units
+      and result.current.units == revenue.current.units - spending.current.units
+  }
+
+  // Restating never changes the net.
+  claim result.restated == result.reported
+
+  (revenue, spending) = (@total_on(:revenue), @total_on(:spending))
+  Figures {
+    reported: revenue.reported - spending.reported,
+    restated: revenue.restated - spending.restated,
+    current: revenue.current - spending.current,
+  }
+}
+
 // Adds up the accounts that share their first `level` segments.
-pub fn Comparison.groups(self, level: Level) -> List<Item> {
+pub fn groups(accounts: [Item], level: Level) -> List<Item> {
   claim has_one_row_each(result)
-  claim every account in @accounts {
+  claim every account in accounts {
     any group in result { account.is_in(group.code, level) }
   }
 
   claim every group in result {
-    group.figures.adds_up(@accounts.filter(account => account.is_in(group.code, level)))
+    group.figures.adds_up(accounts.filter(account => account.is_in(group.code, level)))
   }
 
   var by_code = Map<Code, Figures>()
-  for at, account in @accounts {
+  for at, account in accounts {
     invariant every group: Code {
-      figures_in(by_code, group).adds_up(@accounts[..at].filter(done => done.is_in(group, level)))
+      figures_in(by_code, group).adds_up(accounts[..at].filter(done => done.is_in(group, level)))
     }
 
-    invariant every done in @accounts[..at] {
+    invariant every done in accounts[..at] {
       any group, _ in by_code { done.is_in(group, level) }
     }
 
@@ -195,8 +247,8 @@ pub fn Comparison.groups(self, level: Level) -> List<Item> {
     }
 
     prove every group: Code {
-      @accounts[..at + 1].filter(done => done.is_in(group, level))
-        == @accounts[..at].filter(done => done.is_in(group, level))
+      accounts[..at + 1].filter(done => done.is_in(group, level))
+        == accounts[..at].filter(done => done.is_in(group, level))
           + if account.is_in(group, level) { [account] } else { [] }
     }
 

@@ -18,7 +18,7 @@ test "a department that seems to double has hardly grown" {
     "3-1: -4.00 = 0.00 + -4.00",
     "4-1: 6.00 = 0.00 + 6.00",
   ]
-  expect summary(comparison.groups(1))[0] == "1: 100.00 = 95.00 + 5.00"
-  expect total(comparison.groups(each(1, 2, 3)))
+  expect summary(groups(comparison.accounts, 1))[0] == "1: 100.00 = 95.00 + 5.00"
+  expect total(groups(comparison.accounts, each(1, 2, 3)))
     == Figures { reported: 199, restated: 199, current: 206 }
 }

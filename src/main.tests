@@ -628,3 +628,65 @@ test "a row between the sides that moves nothing only gets a warning" with scena
     expect result.stderr == "restate: warning: changes, row 2: 01-3401 moved no account in 2027\n"
   })
 }
+
+// Returns the lines of the report's section whose title ends with this, without their padding.
+fn section(result: CommandResult, title: Str) -> List<Text> {
+  found = outputs.sections_of(result.stdout).first_where(each => each.title.ends_with(title))
+    else panic("the report has no section called {title}")
+  found.lines
+}
+
+const figure_titles = "2026 reported 2026 restated 2027 Difference Reclassified Real change Real %"
+
+test "each side has its own summary and accounts, with the net between them" with scenarios {
+  with_example(() => {
+    result = run_apart(
+      [fees_and_wages, "01-3401-102,Permits,20", "01-4299-110,Wages,7", "01-4583-610,Parade,3"],
+      ["01-3401-101,Detail fees,1500", "01-4210-110,Wages,1100"],
+      ["2027,01-4299,01-4210"],
+    )
+    expect outputs.sections_of(result.stdout)
+        .map(each => Text(each.title.trim_prefix("2026 to 2027: ")))
+      == [
+        "revenue summary",
+        "spending summary",
+        "net",
+        "revenue accounts",
+        "spending accounts",
+        "money that was reclassified",
+        "Checks",
+      ]
+    expect section(result, "revenue summary")[1..] == [
+      "01-3401 320.00 320.00 1,500.00 +1,180.00 0.00 +1,180.00 +368.8%",
+      "Total 320.00 320.00 1,500.00 +1,180.00 0.00 +1,180.00 +368.8%",
+      "The real change includes -20.00 from 1 account that 2027 doesn't have.",
+    ]
+    expect section(result, "spending summary").last()
+      == "The real change includes -3.00 from 1 account that 2027 doesn't have."
+    expect section(result, ": net") == [
+      "Side {figure_titles}",
+      "Revenue 320.00 320.00 1,500.00 +1,180.00 0.00 +1,180.00 +368.8%",
+      "Spending 1,010.00 1,010.00 1,100.00 +90.00 0.00 +90.00 +8.9%",
+      "Net -690.00 -690.00 400.00 +1,090.00 0.00 +1,090.00",
+    ]
+  })
+}
+
+test "a side with no accounts still has its total, and the net never has a percentage"
+    with scenarios {
+  with_example(() => {
+    result = run_apart(["01-3401-101,Fees,300"], ["01-3401-101,Fees,330"])
+    expect section(result, each("spending summary", "spending accounts"))
+      == ["Code Name {figure_titles}", "Total 0.00 0.00 0.00 0.00 0.00 0.00"]
+    expect section(result, ": net")[3] == "Net 300.00 300.00 330.00 +30.00 0.00 +30.00"
+  })
+}
+
+test "the net of the largest amounts can be compared" with scenarios {
+  with_example(() => {
+    most = "10,000,000,000,000,000.00"
+    result = run_apart(["1-4,Wages,\"{most}\""], ["1-3,Taxes,\"{most}\""])
+    expect section(result, ": net")[3]
+      == "Net -{most} -{most} {most} +20,000,000,000,000,000.00 0.00 +20,000,000,000,000,000.00"
+  })
+}

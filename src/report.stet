@@ -1,10 +1,11 @@
 // Lays a study out as text, for people to read.
 import printf
 import unicode { Align }
-import ./comparisons { Comparison, Figures }
+import ./comparisons { Comparison, Figures, Item }
 import ./findings
 import ./labels { Label }
 import ./money
+import ./sides { Side }
 import ./studies { Study }
 
 pub fn text(study: Study, warnings: [Text]) -> Text {
@@ -16,8 +17,20 @@ pub fn text(study: Study, warnings: [Text]) -> Text {
 
   for _, comparison in reverse study.comparisons {
     years = "{comparison.year} to {study.current().year}"
-    sections.push(section("{years}: summary", summary(study, comparison)))
-    sections.push(section("{years}: accounts", accounts(study, comparison)))
+    if study.sides().are_apart() {
+      for side in Side.all {
+        sections.push(section("{years}: {side.name} summary", summary(study, comparison, side)))
+      }
+
+      sections.push(section("{years}: net", net(study, comparison)))
+      for side in Side.all {
+        sections.push(section("{years}: {side.name} accounts", accounts(study, comparison, side)))
+      }
+    } else {
+      sections.push(section("{years}: summary", summary(study, comparison, :spending)))
+      sections.push(section("{years}: accounts", accounts(study, comparison, :spending)))
+    }
+
     sections.push(section("{years}: money that was reclassified", moves(study, comparison)))
   }
 
@@ -27,60 +40,72 @@ pub fn text(study: Study, warnings: [Text]) -> Text {
 
 fn section(title: Str, body: Str) -> Text { "{title}\n{"=".repeat(title.size)}\n{body}" }
 
-fn summary(study: Study, comparison: Comparison) -> Text {
-  rows = comparison.groups(study.level)
+fn summary(study: Study, comparison: Comparison, side: Side) -> Text {
+  items = comparison.accounts_on(side)
+  rows = comparisons.groups(items, study.level)
     .map(group => figures_row(study.group_label(group.code, comparison.year), group.figures))
-  figures_table(study, comparison, rows) + stranded_note(study, comparison)
+  figures_table(study, comparison, rows, comparisons.total(items)) + stranded_note(study, items)
 }
 
-fn stranded_note(study: Study, comparison: Comparison) -> Text {
-  stranded = comparison.accounts.filter(account => study.is_stranded(account))
+fn stranded_note(study: Study, items: [Item]) -> Text {
+  stranded = items.filter(account => study.is_stranded(account))
   if stranded.is_empty() { return "" }
   change = money.show_change(comparisons.total(stranded).real_change())
   count = stranded.size.with_noun("account", "accounts")
   "\nThe real change includes {change} from {count} that {study.current().year} doesn't have.\n"
 }
 
-fn accounts(study: Study, comparison: Comparison) -> Text {
-  rows = comparison.accounts.map(
+fn net(study: Study, comparison: Comparison) -> Text {
+  (revenue, spending) = (comparison.total_on(:revenue), comparison.total_on(:spending))
+  lines: List<List<Text>> = [
+    ["Side"] + figure_titles(study, comparison),
+    ["Revenue"] + money_cells(revenue) + [real_percent(revenue)],
+    ["Spending"] + money_cells(spending) + [real_percent(spending)],
+    ["Net"] + money_cells(comparison.net()),
+  ]
+  unicode.format_table(lines, [Align.left] + List.filled(7, Align.right))
+}
+
+fn accounts(study: Study, comparison: Comparison, side: Side) -> Text {
+  items = comparison.accounts_on(side)
+  rows = items.map(
     account => figures_row(study.account_label(account.code, comparison.year), account.figures)
       + [study.remark(account)]
   )
-  figures_table(study, comparison, rows)
+  figures_table(study, comparison, rows, comparisons.total(items))
 }
 
-fn figures_table(study: Study, comparison: Comparison, rows: [List<Text>]) -> Text {
-  var lines: List<List<Text>> = [
-    [
-      "Code",
-      "Name",
-      "{comparison.year} reported",
-      "{comparison.year} restated",
-      "{study.current().year}",
-      "Difference",
-      "Reclassified",
-      "Real change",
-      "Real %",
-    ],
-  ]
+fn figures_table(study: Study, comparison: Comparison, rows: [List<Text>], total: Figures) -> Text {
+  var lines: List<List<Text>> = [["Code", "Name"] + figure_titles(study, comparison)]
   lines.extend(rows)
-  lines.push(
-    figures_row(Label { spelling: "Total", name: "" }, comparisons.total(comparison.accounts))
-  )
+  lines.push(figures_row(Label { spelling: "Total", name: "" }, total))
   unicode.format_table(lines, List.filled(2, Align.left) + List.filled(7, Align.right))
 }
 
-fn figures_row(label: Label, figures: Figures) -> List<Text> {
+fn figure_titles(study: Study, comparison: Comparison) -> List<Text> {
   [
-    label.spelling,
-    label.name,
+    "{comparison.year} reported",
+    "{comparison.year} restated",
+    "{study.current().year}",
+    "Difference",
+    "Reclassified",
+    "Real change",
+    "Real %",
+  ]
+}
+
+fn figures_row(label: Label, figures: Figures) -> List<Text> {
+  [label.spelling, label.name] + money_cells(figures) + [real_percent(figures)]
+}
+
+fn money_cells(figures: Figures) -> List<Text> {
+  [
     money.show(figures.reported),
     money.show(figures.restated),
     money.show(figures.current),
     money.show_change(figures.difference()),
     money.show_change(figures.reclassified()),
     money.show_change(figures.real_change()),
-    real_percent(figures),
   ]
 }
 

@@ -181,7 +181,9 @@ test "damaged files are refused or restated, and never change the total" (
     return
   }
 
-  expect comparisons.total(study.comparisons[0].groups(study.level)).reclassified() == 0
+  expect comparisons.total(comparisons.groups(study.comparisons[0].accounts, study.level))
+      .reclassified()
+    == 0
   expect report.text(study, findings.warnings(study)).contains("2025 to 2027")
 }
 
