@@ -1,19 +1,27 @@
 // How one export spells and names its accounts, and their groups.
 import ./codes { Code, Level }
 import ./outline { Entry }
+import ./sides { Side, Sides }
 import ./wording
 
 pub data Label { spelling: Text, name: Text }
 
-pub data Labels { accounts: Map<Code, Label>, groups: Map<Code, Label> }
+pub data Labels {
+  accounts: Map<Code, Label>,
+  groups: Map<Code, Label>,
+  side_names: Map<(Code, Side), Text>,  // These are for groups on both sides that have no name.
+}
 
 // A run of detail lines, by how many details come before its start and its end.
 data Span { start: Int, end: Int }
 
+// A group's details, or those on one side. The span may have other details among them.
+data Part { span: Span, details: Int = 0 }
+
 // A group is the accounts that share their first `level` segments.
-pub fn Labels.new(entries: [Entry], level: Level) -> Labels {
+pub fn Labels.new(entries: [Entry], level: Level, sides: Sides = Sides {}) -> Labels {
   var accounts = Map<Code, Label>(), groups = Map<Code, Label>()
-  var spans = Map<Code, Span>(), details = 0
+  var spans = Map<Code, Span>(), parts = Map<(Code, Side), Part>(), details = 0
   for entry in entries {
     :detail(code, _) = entry.role else continue
     line = entry.line
@@ -27,17 +35,49 @@ pub fn Labels.new(entries: [Entry], level: Level) -> Labels {
     }
 
     spans.get_or_insert(group, Span { start: details, end: details }).end = details + 1
+    if sides.are_apart() {
+      start = Span { start: details, end: details }
+      edit part = parts.get_or_insert((group, sides.side_of(code)), Part { span: start })
+      part.span.end = details + 1
+      part.details += 1
+    }
+
     details += 1
   }
 
   by_stem = names_by_stem(entries)
   by_span = headings_by_span(entries)
+  var side_names = Map<(Code, Side), Text>()
   for group, span in spans {
-    groups[group].name =
-      accounts.get(group)?.name else by_stem.get(group) else by_span.get(span) else ""
+    edit name = groups[group].name
+    own_name = accounts.get(group)?.name else by_stem.get(group)
+    (some(revenue), some(spending)) = (
+      parts.get((group, :revenue)),
+      parts.get((group, :spending)),
+    ) else {
+      name = own_name else by_span.get(span) else ""
+      continue
+    }
+
+    // Its two parts may be far apart, with a heading for the whole fund around them.
+    name = own_name else Part { span, details: revenue.details + spending.details }.heading(by_span)
+    if name.is_empty() {
+      side_names[(group, :revenue)] = revenue.heading(by_span)
+      side_names[(group, :spending)] = spending.heading(by_span)
+    }
   }
 
-  Labels { accounts, groups }
+  Labels { accounts, groups, side_names }
+}
+
+// Returns the name of a heading that covers these details and no others, or else nothing.
+fn Part.heading(self, by_span: Map<Span, Text>) -> Text {
+  if @details == @span.end - @span.start { by_span.get(@span) else "" } else { "" }
+}
+
+pub fn Labels.group(self, code: Code, side: Side) -> Label? {
+  label = try @groups.get(code)
+  Label { ..label, name: @side_names.get((code, side)) else label.name }
 }
 
 // Returns the names of the headings and subtotals that have codes. The first for each code wins,

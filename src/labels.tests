@@ -89,3 +89,38 @@ test "page breaks change no check and no name" (funds: Funds, breaks: List<u8>) 
     expect Labels(paged.entries, level) == Labels(whole.entries, level)
   }
 }
+
+// Returns the names of department 1 as revenue and as spending. Objects that begin with 3 are
+// revenue.
+fn names_by_side(rows: [Str]) -> List<Text> {
+  labels = Labels(outline.classify(lines_of(rows)), 1, sides.parse(["*-3*"]))
+  Side.all.map(side => labels.group(code("1"), side)?.name else panic("the export has the group"))
+}
+
+test "a group on both sides keeps a name that's for all of it" {
+  expect names_by_side([",Fees,", "1-31,Fines,5", "1,Police,", "1-11,Wages,9"])
+    == ["Police", "Police"]
+  expect names_by_side([
+    ",Police,", ",Fees,", "1-31,Fines,5", ",Pay,", "1-11,Wages,9", ",Total Police,14",
+  ]) == ["Police", "Police"]
+}
+
+const scattered: Str = ",Police fees,\n1-31,Fines,5\n,Fire,\n2-11,Wages,1\n,Police,\n1-11,Wages,9"
+
+test "a group with no name takes that of the heading over each side" {
+  expect names_by_side([scattered]) == ["Police fees", "Police"]
+  expect names_by_side([",General fund,", scattered, ",Total General fund,15"])
+    == ["Police fees", "Police"]
+}
+
+test "a heading that covers any other account doesn't name a side" {
+  other = each("2-31,Fines,1", "1-12,Fuel,1")
+  expect names_by_side([
+    ",Fees,",
+    "1-31,Fines,5",
+    other,
+    "1-32,Permits,2",
+    ",Pay,",
+    "1-11,Wages,9",
+  ])[0] == ""
+}

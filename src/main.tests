@@ -690,3 +690,16 @@ test "the net of the largest amounts can be compared" with scenarios {
       == "Net -{most} -{most} {most} +20,000,000,000,000,000.00 0.00 +20,000,000,000,000,000.00"
   })
 }
+
+test "a department on both sides is in both summaries, and has each side's name" with scenarios {
+  with_example(() => {
+    rows = ",Police fees,\n01-4210-310,Fines,30\n,Police,\n01-4210-110,Wages,90"
+    result = run_apart([rows], [rows], options: "--revenue *-*-3*")
+    expect section(result, "revenue summary")[1]
+      == "01-4210 Police fees 30.00 30.00 30.00 0.00 0.00 0.00 0.0%"
+    expect section(result, "spending summary")[1]
+      == "01-4210 Police 90.00 90.00 90.00 0.00 0.00 0.00 0.0%"
+    sheet = run_apart([rows], [rows], options: "--revenue *-*-3* --csv").stdout
+    expect csv.rows(sheet, ',').map(row => row[3]) == ["Group name", "Police", "Police fees"]
+  })
+}

@@ -43,7 +43,7 @@ fn section(title: Str, body: Str) -> Text { "{title}\n{"=".repeat(title.size)}\n
 fn summary(study: Study, comparison: Comparison, side: Side) -> Text {
   items = comparison.accounts_on(side)
   rows = comparisons.groups(items, study.level)
-    .map(group => figures_row(study.group_label(group.code, comparison.year), group.figures))
+    .map(group => figures_row(study.group_label(group.code, side, comparison.year), group.figures))
   figures_table(study, comparison, rows, comparisons.total(items)) + stranded_note(study, items)
 }
 

@@ -14,7 +14,7 @@ pub fn text(study: Study) -> Text {
   for comparison in study.comparisons {
     for account in comparison.accounts {
       side = study.sides().side_of(account.code)
-      group = study.group_label(account.code.prefix(study.level), comparison.year)
+      group = study.group_label(account.code.prefix(study.level), side, comparison.year)
       label = study.account_label(account.code, comparison.year)
       figures = account.figures
       var cells: List<Text> = [

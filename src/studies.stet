@@ -4,7 +4,7 @@ import ./changes { Revision }
 import ./codes { Code, Level }
 import ./comparisons { Comparison, Item }
 import ./labels { Label, Labels }
-import ./sides { Sides }
+import ./sides { Side, Sides }
 
 pub type Study {
   pub readonly budgets: List<Budget>,  // These run from the earliest year to the current one.
@@ -39,7 +39,8 @@ pub fn Study.new(
   compared =
     budgets[..budgets.size - 1].map(earlier => comparisons.compare(earlier, current, revisions))
   group_level = level else default_level(current)
-  labels = Map.of(budgets, budget => (budget.year, Labels(budget.entries, group_level)))
+  labels =
+    Map.of(budgets, budget => (budget.year, Labels(budget.entries, group_level, budget.sides)))
   Study { budgets, revisions, comparisons: compared, level: group_level, labels }
 }
 
@@ -58,8 +59,8 @@ pub fn Study.account_label(self, code: Code, earlier: Year) -> Label {
   @find_label(code, earlier, labels => labels.accounts.get(code))
 }
 
-pub fn Study.group_label(self, code: Code, earlier: Year) -> Label {
-  @find_label(code, earlier, labels => labels.groups.get(code))
+pub fn Study.group_label(self, code: Code, side: Side, earlier: Year) -> Label {
+  @find_label(code, earlier, labels => labels.group(code, side))
 }
 
 // Prefers the current chart's label, and then that of the year it's compared with.
