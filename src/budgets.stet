@@ -1,9 +1,10 @@
 // One year's accounts, as its own export reports it.
 import ./codes { Code }
+import ./credits { written_cents }
 import ./exports { Line }
 import ./ledgers { Ledger }
 import ./lookalikes
-import ./outline { Entry, detail_cents }
+import ./outline { Entry }
 import ./readings { Reading }
 import ./sheets { Invalid }
 import ./sides { Sides }
@@ -18,19 +19,27 @@ pub type Budget {
   pub readonly doubtful: List<Size>,  // These are the indexes of entries whose roles were guessed.
   pub readonly in_question: List<Size>,  // These are indexes too. README.md gives the rule.
   pub readonly checks: List<Check>,
+  pub readonly is_reversed: Bool,  // The ledger has each revenue detail with its sign reversed.
   pub readonly ledger: Ledger,
 }
   // The ledger has the detail lines, each counted once under its own code, and nothing else.
-  claim @ledger.total_cents() == detail_cents(@entries)
-  claim is_ledger_of(@ledger, @entries)
+  claim is_ledger_of(@ledger, @entries, @sides, @is_reversed)
+  claim @is_reversed == (written_cents(@entries, @sides, :revenue) < 0)
+  // Revenue never comes out negative, and spending is never reversed.
+  claim @ledger.cents_on(@sides, :revenue) == written_cents(@entries, @sides, :revenue).abs()
+  claim @ledger.cents_on(@sides, :spending) == written_cents(@entries, @sides, :spending)
+  claim @ledger.total_cents()
+    == @ledger.cents_on(@sides, :revenue) + @ledger.cents_on(@sides, :spending)
   claim subtotals.are_checked(@entries, @checks)
   claim readings.are_decided(@entries, @checks, @in_question)
   // A line that equals all the rest of its department never adds money without a warning.
   claim lookalikes.are_reported(@entries, @doubtful)
 
-spec fn is_ledger_of(ledger: Ledger, entries: [Entry]) -> Bool {
+spec fn is_ledger_of(ledger: Ledger, entries: [Entry], sides: Sides, is_reversed: Bool) -> Bool {
   every account: Code {
-    ledger.amount(account).units == entries.sum(entry => detail_cents_on(entry, account))
+    written = entries.sum(entry => detail_cents_on(entry, account))
+    ledger.amount(account).units
+        == (if is_reversed and sides.side_of(account) == :revenue { -written } else { written })
       and ledger.has(account)
         == any entry in entries { entry.role is :detail(code, _) and code == account }
   }
@@ -65,21 +74,36 @@ pub fn Budget.new(year: Year, lines: [Line], sides: Sides = Sides {}) -> Budget 
     }
   }
 
-  ledger = ledger_of(entries)
+  is_reversed = credits.are_used(entries, sides)
+  ledger = ledger_of(entries, sides, is_reversed)
   if ledger.amounts.is_empty() {
     fail Invalid { row: none, message: "there are no detail lines" }
   }
 
-  Budget { year, sides, entries, doubtful: guesses.doubtful, in_question, checks, ledger }
+  Budget {
+    year,
+    sides,
+    entries,
+    doubtful: guesses.doubtful,
+    in_question,
+    checks,
+    is_reversed,
+    ledger,
+  }
 }
 
-fn ledger_of(entries: [Entry]) -> Ledger {
-  claim result.total_cents() == detail_cents(entries)
-  claim is_ledger_of(result, entries)
+fn ledger_of(entries: [Entry], sides: Sides, is_reversed: Bool) -> Ledger {
+  spec revenue = written_cents(entries, sides, :revenue)
+  claim result.cents_on(sides, :revenue) == if is_reversed { -revenue } else { revenue }
+  claim result.cents_on(sides, :spending) == written_cents(entries, sides, :spending)
+  claim result.total_cents() == result.cents_on(sides, :revenue) + result.cents_on(sides, :spending)
+  claim is_ledger_of(result, entries, sides, is_reversed)
 
   var ledger = Ledger {}
   for entry in entries {
-    if entry.role is :detail(code, amount) { ledger.add(code, amount) }
+    :detail(code, amount) = entry.role else continue
+    is_credit = is_reversed and sides.side_of(code) is :revenue
+    ledger.add(code, if is_credit { -amount } else { amount })
   }
 
   ledger

@@ -92,8 +92,21 @@ fn idle_mappings(study: Study) -> List<Text> {
   idle
 }
 
-// A table may be kept for many years, so this is no cause for a warning.
-pub fn unapplied_note(study: Study) -> Text? {
+// What the clerk is told, though it's no cause for a warning.
+pub fn notes(study: Study) -> List<Text> {
+  var found = List<Text>()
+  if unapplied_note(study) is some(note) { found.push(note) }
+  for budget in study.budgets {
+    if budget.is_reversed {
+      found.push("The {budget.year} export writes revenue as negative, so its signs were reversed.")
+    }
+  }
+
+  found
+}
+
+// A table may be kept for many years.
+fn unapplied_note(study: Study) -> Text? {
   years = study.revisions
     .filter(
       revision => not restating.applies(revision, study.budgets[0].year, study.current().year)

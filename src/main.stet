@@ -120,9 +120,9 @@ fn main() -> u8 {
     Log.line("restate: warning: {system.unquoted_line(warning)}")
   }
 
-  // The text report has this among its checks, but the spreadsheet has no place for it.
-  if options.csv and findings.unapplied_note(study) is some(note) {
-    Log.line("restate: {system.unquoted_line(note)}")
+  // The text report has these among its checks, but the spreadsheet has no place for them.
+  if options.csv {
+    for note in findings.notes(study) { Log.line("restate: {system.unquoted_line(note)}") }
   }
 
   if warnings.is_empty() { 0 } else { 1 }

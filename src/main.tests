@@ -703,3 +703,27 @@ test "a department on both sides is in both summaries, and has each side's name"
     expect csv.rows(sheet, ',').map(row => row[3]) == ["Group name", "Police", "Police fees"]
   })
 }
+
+fn reversal(year: Int) -> Text {
+  "The {year} export writes revenue as negative, so its signs were reversed."
+}
+
+test "the clerk is told last of each export that was reversed, with no warning" with scenarios {
+  with_example(() => {
+    credits = "01-3401-101,Detail fees,(300)\n01-4210-110,Wages,1000"
+    table_rows = "2026,09,08\n2027,01-3401-101,01-3401-102"
+    result = run_apart([credits], [credits], [table_rows])
+    notes: List<Text> = [
+      "The changes for 2026 don't fall between these exports, and weren't applied.",
+      reversal(2026),
+      reversal(2027),
+    ]
+    expect result.exit_code == 0 and result.stderr == ""
+    expect section(result, "Checks")[3..] == notes
+    expect shows(result, "2027 01-3401-101 01-3401-102 300.00 3")
+
+    sheet = run_apart([credits], [credits], [table_rows], "--csv")
+    expect sheet.exit_code == 0
+    expect sheet.stderr == notes.map(note => "restate: {note}\n").join("")
+  })
+}

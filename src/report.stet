@@ -141,6 +141,6 @@ fn checks(study: Study) -> Text {
   }
 
   var body = unicode.format_table(rows, [:left, :right, :right])
-  if findings.unapplied_note(study) is some(note) { body.add("\n{note}\n") }
+  for note in findings.notes(study) { body.add("\n{note}\n") }
   body
 }
