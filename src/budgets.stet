@@ -30,7 +30,7 @@ pub type Budget {
   claim @ledger.cents_on(@sides, :spending) == written_cents(@entries, @sides, :spending)
   claim @ledger.total_cents()
     == @ledger.cents_on(@sides, :revenue) + @ledger.cents_on(@sides, :spending)
-  claim subtotals.are_checked(@entries, @checks)
+  claim subtotals.are_checked(@entries, @checks, @sides)
   claim readings.are_decided(@entries, @checks, @in_question)
   // A line that equals all the rest of its department never adds money without a warning.
   claim lookalikes.are_reported(@entries, @doubtful)
@@ -60,13 +60,13 @@ pub fn Budget.new(year: Year, lines: [Line], sides: Sides = Sides {}) -> Budget 
   }
 
   claim if succeeds {
-    readings.choose(lines) returns (chosen, questioned)
+    readings.choose(lines, sides) returns (chosen, questioned)
       and result.entries == chosen.entries
       and result.in_question == questioned
   }
 
-  (reading, in_question) = readings.choose(lines)
-  Reading { entries, guesses, checks } = take reading
+  (reading, in_question) = readings.choose(lines, sides)
+  Reading { entries, guesses, checks, .. } = take reading
   if guesses.unexplained.first() is some(at) {
     fail Invalid {
       row: entries[at].line.row,

@@ -47,15 +47,20 @@ fn budget_warnings(budget: Budget) -> List<Text> {
 }
 
 fn wrong_subtotal(budget: Budget, check: Check, is_in_question: Bool) -> Text {
+  entry = budget.entries[check.at]
+  place = "{budget.year} export, row {entry.line.row}"
+  (stated, actual) = (money.show(check.stated), money.show(check.actual))
+  if entry.role is :subtotal(:net, _) {
+    return "{place}: the net is {stated}, but revenue less spending comes to {actual}"
+  }
+
   advice = if is_in_question {
     "; if it's spending, writing detail in a Kind column would count it"
   } else {
     ""
   }
 
-  row = budget.entries[check.at].line.row
-  "{budget.year} export, row {row}: the subtotal is {money.show(check.stated)}, "
-    + "but its detail lines come to {money.show(check.actual)}{advice}"
+  "{place}: the subtotal is {stated}, but its detail lines come to {actual}{advice}"
 }
 
 // They were counted all together, so they share one warning.

@@ -727,3 +727,17 @@ test "the clerk is told last of each export that was reversed, with no warning" 
     expect sheet.stderr == notes.map(note => "restate: {note}\n").join("")
   })
 }
+
+test "a wrong net gets a warning among the wrong subtotals, and is counted with them"
+    with scenarios {
+  with_example(() => {
+    result =
+      run_apart([fees_and_wages, ",Net,700"], [fees_and_wages, ",Deficit,500", ",Grand total,1"])
+    expect result.exit_code == 1
+    expect section(result, "Warnings") == [
+      "- 2027 export, row 4: the net is 500.00, but revenue less spending comes to -700.00",
+      "- 2027 export, row 5: the subtotal is 1.00, but its detail lines come to 1,300.00",
+    ]
+    expect section(result, "Checks")[1..] == ["2026 2 1 of 1", "2027 2 0 of 2"]
+  })
+}

@@ -4,7 +4,8 @@ import ./exports { Line }
 import ./money { Usd }
 import ./partials { Partial }
 import ./sheets { Invalid }
-import ./wording { says_total, subject, words }
+import ./sides { Sides }
+import ./wording { says_net, says_total, subject, words }
 
 pub data Entry { line: Line, role: Role }
 
@@ -17,6 +18,7 @@ pub type Scope =
   | partial(Partial)      // those that part of a code stands for, as 42XX does for 4200 to 4299
   | since(heading: Size)  // those after the heading with this index
   | above                 // those above it, back to the start of some section
+  | net                   // revenue less spending, for some of those above it or for them all
 
 // The role has the line's own code and amount, and is the Kind that the line states, if any. Only
 // Kind can make a heading of a line with an amount, so any other is spending or is checked.
@@ -94,7 +96,7 @@ data Chart {
   depth: Size,
 }
 
-pub fn classify(lines: [Line]) -> List<Entry> {
+pub fn classify(lines: [Line], sides: Sides = Sides {}) -> List<Entry> {
   claim if succeeds {
     result.size == lines.size
       and every at, entry in result { entry.line == lines[at] and entry.role.fits(entry.line) }
@@ -107,7 +109,7 @@ pub fn classify(lines: [Line]) -> List<Entry> {
   chart = chart_of(lines)
   var entries = List<Entry>(), headings = Map<Text, Scope>()
   for at, line in lines {
-    role = role_of(line, chart, headings.get(subject(line.name)))
+    role = role_of(line, chart, headings.get(subject(line.name)), sides)
     if role is :heading and not subject(line.name).is_empty() {
       headings[subject(line.name)] = chart.group_scope(line) else :since(at)
     }
@@ -158,7 +160,7 @@ fn Chart.group_scope(self, line: Line) -> Scope? {
 fn Chart.is_complete(self, code: Code) -> Bool { code.stem().segments.size >= @depth }
 
 // `section` is the scope of the latest heading that has the same subject as the line.
-fn role_of(line: Line, chart: Chart, section: Scope?) -> Role {
+fn role_of(line: Line, chart: Chart, section: Scope?, sides: Sides) -> Role {
   claim if succeeds { result.fits(line) }
   claim if succeeds
       and line.code is some(code)
@@ -178,7 +180,7 @@ fn role_of(line: Line, chart: Chart, section: Scope?) -> Role {
         else fail Invalid { row: line.row, message: "a detail line needs an account code" }
       :detail(code, line.amount else 0)
     }
-    :subtotal => :subtotal(scope_of(line, chart, section), line.amount else 0)
+    :subtotal => :subtotal(scope_of(line, chart, section, sides), line.amount else 0)
   }
 }
 
@@ -198,9 +200,13 @@ fn kind_of(line: Line, chart: Chart, names_heading: Bool) -> exports.Kind {
   if is_group or is_total { :subtotal } else { :detail }
 }
 
-fn scope_of(line: Line, chart: Chart, section: Scope?) -> Scope {
+fn scope_of(line: Line, chart: Chart, section: Scope?, sides: Sides) -> Scope {
   if chart.group_scope(line) is some(scope) { return scope }
   if section is some(scope) { return scope }
+  if sides.are_apart() and line.code is none and line.amount is not none and says_net(line.name) {
+    return :net
+  }
+
   if words(line.name).has("grand") and subject(line.name).is_empty() {
     :under(Code { segments: [] })
   } else {

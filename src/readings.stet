@@ -11,11 +11,12 @@ import ./lookalikes
 import ./money { Usd }
 import ./outline { Entry }
 import ./pages
+import ./sides { Sides }
 import ./subtotals { Check }
 import ./wording
 
 // One way to take an export's lines.
-pub data Reading { entries: List<Entry>, guesses: Guesses, checks: List<Check> }
+pub data Reading { sides: Sides, entries: List<Entry>, guesses: Guesses, checks: List<Check> }
 
 // The lines in question are all counted, or else all are subtotals that don't add up.
 pub spec fn are_decided(entries: [Entry], checks: [Check], in_question: [Size]) -> Bool {
@@ -48,23 +49,23 @@ spec fn equals_its_accounts(line: Line, lines: [Line], entries: [Entry]) -> Bool
 }
 
 // Returns the reading that the export's totals favor, and the indexes of its lines in question.
-pub fn choose(lines: [Line]) -> (Reading, List<Size>) {
+pub fn choose(lines: [Line], sides: Sides) -> (Reading, List<Size>) {
   claim if succeeds and result is (chosen, questioned) {
     outline.are_read_from(chosen.entries, lines)
-      and subtotals.are_checked(chosen.entries, chosen.checks)
+      and subtotals.are_checked(chosen.entries, chosen.checks, sides)
       and follow_chart(chosen.entries, lines, chosen.guesses.doubtful, questioned)
       and are_decided(chosen.entries, chosen.checks, questioned)
       and lookalikes.are_reported(chosen.entries, chosen.guesses.doubtful)
   }
 
   claim if succeeds {
-    Reading(lines) returns first and first.has_in_question(result.1)
+    Reading(lines, sides) returns first and first.has_in_question(result.1)
   }
 
   // The lines in question keep their money just when more subtotals add up with them counted.
   claim if succeeds and result is (chosen, questioned) and not questioned.is_empty() {
-    Reading(lines) returns first
-      and Reading(as_details(lines, questioned)) returns second
+    Reading(lines, sides) returns first
+      and Reading(as_details(lines, questioned), sides) returns second
       and if second.passed() > first.passed() {
         chosen == second and every at in questioned { chosen.entries[at].role is :detail(_, _) }
       } else {
@@ -73,7 +74,7 @@ pub fn choose(lines: [Line]) -> (Reading, List<Size>) {
   }
 
   // A line that equals the accounts under it is never counted on top of them.
-  claim if succeeds and Reading(lines) returns first {
+  claim if succeeds and Reading(lines, sides) returns first {
     every at, line in lines {
       if equals_its_accounts(line, lines, first.entries) {
         result.0.entries[at].role is :subtotal(_, _)
@@ -81,7 +82,7 @@ pub fn choose(lines: [Line]) -> (Reading, List<Size>) {
     }
   }
 
-  leaving_out = Reading(lines)
+  leaving_out = Reading(lines, sides)
   in_question = leaving_out.lines_in_question()
   prove every at in in_question {
     at < lines.size and lines[at].stated_kind is none and not outline.is_worded_as_total(lines[at])
@@ -99,7 +100,7 @@ pub fn choose(lines: [Line]) -> (Reading, List<Size>) {
     outline.has_accounts_under(marked, code) == outline.has_accounts_under(lines, code)
   }
 
-  counting = Reading(marked)
+  counting = Reading(marked, sides)
   (if counting.passed() > leaving_out.passed() { counting } else { leaving_out }, in_question)
 }
 
@@ -113,14 +114,17 @@ fn as_details(lines: [Line], indexes: [Size]) -> List<Line> {
   marked
 }
 
-fn Reading.new(lines: [Line]) -> Reading {
+fn Reading.new(lines: [Line], sides: Sides) -> Reading {
   claim if succeeds {
     result.entries.size == lines.size and every at, entry in result.entries {
       entry.line == lines[at] and entry.role.fits(entry.line)
     }
   }
 
-  claim if succeeds { subtotals.are_checked(result.entries, result.checks) }
+  claim if succeeds {
+    result.sides == sides and subtotals.are_checked(result.entries, result.checks, sides)
+  }
+
   claim if succeeds {
     lookalikes.are_reported(result.entries, result.guesses.doubtful)
   }
@@ -131,21 +135,21 @@ fn Reading.new(lines: [Line]) -> Reading {
     }
   }
 
-  var entries = outline.classify(lines)
+  var entries = outline.classify(lines, sides)
   var guessed = guesses.settle(edit entries)
   subtotals.find_ranges(edit entries)
-  var checks = subtotals.check(entries)
+  var checks = subtotals.check(entries, sides)
   failed = checks.filter(check => not check.adds_up()).map(check => check.at)
   if not failed.is_empty() {
     subtotals.find_partials(edit entries, failed)
     pages.find_earlier_headings(edit entries, failed)
-    checks = subtotals.check(entries)
+    checks = subtotals.check(entries, sides)
   }
 
   guessed.doubtful += lookalikes.find(entries)
   guessed.doubtful.sort()
   guessed.doubtful.dedup()
-  Reading { entries, guesses: guessed, checks }
+  Reading { sides, entries, guesses: guessed, checks }
 }
 
 fn Reading.passed(self) -> Int {
@@ -248,7 +252,7 @@ fn Reading.suspects(self) -> List<Suspect> {
 }
 
 fn Reading.lines_in_question(self) -> List<Size> {
-  proved require subtotals.are_checked(@entries, @checks)
+  proved require subtotals.are_checked(@entries, @checks, @sides)
 
   claim @has_in_question(result)
 

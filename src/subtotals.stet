@@ -3,8 +3,10 @@ import ./codes { Code }
 import ./exports { Line }
 import ./ledgers { Ledger }
 import ./money { Usd }
+import ./nets
 import ./outline { Entry, Role, Scope, detail_cents }
 import ./partials { Partial }
+import ./sides { Sides }
 
 // `at` is the index of the subtotal's entry.
 pub data Check { at: Size, stated: Usd, actual: Usd }
@@ -51,7 +53,7 @@ spec fn is_section_total(entries: [Entry], cents: Int) -> Bool {
 }
 
 // The check is of a subtotal, against the details in its scope.
-spec fn Check.is_right(self, entries: [Entry]) -> Bool {
+spec fn Check.is_right(self, entries: [Entry], sides: Sides) -> Bool {
   if @at >= entries.size { return false }
   :subtotal(scope, stated) = entries[@at].role else return false
   actual = @actual.units
@@ -63,14 +65,15 @@ spec fn Check.is_right(self, entries: [Entry]) -> Bool {
     :since(heading) => heading <= @at and actual == detail_cents(above[heading..])
     :above => is_section_total(above, actual)
       and (@actual == stated or not is_section_total(above, stated.units))
+    :net => (@actual == stated) == nets.is_right(entries, sides, @at, stated.units)
   }
 }
 
 // Every subtotal has its check, and there are no others.
-pub spec fn are_checked(entries: [Entry], checks: [Check]) -> Bool {
+pub spec fn are_checked(entries: [Entry], checks: [Check], sides: Sides) -> Bool {
   checks.size == entries.count(entry => entry.role is :subtotal(_, _))
     and checks.all_distinct(check => check.at)
-    and (every check in checks { check.is_right(entries) })
+    and (every check in checks { check.is_right(entries, sides) })
     and every at, entry in entries {
       if entry.role is :subtotal(_, _) {
         any check in checks { check.at == at }
@@ -139,20 +142,21 @@ pub fn find_partials(edit entries: List<Entry>, failed: [Size]) {
   }
 }
 
-pub fn check(entries: [Entry]) -> List<Check> {
-  claim are_checked(entries, result)
+pub fn check(entries: [Entry], sides: Sides = Sides {}) -> List<Check> {
+  claim are_checked(entries, result, sides)
 
   by_group = group_totals(entries)
   by_range = range_totals(entries)
   has_partials = entries.any(entry => entry.role is :subtotal(:partial(_), _))
   by_partial = if has_partials { partial_totals(entries) } else { Map<Partial, Usd>() }
+  by_net_line = nets.figures(entries, sides)
   var checks = List<Check>(), sections = Sections.new(), totals_before = List<Usd>()
   for at, entry in entries {
     invariant sections.has_followed(entries[..at])
     invariant totals_before.size == at
       and every i, total in totals_before { total.units == detail_cents(entries[..i]) }
     invariant checks.size == entries[..at].count(done => done.role is :subtotal(_, _))
-    invariant every check in checks { check.at < at and check.is_right(entries) }
+    invariant every check in checks { check.at < at and check.is_right(entries, sides) }
     invariant checks.all_distinct(check => check.at)
     invariant every i in 0..at {
       if entries[i].role is :subtotal(_, _) {
@@ -168,9 +172,10 @@ pub fn check(entries: [Entry]) -> List<Check> {
         :partial(range) => by_partial.get(range) else 0
         :since(heading) => sections.total - totals_before[heading]
         :above => if sections.add_up_to(stated) { stated } else { sections.latest_total() }
+        :net => by_net_line[at]
       }
 
-      prove Check { at, stated, actual }.is_right(entries)
+      prove Check { at, stated, actual }.is_right(entries, sides)
       checks.push(Check { at, stated, actual })
     }
 

@@ -3,8 +3,11 @@ import unicode
 
 const total_words: List<Text> = ["total", "totals", "subtotal", "subtotals"]
 const linking_words: List<Text> = ["sub", "grand", "for"]
+const net_words: List<Text> = ["net", "surplus", "deficit", "excess"]
 
 pub fn says_total(text: Str) -> Bool { words(text).any(word => total_words.has(word)) }
+
+pub fn says_net(text: Str) -> Bool { words(text).any(word => net_words.has(word)) }
 
 // Returns what a line is about, which is "police" for both "POLICE:" and "Sub-total for Police".
 pub fn subject(name: Str) -> Text {
