@@ -2,6 +2,7 @@
 import ./budgets { Budget }
 import ./money
 import ./restating
+import ./sides { Side }
 import ./studies { Study }
 import ./subtotals { Check }
 
@@ -19,7 +20,10 @@ pub fn warnings(study: Study) -> List<Text> {
     }
   }
 
-  study.budgets.flat_map(budget => budget_warnings(budget)) + idle_mappings(study)
+  study.budgets.flat_map(budget => budget_warnings(budget))
+    + idle_mappings(study)
+    + missing_sides(study)
+    + idle_patterns(study)
 }
 
 fn budget_warnings(budget: Budget) -> List<Text> {
@@ -95,6 +99,30 @@ fn idle_mappings(study: Study) -> List<Text> {
   }
 
   idle
+}
+
+fn missing_sides(study: Study) -> List<Text> {
+  var missing = List<Text>()
+  if not study.sides().are_apart() { return missing }
+  for budget in study.budgets {
+    for side in Side.all {
+      if not budget.ledger.amounts.any((code, _) => budget.sides.side_of(code) == side) {
+        missing.push("{budget.year} export: there's no {side.name}")
+      }
+    }
+  }
+
+  missing
+}
+
+fn idle_patterns(study: Study) -> List<Text> {
+  study.sides().patterns
+    .filter(
+      pattern => not study.budgets.any(
+        budget => budget.ledger.amounts.any((code, _) => pattern.matches(code))
+      )
+    )
+    .map(pattern => "--revenue {pattern.spelling} matches no account")
 }
 
 // What the clerk is told, though it's no cause for a warning.

@@ -741,3 +741,25 @@ test "a wrong net gets a warning among the wrong subtotals, and is counted with 
     expect section(result, "Checks")[1..] == ["2026 2 1 of 1", "2027 2 0 of 2"]
   })
 }
+
+test "a missing side and a pattern that matches no detail are warned of last" with scenarios {
+  with_example(() => {
+    write_file("2025.csv", export_of(["01-4210-110,Wages,900"]))
+    result = run_apart(
+      ["07-1,Parks,", "01-4210-110,Wages,1000", "08-3000-1,Rent,"],
+      ["01-3401-101,Fees,300", ",Total,1"],
+      ["2027,05,06", "2027,08-3000,09-3000"],
+      "--revenue 07,08,a.b*,09,01-3401 2025.csv",
+    )
+    expect result.exit_code == 1
+    expect section(result, "Warnings") == [
+      "- 2027 export, row 3: the subtotal is 1.00, but its detail lines come to 300.00",
+      "- changes, row 2: 05 moved no account in 2027",
+      "- 2025 export: there's no revenue",
+      "- 2027 export: there's no spending",
+      "- --revenue 07 matches no account",
+      "- --revenue a.b* matches no account",
+      "- --revenue 09 matches no account",
+    ]
+  })
+}
