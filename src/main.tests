@@ -763,3 +763,316 @@ test "a missing side and a pattern that matches no detail are warned of last" wi
     ]
   })
 }
+
+const with_revenue: [(Str, [u8])] = embed "../example/revenue/"
+const revenue_report: Str = embed "../example/revenue/report.txt"
+
+test "the example with revenue has its net, which is refused without the option" with scenarios {
+  with_example(() => {
+    for (name, bytes) in with_revenue { write_file("./{name}", bytes) }
+    expect run_command("{usual} --revenue *-3*")
+      == CommandResult { exit_code: 0, stdout: revenue_report }
+    expect run_command(usual) == refused(
+      "2026.csv, row 16: this amount has no account code, and isn't the total of the lines above it"
+    )
+  })
+}
+
+test "credits are reversed before an account is divided" with scenarios {
+  with_example(() => {
+    write_file(
+      "changes.csv",
+      """
+        Year,From,To,Share
+        2027,01-3220-101,01-3220-101,50
+        2027,01-3220-101,01-3220-102,50
+        """,
+    )
+    write_file(
+      "2026.csv",
+      """
+        Account,Description,Amount
+        ,Licenses,
+        01-3220-101,Permits,(1000.01)
+        01-3220-109,Refunds,40
+        ,Total Licenses,(960.01)
+        ,Police,
+        01-4210-110,Wages,900
+        ,Grand total,-60.01
+        ,Net,-60.01
+        """,
+    )
+    write_file(
+      "2027.csv",
+      """
+        Account,Description,Amount
+        ,Licenses,
+        01-3220-101,Permits,520
+        01-3220-102,Dog licenses,510
+        01-3220-109,Refunds,-30
+        ,Police,
+        01-4210-110,Wages,1000
+        ,Surplus/(Deficit),0
+        """,
+    )
+    result = run_command("--csv --revenue 01-3* {usual}")
+    expect result.exit_code == 0
+    expect result.stderr == "restate: {reversal(2026)}\n"
+    expect result.stdout.split_text("\r\n").list()[1..] == [
+      `"2026","2027","'01-3220","Licenses","'01-3220-101","Permits","1000.01","500.01","520.00","-480.01","-500.00","19.99","","revenue"`,
+      `"2026","2027","'01-3220","Licenses","'01-3220-102","Dog licenses","0.00","500.00","510.00","510.00","500.00","10.00","","revenue"`,
+      `"2026","2027","'01-3220","Licenses","'01-3220-109","Refunds","-40.00","-40.00","-30.00","10.00","0.00","10.00","","revenue"`,
+      `"2026","2027","'01-4210","Police","'01-4210-110","Wages","900.00","900.00","1000.00","100.00","0.00","100.00","","spending"`,
+      "",
+    ]
+  })
+}
+
+test "each fund may have a net, and one for them all may come first" with scenarios {
+  with_example(() => {
+    write_file(
+      "changes.csv",
+      """
+        Year,From,To
+        2026,01-R10,01-3110
+        2026,02-R20,02-3402
+        2027,01-4299,01-4210
+        """,
+    )
+    write_file(
+      "2025.csv",
+      """
+        Account,Description,Amount
+        ,Taxes,
+        01-R10-101,Property tax,1000
+        ,Dispatch,
+        01-4299-110,Wages,930
+        ,Net General Fund,70
+        ,Water charges,
+        02-R20-101,Meters,200
+        ,Water works,
+        02-4332-110,Wages,245
+        ,Deficit of Water Fund,45
+        ,Net of all funds,25
+        """,
+    )
+    write_file(
+      "2027.csv",
+      """
+        Account,Description,Amount
+        ,Net of all funds,117
+        ,Taxes,
+        01-3110-101,Property tax,1100
+        ,Surplus property,
+        01-3501-101,Vehicles,12
+        01-3501-102,Land,35
+        ,Total Surplus property,47
+        ,Police,
+        01-4210-110,Wages,990
+        ,Water charges,
+        02-3402-101,Meters,220
+        ,Water works,
+        02-4332-110,Wages,260
+        """,
+    )
+    result = run_command("--csv --revenue *-3*,*.r* --changes changes.csv 2025.csv 2027.csv")
+    expect result.exit_code == 0
+    expect result.stderr == ""
+    expect result.stdout.split_text("\r\n").list()[1..] == [
+      `"2025","2027","'01-3110","Taxes","'01-3110-101","Property tax","0.00","1000.00","1100.00","1100.00","1000.00","100.00","","revenue"`,
+      `"2025","2027","'01-3501","Surplus property","'01-3501-101","Vehicles","0.00","0.00","12.00","12.00","0.00","12.00","new","revenue"`,
+      `"2025","2027","'01-3501","Surplus property","'01-3501-102","Land","0.00","0.00","35.00","35.00","0.00","35.00","new","revenue"`,
+      `"2025","2027","'01-4210","Police","'01-4210-110","Wages","0.00","930.00","990.00","990.00","930.00","60.00","","spending"`,
+      `"2025","2027","'01-4299","Dispatch","'01-4299-110","Wages","930.00","0.00","0.00","-930.00","-930.00","0.00","","spending"`,
+      `"2025","2027","01-R10","Taxes","01-R10-101","Property tax","1000.00","0.00","0.00","-1000.00","-1000.00","0.00","","revenue"`,
+      `"2025","2027","'02-3402","Water charges","'02-3402-101","Meters","0.00","200.00","220.00","220.00","200.00","20.00","","revenue"`,
+      `"2025","2027","'02-4332","Water works","'02-4332-110","Wages","245.00","245.00","260.00","15.00","0.00","15.00","","spending"`,
+      `"2025","2027","02-R20","Water charges","02-R20-101","Meters","200.00","0.00","0.00","-200.00","-200.00","0.00","","revenue"`,
+      "",
+    ]
+  })
+}
+
+test "departments that earn and spend are reported on each side" with scenarios {
+  with_example(() => {
+    write_file("changes.csv", changes_of([]))
+    write_file(
+      "2026.csv",
+      """
+        Account,Description,Amount
+        ,Revenues,
+        ,Police,
+        01-4210-310,Detail fees,-300
+        ,Library,
+        01-4550-320,Fines,-50
+        ,Total Revenues,-350
+        ,Expenditures,
+        ,Police,
+        01-4210-110,Wages,1000
+        ,Library,
+        01-4550-110,Wages,400
+        ,Total Expenditures,1400
+        ,Net cost,1050
+        """,
+    )
+    write_file(
+      "2027.csv",
+      """
+        Account,Description,Amount
+        ,Revenues,
+        ,Police,
+        01-4210-310,Detail fees,330
+        ,Parks,
+        01-4520-330,Pool passes,90
+        ,Total Revenues,420
+        ,Expenditures,
+        ,Police,
+        01-4210-110,Wages,1100
+        ,Library,
+        01-4550-110,Wages,410
+        ,Total Expenditures,1510
+        ,Excess of revenues over expenditures,-1000
+        """,
+    )
+    result = run_command("--revenue *-*-3* {usual}")
+    expect result.exit_code == 1
+    expect result.stderr
+      == "restate: warning: 2027 export, row 14: the net is -1,000.00, but revenue less spending comes to -1,090.00\n"
+    expect result.stdout
+      == """
+        Warnings
+        ========
+        - 2027 export, row 14: the net is -1,000.00, but revenue less spending comes to -1,090.00
+
+        2026 to 2027: revenue summary
+        =============================
+        Code     Name     2026 reported  2026 restated    2027  Difference  Reclassified  Real change   Real %
+        01-4210  Police          300.00         300.00  330.00      +30.00          0.00       +30.00   +10.0%
+        01-4520  Parks             0.00           0.00   90.00      +90.00          0.00       +90.00
+        01-4550  Library          50.00          50.00    0.00      -50.00          0.00       -50.00  -100.0%
+        Total                    350.00         350.00  420.00      +70.00          0.00       +70.00   +20.0%
+
+        The real change includes -50.00 from 1 account that 2027 doesn't have.
+
+        2026 to 2027: spending summary
+        ==============================
+        Code     Name     2026 reported  2026 restated      2027  Difference  Reclassified  Real change  Real %
+        01-4210  Police        1,000.00       1,000.00  1,100.00     +100.00          0.00      +100.00  +10.0%
+        01-4550  Library         400.00         400.00    410.00      +10.00          0.00       +10.00   +2.5%
+        Total                  1,400.00       1,400.00  1,510.00     +110.00          0.00      +110.00   +7.9%
+
+        2026 to 2027: net
+        =================
+        Side      2026 reported  2026 restated       2027  Difference  Reclassified  Real change  Real %
+        Revenue          350.00         350.00     420.00      +70.00          0.00       +70.00  +20.0%
+        Spending       1,400.00       1,400.00   1,510.00     +110.00          0.00      +110.00   +7.9%
+        Net           -1,050.00      -1,050.00  -1,090.00      -40.00          0.00       -40.00
+
+        2026 to 2027: revenue accounts
+        ==============================
+        Code         Name         2026 reported  2026 restated    2027  Difference  Reclassified  Real change   Real %
+        01-4210-310  Detail fees         300.00         300.00  330.00      +30.00          0.00       +30.00   +10.0%
+        01-4520-330  Pool passes           0.00           0.00   90.00      +90.00          0.00       +90.00           new
+        01-4550-320  Fines                50.00          50.00    0.00      -50.00          0.00       -50.00  -100.0%  not in 2027
+        Total                            350.00         350.00  420.00      +70.00          0.00       +70.00   +20.0%
+
+        2026 to 2027: spending accounts
+        ===============================
+        Code         Name   2026 reported  2026 restated      2027  Difference  Reclassified  Real change  Real %
+        01-4210-110  Wages       1,000.00       1,000.00  1,100.00     +100.00          0.00      +100.00  +10.0%
+        01-4550-110  Wages         400.00         400.00    410.00      +10.00          0.00       +10.00   +2.5%
+        Total                    1,400.00       1,400.00  1,510.00     +110.00          0.00      +110.00   +7.9%
+
+        2026 to 2027: money that was reclassified
+        =========================================
+        None.
+
+        Checks
+        ======
+        Year  Detail lines  Subtotals that add up
+        2026             4                 3 of 3
+        2027             4                 2 of 3
+
+        The 2026 export writes revenue as negative, so its signs were reversed.
+        """
+        + "\n"
+  })
+}
+
+test "a year with no revenue is reported, with warnings" with scenarios {
+  with_example(() => {
+    write_file("changes.csv", changes_of([]))
+    write_file(
+      "2026.csv",
+      """
+        Account,Description,Amount
+        ,Police,
+        01-4210-110,Wages,1000
+        """,
+    )
+    write_file(
+      "2027.csv",
+      """
+        Account,Description,Amount
+        ,Taxes,
+        01-3110-101,Property tax,1200
+        ,Police,
+        01-4210-110,Wages,1100
+        """,
+    )
+    result = run_command("--revenue *-3*,09 {usual}")
+    expect result.exit_code == 1
+    expect result.stderr
+      == "restate: warning: 2026 export: there's no revenue\n"
+        + "restate: warning: --revenue 09 matches no account\n"
+    expect result.stdout
+      == """
+        Warnings
+        ========
+        - 2026 export: there's no revenue
+        - --revenue 09 matches no account
+
+        2026 to 2027: revenue summary
+        =============================
+        Code     Name   2026 reported  2026 restated      2027  Difference  Reclassified  Real change  Real %
+        01-3110  Taxes           0.00           0.00  1,200.00   +1,200.00          0.00    +1,200.00
+        Total                    0.00           0.00  1,200.00   +1,200.00          0.00    +1,200.00
+
+        2026 to 2027: spending summary
+        ==============================
+        Code     Name    2026 reported  2026 restated      2027  Difference  Reclassified  Real change  Real %
+        01-4210  Police       1,000.00       1,000.00  1,100.00     +100.00          0.00      +100.00  +10.0%
+        Total                 1,000.00       1,000.00  1,100.00     +100.00          0.00      +100.00  +10.0%
+
+        2026 to 2027: net
+        =================
+        Side      2026 reported  2026 restated      2027  Difference  Reclassified  Real change  Real %
+        Revenue            0.00           0.00  1,200.00   +1,200.00          0.00    +1,200.00
+        Spending       1,000.00       1,000.00  1,100.00     +100.00          0.00      +100.00  +10.0%
+        Net           -1,000.00      -1,000.00    100.00   +1,100.00          0.00    +1,100.00
+
+        2026 to 2027: revenue accounts
+        ==============================
+        Code         Name          2026 reported  2026 restated      2027  Difference  Reclassified  Real change  Real %
+        01-3110-101  Property tax           0.00           0.00  1,200.00   +1,200.00          0.00    +1,200.00          new
+        Total                               0.00           0.00  1,200.00   +1,200.00          0.00    +1,200.00
+
+        2026 to 2027: spending accounts
+        ===============================
+        Code         Name   2026 reported  2026 restated      2027  Difference  Reclassified  Real change  Real %
+        01-4210-110  Wages       1,000.00       1,000.00  1,100.00     +100.00          0.00      +100.00  +10.0%
+        Total                    1,000.00       1,000.00  1,100.00     +100.00          0.00      +100.00  +10.0%
+
+        2026 to 2027: money that was reclassified
+        =========================================
+        None.
+
+        Checks
+        ======
+        Year  Detail lines  Subtotals that add up
+        2026             1                 0 of 0
+        2027             2                 0 of 0
+        """
+        + "\n"
+  })
+}
