@@ -3,7 +3,7 @@ import csv
 import server/scenarios { CommandResult, run_command, start_command, write_file }
 import ./helpers { changes_of, export_of }
 import ./outputs
-import ./towns { Depth, Rules, Town, Years }
+import ./towns { Crossed, Depth, Earnings, Rules, Tied, Town, Years }
 
 const earlier: Str = embed "../example/2026.csv"
 const current: Str = embed "../example/2027.csv"
@@ -457,7 +457,7 @@ test "the spreadsheet has a row for each account, and runs no formula" with scen
 }
 
 // Runs on a drawn town, and checks the warnings and the exit code. Returns what was printed, or
-// none if the run was rightly refused for a tie.
+// none if the run was rightly refused for a tie or a move to the other side.
 fn output_for(town: Town, level: Depth?, option: Str) -> Text? {
   write_file("changes.csv", town.changes_text())
   for export in town.exports { write_file("{export.year}.csv", export.text()) }
@@ -466,10 +466,20 @@ fn output_for(town: Town, level: Depth?, option: Str) -> Text? {
   var names = town.exports.map(export => "{export.year}.csv")
   names.swap(names.size - 1, names.size - 2)
   grouping = if level is some(count) { " --level {count}" } else { "" }
-  result = run_command("--changes changes.csv {names.join(" ")}{grouping}{option}")
-  warnings = outputs.warnings(town) catch _ {
+  patterns = town.current().revenue.map(earning => earning.text()).join(",")
+  revenue = if patterns.is_empty() { "" } else { " --revenue {patterns}" }
+  result = run_command("--changes changes.csv {names.join(" ")}{grouping}{revenue}{option}")
+  warnings = outputs.warnings(town) catch e {
     expect result.exit_code == 2 and result.stdout == ""
-    expect result.stderr.contains("are equally specific")
+    match e {
+      Tied(_) => expect result.stderr.contains("are equally specific")
+      Crossed { transfers } => expect transfers.any(move => {
+        sides = "from {town.current().side(move.from)} to {town.current().side(move.to)}"
+        result
+          == refused("changes.csv, row {move.change.row}: this moves {move.from.join("-")} {sides}")
+      })
+    }
+
     return none
   }
 
@@ -512,6 +522,28 @@ test "a busy town's report and spreadsheet match a plain model" with scenarios {
     expect_report(town, level)
     expect_spreadsheet(town, level)
   })
+}
+
+fn expect_sides(town: Town, level: Depth?) {
+  with_example(() => {
+    expect_report(town, level)
+    expect_report(town.without_crossings(), level)
+    expect_spreadsheet(town.without_crossings(), level)
+  })
+}
+
+test "a drawn town with revenue matches a plain model" (
+  years: Years,
+  rules: Rules,
+  revenue: Earnings,
+  level: Depth?,
+) with scenarios {
+  expect_sides(Town(years, rules).earning(revenue), level)
+}
+
+test "a busy town with revenue matches a plain model" with scenarios {
+  seed = each(0..towns.busy_towns)
+  expect_sides(Town.busy_earning(u64(seed)), Depth.of(seed % 5))
 }
 
 const earliest: Str = embed "../example/2025.csv"

@@ -72,3 +72,55 @@ test "a net line starts a section, and has a say on lines in question, as a subt
   budget = budget_of(["3-1-0,Taxes,-100", "3-1-1,Refunds,10", "4-1-1,Wages,70", ",Net,20"])
   expect budget.ledger == ledger([("3-1-0", 100), ("3-1-1", -10), ("4-1-1", 70)])
 }
+
+// The amounts are so small that nets often agree by chance.
+type Dollars = Int where -4 <= it <= 4
+type Row = heading | subtotal | revenue(Dollars) | spending(Dollars) | net(Dollars)
+
+fn Row.text(self, at: Int) -> Text {
+  match self {
+    :heading => ",Office,"
+    :subtotal => ",Subtotal,1"
+    :revenue(amount) => "3-{at + 1},Fees,{amount},detail"
+    :spending(amount) => "4-{at + 1},Wages,{amount},detail"
+    :net(amount) => ",Net,{amount}"
+  }
+}
+
+fn Row.is_detail(self) -> Bool { self is :revenue(_) | :spending(_) }
+
+fn revenue_of(rows: [Row]) -> Int {
+  rows.sum(row => if row is :revenue(amount) { amount } else { 0 })
+}
+
+fn net_of(rows: [Row], export: [Row]) -> Int {
+  sign = if revenue_of(export) < 0 { -1 } else { 1 }
+  sign * revenue_of(rows) - rows.sum(row => if row is :spending(amount) { amount } else { 0 })
+}
+
+// Returns the figure that a wrong net line is shown, or none if it's right.
+fn model_correction(rows: [Row], at: Int, stated: Int) -> Int? {
+  var nets: List<Int> = [net_of(rows, rows)]
+  for start in 0..at {
+    if (start == 0 or not rows[start - 1].is_detail())
+        and rows[start..at].any(row => row.is_detail()) {
+      nets.push(net_of(rows[start..at], rows))
+    }
+  }
+
+  if nets.has(stated) or nets.has(-stated) { return none }
+  since = rows[(rows[..at].find_last_where(row => row is :net(_)) else 0)..at]
+  net_of(if since.any(row => row.is_detail()) { since } else { rows }, rows)
+}
+
+test "net lines are checked as a plain model says" (above: List<Row>, below: List<Row>) {
+  rows = above + [Row.spending(1)] + below
+  budget = budget_of([List.filled_by(rows.size, at => rows[at].text(at)).join("\n")])
+  for at, row in rows {
+    :net(stated) = row else continue
+    checked =
+      budget.checks.first_where(check => check.at == at) else panic("a net line has a check")
+    expect checked.adds_up() == (model_correction(rows, at, stated) is none)
+    expect checked.actual.units == 100 * (model_correction(rows, at, stated) else stated)
+  }
+}

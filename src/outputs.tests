@@ -13,8 +13,17 @@ fn sum_of(balances: Balances, code: Account, level: Int) -> Int {
 // No code has this many segments, so at this level each account is its own group.
 const account_level = 99
 
-fn rows(town: Town, restated: Restated, level: Int) -> List<Row> {
-  (before, moved, now) = (restated.export.balances(), restated.balances, town.current().balances())
+fn has_sides(town: Town) -> Bool { not town.current().revenue.is_empty() }
+
+// A side that's blank stands for all the accounts.
+fn on_side(town: Town, balances: Balances, side: Str) -> Balances {
+  balances.filter((account, _) => side.is_empty() or town.current().side(account) == side)
+}
+
+fn rows(town: Town, restated: Restated, level: Int, side: Str = "") -> List<Row> {
+  before = on_side(town, restated.export.balances(), side)
+  moved = on_side(town, restated.balances, side)
+  now = on_side(town, town.current().balances(), side)
   codes = (before.keys() + moved.keys() + now.keys()).map(account => prefix(account, level))
   Set.of(codes).keys().sorted().map(code => Row {
     code,
@@ -55,6 +64,7 @@ pub fn spreadsheet(town: Town, level: Int) -> List<List<Text>> {
       + label(town, restated.export, row.code, account_level)
       + ([row.before, row.moved, row.now] + row.changes()).map(cents => dollars(cents))
       + [remark(town, row)]
+      + if has_sides(town) { [town.current().side(row.code)] } else { [] }
   }))
 }
 
@@ -115,6 +125,27 @@ pub fn warnings(town: Town) -> List<Text> {
     }
   }
 
+  found + mistakes(town)
+}
+
+fn mistakes(town: Town) -> List<Text> {
+  var found = List<Text>()
+  if not has_sides(town) { return found }
+  for export in town.exports {
+    for side in ["revenue", "spending"] {
+      if on_side(town, export.balances(), side).is_empty() {
+        found.push("{export.year} export: there's no {side}")
+      }
+    }
+  }
+
+  accounts = town.exports.flat_map(export => export.balances().keys())
+  for earning in town.current().revenue {
+    if not accounts.any(account => earning.matches(account)) {
+      found.push("--revenue {earning.text()} matches no account")
+    }
+  }
+
   found
 }
 
@@ -136,22 +167,44 @@ fn Row.cells(self) -> List<Text> {
   cells
 }
 
-fn figures_table(town: Town, restated: Restated, level: Int) -> List<Text> {
-  (earlier, current) = (restated.export, town.current())
-  var lines: List<Text> = [
-    "Code Name {earlier.year} reported {earlier.year} restated {current.year} Difference Reclassified Real change Real %",
+fn titles(town: Town, earlier: Export) -> Text {
+  "{earlier.year} reported {earlier.year} restated {town.current().year} Difference Reclassified Real change Real %"
+}
+
+// Restating leaves a total as it was reported.
+fn total_row(town: Town, earlier: Export, side: Str) -> Row {
+  before = on_side(town, earlier.balances(), side).values().sum()
+  Row {
+    code: [],
+    before,
+    moved: before,
+    now: on_side(town, town.current().balances(), side).values().sum(),
+  }
+}
+
+fn net_table(town: Town, earlier: Export) -> List<Text> {
+  net = Row { code: [], before: earlier.net(), moved: earlier.net(), now: town.current().net() }
+  [
+    "Side {titles(town, earlier)}",
+    "Revenue {line_of(total_row(town, earlier, "revenue").cells())}",
+    "Spending {line_of(total_row(town, earlier, "spending").cells())}",
+    "Net {line_of(net.cells()[..6])}",
   ]
-  for row in rows(town, restated, level) {
+}
+
+fn figures_table(town: Town, restated: Restated, level: Int, side: Str) -> List<Text> {
+  earlier = restated.export
+  var lines: List<Text> = ["Code Name {titles(town, earlier)}"]
+  for row in rows(town, restated, level, side) {
     note = if level == account_level { remark(town, row) } else { "" }
     lines.push(line_of(label(town, earlier, row.code, level) + row.cells() + [note]))
   }
 
-  total = Row { code: [], before: earlier.total(), moved: earlier.total(), now: current.total() }
-  lines + ["Total {line_of(total.cells())}"]
+  lines + ["Total {line_of(total_row(town, earlier, side).cells())}"]
 }
 
-fn stranded_note(town: Town, restated: Restated) -> List<Text> {
-  stranded = rows(town, restated, account_level).filter(row => is_stranded(town, row))
+fn stranded_note(town: Town, restated: Restated, side: Str) -> List<Text> {
+  stranded = rows(town, restated, account_level, side).filter(row => is_stranded(town, row))
   if stranded.is_empty() { return [] }
   count = if stranded.size == 1 { "1 account" } else { "{stranded.size} accounts" }
   change = signed(-stranded.sum(row => row.moved))
@@ -174,7 +227,7 @@ fn transfers(town: Town, restated: Restated) -> List<Text> {
 fn checks(town: Town) -> List<Text> {
   var lines: List<Text> = ["Year Detail lines Subtotals that add up"]
   for export in town.exports {
-    subtotals = export.text().count(",Total,") + 1
+    subtotals = export.text().count(",Total,") + 1 + Int(has_sides(town))
     passed = subtotals - Int(export.books.has_wrong_total)
     lines.push("{export.year} {export.books.postings.size} {passed} of {subtotals}")
   }
@@ -186,8 +239,13 @@ fn checks(town: Town) -> List<Text> {
 pub fn notes(town: Town) -> List<Text> {
   years = Set.of(town.changes.map(change => change.year)).keys().sorted()
   unapplied = years.filter(year => not is_due(town, year)).map(year => "{year}").join(", ")
-  if unapplied.is_empty() { return [] }
-  ["The changes for {unapplied} don't fall between these exports, and weren't applied."]
+  reversals = town.exports
+    .filter(export => export.is_reversed())
+    .map(
+      export => "The {export.year} export writes revenue as negative, so its signs were reversed."
+    )
+  if unapplied.is_empty() { return reversals }
+  ["The changes for {unapplied} don't fall between these exports, and weren't applied."] + reversals
 }
 
 pub fn report(town: Town, level: Int) -> List<Section> {
@@ -196,12 +254,25 @@ pub fn report(town: Town, level: Int) -> List<Section> {
   if not listed.is_empty() { sections.push(Section { title: "Warnings", lines: listed }) }
   for restated in town.restated().reversed() {
     years = "{restated.export.year} to {town.current().year}"
-    summary = figures_table(town, restated, level) + stranded_note(town, restated)
-    sections.extend([
-      Section { title: "{years}: summary", lines: summary },
-      Section { title: "{years}: accounts", lines: figures_table(town, restated, account_level) },
-      Section { title: "{years}: money that was reclassified", lines: transfers(town, restated) },
-    ])
+    sides: List<Text> = if has_sides(town) { ["revenue", "spending"] } else { [""] }
+    for side in sides {
+      lines = figures_table(town, restated, level, side) + stranded_note(town, restated, side)
+      sections.push(Section { title: "{years}: {line_of([side, "summary"])}", lines })
+    }
+
+    if has_sides(town) {
+      sections.push(Section { title: "{years}: net", lines: net_table(town, restated.export) })
+    }
+
+    for side in sides {
+      lines = figures_table(town, restated, account_level, side)
+      sections.push(Section { title: "{years}: {line_of([side, "accounts"])}", lines })
+    }
+
+    sections.push(Section {
+      title: "{years}: money that was reclassified",
+      lines: transfers(town, restated),
+    })
   }
 
   sections + [Section { title: "Checks", lines: checks(town) }]

@@ -219,3 +219,32 @@ test "an odd export is refused or reported, and its details are all that's spent
   expect sheet.sum(row => money.parse(row[7]) else panic("the sheet has amounts")) == spent
   expect report.text(study, findings.warnings(study)).contains("2026 to 2027")
 }
+
+test "an odd export with revenue puts each detail on one side, and checks each net" (seed: u64) {
+  var rng = random.new(seed)
+  rows = List.filled_by(1 + rng.below(10), _ => if rng.below(4) == 0 {
+    ",Net,{rng.below(5) - 2}"
+  } else {
+    odd_row(edit rng)
+  })
+
+  lines = lines_of([rows.join("\n")])
+  revenue = sides.parse(["1*"])
+  budget = Budget(2026, lines, revenue) catch Invalid { row, .. } {
+    expect row is none
+      or lines.any(line => line.row == row and line.code is none and line.name != "Net")
+    return
+  }
+
+  for at, line in lines {
+    if line.name != "Net" { continue }
+    expect budget.checks.any(check => check.at == at) and not budget.doubtful.has(at)
+  }
+
+  study = Study([budget, Budget(2027, lines, revenue)], [], Level.of(rng.below(4)))
+  details = budget.entries.filter(entry => entry.role is :detail(_, _)).map(entry => entry.line)
+  earned = details.filter(line => line.spelling.starts_with("1")).sum(line => line.amount else 0)
+  spent = details.sum(line => line.amount else 0) - earned
+  expect study.comparisons[0].net().restated == earned.abs() - spent
+  expect report.text(study, findings.warnings(study)).contains("2026 to 2027: net")
+}

@@ -28,7 +28,11 @@ pub type RuleYear = Int where 2021 <= it <= 2026
 pub data Rule { year: RuleYear, from: Shape, to: Shape, others: OtherTargets }
 pub type Rules = List<Rule> where it.size <= 8
 
-pub data Export { year: Int, books: Books }
+// A pattern for revenue. A missing segment is a wildcard, and its last may end in a star.
+pub data Earning { shape: Shape, has_star: Bool }
+pub type Earnings = List<Earning> where 1 <= it.size <= 3
+
+pub data Export { year: Int, books: Books, revenue: List<Earning> = [] }
 
 // A row of the table of changes.
 pub data Change { row: Int, year: Int, from: List<Text>, to: List<Text>, share: Int }
@@ -96,6 +100,51 @@ pub fn Town.busy(seed: u64) -> Town {
   Town(years, rules)
 }
 
+// The same town, for a run with --revenue.
+pub fn Town.earning(self, revenue: Earnings) -> Town {
+  Town { ..self, exports: @exports.map(export => Export { ..export, revenue }) }
+}
+
+// Most drawn tables move something to the other side. This drops the mappings that do.
+pub fn Town.without_crossings(self) -> Town {
+  var town = copy self
+  loop {
+    crossed = town.crossing() else return town
+    town.changes.retain(change => (change.year, change.from) != (crossed.year, crossed.from))
+    town.number_changes()
+  }
+}
+
+fn Town.crossing(self) -> Change? {
+  _ = @restated() catch e {
+    return if e is Crossed(crossed) { crossed.transfers[0].change } else { none }
+  }
+
+  none
+}
+
+// A busy town with revenue, which it writes as credits every other year. One fund is renumbered at
+// the end, so that money often moves on both sides.
+pub fn Town.busy_earning(seed: u64) -> Town {
+  var rng = random.new(seed + 1000), town = Town.busy(seed)
+  for at in 0..town.exports.size by 2 {
+    for edit posting in town.exports[at].books.postings { posting.cents = -posting.cents }
+  }
+
+  year = town.current().year
+  town.changes.retain(change => (change.year, change.from) != (year, ["1"]))
+  town.changes.push(Change { row: 0, year, from: ["1"], to: ["8"], share: 1_000_000 })
+  town.number_changes()
+  town.earning(List.filled_by(2, _ => Earning {
+    shape: List.filled(1 + rng.below(2), Segment.of(3)) + [Segment.of(rng.below(3))],
+    has_star: rng.below(3) == 0,
+  }))
+}
+
+fn Town.number_changes(edit self) {
+  for at in 0..@changes.size { @changes[at].row = at + 2 }
+}
+
 fn shape(edit rng: Rng) -> List<Segment?> {
   List.filled_by(1 + rng.below(4), _ => Segment.of(rng.below(4)))
 }
@@ -145,9 +194,43 @@ pub fn Export.name(self, account: Account) -> Text {
 
 pub fn Export.total(self) -> Int { @books.postings.sum(posting => posting.cents) }
 
+pub fn Earning.text(self) -> Text {
+  star = if @has_star and @shape[@shape.size - 1] is not none { "*" } else { "" }
+  pattern_of(@shape, 4).join("-") + star
+}
+
+pub fn Earning.matches(self, account: Account) -> Bool {
+  if @shape.size > account.size { return false }
+  for at, segment in @shape {
+    wanted = segment_texts[segment else continue]
+    is_begun = @has_star and at == @shape.size - 1 and account[at].starts_with(wanted)
+    if account[at] != wanted and not is_begun { return false }
+  }
+
+  true
+}
+
+pub fn Export.side(self, account: Account) -> Text {
+  if @revenue.any(earning => earning.matches(account)) { "revenue" } else { "spending" }
+}
+
+pub fn Export.is_reversed(self) -> Bool {
+  @books.postings
+      .filter(posting => @side(@account(posting)) == "revenue")
+      .sum(posting => posting.cents)
+    < 0
+}
+
+pub fn Export.side_total(self, side: Str) -> Int {
+  @balances().filter((account, _) => @side(account) == side).values().sum()
+}
+
+pub fn Export.net(self) -> Int { @side_total("revenue") - @side_total("spending") }
+
 pub fn Export.text(self) -> Text {
+  net = if @revenue.is_empty() { "" } else { ",Net,{dollars(@net())}\n" }
   total = @total() + Int(@books.has_wrong_total)
-  "Account,Description,Amount\n{@lines(@books.postings, 1)},Grand total,{dollars(total)}\n"
+  "Account,Description,Amount\n{@lines(@books.postings, 1)}{net},Grand total,{dollars(total)}\n"
 }
 
 // Groups the postings by their first `level` segments, with a heading and a subtotal for each
@@ -169,8 +252,10 @@ fn Export.lines(self, postings: [Posting], level: Int) -> Text {
 
 pub fn Export.balances(self) -> Balances {
   var balances: Balances = Map()
+  is_reversed = @is_reversed()
   for posting in @books.postings {
-    balances.get_or_insert(@account(posting), 0) += posting.cents
+    sign = if is_reversed and @side(@account(posting)) == "revenue" { -1 } else { 1 }
+    balances.get_or_insert(@account(posting), 0) += sign * posting.cents
   }
 
   balances
@@ -204,6 +289,9 @@ pub data Restated { export: Export, balances: Balances, transfers: List<Transfer
 
 pub data Tied {}
 
+// These are a year's moves to the other side.
+pub data Crossed { transfers: List<Transfer> }
+
 pub fn Town.current(self) -> Export { @exports[@exports.size - 1] }
 
 // Restates each year but the latest.
@@ -233,6 +321,8 @@ fn Town.restate(self, export: Export) -> Restated {
       }
     }
 
+    crossing = transfers.filter(transfer => export.side(transfer.from) != export.side(transfer.to))
+    if not crossing.is_empty() { fail Crossed { transfers: crossing } }
     balances = next
   }
 
@@ -267,4 +357,20 @@ test "the busy towns have four-way splits, money that moves twice, and ties" {
   expect four_ways >= 20
   expect twice >= 20
   expect 5 <= ties <= 40
+}
+
+test "the busy towns with revenue move money on both sides, and some are reversed or refused" {
+  var both_sides = 0, reversed = 0, refused = 0
+  for seed in 0..busy_towns {
+    drawn = Town.busy_earning(u64(seed))
+    town = drawn.without_crossings()
+    refused += Int(town.changes != drawn.changes)
+    moved = town.restated().flat_map(restated => restated.transfers) catch _ { continue }
+    both_sides += Int(Set.of(moved.map(transfer => town.current().side(transfer.from))).size == 2)
+    reversed += Int(town.exports.any(export => export.is_reversed()))
+  }
+
+  expect both_sides >= 20
+  expect reversed >= 20
+  expect refused >= 20
 }
