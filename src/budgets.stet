@@ -100,7 +100,9 @@ fn ledger_of(entries: [Entry], sides: Sides, is_reversed: Bool) -> Ledger {
   claim is_ledger_of(result, entries, sides, is_reversed)
 
   var ledger = Ledger {}
-  for entry in entries {
+  for at, entry in entries {
+    invariant is_ledger_of(ledger, entries[..at], sides, is_reversed)
+
     :detail(code, amount) = entry.role else continue
     is_credit = is_reversed and sides.side_of(code) is :revenue
     ledger.add(code, if is_credit { -amount } else { amount })

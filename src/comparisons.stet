@@ -69,8 +69,9 @@ pub type Comparison {
 
   claim has_one_row_each(@accounts)
 
-// The moves are those that the revisions call for, each row has its own account's figures, and no
-// account that's in either export or that holds restated money lacks a row.
+// The moves are those that the revisions call for, each row has its own account's figures, each
+// side's rows come to what the exports have on that side, and no account that's in either export or
+// that holds restated money lacks a row.
 pub spec fn Comparison.is_of(
   self,
   earlier: Budget,
@@ -85,6 +86,10 @@ pub spec fn Comparison.is_of(
         and account.figures.restated.units
           == restating.balance(earlier.ledger, @moves, account.code)
         and account.figures.current == current.ledger.amount(account.code)
+    })
+    and (every side: Side {
+      restated_on(@accounts, @sides, side) == earlier.ledger.cents_on(@sides, side)
+        and current_on(@accounts, @sides, side) == current.ledger.cents_on(@sides, side)
     })
     and every code: Code {
       if earlier.ledger.has(code)
@@ -104,7 +109,59 @@ pub fn compare(earlier: Budget, current: Budget, revisions: [Revision]) -> Compa
 
   restated = restating.restate(earlier.ledger, earlier.year, current.year, revisions, current.sides)
   accounts = sorted_items(side_by_side(earlier.ledger, restated.ledger, current.ledger))
+  prove every side: Side {
+    reported_on(accounts, current.sides, side) == earlier.ledger.cents_on(current.sides, side)
+      and restated_on(accounts, current.sides, side)
+        == restated.ledger.cents_on(current.sides, side)
+      and current_on(accounts, current.sides, side) == current.ledger.cents_on(current.sides, side)
+  } by {
+    rows_add_up(
+      accounts,
+      item => item.figures.reported,
+      SpecMap.of(earlier.ledger.amounts),
+      current.sides,
+      side,
+    )
+    rows_add_up(
+      accounts,
+      item => item.figures.restated,
+      SpecMap.of(restated.ledger.amounts),
+      current.sides,
+      side,
+    )
+    rows_add_up(
+      accounts,
+      item => item.figures.current,
+      SpecMap.of(current.ledger.amounts),
+      current.sides,
+      side,
+    )
+  }
+
   Comparison { year: earlier.year, sides: current.sides, accounts, moves: restated.moves }
+}
+
+// A column that has each account's amount once comes to the same as those amounts, on either side.
+proof fn rows_add_up(
+  items: [Item],
+  column: fn(Item) -> Usd,
+  amounts: SpecMap<Code, Usd>,
+  sides: Sides,
+  side: Side,
+) {
+  require has_one_row_each(items)
+  require every item in items { column(item) == (amounts.get(item.code) else 0) }
+  require every code: Code {
+    if amounts.has(code) { has_row(items, code) }
+  }
+
+  claim items.sum(item => if sides.side_of(item.code) == side { column(item).units } else { 0 })
+    == amounts.entry_list()
+      .sum(entry => if sides.side_of(entry.key) == side { entry.value.units } else { 0 })
+
+  if items.last() is some(last) {
+    rows_add_up(items[..items.size - 1], column, amounts.without(last.code), sides, side)
+  }
 }
 
 fn side_by_side(reported: Ledger, restated: Ledger, current: Ledger) -> Map<Code, Figures> {
@@ -190,7 +247,11 @@ spec fn Item.is_in(self, group: Code, level: Int) -> Bool {
 }
 
 pub fn Comparison.accounts_on(self, side: Side) -> List<Item> {
-  claim result == @accounts.filter(account => @sides.side_of(account.code) == side)
+  // Every account is listed once, on its own side and not on the other.
+  claim has_one_row_each(result)
+  claim every item: Item {
+    result.has(item) == (@accounts.has(item) and @sides.side_of(item.code) == side)
+  }
 
   @accounts.filter(account => @sides.side_of(account.code) == side)
 }

@@ -50,6 +50,19 @@ pub fn figures(entries: [Entry], sides: Sides) -> Map<Size, Usd> {
   // Each start is kept as the net of the details before it.
   var starts = Set<Usd>(), start_since_net: Usd? = none
   for at, entry in entries {
+    invariant every total: Usd {
+      starts.has(total)
+        == any start in 0..at { starts_run(entries, start) and running[start] == total }
+    }
+
+    invariant if start_since_net is some(start) { starts.has(start) }
+    invariant every i in 0..at {
+      if entries[i].role is :subtotal(:net, stated) {
+        found.get(i) is some(figure)
+          and (figure == stated) == is_right(entries, sides, i, stated.units)
+      }
+    }
+
     net = running[at]
     if entry.role is :detail(_, _) and (at == 0 or entries[at - 1].role is not :detail(_, _)) {
       starts.add(net)
@@ -78,7 +91,10 @@ fn running_nets(entries: [Entry], sides: Sides) -> List<Usd> {
 
   is_reversed = credits.are_used(entries, sides)
   var nets: List<Usd> = [0], net: Usd = 0
-  for entry in entries {
+  for done, entry in entries {
+    invariant nets.size == done + 1 and net.units == net_cents(entries[..done], entries, sides)
+    invariant every at, each in nets { each.units == net_cents(entries[..at], entries, sides) }
+
     if entry.role is :detail(code, amount) {
       net += if sides.side_of(code) is :revenue and not is_reversed { amount } else { -amount }
     }

@@ -20,6 +20,14 @@ pub spec fn cents_moved_to(moves: [Move], code: Code) -> Int {
   moves.sum(move => if move.to == code { move.amount.units } else { 0 })
 }
 
+spec fn cents_leaving(moves: [Move], sides: Sides, side: Side) -> Int {
+  moves.sum(move => if sides.side_of(move.from) == side { move.amount.units } else { 0 })
+}
+
+spec fn cents_arriving(moves: [Move], sides: Sides, side: Side) -> Int {
+  moves.sum(move => if sides.side_of(move.to) == side { move.amount.units } else { 0 })
+}
+
 // What an account holds after these moves.
 pub spec fn balance(ledger: Ledger, moves: [Move], code: Code) -> Int {
   ledger.amount(code).units
@@ -232,6 +240,14 @@ fn carry(ledger: Ledger, revision: Revision, sides: Sides) -> Restatement {
       }
     }
 
+    invariant every side: Side {
+      carried.cents_on(sides, side)
+          + cents_leaving(moves, sides, side)
+          + _rest.entry_list()
+            .sum(entry => if sides.side_of(entry.key) == side { entry.value.units } else { 0 })
+        == ledger.cents_on(sides, side)
+    }
+
     match mappings.choose(revision.mappings, code) {
       some(at) => moves += divide(code, amount, revision.mappings[at], revision.year)
       none => carried.add(code, amount)
@@ -242,12 +258,21 @@ fn carry(ledger: Ledger, revision: Revision, sides: Sides) -> Restatement {
     if sides.side_of(move.from) != sides.side_of(move.to) { fail Crossing { move } }
   }
 
+  prove every side: Side {
+    cents_arriving(moves, sides, side) == cents_leaving(moves, sides, side)
+  }
+
   deliver(edit carried, moves)
   Restatement { ledger: carried, moves }
 }
 
 fn deliver(edit ledger: Ledger, moves: [Move]) {
   claim ledger.total_cents() == (old ledger).total_cents() + moves.sum(move => move.amount.units)
+  claim every sides: Sides, side: Side {
+    ledger.cents_on(sides, side)
+      == (old ledger).cents_on(sides, side) + cents_arriving(moves, sides, side)
+  }
+
   claim every code: Code {
     if (old ledger).has(code) { ledger.has(code) }
   }
@@ -262,6 +287,9 @@ fn deliver(edit ledger: Ledger, moves: [Move]) {
 fn divide(code: Code, amount: Usd, mapping: Mapping, year: Year) -> List<Move> {
   claim is_division(result, code, amount.units, mapping)
   claim every move in result { move.from == code and move.year == year }
+  claim every sides: Sides, side: Side {
+    cents_leaving(result, sides, side) == if sides.side_of(code) == side { amount.units } else { 0 }
+  }
 
   parts = decimal.split_by_weights(amount.units, mapping.targets.map(target => target.share.units))
     else panic("a mapping has a target, and every share is positive")
