@@ -41,6 +41,12 @@ fn budget_warnings(budget: Budget) -> List<Text> {
 
   claim every at in budget.doubtful { result.has(guessed_line(budget, at)) }
 
+  claim if result.is_empty() {
+    budget.in_question.is_empty()
+      and budget.doubtful.is_empty()
+      and every check in budget.checks { check.stated == check.actual }
+  }
+
   in_question = Set.of(budget.in_question)
   var found = budget.checks
     .filter(check => not check.adds_up())

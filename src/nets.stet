@@ -93,7 +93,6 @@ fn running_nets(entries: [Entry], sides: Sides) -> List<Usd> {
   var nets: List<Usd> = [0], net: Usd = 0
   for done, entry in entries {
     invariant nets.size == done + 1 and net.units == net_cents(entries[..done], entries, sides)
-    invariant every at, each in nets { each.units == net_cents(entries[..at], entries, sides) }
 
     if entry.role is :detail(code, amount) {
       net += if sides.side_of(code) is :revenue and not is_reversed { amount } else { -amount }

@@ -96,6 +96,8 @@ pub fn choose(lines: [Line], sides: Sides) -> (Reading, List<Size>) {
 
   // The whole export is read again, since other lines are judged by whether they add up.
   marked = as_details(lines, in_question)
+
+  // Marking them doesn't change which codes have accounts under them.
   prove every code: Code {
     outline.has_accounts_under(marked, code) == outline.has_accounts_under(lines, code)
   }
