@@ -18,17 +18,21 @@ pub fn text(study: Study, warnings: [Text]) -> Text {
   for _, comparison in reverse study.comparisons {
     years = "{comparison.year} to {study.current().year}"
     if study.sides().are_apart() {
-      for side in Side.all {
-        sections.push(section("{years}: {side.name} summary", summary(study, comparison, side)))
+      by_side = Side.all.map(side => (side, comparison.accounts_on(side)))
+      for (side, items) in by_side {
+        sections.push(
+          section("{years}: {side.name} summary", summary(study, comparison, items, side))
+        )
       }
 
       sections.push(section("{years}: net", net(study, comparison)))
-      for side in Side.all {
-        sections.push(section("{years}: {side.name} accounts", accounts(study, comparison, side)))
+      for (side, items) in by_side {
+        sections.push(section("{years}: {side.name} accounts", accounts(study, comparison, items)))
       }
     } else {
-      sections.push(section("{years}: summary", summary(study, comparison, :spending)))
-      sections.push(section("{years}: accounts", accounts(study, comparison, :spending)))
+      items = comparison.accounts
+      sections.push(section("{years}: summary", summary(study, comparison, items, :spending)))
+      sections.push(section("{years}: accounts", accounts(study, comparison, items)))
     }
 
     sections.push(section("{years}: money that was reclassified", moves(study, comparison)))
@@ -40,8 +44,7 @@ pub fn text(study: Study, warnings: [Text]) -> Text {
 
 fn section(title: Str, body: Str) -> Text { "{title}\n{"=".repeat(title.size)}\n{body}" }
 
-fn summary(study: Study, comparison: Comparison, side: Side) -> Text {
-  items = comparison.accounts_on(side)
+fn summary(study: Study, comparison: Comparison, items: [Item], side: Side) -> Text {
   rows = comparisons.groups(items, study.level)
     .map(group => figures_row(study.group_label(group.code, side, comparison.year), group.figures))
   figures_table(study, comparison, rows, comparisons.total(items)) + stranded_note(study, items)
@@ -66,8 +69,7 @@ fn net(study: Study, comparison: Comparison) -> Text {
   unicode.format_table(lines, [Align.left] + List.filled(7, Align.right))
 }
 
-fn accounts(study: Study, comparison: Comparison, side: Side) -> Text {
-  items = comparison.accounts_on(side)
+fn accounts(study: Study, comparison: Comparison, items: [Item]) -> Text {
   rows = items.map(
     account => figures_row(study.account_label(account.code, comparison.year), account.figures)
       + [study.remark(account)]
