@@ -20,6 +20,7 @@ awk 'BEGIN {
     for (department = 1001 + age; department <= 1500 + age; department++)
       printf "%d,01-%d,01-%d\n", 2019 + age, department, department + 1
 }' > changes.csv
+cp changes.csv renumbering.csv
 
 "$PROGRAM" --changes changes.csv 20*.csv > report
 grep '^Total' report | tail -n 1 | tr -s ' ' > total
@@ -77,3 +78,30 @@ echo 'Total 18,000.00 18,000.00 18,000.00 0.00 0.00 0.00 0.0%' | diff - total
 test "$(grep -c 'was taken for a subtotal' warnings)" -eq 2000
 test "$(grep -c '"Tools" was taken for spending' warnings)" -eq 1000
 test "$(wc -l < warnings)" -eq 3000
+
+# Here ten years have 5,000 accounts on each side, revenue is written as credits, and each department
+# has a net. Every year, each department is renumbered and each fee grows by one cent.
+for year in $(seq 2018 2027); do
+  awk -v age=$((year - 2018)) 'BEGIN {
+    print "Account,Description,Amount"
+    for (department = 1001 + age; department <= 1500 + age; department++) {
+      printf ",Fees of %d,\n", department
+      for (object = 311; object <= 320; object++) printf "01-%d-%d,Fee,-%d.%02d\n", department, object, object, age
+      printf ",Costs of %d,\n", department
+      for (object = 111; object <= 120; object++) printf "01-%d-%d,Item,%d\n", department, object, object
+      printf ",Net,%.2f\n", 2000 + age * 0.1
+    }
+  }' > "$year.csv"
+done
+
+mv renumbering.csv changes.csv
+"$PROGRAM" --revenue '*-*-3*' --changes changes.csv 20*.csv > report
+tr -s ' ' < report > squeezed
+grep '^Net' squeezed | tail -n 1 > total
+echo 'Net 1,000,000.00 1,000,000.00 1,000,450.00 +450.00 0.00 +450.00' | diff - total
+test "$(grep -c '^01-1509 Fees of 1509 ' squeezed)" -eq 9
+test "$(grep -c ' 10000 500 of 500$' squeezed)" -eq 10
+test "$(grep -c 'its signs were reversed' squeezed)" -eq 10
+
+"$PROGRAM" --revenue '*-*-3*' --changes changes.csv --csv 2018.csv 2027.csv > sheet 2> notes
+test "$(cut -d, -f12,14 sheet | grep -c '^"0.09","revenue"')" = 5000
