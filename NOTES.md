@@ -28,7 +28,6 @@
 - An amount is never rounded: a fraction of a cent or a decimal comma is refused. So is an export whose amounts, ignoring signs, pass 10^16 dollars, since its totals might not fit.
 - Without `--revenue`, every detail line is spending and counts with its own sign, and there are no net lines.
 - Spaces around a `--revenue` pattern are ignored, as they are around a From. An empty pattern is refused. A message quotes a pattern as it was typed.
-- A net line is one that names no heading above it. A heading further down makes no difference.
 - Net lines have a say on lines in question, like any subtotal. Each reading of the export decides from its own details whether revenue is reversed.
 - A wrong net's warning comes among those of the wrong subtotals, in the order of their rows. It gives the line's amount as it's written.
 - A warning that a line was "taken for spending" means that it was counted, on whichever side its code is.
@@ -39,7 +38,7 @@
 - A subtotal covers the accounts under its code, or else the heading that it names. One on a round number, such as `01-4200-000`, or on part of a code, covers its range if it adds that up. A "Grand total" covers everything. Any other has to equal the details above it, back to some heading, some subtotal or the top.
 - Lines that stand for the same range aren't in each other's. `01-4200` is judged before `01-42XX`, and is in its range. Two lines with one code count as two of a range's accounts.
 - Once a total has added up from an earlier heading, the next total of that name is tried from there too, unless the heading comes again first. A subtotal of its own code's group or range only counts as naming a heading if it says "total".
-- An amount that has no code, isn't worded as a total and doesn't add up is refused, since it may be spending that would be lost. If it has no name, or a heading's name, it's a wrong subtotal, with a warning.
+- An amount that has no code, isn't worded as a total, isn't a net line and doesn't add up is refused, since it may be spending that would be lost. If it has no name, or a heading's name, it's a wrong subtotal, with a warning.
 - Lines in question are weighed by reading the export twice, once as if their Kind were detail. Totals that are only recognized by adding up have a say, and an amount with no code is refused only if it doesn't add up in the reading that's chosen.
 - By rule 9, a line isn't in question if it equals all the accounts under it, longer codes included, or equals them once the longer lines in question are counted.
 - In rule 9, the accounts under a line are the details that are found with the lines in question left out. So of `1-1-0` 5, `1-1-1` 5 and `1-1-9` 10, the first is in question and is counted, with a warning, though it equals the one account that's then under it.
@@ -47,6 +46,6 @@
 - A divided account's spare cents go to the parts that lost most by rounding, and to the earlier row in a tie.
 - Changes apply even for a year that has no export.
 - A mapping that applies but moves no account gets a warning. Warnings head the text report, and always go to standard error too.
-- Names and spellings come from the current export if it has the account or group, or else the year that it's compared with, or else the earliest that has it. A group takes the name on a line of its own code, unless that's just "Total", or else that of a heading that covers just its accounts, or else that of one that covers just its accounts on the side that's shown. The CSV gives the name for the account's side.
+- Names and spellings come from the current export if it has the account or group, or else the year that it's compared with, or else the earliest that has it. A group takes the name on a line of its own code, unless that's just "Total", or else that of a heading that covers just its accounts, or else that of one that covers just its accounts on the side that's shown. The CSV gives the name for the account's side. A group that's all on one side also takes the name of a heading that begins and ends with its accounts, and has others between them.
 - The codes are in the first that an export has of the columns Account Code, Account Number, Account No, Account and Code. The names are in Description, Account Description, Account Name or Name. Share may be called Percent.
 - Files may be separated by commas, semicolons, tabs or bars. In Windows-1252, the five unassigned bytes are read as the control characters with those numbers.

@@ -18,6 +18,7 @@ An account with no mapping stays under its old code. Look at any that are marked
 | `--csv` | Writes a row for each account and year, for a spreadsheet. A code that could be taken for a date or a number gets a `'` in front. |
 | `--amount Actual` | Compares the column with this title, in place of Amount. |
 | `--level 1` | Summarizes by this many leading segments. The default is all but the last. |
+| `--revenue '*-3*,09'` | Keeps these codes apart from spending, and gives the net. See [Revenue and the net](#revenue-and-the-net). |
 
 The exit code is 0 if all is well, 1 if the comparison was written with warnings, 2 if an input was refused, and 3 if the output couldn't be written. A pipe that's closed early, as by `head`, gives 141.
 
@@ -29,7 +30,7 @@ A heading has no amount. A line with an amount is a **subtotal** if:
 - it has no code
 - it says "total" or "subtotal", and either says nothing else, names a heading above it, or has a code that's short, padded or ends in a segment of nines
 
-The other lines are **details**, and only they are spending. A subtotal that doesn't add up gets a warning, and doesn't stop the run.
+The other lines are **details**, and only they are counted. A subtotal that doesn't add up gets a warning, and doesn't stop the run.
 
 A heading may be repeated on a new page. A total that doesn't add up from the heading it names is also tried from earlier headings of that name, nearest first, back to the last total that named it. If it adds up from one, that heading covers all those details, and can name them in the summary. So a department whose heading has no code needs such a total to keep its name across pages, and a page's own "Subtotal Police" makes the final total seem wrong.
 
@@ -75,6 +76,35 @@ The rule has limits, where you need the Kind column:
 - **To** replaces the segments that From has, and any later ones are kept. A `*` keeps the segment in that position. To merge a whole department into one account, write From as `01-4299-*`.
 - **Share** is a percentage, for dividing an account over several rows. The shares have to come to 100, and a blank means 100.
 
+## Revenue and the net
+Without `--revenue`, every detail is spending. If the exports have revenue too, say which codes it's under:
+
+    cd example/revenue
+    ../../tmp/main --revenue '*-3*' --changes changes.csv 2026.csv 2027.csv
+
+Each earlier year then has a revenue summary, a spending summary, the net, the revenue accounts, the spending accounts and the money that was reclassified. Here's the net from [that report](example/revenue/report.txt):
+
+    Side      2026 reported  2026 restated          2027  Difference  Reclassified  Real change  Real %
+    Revenue    1,080,000.00   1,080,000.00  1,130,000.00  +50,000.00          0.00   +50,000.00   +4.6%
+    Spending   1,051,000.00   1,051,000.00  1,092,000.00  +41,000.00          0.00   +41,000.00   +3.9%
+    Net           29,000.00      29,000.00     38,000.00   +9,000.00          0.00    +9,000.00
+
+The CSV keeps its order and gains a last column, Side, which is `revenue` or `spending`.
+
+**Patterns** are separated by commas, and repeating the option adds more. Each is written like a From, and a segment may also end in `*`, so `3*` matches any segment that begins with 3. Anything else is refused. Put them in quotes, or the shell may expand the stars. A code that any pattern matches is revenue in every year, and any other is spending. So if revenue was renumbered, give its old codes as well as its new ones. There's a warning for an export that has no revenue or no spending, and for a pattern that matches no detail in any export.
+
+**Credits.** If an export's revenue details come to less than zero, each one's sign is reversed in all figures, so a refund among them becomes negative. The report's Checks says so, and with `--csv` that goes to standard error. It isn't a warning. Subtotals are still checked on the amounts as written.
+
+**A net line** has an amount, no code, and the word net, surplus, deficit or excess in its name. It names no heading above it, and its Kind is blank or `subtotal`. It counts as a subtotal, and is never refused or reported as a guess. It's right if it equals revenue less spending, after any reversal and with either sign, for:
+- the whole export, or
+- one or more details above it, back to some heading, some subtotal or the top.
+
+Otherwise it gets a warning. That gives revenue less spending for the details since the previous net line or the top, or for the whole export if there are none.
+
+**Changes** can't move an account, or part of one, to the other side. Such a row stops the run with exit code 2, even if the account is zero or a later year moves it back. A row that moves nothing only gets its usual warning.
+
+**A group on both sides** is in both summaries. If the export has no name for the whole group, each side takes that of a heading that covers just the group's accounts on that side.
+
 ## What's proved, and what's tested
 The proofs are about runs that give an answer, and don't rule out a crash. They go from an export's rows and the table's mappings as far as the figures, and stop before the printing.
 
@@ -82,11 +112,11 @@ The proofs are about runs that give an answer, and don't rule out a crash. They 
 **Reading an export**
 - Each of the rows that were found below the header gives one line, unless it repeats the header. An amount or a Kind is only missing if its cell is empty.
 - Every line is taken for a heading, a detail or a subtotal, with its own code and amount. A stated Kind is obeyed, and only Kind can make a heading of a line that has an amount.
-- An account's spending is the sum of the details with its code, and nothing else is spending.
-- Take a line that has a code and an amount, has no Kind and isn't in question. If accounts are under it, it's their subtotal. If none are, it's spending, unless it's worded as a total or a warning reports it as a guess. Here an account is a line with a code and an amount, whose Kind is `detail`, or that has no Kind and isn't worded as a total.
+- An account's amount is the sum of the details with its code, with the sign reversed if it's revenue that was written as credits. Nothing else is counted.
+- Take a line that has a code and an amount, has no Kind and isn't in question. If accounts are under it, it's their subtotal. If none are, it's a detail, unless it's worded as a total or a warning reports it as a guess. Here an account is a line with a code and an amount, whose Kind is `detail`, or that has no Kind and isn't worded as a total.
 - An account whose code only continues a line's code, and doesn't end in a segment with an X, is always under that line.
 - A detail that has no Kind and isn't zero always gets a warning if it equals two or more others that are all the rest of its department, which is the codes that share all but its last segment.
-- Each subtotal has one check, against the sum of the details in the group, range or section that it was taken to cover. One that's only known to cover the lines above it passes just when they add up from the start of some section.
+- Each subtotal has one check. Except for a net line, that's against the sum of the details in the group, range or section that it was taken to cover. One that's only known to cover the lines above it passes just when they add up from the start of some section.
 
 **Codes that end in zeros**
 
@@ -108,7 +138,16 @@ Here the accounts under a line are the details that are found while the lines in
 - Each account is in one row of the summary, and each of those rows is the sum of its accounts.
 - The reclassification runs from the reported amount to the restated one, and the real change from there to the current one. The difference is their sum.
 
+**Revenue and the net**
+- A code is revenue just when some pattern matches it, and otherwise it's spending. Each account's row is listed on its own side, and not on the other.
+- An export's revenue is reversed just when its details come to less than zero, so its total is never negative. Spending is never reversed.
+- Restating never changes a year's revenue, its spending or its net by a cent. No move crosses to the other side, even for a year.
+- Each side's totals are what the two exports have on that side. The net is exactly revenue less spending, as reported, as restated and in the current year, and so in their differences too.
+- A line with no code is never counted. One that's taken for a net line passes its check just when it's right by the rule above, and otherwise gets a warning. Telling which lines are net lines is only tested.
+
 ### Checked as it runs
+- A restatement is refused if any of its moves would cross to the other side. The proof that none does rests on this check.
+- All of a run's exports are read with the same patterns.
 - An export's amounts can't be too large to add up, and a mapping's shares have to come to 100%.
 - The years' changes are applied in order. Reading the table is also proved to give that order.
 
@@ -119,7 +158,9 @@ Here the accounts under a line are the details that are found while the lines in
 - What becomes of a line with a blank amount or one that's worded as a total, which lines are guessed at and how, and refusing an amount with no code.
 - Judging a line on part of a code, and that it gets a warning.
 - Trying a total from earlier headings, and which heading, group or range a total's wording, round number or partial code points to.
+- Reading the patterns for revenue, the figure that a wrong net is shown, and that a net line is never refused or reported as a guess.
+- The warnings for a missing side and for a pattern that matches nothing, and the sentence on reversed signs.
 - The names, the remarks, the percentages, the default level, the order of rows, the warnings' words and the warning for a mapping that moves nothing.
 - The text report and the CSV.
 
-The whole command is compared with a plain model on generated towns, in its text report, CSV, warnings and exit code. The towns have codes of one to four segments, splits of up to four ways, and up to three earlier years. Other tests use towns whose true spending is known, odd and damaged exports, and ten years of 10,000 accounts.
+The whole command is compared with a plain model on generated towns, with and without revenue, in its text report, CSV, warnings and exit code. The towns have codes of one to four segments, splits of up to four ways, and up to three earlier years. Net lines have a plain model of their own. Other tests use towns whose true spending is known, odd and damaged exports, and ten years of 10,000 accounts.
