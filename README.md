@@ -128,7 +128,7 @@ Here the accounts under a line are the details that are found while the lines in
 
 **Restating**
 - Restating never changes a year's total by a cent, and the accounts' reclassifications cancel out.
-- The mapping that's chosen for an account is more specific than every other that matches it, and an account is refused only if the best ones tie.
+- The mapping that's chosen for an account is more specific than every other that matches it, and an account is refused only if the best ones tie or it would cross to the other side.
 - In each year that applies, all of a mapped account's money leaves its old code for the new codes of that mapping. Each part is less than a cent from its exact share. No other money moves.
 - An account with no mapping keeps its code and its money, and gains only what's moved into it.
 
