@@ -1,7 +1,7 @@
 # Notes
 
 ## Open questions
-- Which export names a group in one side's summary, if the current export has the group only on the other side? For now it's still the current export, even if it gives no name.
+- Should `--fold-old` hide an old account that has no mapping? The ticket folds every old account, but SPEC.md and rule 4 keep such an account visible under its old code. For now rule 4 wins, and the account keeps its line in the table of accounts. The rule says nothing of groups, so a summary folds every old group.
 
 ## Rules that must always hold
 1. Restating never changes a year's total, its revenue, its spending or its net by a cent.
@@ -17,8 +17,12 @@
 11. Nor does a line that equals all the rest of its department, by README.md's rule for ordinary codes.
 12. A right total stays right when its heading is repeated, unless another total has named that heading before the repeat.
 13. Every account is on exactly one side, and the net is exactly revenue less spending in every column of money.
+14. Folding never changes a Total.
+15. In every folded table, each column of money still adds up exactly to its Total.
 
 ## Other rules
+- `--fold-old` gathers a table's old lines into one, just above Total. An account is old if the current export doesn't have it, even as zero. A group is old if the current export has no account in it on the side that's shown.
+- By rule 4, an old account is folded only if a mapping moved it and no restated money is left under its code. So one of zero with no mapping keeps its line, and so does a code that a mapping leads money to, or leaves a share on.
 - A subtotal that doesn't add up doesn't stop the run. The comparison is written from the detail lines, with a warning and exit code 1.
 - `01-4210` and `01-*-220` are equally specific, so an account that both match is refused until a more specific row settles it.
 - Accounts are divided by percentage only, and never by fixed amounts.
@@ -47,5 +51,6 @@
 - Changes apply even for a year that has no export.
 - A mapping that applies but moves no account gets a warning. Warnings head the text report, and always go to standard error too.
 - Names and spellings come from the current export if it has the account or group, or else the year that it's compared with, or else the earliest that has it. A group takes the name on a line of its own code, unless that's just "Total", or else that of a heading that covers just its accounts, or else that of one that covers just its accounts on the side that's shown. The CSV gives the name for the account's side. A group that's all on one side also takes the name of a heading that begins and ends with its accounts, and has others between them.
+- If the current export has a group only on the other side, it still names that group in this side's summary, even if it gives no name.
 - The codes are in the first that an export has of the columns Account Code, Account Number, Account No, Account and Code. The names are in Description, Account Description, Account Name or Name. Share may be called Percent.
 - Files may be separated by commas, semicolons, tabs or bars. In Windows-1252, the five unassigned bytes are read as the control characters with those numbers.
