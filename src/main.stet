@@ -24,6 +24,7 @@ data Options {
   amount: Text = "Amount",     // the title of the exports' column to compare
   level: Level?,               // group by the first N segments, and not by all but the last
   revenue: List<cli.AnyText>,  // keep these codes apart as revenue, as in '*-3*,09'
+  fold_old: Bool,              // gather each table's old codes into one line
   csv: Bool,                   // write a row for each account as CSV, in place of the report
 } where exports.size >= 2, "name the exports of at least two years"
 
@@ -111,7 +112,12 @@ fn main() -> u8 {
   }
 
   warnings = findings.warnings(study)
-  output = if options.csv { spreadsheet.text(study) } else { report.text(study, warnings) }
+  output = if options.csv {
+    spreadsheet.text(study)
+  } else {
+    report.text(study, warnings, options.fold_old)
+  }
+
   io.with_stdout(add => add(output)) catch e {
     return io.report(3, "restate: the output is incomplete: {e}")
   }

@@ -1108,3 +1108,69 @@ test "a year with no revenue is reported, with warnings" with scenarios {
         + "\n"
   })
 }
+
+// Runs on these two exports, with the old codes folded.
+fn run_folded(before: [Str], after: [Str], table_rows: [Str], options: Str = "") -> CommandResult {
+  write_file("2026.csv", export_of(before))
+  write_file("2027.csv", export_of(after))
+  write_file("changes.csv", changes_of(table_rows))
+  run_command("{usual} --fold-old {options}")
+}
+
+test "old accounts are folded just above the total, and one of zero isn't old" with scenarios {
+  with_example(() => {
+    result = run_folded(
+      ["1-1,Wages,5", "1-2,Fuel,-2", "1-3,Oil,4", "1-4,Tires,0"],
+      ["1-3,Oil,0", "2-1,Wages,6", "2-2,Fuel,-2", "2-3,Oil,4", "2-4,Tires,1"],
+      ["2027,1,2"],
+    )
+    expect section(result, "accounts")[1..] == [
+      "1-3 Oil 4.00 0.00 0.00 -4.00 -4.00 0.00",
+      "2-1 Wages 0.00 5.00 6.00 +6.00 +5.00 +1.00 +20.0%",
+      "2-2 Fuel 0.00 -2.00 -2.00 -2.00 -2.00 0.00",
+      "2-3 Oil 0.00 4.00 4.00 +4.00 +4.00 0.00 0.0%",
+      "2-4 Tires 0.00 0.00 1.00 +1.00 0.00 +1.00 new",
+      "Old 3 accounts 3.00 0.00 0.00 -3.00 -3.00 0.00",
+      "Total 7.00 7.00 9.00 +2.00 0.00 +2.00 +28.6%",
+    ]
+  })
+}
+
+test "an account with no mapping isn't folded, even if it's zero" with scenarios {
+  with_example(() => {
+    result =
+      run_folded(["1-1,Wages,5", "3-1,Parade,4", "3-2,Band,0"], ["2-1,Wages,5"], ["2027,1,2"])
+    expect section(result, "accounts")[1..] == [
+      "2-1 Wages 0.00 5.00 5.00 +5.00 +5.00 0.00 0.0%",
+      "3-1 Parade 4.00 4.00 0.00 -4.00 0.00 -4.00 -100.0% not in 2027",
+      "3-2 Band 0.00 0.00 0.00 0.00 0.00 0.00",
+      "Old 1 account 5.00 0.00 0.00 -5.00 -5.00 0.00",
+      "Total 9.00 9.00 5.00 -4.00 0.00 -4.00 -44.4%",
+    ]
+  })
+}
+
+test "money that a mapping leaves under an old code isn't folded" with scenarios {
+  with_example(() => {
+    result = run_folded(
+      ["1-1,Wages,5", "1-2,Fuel,10"],
+      ["2-2,Fuel,4"],
+      ["2027,1-1,9-1", "2027,1-2,1-2,60", "2027,1-2,2-2,40"],
+    )
+    expect section(result, "accounts")[1..] == [
+      "1-2 Fuel 10.00 6.00 0.00 -10.00 -4.00 -6.00 -100.0% not in 2027",
+      "2-2 Fuel 0.00 4.00 4.00 +4.00 +4.00 0.00 0.0%",
+      "9-1 0.00 5.00 0.00 0.00 +5.00 -5.00 -100.0% not in 2027",
+      "Old 1 account 5.00 0.00 0.00 -5.00 -5.00 0.00",
+      "Total 15.00 15.00 4.00 -11.00 0.00 -11.00 -73.3%",
+    ]
+  })
+}
+
+test "folding does nothing to the spreadsheet, or to a report with no old codes" with scenarios {
+  with_example(() => {
+    expect run_command("{usual} --csv --fold-old") == run_command("{usual} --csv")
+    result = run_folded(["1-1,Wages,5"], ["1-1,Wages,6", "1-2,Fuel,1"], [])
+    expect result.exit_code == 0 and result == run_command(usual)
+  })
+}

@@ -3,12 +3,13 @@ import printf
 import unicode { Align }
 import ./comparisons { Comparison, Figures, Item }
 import ./findings
+import ./folding
 import ./labels { Label }
 import ./money
 import ./sides { Side }
 import ./studies { Study }
 
-pub fn text(study: Study, warnings: [Text]) -> Text {
+pub fn text(study: Study, warnings: [Text], folds_old: Bool = false) -> Text {
   var sections = List<Text>()
   if not warnings.is_empty() {
     lines = warnings.map(warning => "- {printf.replace_control_chars(warning)}\n")
@@ -27,12 +28,14 @@ pub fn text(study: Study, warnings: [Text]) -> Text {
 
       sections.push(section("{years}: net", net(study, comparison)))
       for (side, items) in by_side {
-        sections.push(section("{years}: {side.name} accounts", accounts(study, comparison, items)))
+        sections.push(
+          section("{years}: {side.name} accounts", accounts(study, comparison, items, folds_old))
+        )
       }
     } else {
       items = comparison.accounts
       sections.push(section("{years}: summary", summary(study, comparison, items, :spending)))
-      sections.push(section("{years}: accounts", accounts(study, comparison, items)))
+      sections.push(section("{years}: accounts", accounts(study, comparison, items, folds_old)))
     }
 
     sections.push(section("{years}: money that was reclassified", moves(study, comparison)))
@@ -69,12 +72,29 @@ fn net(study: Study, comparison: Comparison) -> Text {
   unicode.format_table(lines, [Align.left] + List.filled(7, Align.right))
 }
 
-fn accounts(study: Study, comparison: Comparison, items: [Item]) -> Text {
-  rows = items.map(
+fn accounts(study: Study, comparison: Comparison, items: [Item], folds_old: Bool) -> Text {
+  rows = if folds_old {
+    fold = folding.accounts(items, study.current().ledger, comparison.moves)
+    account_rows(study, comparison, fold.shown) + old_rows(fold.folded, "account", "accounts")
+  } else {
+    account_rows(study, comparison, items)
+  }
+
+  figures_table(study, comparison, rows, comparisons.total(items))
+}
+
+fn account_rows(study: Study, comparison: Comparison, items: [Item]) -> List<List<Text>> {
+  items.map(
     account => figures_row(study.account_label(account.code, comparison.year), account.figures)
       + [study.remark(account)]
   )
-  figures_table(study, comparison, rows, comparisons.total(items))
+}
+
+// Gives the one row that replaces these lines, or no row if there are none.
+fn old_rows(folded: [Item], singular: Str, plural: Str) -> List<List<Text>> {
+  if folded.is_empty() { return [] }
+  label = Label { spelling: "Old", name: folded.size.with_noun(singular, plural) }
+  [figures_row(label, comparisons.total(folded))]
 }
 
 fn figures_table(study: Study, comparison: Comparison, rows: [List<Text>], total: Figures) -> Text {
