@@ -1,4 +1,5 @@
 // Sets a table's old lines apart, so that the report can show them as one.
+import ./codes { Level }
 import ./comparisons { Item }
 import ./ledgers { Ledger }
 import ./restating { Move }
@@ -14,6 +15,13 @@ pub fn accounts(items: [Item], current: Ledger, moves: [Move]) -> Fold {
     items,
     item => not current.has(item.code) and moved.has(item.code) and item.figures.restated == 0,
   )
+}
+
+// Summarizes one side's accounts, and folds the groups in which the current export has none of
+// them.
+pub fn groups(items: [Item], current: Ledger, level: Level) -> Fold {
+  in_use = Set.of(items.filter(item => current.has(item.code)).map(item => item.code.prefix(level)))
+  fold(comparisons.groups(items, level), group => not in_use.has(group.code))
 }
 
 fn fold(items: [Item], is_folded: fn(Item) -> Bool) -> Fold {

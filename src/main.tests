@@ -1174,3 +1174,41 @@ test "folding does nothing to the spreadsheet, or to a report with no old codes"
     expect result.exit_code == 0 and result == run_command(usual)
   })
 }
+
+test "an old group is folded with any money that's left in it, and the note still says so"
+    with scenarios {
+  with_example(() => {
+    result = run_folded(
+      ["1-1,Wages,5", "3-1,Parade,4", "4-1,Fuel,2"],
+      ["2-1,Wages,5", "4-2,Oil,0"],
+      ["2027,1,2"],
+    )
+    expect section(result, "summary")[1..] == [
+      "2 0.00 5.00 5.00 +5.00 +5.00 0.00 0.0%",
+      "4 2.00 2.00 0.00 -2.00 0.00 -2.00 -100.0%",
+      "Old 2 groups 9.00 4.00 0.00 -9.00 -5.00 -4.00 -100.0%",
+      "Total 11.00 11.00 5.00 -6.00 0.00 -6.00 -54.5%",
+      "The real change includes -6.00 from 2 accounts that 2027 doesn't have.",
+    ]
+  })
+}
+
+test "a group is old on a side where the current export has none of its accounts" with scenarios {
+  with_example(() => {
+    result = run_folded(
+      ["1,Pool,", "1-3,Passes,8", "1-1,Wages,20"],
+      ["1,Recreation,", "1-1,Wages,20", "2-3,Passes,8"],
+      ["2027,1-3,2-3"],
+      "--revenue *-3",
+    )
+    expect section(result, "revenue summary")[1..] == [
+      "2 0.00 8.00 8.00 +8.00 +8.00 0.00 0.0%",
+      "Old 1 group 8.00 0.00 0.00 -8.00 -8.00 0.00",
+      "Total 8.00 8.00 8.00 0.00 0.00 0.00 0.0%",
+    ]
+    expect section(result, "spending summary")[1..] == [
+      "1 Recreation 20.00 20.00 20.00 0.00 0.00 0.00 0.0%",
+      "Total 20.00 20.00 20.00 0.00 0.00 0.00 0.0%",
+    ]
+  })
+}

@@ -22,7 +22,10 @@ pub fn text(study: Study, warnings: [Text], folds_old: Bool = false) -> Text {
       by_side = Side.all.map(side => (side, comparison.accounts_on(side)))
       for (side, items) in by_side {
         sections.push(
-          section("{years}: {side.name} summary", summary(study, comparison, items, side))
+          section(
+            "{years}: {side.name} summary",
+            summary(study, comparison, items, side, folds_old),
+          )
         )
       }
 
@@ -34,7 +37,9 @@ pub fn text(study: Study, warnings: [Text], folds_old: Bool = false) -> Text {
       }
     } else {
       items = comparison.accounts
-      sections.push(section("{years}: summary", summary(study, comparison, items, :spending)))
+      sections.push(
+        section("{years}: summary", summary(study, comparison, items, :spending, folds_old))
+      )
       sections.push(section("{years}: accounts", accounts(study, comparison, items, folds_old)))
     }
 
@@ -47,10 +52,32 @@ pub fn text(study: Study, warnings: [Text], folds_old: Bool = false) -> Text {
 
 fn section(title: Str, body: Str) -> Text { "{title}\n{"=".repeat(title.size)}\n{body}" }
 
-fn summary(study: Study, comparison: Comparison, items: [Item], side: Side) -> Text {
-  rows = comparisons.groups(items, study.level)
-    .map(group => figures_row(study.group_label(group.code, side, comparison.year), group.figures))
+fn summary(
+  study: Study,
+  comparison: Comparison,
+  items: [Item],
+  side: Side,
+  folds_old: Bool,
+) -> Text {
+  rows = if folds_old {
+    fold = folding.groups(items, study.current().ledger, study.level)
+    group_rows(study, comparison, fold.shown, side) + old_rows(fold.folded, "group")
+  } else {
+    group_rows(study, comparison, comparisons.groups(items, study.level), side)
+  }
+
   figures_table(study, comparison, rows, comparisons.total(items)) + stranded_note(study, items)
+}
+
+fn group_rows(
+  study: Study,
+  comparison: Comparison,
+  groups: [Item],
+  side: Side,
+) -> List<List<Text>> {
+  groups.map(
+    group => figures_row(study.group_label(group.code, side, comparison.year), group.figures)
+  )
 }
 
 fn stranded_note(study: Study, items: [Item]) -> Text {
@@ -75,7 +102,7 @@ fn net(study: Study, comparison: Comparison) -> Text {
 fn accounts(study: Study, comparison: Comparison, items: [Item], folds_old: Bool) -> Text {
   rows = if folds_old {
     fold = folding.accounts(items, study.current().ledger, comparison.moves)
-    account_rows(study, comparison, fold.shown) + old_rows(fold.folded, "account", "accounts")
+    account_rows(study, comparison, fold.shown) + old_rows(fold.folded, "account")
   } else {
     account_rows(study, comparison, items)
   }
@@ -91,9 +118,9 @@ fn account_rows(study: Study, comparison: Comparison, items: [Item]) -> List<Lis
 }
 
 // Gives the one row that replaces these lines, or no row if there are none.
-fn old_rows(folded: [Item], singular: Str, plural: Str) -> List<List<Text>> {
+fn old_rows(folded: [Item], noun: Str) -> List<List<Text>> {
   if folded.is_empty() { return [] }
-  label = Label { spelling: "Old", name: folded.size.with_noun(singular, plural) }
+  label = Label { spelling: "Old", name: folded.size.with_noun(noun) }
   [figures_row(label, comparisons.total(folded))]
 }
 
