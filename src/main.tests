@@ -546,6 +546,46 @@ test "a busy town with revenue matches a plain model" with scenarios {
   expect_sides(Town.busy_earning(u64(seed)), Depth.of(seed % 5))
 }
 
+// Reads the six columns of money from a line of a drawn town's table, in cents.
+fn cents_in(line: Str) -> List<Int> {
+  line.words()
+    .list()[1..]
+    .filter(word => word.has('.') and not word.ends_with("%"))
+    .map(word => word.replace(",", "").replace(".", "").to_int() else panic("{word} is an amount"))
+}
+
+fn expect_folded(town: Town, level: Depth?) {
+  printed = output_for(town, level, " --fold-old") else return
+  sections = outputs.sections_of(printed)
+  expect sections == outputs.report(town, level_for(town, level), folds_old: true)
+
+  // Whatever is folded, each table's printed lines add up to the Total that it has unfolded.
+  for at, unfolded in outputs.report(town, level_for(town, level)) {
+    total = unfolded.lines.first_where(line => line.starts_with("Total ")) else continue
+    lines = sections[at].lines
+    end = lines.find(total) else panic("folding changed a Total")
+    sums = List.filled_by(6, column => lines[1..end].sum(line => cents_in(line)[column]))
+    expect sums == cents_in(total)
+  }
+}
+
+test "a drawn town's folded report matches a plain model, and adds up" (
+  years: Years,
+  rules: Rules,
+  revenue: Earnings?,
+  level: Depth?,
+) with scenarios {
+  var town = Town(years, rules)
+  if revenue is some(earnings) { town = town.earning(earnings).without_crossings() }
+  with_example(() => expect_folded(town, level))
+}
+
+test "a busy town's folded report matches a plain model, and adds up" with scenarios {
+  seed = each(0..towns.busy_towns)
+  town = each(Town.busy(u64(seed)), Town.busy_earning(u64(seed)).without_crossings())
+  with_example(() => expect_folded(town, Depth.of(seed % 5)))
+}
+
 const earliest: Str = embed "../example/2025.csv"
 const example_report: Str = embed "../example/report.txt"
 

@@ -192,14 +192,46 @@ fn net_table(town: Town, earlier: Export) -> List<Text> {
   ]
 }
 
-fn figures_table(town: Town, restated: Restated, level: Int, side: Str) -> List<Text> {
+// Every old group is folded, but an account that may lack a mapping has to stay visible.
+fn is_folded(town: Town, restated: Restated, row: Row, level: Int, side: Str) -> Bool {
+  now = on_side(town, town.current().balances(), side).keys()
+  if now.any(account => prefix(account, level) == row.code) { return false }
+  level != account_level
+    or (row.moved == 0 and restated.transfers.any(transfer => transfer.from == row.code))
+}
+
+fn old_line(folded: [Row], level: Int) -> Text {
+  noun = if level == account_level { "account" } else { "group" }
+  sums = Row {
+    code: [],
+    before: folded.sum(row => row.before),
+    moved: folded.sum(row => row.moved),
+    now: folded.sum(row => row.now),
+  }
+
+  "Old {folded.size} {noun}{if folded.size == 1 { "" } else { "s" }} {line_of(sums.cells())}"
+}
+
+fn figures_table(
+  town: Town,
+  restated: Restated,
+  level: Int,
+  side: Str,
+  folds_old: Bool,
+) -> List<Text> {
   earlier = restated.export
-  var lines: List<Text> = ["Code Name {titles(town, earlier)}"]
+  var lines: List<Text> = ["Code Name {titles(town, earlier)}"], folded = List<Row>()
   for row in rows(town, restated, level, side) {
+    if folds_old and is_folded(town, restated, row, level, side) {
+      folded.push(row)
+      continue
+    }
+
     note = if level == account_level { remark(town, row) } else { "" }
     lines.push(line_of(label(town, earlier, row.code, level) + row.cells() + [note]))
   }
 
+  if not folded.is_empty() { lines.push(old_line(folded, level)) }
   lines + ["Total {line_of(total_row(town, earlier, side).cells())}"]
 }
 
@@ -248,7 +280,7 @@ pub fn notes(town: Town) -> List<Text> {
   ["The changes for {unapplied} don't fall between these exports, and weren't applied."] + reversals
 }
 
-pub fn report(town: Town, level: Int) -> List<Section> {
+pub fn report(town: Town, level: Int, folds_old: Bool = false) -> List<Section> {
   var sections = List<Section>()
   listed = warnings(town).map(warning => "- {warning}")
   if not listed.is_empty() { sections.push(Section { title: "Warnings", lines: listed }) }
@@ -256,7 +288,8 @@ pub fn report(town: Town, level: Int) -> List<Section> {
     years = "{restated.export.year} to {town.current().year}"
     sides: List<Text> = if has_sides(town) { ["revenue", "spending"] } else { [""] }
     for side in sides {
-      lines = figures_table(town, restated, level, side) + stranded_note(town, restated, side)
+      lines =
+        figures_table(town, restated, level, side, folds_old) + stranded_note(town, restated, side)
       sections.push(Section { title: "{years}: {line_of([side, "summary"])}", lines })
     }
 
@@ -265,7 +298,7 @@ pub fn report(town: Town, level: Int) -> List<Section> {
     }
 
     for side in sides {
-      lines = figures_table(town, restated, account_level, side)
+      lines = figures_table(town, restated, account_level, side, folds_old)
       sections.push(Section { title: "{years}: {line_of([side, "accounts"])}", lines })
     }
 
