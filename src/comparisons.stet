@@ -242,7 +242,7 @@ spec fn Figures.adds_up(self, items: [Item]) -> Bool {
     and @current.units == items.sum(item => item.figures.current.units)
 }
 
-spec fn Item.is_in(self, group: Code, level: Int) -> Bool {
+pub spec fn Item.is_in(self, group: Code, level: Int) -> Bool {
   group.segments == @code.segments[..max(0, min(level, @code.segments.size))]
 }
 
@@ -293,11 +293,25 @@ pub fn groups(accounts: [Item], level: Level) -> List<Item> {
     group.figures.adds_up(accounts.filter(account => account.is_in(group.code, level)))
   }
 
+  claim result.sum(group => group.figures.reported.units)
+    == accounts.sum(account => account.figures.reported.units)
+  claim result.sum(group => group.figures.restated.units)
+    == accounts.sum(account => account.figures.restated.units)
+  claim result.sum(group => group.figures.current.units)
+    == accounts.sum(account => account.figures.current.units)
+
   var by_code = Map<Code, Figures>()
   for at, account in accounts {
     invariant every group: Code {
       figures_in(by_code, group).adds_up(accounts[..at].filter(done => done.is_in(group, level)))
     }
+
+    invariant by_code.values().sum(figures => figures.reported.units)
+      == accounts[..at].sum(done => done.figures.reported.units)
+    invariant by_code.values().sum(figures => figures.restated.units)
+      == accounts[..at].sum(done => done.figures.restated.units)
+    invariant by_code.values().sum(figures => figures.current.units)
+      == accounts[..at].sum(done => done.figures.current.units)
 
     invariant every done in accounts[..at] {
       any group, _ in by_code { done.is_in(group, level) }

@@ -1,27 +1,109 @@
 // Sets a table's old lines apart, so that the report can show them as one.
-import ./codes { Level }
-import ./comparisons { Item }
+import ./budgets { Budget }
+import ./changes { Revision }
+import ./codes { Code, Level }
+import ./comparisons { Comparison, Item }
 import ./ledgers { Ledger }
 import ./restating { Move }
 
 // The lines that are still shown, and those that one line replaces.
 pub data Fold { shown: List<Item>, folded: List<Item> }
 
+// In each column, the shown lines and the folded ones together come to what these accounts do.
+spec fn Fold.adds_up_to(self, items: [Item]) -> Bool {
+  @shown.sum(line => line.figures.reported.units) + @folded.sum(line => line.figures.reported.units)
+      == items.sum(item => item.figures.reported.units)
+    and @shown.sum(line => line.figures.restated.units)
+        + @folded.sum(line => line.figures.restated.units)
+      == items.sum(item => item.figures.restated.units)
+    and @shown.sum(line => line.figures.current.units)
+        + @folded.sum(line => line.figures.current.units)
+      == items.sum(item => item.figures.current.units)
+}
+
+spec fn is_vacated(account: Item, current: Ledger, moves: [Move]) -> Bool {
+  not current.has(account.code)
+    and account.figures.restated == 0
+    and any move in moves { move.from == account.code }
+}
+
+spec fn is_old(group: Item, items: [Item], current: Ledger, level: Level) -> Bool {
+  every item in items {
+    if item.is_in(group.code, level) { not current.has(item.code) }
+  }
+}
+
 // Folds the accounts that the current export doesn't have, if they were moved and have nothing
 // left. The other old accounts may lack a mapping, so they have to stay visible.
 pub fn accounts(items: [Item], current: Ledger, moves: [Move]) -> Fold {
+  claim result.adds_up_to(items)
+  claim result.shown == items.filter(item => not is_vacated(item, current, moves))
+  claim result.folded == items.filter(item => is_vacated(item, current, moves))
+
   moved = Set.of(moves.map(move => move.from))
+  prove every code: Code {
+    moved.has(code) == any move in moves { move.from == code }
+  }
+
   fold(
     items,
     item => not current.has(item.code) and moved.has(item.code) and item.figures.restated == 0,
   )
 }
 
+// Folding never hides an account that has no mapping, or one whose money has really changed.
+pub proof fn hides_nothing_real(
+  comparison: Comparison,
+  earlier: Budget,
+  current: Budget,
+  revisions: [Revision],
+  items: [Item],
+  account: Item,
+) {
+  require comparison.is_of(earlier, current, revisions)
+  require comparison.accounts.has(account) and items.has(account)
+  require account.figures.restated != account.figures.current or every revision in revisions {
+    if earlier.year < revision.year <= current.year {
+      restating.is_unmapped(revision, account.code)
+    }
+  }
+
+  claim accounts(items, current.ledger, comparison.moves).shown.has(account)
+
+  if account.figures.restated == account.figures.current {
+    restating.unmapped_never_moves(
+      comparison.moves, earlier.ledger, earlier.year, current.year, revisions, account.code,
+    )
+  }
+
+  prove not is_vacated(account, current.ledger, comparison.moves)
+}
+
 // Summarizes one side's accounts, and folds the groups in which the current export has none of
 // them.
 pub fn groups(items: [Item], current: Ledger, level: Level) -> Fold {
+  claim result.adds_up_to(items)
+  claim if comparisons.groups(items, level) returns summary {
+    result.shown == summary.filter(group => not is_old(group, items, current, level))
+      and result.folded == summary.filter(group => is_old(group, items, current, level))
+  }
+
   in_use = Set.of(items.filter(item => current.has(item.code)).map(item => item.code.prefix(level)))
-  fold(comparisons.groups(items, level), group => not in_use.has(group.code))
+  prove every item in items {
+    every code: Code { item.is_in(code, level) == (code == item.code.prefix(level)) }
+  }
+
+  prove every group: Item {
+    is_old(group, items, current, level) == not in_use.has(group.code)
+  }
+
+  lines = comparisons.groups(items, level)
+  proof filter_same(
+    lines,
+    group => is_old(group, items, current, level),
+    group => not in_use.has(group.code),
+  )
+  fold(lines, group => not in_use.has(group.code))
 }
 
 fn fold(items: [Item], is_folded: fn(Item) -> Bool) -> Fold {

@@ -37,7 +37,7 @@ pub spec fn balance(ledger: Ledger, moves: [Move], code: Code) -> Int {
 
 spec fn moves_from(moves: [Move], code: Code) -> [Move] { moves.filter(move => move.from == code) }
 
-spec fn is_unmapped(revision: Revision, code: Code) -> Bool {
+pub spec fn is_unmapped(revision: Revision, code: Code) -> Bool {
   every mapping in revision.mappings { not mapping.covers(code) }
 }
 
@@ -82,6 +82,34 @@ pub spec fn is_history(
   due = revisions.filter(revision => year < revision.year <= current)
   (every revision in due { follows(moves, ledger, revision) }) and every move in moves {
     any revision in due { move.year == revision.year }
+  }
+}
+
+// Nothing is moved out of an account that has no mapping in any year that applies.
+pub proof fn unmapped_never_moves(
+  moves: [Move],
+  ledger: Ledger,
+  year: Year,
+  current: Year,
+  revisions: [Revision],
+  code: Code,
+) {
+  require is_history(moves, ledger, year, current, revisions)
+  require every revision in revisions {
+    if year < revision.year <= current { is_unmapped(revision, code) }
+  }
+
+  claim every move in moves { move.from != code }
+
+  due = revisions.filter(revision => year < revision.year <= current)
+  prove every revision in due {
+    every move in moves {
+      if move.year == revision.year { move.from != code }
+    }
+  } by {
+    prove follows(moves, ledger, revision)
+    prove is_unmapped(revision, code)
+    prove moves_from(moves.filter(other => other.year == revision.year), code).is_empty()
   }
 }
 
