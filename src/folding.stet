@@ -75,8 +75,6 @@ pub proof fn hides_nothing_real(
       comparison.moves, earlier.ledger, earlier.year, current.year, revisions, account.code,
     )
   }
-
-  prove not is_vacated(account, current.ledger, comparison.moves)
 }
 
 // Summarizes one side's accounts, and folds the groups in which the current export has none of

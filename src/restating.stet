@@ -109,7 +109,6 @@ pub proof fn unmapped_never_moves(
   } by {
     prove follows(moves, ledger, revision)
     prove is_unmapped(revision, code)
-    prove moves_from(moves.filter(other => other.year == revision.year), code).is_empty()
   }
 }
 
