@@ -105,3 +105,16 @@ test "$(grep -c 'its signs were reversed' squeezed)" -eq 10
 
 "$PROGRAM" --revenue '*-*-3*' --changes changes.csv --csv 2018.csv 2027.csv > sheet 2> notes
 test "$(cut -d, -f12,14 sheet | grep -c '^"0.09","revenue"')" = 5000
+
+# By 2027, nine of 2018's departments have left their codes empty on each side.
+"$PROGRAM" --revenue '*-*-3*' --changes changes.csv --fold-old 20*.csv > report
+tr -s ' ' < report > folded
+grep '^Old' folded | tail -n 4 > old
+diff - old <<'END'
+Old 9 groups 28,395.00 0.00 0.00 -28,395.00 -28,395.00 0.00
+Old 9 groups 10,395.00 0.00 0.00 -10,395.00 -10,395.00 0.00
+Old 90 accounts 28,395.00 0.00 0.00 -28,395.00 -28,395.00 0.00
+Old 90 accounts 10,395.00 0.00 0.00 -10,395.00 -10,395.00 0.00
+END
+grep '^Total' squeezed > totals
+grep '^Total' folded | diff totals -
