@@ -1,7 +1,7 @@
 # Notes
 
 ## Open questions
-- Should `--fold-old` hide an old account that has no mapping? The ticket folds every old account, but SPEC.md and rule 4 keep such an account visible under its old code. For now rule 4 wins, and the account keeps its line in the table of accounts. The rule says nothing of groups, so a summary folds every old group.
+- Should `--fold-old` hide an old account that has no mapping? The ticket folds every old account, but SPEC.md and rule 4 keep such an account visible under its old code. For now rule 4 wins, and the account keeps its line in the table of accounts, as does any old code that still holds restated money. The rule says nothing of groups, so a summary folds every old group.
 
 ## Rules that must always hold
 1. Restating never changes a year's total, its revenue, its spending or its net by a cent.
@@ -21,8 +21,7 @@
 15. In every folded table, each column of money still adds up exactly to its Total.
 
 ## Other rules
-- `--fold-old` gathers a table's old lines into one, just above Total. An account is old if the current export doesn't have it, even as zero. A group is old if the current export has no account in it on the side that's shown.
-- By rule 4, an old account is folded only if a mapping moved it and no restated money is left under its code. So one of zero with no mapping keeps its line, and so does a code that a mapping leads money to, or leaves a share on.
+- The count in an Old line's name marks thousands, as in "1,200 accounts".
 - A subtotal that doesn't add up doesn't stop the run. The comparison is written from the detail lines, with a warning and exit code 1.
 - `01-4210` and `01-*-220` are equally specific, so an account that both match is refused until a more specific row settles it.
 - Accounts are divided by percentage only, and never by fixed amounts.

@@ -19,6 +19,7 @@ An account with no mapping stays under its old code. Look at any that are marked
 | `--amount Actual` | Compares the column with this title, in place of Amount. |
 | `--level 1` | Summarizes by this many leading segments. The default is all but the last. |
 | `--revenue '*-3*,09'` | Keeps these codes apart from spending, and gives the net. See [Revenue and the net](#revenue-and-the-net). |
+| `--fold-old` | Gathers each table's old codes into one line. See [Folding the old codes](#folding-the-old-codes). |
 
 The exit code is 0 if all is well, 1 if the comparison was written with warnings, 2 if an input was refused, and 3 if the output couldn't be written. A pipe that's closed early, as by `head`, gives 141.
 
@@ -105,6 +106,23 @@ Otherwise it gets a warning. That gives revenue less spending for the details si
 
 **A group on both sides** is in both summaries. If the export has no name for the whole group, each side takes that of a heading that covers just the group's accounts on that side.
 
+## Folding the old codes
+After a renumbering, each account is listed under its old code and its new one. For a shorter handout, `--fold-old` gathers the old lines of each summary and each table of accounts into one, just above Total. Here's how the example's 2025 accounts then end:
+
+    Code         Name               2025 reported  2025 restated        2027   Difference  Reclassified  Real change   Real %
+    01-4583-610  Bicentennial            6,500.00       6,500.00        0.00    -6,500.00          0.00    -6,500.00  -100.0%  not in 2027
+    Old          4 accounts            304,000.00           0.00        0.00  -304,000.00   -304,000.00         0.00
+    Total                              609,500.01     609,500.01  680,000.00   +70,499.99          0.00   +70,499.99   +11.6%
+
+The Old line says how many lines it replaces, and has their sums. A table with nothing to fold has none.
+
+- **An old account** is one that the current export no longer has. One that it has with an amount of zero isn't old.
+- **An account with no mapping still stays visible,** like Bicentennial above, even if it's zero. So does any other that's marked `not in 2027`, since a mapping may be missing or mistyped. An old account is folded only if a mapping moved it and no restated money is left under its code.
+- **An old group** is one in which the current export has no account. Every old group is folded, so a summary's Old line can have a real change. The accounts that it comes from keep their own lines.
+- With `--revenue`, each side is folded on its own, and only the accounts on that side count.
+
+The Totals, the rest of the report, the warnings and the exit code stay the same. With `--csv` the option does nothing.
+
 ## What's proved, and what's tested
 The proofs are about runs that give an answer, and don't rule out a crash. They go from an export's rows and the table's mappings as far as the figures, and stop before the printing.
 
@@ -145,6 +163,11 @@ Here the accounts under a line are the details that are found while the lines in
 - Each side's totals are what the two exports have on that side. The net is exactly revenue less spending, as reported, as restated and in the current year, and so in their differences too.
 - A line with no code is never counted. One that's taken for a net line passes its check just when it's right by the rule above, and otherwise gets a warning. Telling which lines are net lines is only tested.
 
+**Folding**
+- An account is folded just when the current export doesn't have it, a mapping moved it and it has no restated money. A group is folded just when the current export has none of the table's accounts in it. The other lines keep their figures and their order.
+- An account that has no mapping, or that has a real change, is never folded.
+- The lines that are shown and those that are folded add up exactly to the unfolded table's total, as reported, as restated and in the current year, and so in their differences too. Writing the Old line and the Total is only tested.
+
 ### Checked as it runs
 - A restatement is refused if any of its moves would cross to the other side. The proof that none does rests on this check.
 - All of a run's exports are read with the same patterns.
@@ -163,4 +186,4 @@ Here the accounts under a line are the details that are found while the lines in
 - The names, the remarks, the percentages, the default level, the order of rows, the warnings' words and the warning for a mapping that moves nothing.
 - The text report and the CSV.
 
-The whole command is compared with a plain model on generated towns, with and without revenue, in its text report, CSV, warnings and exit code. The towns have codes of one to four segments, splits of up to four ways, and up to three earlier years. Net lines have a plain model of their own. Other tests use towns whose true spending is known, odd and damaged exports, and ten years of 10,000 accounts.
+The whole command is compared with a plain model on generated towns, with and without revenue and folding, in its text report, CSV, warnings and exit code. The towns have codes of one to four segments, splits of up to four ways, and up to three earlier years. Net lines have a plain model of their own. Other tests use towns whose true spending is known, odd and damaged exports, and ten years of 10,000 accounts.
