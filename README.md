@@ -124,7 +124,7 @@ The Old line says how many lines it replaces, and has their sums. A table with n
 The Totals, the rest of the report, the warnings and the exit code stay the same. With `--csv` the option does nothing.
 
 ## What's proved, and what's tested
-The proofs are about runs that give an answer, and don't rule out a crash. They go from an export's rows and the table's mappings as far as the figures, and stop before the printing.
+The proofs are about runs that give an answer, and don't rule out a crash. They go from an export's rows and the table's mappings as far as the figures, and stop before the printing. Every total below is a sum of the lines that were taken for details. So a subtotal that's mistaken for an account still makes it too large, and an account that's mistaken for a subtotal is missing from it. [The exports](#the-exports) says when that can happen.
 
 ### Proved
 **Reading an export**
@@ -132,9 +132,9 @@ The proofs are about runs that give an answer, and don't rule out a crash. They 
 - Every line is taken for a heading, a detail or a subtotal, with its own code and amount. A stated Kind is obeyed, and only Kind can make a heading of a line that has an amount.
 - An account's amount is the sum of the details with its code, with the sign reversed if it's revenue that was written as credits. Nothing else is counted.
 - Take a line that has a code and an amount, has no Kind and isn't in question. If accounts are under it, it's their subtotal. If none are, it's a detail, unless it's worded as a total or a warning reports it as a guess. Here an account is a line with a code and an amount, whose Kind is `detail`, or that has no Kind and isn't worded as a total.
-- An account whose code only continues a line's code, and doesn't end in a segment with an X, is always under that line.
-- A detail that has no Kind and isn't zero always gets a warning if it equals two or more others that are all the rest of its department, which is the codes that share all but its last segment.
-- Each subtotal has one check. Except for a net line, that's against the sum of the details in the group, range or section that it was taken to cover. One that's only known to cover the lines above it passes just when they add up from the start of some section.
+- An account whose code is a line's code with more segments added is always under that line, if its last segment has no X.
+- A detail that has no Kind and isn't zero always gets a warning if it equals the sum of the rest of its department, and at least two of those aren't zero. Its department is the codes that differ from it only in the last segment.
+- Each subtotal has one check. Except for a net line, that's against the sum of the details that it was taken to cover. Choosing those details is mostly only tested. If nothing shows which they are, it passes just when it equals the details above it, back to any heading, any subtotal or the top.
 
 **Codes that end in zeros**
 
@@ -146,7 +146,8 @@ Here the accounts under a line are the details that are found while the lines in
 
 **Restating**
 - Restating never changes a year's total by a cent, and the accounts' reclassifications cancel out.
-- The mapping that's chosen for an account is more specific than every other that matches it, and an account is refused only if the best ones tie or it would cross to the other side.
+- The mapping that's chosen for an account is more specific than every other that matches it.
+- A restatement is refused only for a tie between the best mappings, or for a move to the other side. That the table really calls for that move is only tested.
 - In each year that applies, all of a mapped account's money leaves its old code for the new codes of that mapping. Each part is less than a cent from its exact share. No other money moves.
 - An account with no mapping keeps its code and its money, and gains only what's moved into it.
 
@@ -165,7 +166,7 @@ Here the accounts under a line are the details that are found while the lines in
 
 **Folding**
 - An account is folded just when the current export doesn't have it, a mapping moved it and it has no restated money. A group is folded just when the current export has none of the table's accounts in it. The other lines keep their figures and their order.
-- An account that has no mapping, or that has a real change, is never folded.
+- An account that has no mapping, or that has a real change, keeps its line in the table of accounts. Its group may still be folded in the summary.
 - The lines that are shown and those that are folded add up exactly to the unfolded table's total, as reported, as restated and in the current year, and so in their differences too. Writing the Old line and the Total is only tested.
 
 ### Checked as it runs
@@ -184,6 +185,6 @@ Here the accounts under a line are the details that are found while the lines in
 - Reading the patterns for revenue, the figure that a wrong net is shown, and that a net line is never refused or reported as a guess.
 - The warnings for a missing side and for a pattern that matches nothing, and the sentence on reversed signs.
 - The names, the remarks, the percentages, the default level, the order of rows, the warnings' words and the warning for a mapping that moves nothing.
-- The text report and the CSV.
+- The text report and the CSV, including which accounts each table is given to add up and to fold.
 
 The whole command is compared with a plain model on generated towns, with and without revenue and folding, in its text report, CSV, warnings and exit code. The towns have codes of one to four segments, splits of up to four ways, and up to three earlier years. Net lines have a plain model of their own. Other tests use towns whose true spending is known, odd and damaged exports, and ten years of 10,000 accounts.
