@@ -1644,3 +1644,91 @@ test "a table with nothing to fold has no line for it" with scenarios {
         + "\n"
   })
 }
+
+test "a short round code that's a dollar out is counted, with a warning" with scenarios {
+  with_example(() => {
+    write_export(2026, ["01-4210-110,Wages,450", "01-4220-110,Wages,400"])
+    write_export(2027, [
+      "01-4200,Public safety,901",
+      "01-4210-110,Wages,500",
+      "01-4220-110,Wages,400",
+    ])
+    write_file("changes.csv", "Year,From,To\n")
+    result = run_command(usual)
+    expect result.exit_code == 1
+    expect result.stderr == "restate: warning: {guessed(2, "Public safety", "spending")}\n"
+    expect result.stdout
+      == """
+        Warnings
+        ========
+        - 2027 export, row 2: "Public safety" was taken for spending; write detail or subtotal in a Kind column to settle it
+
+        2026 to 2027: summary
+        =====================
+        Code     Name           2026 reported  2026 restated      2027  Difference  Reclassified  Real change   Real %
+        01-4200  Public safety           0.00           0.00    901.00     +901.00          0.00      +901.00
+        01-4210                        450.00         450.00    500.00      +50.00          0.00       +50.00   +11.1%
+        01-4220                        400.00         400.00    400.00        0.00          0.00         0.00     0.0%
+        Total                          850.00         850.00  1,801.00     +951.00          0.00      +951.00  +111.9%
+
+        2026 to 2027: accounts
+        ======================
+        Code         Name           2026 reported  2026 restated      2027  Difference  Reclassified  Real change   Real %
+        01-4200      Public safety           0.00           0.00    901.00     +901.00          0.00      +901.00           new
+        01-4210-110  Wages                 450.00         450.00    500.00      +50.00          0.00       +50.00   +11.1%
+        01-4220-110  Wages                 400.00         400.00    400.00        0.00          0.00         0.00     0.0%
+        Total                              850.00         850.00  1,801.00     +951.00          0.00      +951.00  +111.9%
+
+        2026 to 2027: money that was reclassified
+        =========================================
+        None.
+
+        Checks
+        ======
+        Year  Detail lines  Subtotals that add up
+        2026             2                 0 of 0
+        2027             3                 0 of 0
+        """
+        + "\n"
+  })
+}
+
+test "a short round code that adds up only part of its range gets a warning" with scenarios {
+  with_example(() => {
+    write_export(2026, ["01-4311-110,Wages,90", "01-4312-110,Wages,380", "01-4323-110,Wages,70"])
+    write_export(2027, [
+      "01-4311-110,Wages,100", "01-4312-110,Wages,400", "01-4300,Highways,500",
+      "01-4323-110,Wages,70",
+    ])
+    write_file("changes.csv", "Year,From,To\n")
+    result = run_command("--csv {usual}")
+    expect result.exit_code == 1
+    expect result.stderr == "restate: warning: {guessed(4, "Highways", "spending")}\n"
+    rows = [
+      `Year,Current year,Group,Group name,Account,Description,Reported,Restated,Current,Difference,Reclassified,Real change,Remark`,
+      `"2026","2027","'01-4300","Highways","'01-4300","Highways","0.00","0.00","500.00","500.00","0.00","500.00","new"`,
+      `"2026","2027","'01-4311","","'01-4311-110","Wages","90.00","90.00","100.00","10.00","0.00","10.00",""`,
+      `"2026","2027","'01-4312","","'01-4312-110","Wages","380.00","380.00","400.00","20.00","0.00","20.00",""`,
+      `"2026","2027","'01-4323","","'01-4323-110","Wages","70.00","70.00","70.00","0.00","0.00","0.00",""`,
+    ]
+    expect result.stdout == "\u{feff}{rows.join("\r\n")}\r\n"
+  })
+}
+
+test "a round code among codes no longer than itself is an ordinary account" with scenarios {
+  with_example(() => {
+    write_export(2026, ["01-4200,Administration,880", "01-4210,Police,450", "01-4220,Fire,400"])
+    write_export(2027, ["01-4200,Administration,901", "01-4210,Police,500", "01-4220,Fire,400"])
+    write_file("changes.csv", "Year,From,To\n")
+    result = run_command("--csv {usual}")
+    expect result.exit_code == 0
+    expect result.stderr == ""
+    rows = [
+      `Year,Current year,Group,Group name,Account,Description,Reported,Restated,Current,Difference,Reclassified,Real change,Remark`,
+      `"2026","2027","'01","","'01-4200","Administration","880.00","880.00","901.00","21.00","0.00","21.00",""`,
+      `"2026","2027","'01","","'01-4210","Police","450.00","450.00","500.00","50.00","0.00","50.00",""`,
+      `"2026","2027","'01","","'01-4220","Fire","400.00","400.00","400.00","0.00","0.00","0.00",""`,
+    ]
+    expect result.stdout == "\u{feff}{rows.join("\r\n")}\r\n"
+  })
+}
