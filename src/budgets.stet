@@ -32,7 +32,8 @@ pub type Budget {
     == @ledger.cents_on(@sides, :revenue) + @ledger.cents_on(@sides, :spending)
   claim subtotals.are_checked(@entries, @checks, @sides)
   claim readings.are_decided(@entries, @checks, @in_question)
-  // A line that equals all the rest of its department never adds money without a warning.
+  // A line that equals all the rest of its department never adds money without a warning. Nor does
+  // a short round code with longer accounts in its range.
   claim lookalikes.are_reported(@entries, @doubtful)
 
 spec fn is_ledger_of(ledger: Ledger, entries: [Entry], sides: Sides, is_reversed: Bool) -> Bool {

@@ -225,6 +225,43 @@ test "a clerk who confirms the guesses gets the same figures, and no new warning
   expect budget.doubtful == guessed.filter(at => not rows[at].ends_with("subtotal"))
 }
 
+// None of these is round or under another.
+const member_codes: List<Text> = [
+  "1-421-11", "1-422-11-1", "1-423", "1-424", "1-431-11", "1-432", "2-421-11",
+]
+
+type Member = Int where 0 <= it < 7
+type Members = List<(Member, Dollars)> where it.size <= 5
+
+test "a short round code is judged as a padded one is, if its range has longer accounts" (
+  members: Members,
+  dollars: Dollars?,
+  kind: Marking?,
+  place: u8,
+) {
+  (round, start) = each(("1-420", "1-42"), ("1-400", "1-4"))
+  accounts = members
+    .map(((member, amount)) => (member_codes[member], amount))
+    .filter(account => account.1 != 0)
+  range = accounts.filter(account => account.0.starts_with(start))
+  amount = dollars else range.sum(account => account.1)
+  has_longer = range.any(account => account.0.count("-") > 1)
+  equals_range = amount == range.sum(account => account.1)
+  beside = accounts.filter(account => account.0.count("-") == 1)
+  equals_beside = beside.size >= 2 and amount == beside.sum(account => account.1)
+  is_open = kind is none and amount != 0
+
+  padding = if has_longer { each("", "-000") } else { "" }
+  var rows = members.map(((member, spent)) => "{member_codes[member]},Item,{spent}")
+  at = Int(place) % (rows.size + 1)
+  rows.insert(at, "{round}{padding},Safety,{amount},{kind?.name else ""}")
+  budget = Budget(2026, lines_of([rows.join("\n"), "3-1-1,Reserve,7"]))
+  expect (budget.entries[at].role is :subtotal(_, _))
+    == (kind == :subtotal or (is_open and equals_range and range.size >= 2))
+  expect budget.doubtful.count(each => each == at)
+    == Int(is_open and (has_longer or equals_range or equals_beside))
+}
+
 // The rest of this file compares the guesses with a plain model of README.md's words. No code here
 // is a round number or a group's, and there are few amounts, so that sums often tie.
 const sample_codes: List<Text> = [

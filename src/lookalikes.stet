@@ -31,9 +31,25 @@ pub spec fn equals_the_rest(entries: [Entry], entry: Entry) -> Bool {
       or (cents - own_cents == amount.units and lines - own_lines >= 2))
 }
 
+// The entry is a detail in this round code's range, has more segments than it, and isn't zero.
+spec fn is_longer_in_range(entry: Entry, round: Code) -> Bool {
+  entry.role is :detail(code, amount)
+    and amount != 0
+    and code.is_in_range(round)
+    and code.segments.size > round.segments.size
+}
+
+// The entry is a detail with no Kind that isn't zero, and has longer accounts in its range.
+spec fn is_short_round(entries: [Entry], entry: Entry) -> Bool {
+  :detail(code, amount) = entry.role else return false
+  entry.line.stated_kind is none
+    and amount != 0
+    and any other in entries { is_longer_in_range(other, code) }
+}
+
 pub spec fn are_reported(entries: [Entry], doubtful: [Size]) -> Bool {
   every at, entry in entries {
-    if equals_the_rest(entries, entry) { doubtful.has(at) }
+    if equals_the_rest(entries, entry) or is_short_round(entries, entry) { doubtful.has(at) }
   }
 }
 
