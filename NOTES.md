@@ -19,6 +19,7 @@
 13. Every account is on exactly one side, and the net is exactly revenue less spending in every column of money.
 14. Folding never changes a Total.
 15. In every folded table, each column of money still adds up exactly to its Total.
+16. A short round code with longer accounts in its range never adds money without a warning, unless Kind says so.
 
 ## Other rules
 - The count in an Old line's name marks thousands, as in "1,200 accounts".
@@ -39,7 +40,7 @@
 - A detail gets the warning for equaling the rest of its department either with the other lines of its own code or without them. So a total that's printed twice on one code is reported too.
 - A page's own "Subtotal Police" stops the final "Total Police" from reaching back to the first page, as any total that names the heading does. That total is then reported as wrong, and the figures are right.
 - A subtotal covers the accounts under its code, or else the heading that it names. One on a round number, such as `01-4200-000`, or on part of a code, covers its range if it adds that up. A "Grand total" covers everything. Any other has to equal the details above it, back to some heading, some subtotal or the top.
-- Lines that stand for the same range aren't in each other's. `01-4200` is judged before `01-42XX`, and is in its range. Two lines with one code count as two of a range's accounts.
+- Lines that stand for the same range aren't in each other's. `01-4200` is judged before `01-42XX`, and is in its range. But if `01-42XX-XXX` is then counted, it's a longer account, and `01-4200` gets a warning too. Two lines with one code count as two of a range's accounts.
 - Once a total has added up from an earlier heading, the next total of that name is tried from there too, unless the heading comes again first. A subtotal of its own code's group or range only counts as naming a heading if it says "total".
 - An amount that has no code, isn't worded as a total, isn't a net line and doesn't add up is refused, since it may be spending that would be lost. If it has no name, or a heading's name, it's a wrong subtotal, with a warning.
 - Lines in question are weighed by reading the export twice, once as if their Kind were detail. Totals that are only recognized by adding up have a say, and an amount with no code is refused only if it doesn't add up in the reading that's chosen.

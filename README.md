@@ -48,6 +48,13 @@ Segments of zeros or Xs that end a code are **padding**, even in a town whose or
 
 A line that equals its range, of two or more accounts, is their subtotal, and otherwise it's spending. Either way it gets a warning, unless its range is empty. Inner ranges are judged first, and lines of zero are ignored. Kind settles it, and a `subtotal` there that equals its range gets no warning.
 
+### Short round codes
+`01-4200` has the range of `01-4200-000`, which is departments 4201 to 4299. If some account in that range has more segments than it, as `01-4210-110` does, it's judged in the same way. It's a subtotal if it equals its range, of two or more accounts, and otherwise it's spending. Either way it gets a warning. Kind settles it, and lines and accounts of zero are ignored.
+
+That has two limits:
+- One that's a dollar out, or that adds up only part of its range, **is counted** until its Kind is `subtotal`.
+- Among codes no longer than itself, such as `01-4210` and `01-4220`, it's an ordinary account, with **no warning** unless it equals its range or the rest of its department.
+
 ### Codes that end in zeros
 `01-4210-110-000` is an ordinary account in some towns, and in others the subtotal of `01-4210-110-001` and its siblings. The export's own totals decide. A line is **in question** when all of these hold:
 - Its last segment is zeros, and the one before isn't.
@@ -134,6 +141,7 @@ The proofs are about runs that give an answer, and don't rule out a crash. They 
 - Take a line that has a code and an amount, has no Kind and isn't in question. If accounts are under it, it's their subtotal. If none are, it's a detail, unless it's worded as a total or a warning reports it as a guess. Here an account is a line with a code and an amount, whose Kind is `detail`, or that has no Kind and isn't worded as a total.
 - An account whose code is a line's code with more segments added is always under that line, if its last segment has no X.
 - A detail that has no Kind and isn't zero always gets a warning if it equals the sum of the rest of its department, and at least two of those aren't zero. Its department is the codes that differ from it only in the last segment.
+- A detail that has no Kind and isn't zero always gets a warning if its code is round, and a detail in its range has more segments and isn't zero.
 - Each subtotal has one check. Except for a net line, that's against the sum of the details that it was taken to cover. Choosing those details is mostly only tested. If nothing shows which they are, it passes just when it equals the details above it, back to any heading, any subtotal or the top.
 
 **Codes that end in zeros**
@@ -180,7 +188,7 @@ Here the accounts under a line are the details that are found while the lines in
 - Turning the table's rows into mappings, and which part of a divided account gets a spare cent.
 - Whether a line is worded as a total, whether its code ends in just one segment of zeros, and which of two codes that differ only in their padding is the subtotal if one ends in Xs. The proofs use the program's own answers to these.
 - What becomes of a line with a blank amount or one that's worded as a total, which lines are guessed at and how, and refusing an amount with no code.
-- Judging a line on part of a code, and that it gets a warning.
+- Judging a line on part of a code, and that it gets a warning. Whether a line on a round code adds up, and so is left out.
 - Trying a total from earlier headings, and which heading, group or range a total's wording, round number or partial code points to.
 - Reading the patterns for revenue, the figure that a wrong net is shown, and that a net line is never refused or reported as a guess.
 - The warnings for a missing side and for a pattern that matches nothing, and the sentence on reversed signs.

@@ -1,6 +1,7 @@
-// Finds the details that look like a department's total, because they equal all the rest of it. An
-// export can't settle that, so they're still counted.
+// Finds the details that look like a total, because they equal all the rest of their department, or
+// are on a short round code. An export can't settle that, so they're still counted.
 import ./codes { Code }
+import ./money { Usd }
 import ./outline { Entry }
 import ./tallies { Tally }
 
@@ -47,27 +48,62 @@ spec fn is_short_round(entries: [Entry], entry: Entry) -> Bool {
     and any other in entries { is_longer_in_range(other, code) }
 }
 
+spec fn is_lookalike(entries: [Entry], entry: Entry) -> Bool {
+  equals_the_rest(entries, entry) or is_short_round(entries, entry)
+}
+
 pub spec fn are_reported(entries: [Entry], doubtful: [Size]) -> Bool {
   every at, entry in entries {
-    if equals_the_rest(entries, entry) or is_short_round(entries, entry) { doubtful.has(at) }
+    if is_lookalike(entries, entry) { doubtful.has(at) }
   }
 }
 
 // Returns their indexes.
 pub fn find(entries: [Entry]) -> List<Size> {
-  claim every at, entry in entries { result.has(at) == equals_the_rest(entries, entry) }
+  claim every at, entry in entries { result.has(at) == is_lookalike(entries, entry) }
 
   sums = Sums(entries)
+  rounds = short_rounds(entries)
   var found = List<Size>()
   for at, entry in entries {
     invariant every i in 0..entries.size {
-      found.has(i) == (i < at and equals_the_rest(entries, entries[i]))
+      found.has(i) == (i < at and is_lookalike(entries, entries[i]))
     }
 
-    if sums.has_lookalike(entry) { found.push(at) }
+    :detail(code, amount) = entry.role else continue
+    if amount == 0 or entry.line.stated_kind is not none { continue }
+    if sums.has_lookalike(code, amount) or rounds.has(code) { found.push(at) }
   }
 
   found
+}
+
+// Returns the round codes that have longer accounts in their range, as 01-4200 has 01-4210-110.
+fn short_rounds(entries: [Entry]) -> Set<Code> {
+  claim every round: Code {
+    result.has(round) == any entry in entries { is_longer_in_range(entry, round) }
+  }
+
+  var rounds = Set<Code>(), departments = Set<Code>()
+  for at, entry in entries {
+    invariant every round: Code {
+      rounds.has(round) == any done in entries[..at] { is_longer_in_range(done, round) }
+    }
+
+    invariant every department in departments {
+      every round: Code {
+        if department.is_in_range(round) { rounds.has(round) }
+      }
+    }
+
+    :detail(code, amount) = entry.role else continue
+    department = code.department()
+    if amount == 0 or departments.has(department) { continue }
+    rounds.extend(department.ranges())
+    departments.add(department)
+  }
+
+  rounds
 }
 
 data Sums { by_department: Map<Code, Tally> = Map(), by_code: Map<Code, Tally> = Map() }
@@ -98,9 +134,7 @@ spec fn Sums.are_of(self, entries: [Entry]) -> Bool {
   }
 }
 
-fn Sums.has_lookalike(self, entry: Entry) -> Bool {
-  :detail(code, amount) = entry.role else return false
-  if amount == 0 or entry.line.stated_kind is not none { return false }
+fn Sums.has_lookalike(self, code: Code, amount: Usd) -> Bool {
   department = @by_department[code.department()]
   department.without(Tally { total: amount, lines: 1 }).has_subtotal(amount)
     or department.without(@by_code[code]).has_subtotal(amount)
