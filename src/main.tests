@@ -1732,3 +1732,40 @@ test "a round code among codes no longer than itself is an ordinary account" wit
     expect result.stdout == "\u{feff}{rows.join("\r\n")}\r\n"
   })
 }
+
+test "a second table of changes is refused, and isn't dropped" with scenarios {
+  with_example(() => {
+    write_export(2026, ["01-4150-340,Computers,40", "01-4299-110,Wages,100"])
+    write_export(2027, ["01-4155-340,Computers,40", "01-4210-110,Wages,100"])
+    write_file("a.csv", "Year,From,To\n2027,01-4299,01-4210\n")
+    write_file("b.csv", "Year,From,To\n2027,01-4150,01-4155\n")
+    result = run_command("--changes a.csv --changes b.csv 2026.csv 2027.csv")
+    expect result.exit_code == 2 and result.stdout == ""
+    expect result.stderr.contains("--changes was given twice")
+  })
+}
+
+test "an option that has one value is refused the second time, however it's written"
+    with scenarios {
+  with_example(() => {
+    (option, value) = each(("--changes", "changes.csv"), ("--amount", "Amount"), ("--level", "1"))
+    again = "{option}{each(" ", "=")}{value}"
+    result = run_command("{usual} --amount Amount --level 2 {again}")
+    expect result.exit_code == 2 and result.stdout == ""
+    expect result.stderr.contains("{option} was given twice")
+  })
+}
+
+test "a flag may be repeated, and so may --revenue, which adds patterns" with scenarios {
+  with_example(() => {
+    for year in 2026..=2027 {
+      write_export(year, ["1-1,Taxes,9", "2-1,Fees,2", "3-1,Wages,5"])
+    }
+
+    write_file("changes.csv", changes_of([]))
+    flag = each("--csv", "--fold-old")
+    once = run_command("{usual} {flag} --revenue 1,2")
+    expect once.exit_code == 0
+    expect run_command("{usual} {flag} {flag} --revenue 1 --revenue 2") == once
+  })
+}
