@@ -21,6 +21,8 @@ An account with no mapping stays under its old code. Look at any that are marked
 | `--revenue '*-3*,09'` | Keeps these codes apart from spending, and gives the net. See [Revenue and the net](#revenue-and-the-net). |
 | `--fold-old` | Gathers each table's old codes into one line. See [Folding the old codes](#folding-the-old-codes). |
 
+A second `--changes`, `--amount` or `--level` is refused, even if it has the same value. So put all the changes in one table.
+
 The exit code is 0 if all is well, 1 if the comparison was written with warnings, 2 if an input was refused, and 3 if the output couldn't be written. A pipe that's closed early, as by `head`, gives 141.
 
 ## The exports

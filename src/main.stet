@@ -103,7 +103,7 @@ fn read_study(options: Options) -> Study {
 fn main() -> u8 {
   claim if result == 0 { last findings.warnings returned found and found.is_empty() }
 
-  options = cli.read<Options>("restate") catch e { return cli.report(e) }
+  options = cli.read<Options>("restate", reject_repeats: true) catch e { return cli.report(e) }
   study = read_study(options) catch e {
     return match e {
       Refusal(reason) => io.report(2, "restate: {system.unquoted_line(reason.message)}")
