@@ -1769,3 +1769,58 @@ test "a flag may be repeated, and so may --revenue, which adds patterns" with sc
     expect run_command("{usual} {flag} {flag} --revenue 1 --revenue 2") == once
   })
 }
+
+test "a department that was cut keeps its line in a folded summary" with scenarios {
+  with_example(() => {
+    write_export(2026, [
+      "01-4210-000,Police,", "01-4210-110,Wages,1000", "01-4299-000,Dispatch,",
+      "01-4299-110,Wages,230", "01-4515-000,Pool,", "01-4515-110,Lifeguards,80",
+      "01-4515-620,Chlorine,0", "01-4583-000,Celebrations,", "01-4583-610,Bicentennial,65",
+    ])
+    write_export(2027, [
+      "01-4210-000,Police,", "01-4210-110,Wages,1300", "01-4520-000,Recreation,",
+      "01-4520-110,Wages,90",
+    ])
+    write_file("changes.csv", "Year,From,To\n2027,01-4299,01-4210\n2027,01-4515-110,01-4520-110\n")
+    result = run_command("--fold-old {usual}")
+    expect result.exit_code == 0
+    expect result.stderr == ""
+    expect result.stdout
+      == """
+        2026 to 2027: summary
+        =====================
+        Code     Name          2026 reported  2026 restated      2027  Difference  Reclassified  Real change   Real %
+        01-4210  Police             1,000.00       1,230.00  1,300.00     +300.00       +230.00       +70.00    +5.7%
+        01-4515  Pool                  80.00           0.00      0.00      -80.00        -80.00         0.00
+        01-4520  Recreation             0.00          80.00     90.00      +90.00        +80.00       +10.00   +12.5%
+        01-4583  Celebrations          65.00          65.00      0.00      -65.00          0.00       -65.00  -100.0%
+        Old      1 group              230.00           0.00      0.00     -230.00       -230.00         0.00
+        Total                       1,375.00       1,375.00  1,390.00      +15.00          0.00       +15.00    +1.1%
+
+        The real change includes -65.00 from 1 account that 2027 doesn't have.
+
+        2026 to 2027: accounts
+        ======================
+        Code         Name          2026 reported  2026 restated      2027  Difference  Reclassified  Real change   Real %
+        01-4210-110  Wages              1,000.00       1,230.00  1,300.00     +300.00       +230.00       +70.00    +5.7%
+        01-4515-620  Chlorine               0.00           0.00      0.00        0.00          0.00         0.00
+        01-4520-110  Wages                  0.00          80.00     90.00      +90.00        +80.00       +10.00   +12.5%
+        01-4583-610  Bicentennial          65.00          65.00      0.00      -65.00          0.00       -65.00  -100.0%  not in 2027
+        Old          2 accounts           310.00           0.00      0.00     -310.00       -310.00         0.00
+        Total                           1,375.00       1,375.00  1,390.00      +15.00          0.00       +15.00    +1.1%
+
+        2026 to 2027: money that was reclassified
+        =========================================
+        In    From         To           2026 amount  Row of changes
+        2027  01-4299-110  01-4210-110       230.00               2
+        2027  01-4515-110  01-4520-110        80.00               3
+
+        Checks
+        ======
+        Year  Detail lines  Subtotals that add up
+        2026             5                 0 of 0
+        2027             2                 0 of 0
+        """
+        + "\n"
+  })
+}
