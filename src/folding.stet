@@ -104,6 +104,28 @@ pub fn groups(items: [Item], current: Ledger, level: Level) -> Fold {
   fold(lines, group => not in_use.has(group.code))
 }
 
+// No Old line has a real change, in a table of accounts or in a summary, and nor does any line that
+// it replaces.
+pub proof fn old_lines_never_change(
+  comparison: Comparison,
+  earlier: Budget,
+  current: Budget,
+  revisions: [Revision],
+  items: [Item],
+  level: Level,
+) {
+  require comparison.is_of(earlier, current, revisions)
+  require every item in items { comparison.accounts.has(item) }
+
+  claim are_unchanged(accounts(items, current.ledger, comparison.moves).folded)
+  claim are_unchanged(groups(items, current.ledger, level).folded)
+}
+
+spec fn are_unchanged(lines: [Item]) -> Bool {
+  lines.sum(line => line.figures.restated.units) == lines.sum(line => line.figures.current.units)
+    and every line in lines { line.figures.restated == line.figures.current }
+}
+
 fn fold(items: [Item], is_folded: fn(Item) -> Bool) -> Fold {
   Fold {
     shown: items.filter(item => not is_folded(item)),

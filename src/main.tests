@@ -557,6 +557,12 @@ fn cents_in(line: Str) -> List<Int> {
 fn expect_folded(town: Town, level: Depth?) {
   printed = output_for(town, level, " --fold-old") else return
   sections = outputs.sections_of(printed)
+
+  // Whatever the model says, no Old line has a real change.
+  for line in sections.flat_map(section => section.lines) {
+    if line.starts_with("Old ") { expect cents_in(line)[5] == 0 }
+  }
+
   expect sections == outputs.report(town, level_for(town, level), folds_old: true)
 
   // Whatever is folded, each table's printed lines add up to the Total that it has unfolded.
