@@ -1,8 +1,5 @@
 # Notes
 
-## Open questions
-- Should `--fold-old` hide an old account that has no mapping? The ticket folds every old account, but SPEC.md and rule 4 keep such an account visible under its old code. For now rule 4 wins, and the account keeps its line in the table of accounts, as does any old code that still holds restated money. The rule says nothing of groups, so a summary folds every old group.
-
 ## Rules that must always hold
 1. Restating never changes a year's total, its revenue, its spending or its net by a cent.
 2. A subtotal or a net line is checked, and is never counted as revenue or spending.
@@ -20,6 +17,7 @@
 14. Folding never changes a Total.
 15. In every folded table, each column of money still adds up exactly to its Total.
 16. A short round code with longer accounts in its range never adds money without a warning, unless Kind says so.
+17. No Old line ever has a real change.
 
 ## Other rules
 - The count in an Old line's name marks thousands, as in "1,200 accounts".

@@ -127,7 +127,7 @@ The Old line says how many lines it replaces, and has their sums. A table with n
 
 - **An old account** is one that the current export no longer has. One that it has with an amount of zero isn't old.
 - **An account with no mapping still stays visible,** like Bicentennial above, even if it's zero. So does any other that's marked `not in 2027`, since a mapping may be missing or mistyped. An old account is folded only if a mapping moved it and no restated money is left under its code.
-- **An old group** is one in which the current export has no account. Every old group is folded, so a summary's Old line can have a real change. The accounts that it comes from keep their own lines.
+- **An old group** is one in which the current export has no account. It keeps its line if any of its accounts keeps its own, even one of zero, and otherwise it's folded. So a department that was cut, like the example's Celebrations, stays in the summary, and no Old line has a real change.
 - With `--revenue`, each side is folded on its own, and only the accounts on that side count.
 
 The Totals, the rest of the report, the warnings and the exit code stay the same. With `--csv` the option does nothing.
@@ -175,8 +175,9 @@ Here the accounts under a line are the details that are found while the lines in
 - A line with no code is never counted. One that's taken for a net line passes its check just when it's right by the rule above, and otherwise gets a warning. Telling which lines are net lines is only tested.
 
 **Folding**
-- An account is folded just when the current export doesn't have it, a mapping moved it and it has no restated money. A group is folded just when the current export has none of the table's accounts in it. The other lines keep their figures and their order.
-- An account that has no mapping, or that has a real change, keeps its line in the table of accounts. Its group may still be folded in the summary.
+- An account is folded just when the current export doesn't have it, a mapping moved it and it has no restated money. A group is folded just when all of the table's accounts in it are. The other lines keep their figures and their order.
+- An account that has no mapping, or that has a real change, keeps its line in the table of accounts, and its group keeps its line in the summary.
+- The lines that are folded have no real change, each by itself or all together.
 - The lines that are shown and those that are folded add up exactly to the unfolded table's total, as reported, as restated and in the current year, and so in their differences too. Writing the Old line and the Total is only tested.
 
 ### Checked as it runs

@@ -27,9 +27,15 @@ spec fn is_vacated(account: Item, current: Ledger, moves: [Move]) -> Bool {
     and any move in moves { move.from == account.code }
 }
 
-spec fn is_old(group: Item, items: [Item], current: Ledger, level: Level) -> Bool {
+spec fn is_emptied(
+  group: Item,
+  items: [Item],
+  current: Ledger,
+  moves: [Move],
+  level: Level,
+) -> Bool {
   every item in items {
-    if item.is_in(group.code, level) { not current.has(item.code) }
+    if item.is_in(group.code, level) { is_vacated(item, current, moves) }
   }
 }
 
@@ -37,6 +43,7 @@ spec fn is_old(group: Item, items: [Item], current: Ledger, level: Level) -> Boo
 // left. The other old accounts may lack a mapping, so they have to stay visible.
 pub fn accounts(items: [Item], current: Ledger, moves: [Move]) -> Fold {
   claim result.adds_up_to(items)
+  claim if are_current(items, current) { are_unchanged(result.folded) }
   claim result.shown == items.filter(item => not is_vacated(item, current, moves))
   claim result.folded == items.filter(item => is_vacated(item, current, moves))
 
@@ -51,7 +58,8 @@ pub fn accounts(items: [Item], current: Ledger, moves: [Move]) -> Fold {
   )
 }
 
-// Folding never hides an account that has no mapping, or one whose money has really changed.
+// Folding never hides an account that has no mapping, or one whose money has really changed. Nor
+// does it hide that account's group.
 pub proof fn hides_nothing_real(
   comparison: Comparison,
   earlier: Budget,
@@ -59,6 +67,7 @@ pub proof fn hides_nothing_real(
   revisions: [Revision],
   items: [Item],
   account: Item,
+  level: Level,
 ) {
   require comparison.is_of(earlier, current, revisions)
   require comparison.accounts.has(account) and items.has(account)
@@ -69,6 +78,9 @@ pub proof fn hides_nothing_real(
   }
 
   claim accounts(items, current.ledger, comparison.moves).shown.has(account)
+  claim any group in groups(items, current.ledger, comparison.moves, level).shown {
+    account.is_in(group.code, level)
+  }
 
   if account.figures.restated == account.figures.current {
     restating.unmapped_never_moves(
@@ -77,31 +89,45 @@ pub proof fn hides_nothing_real(
   }
 }
 
-// Summarizes one side's accounts, and folds the groups in which the current export has none of
-// them.
-pub fn groups(items: [Item], current: Ledger, level: Level) -> Fold {
+// Summarizes one side's accounts, and folds the groups in which none of them keeps its own line.
+pub fn groups(items: [Item], current: Ledger, moves: [Move], level: Level) -> Fold {
   claim result.adds_up_to(items)
+  claim if are_current(items, current) { are_unchanged(result.folded) }
   claim if comparisons.groups(items, level) returns summary {
-    result.shown == summary.filter(group => not is_old(group, items, current, level))
-      and result.folded == summary.filter(group => is_old(group, items, current, level))
+    result.shown == summary.filter(group => not is_emptied(group, items, current, moves, level))
+      and result.folded == summary.filter(group => is_emptied(group, items, current, moves, level))
   }
 
-  in_use = Set.of(items.filter(item => current.has(item.code)).map(item => item.code.prefix(level)))
+  kept = Set.of(accounts(items, current, moves).shown.map(item => item.code.prefix(level)))
   prove every item in items {
     every code: Code { item.is_in(code, level) == (code == item.code.prefix(level)) }
   }
 
   prove every group: Item {
-    is_old(group, items, current, level) == not in_use.has(group.code)
+    is_emptied(group, items, current, moves, level) == not kept.has(group.code)
   }
 
   lines = comparisons.groups(items, level)
   proof filter_same(
     lines,
-    group => is_old(group, items, current, level),
-    group => not in_use.has(group.code),
+    group => is_emptied(group, items, current, moves, level),
+    group => not kept.has(group.code),
   )
-  fold(lines, group => not in_use.has(group.code))
+  prove every group in lines {
+    if are_current(items, current) and not kept.has(group.code) {
+      group.figures.restated == group.figures.current
+    }
+  } by {
+    if are_current(items, current) and not kept.has(group.code) {
+      sum_same(
+        items.filter(item => item.is_in(group.code, level)),
+        item => item.figures.restated.units,
+        item => item.figures.current.units,
+      )
+    }
+  }
+
+  fold(lines, group => not kept.has(group.code))
 }
 
 // No Old line has a real change, in a table of accounts or in a summary, and nor does any line that
@@ -118,7 +144,11 @@ pub proof fn old_lines_never_change(
   require every item in items { comparison.accounts.has(item) }
 
   claim are_unchanged(accounts(items, current.ledger, comparison.moves).folded)
-  claim are_unchanged(groups(items, current.ledger, level).folded)
+  claim are_unchanged(groups(items, current.ledger, comparison.moves, level).folded)
+}
+
+spec fn are_current(items: [Item], current: Ledger) -> Bool {
+  every item in items { item.figures.current == current.amount(item.code) }
 }
 
 spec fn are_unchanged(lines: [Item]) -> Bool {
@@ -127,6 +157,10 @@ spec fn are_unchanged(lines: [Item]) -> Bool {
 }
 
 fn fold(items: [Item], is_folded: fn(Item) -> Bool) -> Fold {
+  claim result.adds_up_to(items)
+  claim result.shown == items.filter(item => not is_folded(item))
+  claim result.folded == items.filter(item => is_folded(item))
+
   Fold {
     shown: items.filter(item => not is_folded(item)),
     folded: items.filter(item => is_folded(item)),

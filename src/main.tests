@@ -1221,8 +1221,7 @@ test "folding does nothing to the spreadsheet, or to a report with no old codes"
   })
 }
 
-test "an old group is folded with any money that's left in it, and the note still says so"
-    with scenarios {
+test "an old group keeps its line if money is left in it, and the note says so" with scenarios {
   with_example(() => {
     result = run_folded(
       ["1-1,Wages,5", "3-1,Parade,4", "4-1,Fuel,2"],
@@ -1231,8 +1230,9 @@ test "an old group is folded with any money that's left in it, and the note stil
     )
     expect section(result, "summary")[1..] == [
       "2 0.00 5.00 5.00 +5.00 +5.00 0.00 0.0%",
+      "3 4.00 4.00 0.00 -4.00 0.00 -4.00 -100.0%",
       "4 2.00 2.00 0.00 -2.00 0.00 -2.00 -100.0%",
-      "Old 2 groups 9.00 4.00 0.00 -9.00 -5.00 -4.00 -100.0%",
+      "Old 1 group 5.00 0.00 0.00 -5.00 -5.00 0.00",
       "Total 11.00 11.00 5.00 -6.00 0.00 -6.00 -54.5%",
       "The real change includes -6.00 from 2 accounts that 2027 doesn't have.",
     ]

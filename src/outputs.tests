@@ -192,12 +192,16 @@ fn net_table(town: Town, earlier: Export) -> List<Text> {
   ]
 }
 
-// Every old group is folded, but an account that may lack a mapping has to stay visible.
+// An account that may lack a mapping has to stay visible, and so does its group.
 fn is_folded(town: Town, restated: Restated, row: Row, level: Int, side: Str) -> Bool {
   now = on_side(town, town.current().balances(), side).keys()
   if now.any(account => prefix(account, level) == row.code) { return false }
-  level != account_level
-    or (row.moved == 0 and restated.transfers.any(transfer => transfer.from == row.code))
+  rows(town, restated, account_level, side)
+    .filter(account => prefix(account.code, level) == row.code)
+    .all(
+      account => account.moved == 0
+        and restated.transfers.any(transfer => transfer.from == account.code)
+    )
 }
 
 fn old_line(folded: [Row], level: Int) -> Text {

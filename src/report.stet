@@ -60,7 +60,7 @@ fn summary(
   folds_old: Bool,
 ) -> Text {
   rows = if folds_old {
-    fold = folding.groups(items, study.current().ledger, study.level)
+    fold = folding.groups(items, study.current().ledger, comparison.moves, study.level)
     group_rows(study, comparison, fold.shown, side) + old_rows(fold.folded, "group")
   } else {
     group_rows(study, comparison, comparisons.groups(items, study.level), side)
