@@ -43,3 +43,108 @@ test "a total on a group's code, or under one heading with that code, has to equ
   expect last_check([three_pages, "2-1,Wages,5", "1,Total Police,28"]).1 == 23
   expect last_check(["1,Police,", "1-1,Wages,20", "2-1,Wages,5", ",Total Police,25"]).1 == 20
 }
+
+// The rest of this file draws exports whose headings and totals come in any order, so that an
+// office is often in several sections. There are few amounts, so that sums often tie.
+type Office = Int where 1 <= it <= 2
+type Object = Int where 0 <= it <= 2
+type Dollars = Int where -1 <= it <= 3
+type Reach = Int where 1 <= it <= 6
+const objects: List<Text> = ["11", "12", "21"]
+
+// A total may be of the accounts under its office's code, of those in the range of object 10, or of
+// those in some rows just above it.
+type Sum = under_code | in_range | above(Reach)
+
+// The ways to write a total. `ending` follows its office's code, if it has one.
+table Style | ending: Str? | word: Str = "Total " | kind: Str = "" | has_range: Bool = false {
+  worded    | none
+  unworded  | none         | ""
+  repeated  | ""
+  padded    | "-00"
+  nines     | "-99"
+  marked    | "-98"        | ""                   | "subtotal"
+  round     | "-10"        | _                    | _              | true
+  masked    | "-1X"        | _                    | _              | true
+}
+
+data Total { office: Office, style: Style, sum: Sum, error: Dollars? }
+type Row = section | heading(Office) | detail(Office, Object, Dollars) | total(Total)
+type Rows = List<Row> where it.size <= 14
+
+fn spent(rows: [Row], is_counted: fn(Office, Object) -> Bool) -> Int {
+  rows.sum(row => if row is :detail(office, object, dollars) and is_counted(office, object) {
+    dollars
+  } else {
+    0
+  })
+}
+
+fn Total.amount(self, rows: [Row], at: Size) -> Int {
+  (@error else 0) + match @sum {
+    :under_code => spent(rows, (office, _) => office == @office)
+    :in_range => spent(rows, (office, object) => office == @office and object < 2)
+    :above(reach) => spent(rows[..at].last_items(reach), (_, _) => true)
+  }
+}
+
+// Returns the figure that each total is compared with, by its index.
+fn figures(rows: [Row], codes_headings: Bool, codes_totals: Bool) -> Map<Size, Usd> {
+  var printed = List<Text>()
+  for at, row in rows {
+    printed.push(match row {
+      :section => ",Capital,"
+      :heading(office) => "{if codes_headings { "{office}" } else { "" }},Office {office},"
+      :detail(office, object, dollars) => "{office}-{objects[object]},Item,{dollars}"
+      :total(total) => {
+        Total { office, style, .. } = total
+        code = if codes_totals and style.ending is some(ending) { "{office}{ending}" } else { "" }
+        "{code},{style.word}Office {office},{total.amount(rows, at)},{style.kind}"
+      }
+    })
+  }
+
+  budget = Budget(2026, lines_of([printed.join("\n")]))
+  Map.of(budget.checks, checked => (checked.at, checked.actual))
+}
+
+// Each office has a heading and an account, before any total names it.
+const first_rows: List<Row> = [:heading(1), :detail(1, 0, 1), :heading(2), :detail(2, 0, 2)]
+
+fn expect_still_right(rows: [Row]) {
+  (plain, coded) = (figures(rows, false, true), figures(rows, true, true))
+  for at, row in rows {
+    if row is :total(total) and plain[at] == Usd(total.amount(rows, at)) {
+      expect coded[at] == plain[at]
+    }
+  }
+}
+
+test "a right total stays right when its heading is given its accounts' code" (rows: Rows) {
+  expect_still_right(first_rows + rows)
+}
+
+fn expect_either_sum(rows: [Row]) {
+  (plain, coded) = (figures(rows, false, false), figures(rows, true, true))
+  for at, row in rows {
+    :total(total) = row else continue
+    stated = total.amount(rows, at)
+    under = spent(rows, (office, _) => office == total.office)
+    latest = rows[..at].find_last_where(each => each == :heading(total.office))
+      else panic("the first rows have each heading")
+    since = spent(rows[latest..at], (_, _) => true)
+    in_range = spent(rows, (office, object) => office == total.office and object < 2)
+    if plain[at] == Usd(stated) {
+      expect coded[at] == Usd(stated)
+    } else if not (total.style.has_range and stated == in_range) {
+      expect coded[at]
+        == Usd(if (stated - since).abs() < (stated - under).abs() { since } else { under })
+    }
+  }
+}
+
+test "a total under a heading with a code may equal either sum, and is shown the nearer" (
+  rows: Rows,
+) {
+  expect_either_sum(first_rows + rows)
+}
