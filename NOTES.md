@@ -18,6 +18,7 @@
 15. In every folded table, each column of money still adds up exactly to its Total.
 16. A short round code with longer accounts in its range never adds money without a warning, unless Kind says so.
 17. No Old line ever has a real change.
+18. A total that's right under a heading with no code stays right when that heading is given its accounts' code.
 
 ## Other rules
 - The count in an Old line's name marks thousands, as in "1,200 accounts".
@@ -37,7 +38,10 @@
 - Each export whose signs were reversed has its own sentence, earliest first, after the one on changes that weren't applied.
 - A detail gets the warning for equaling the rest of its department either with the other lines of its own code or without them. So a total that's printed twice on one code is reported too.
 - A page's own "Subtotal Police" stops the final "Total Police" from reaching back to the first page, as any total that names the heading does. That total is then reported as wrong, and the figures are right.
-- A subtotal covers the accounts under its code, or else the heading that it names. One on a round number, such as `01-4200-000`, or on part of a code, covers its range if it adds that up. A "Grand total" covers everything. Any other has to equal the details above it, back to some heading, some subtotal or the top.
+- A subtotal covers the accounts under its code, or else the heading that it names, or either if that heading has a code. One on a round number, such as `01-4200-000`, or on part of a code, covers its range if it adds that up. A "Grand total" covers everything. Any other has to equal the details above it, back to some heading, some subtotal or the top.
+- By rule 18, two more totals are right under a heading with a code: one on a round number or part of a code that equals its range, and one on an ordinary code that adds up from the heading, and has `subtotal` as its Kind in place of the word "total".
+- A total on another group's code than its heading's is compared with its own group, or with the details since that heading.
+- A total that adds up from the latest heading of its name doesn't let that heading name more departments, if the heading has accounts under its code. So "Total General fund" doesn't rename a section's only department.
 - Lines that stand for the same range aren't in each other's. `01-4200` is judged before `01-42XX`, and is in its range. But if `01-42XX-XXX` is then counted, it's a longer account, and `01-4200` gets a warning too. Two lines with one code count as two of a range's accounts.
 - Once a total has added up from an earlier heading, the next total of that name is tried from there too, unless the heading comes again first. A subtotal of its own code's group or range only counts as naming a heading if it says "total".
 - An amount that has no code, isn't worded as a total, isn't a net line and doesn't add up is refused, since it may be spending that would be lost. If it has no name, or a heading's name, it's a wrong subtotal, with a warning.

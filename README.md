@@ -43,7 +43,19 @@ A subtotal that has an ordinary account's code and doesn't say "total", such as 
 
 Segments of zeros or Xs that end a code are **padding**, even in a town whose ordinary accounts end in `-000`. That has two limits:
 - With a blank amount, `01-4210-110-000` is a heading, and may name its department. As "Total station" it's a subtotal, and is left out, with a warning if it doesn't add up. Write `detail` as its Kind.
-- `01-0000` is the whole fund, and not a department. So a right "Total Non-departmental" under that heading is reported as wrong, though the figures are right. Take the code off the heading.
+- `01-0000` is the whole fund, and not a department. So a line on that code is compared with the whole fund, unless it says "total" and adds up from a heading that has a code.
+
+### Headings with a code
+A heading such as `01,General fund,` may be in two sections, each with its own total. Take a subtotal that names such a heading, and either says "total" or has no code. Whether or not it repeats the code, it's right if it:
+- equals the accounts under that code, wherever they are in the export, or
+- adds up from that heading, as it would if neither had a code.
+
+Otherwise its warning gives the nearer of two sums: the accounts under the code, or the details since the latest such heading. In a tie it gives the first.
+
+The rule has limits:
+- A total that's meant for the whole code passes, with **no warning**, if it equals just its own section. So does a section's total that equals the whole code.
+- A line on a group's code has to equal that whole group if it doesn't say "total", or if the latest heading of its name has no code.
+- If no account is under a heading's code, as with `01-4200-000,Public safety,`, its total is checked as if the heading had none.
 
 ### Part of a code
 `01-42`, `01-42XX-XXX` and `01-4210-1XX` each stand for a **range**. Drop the code's padding and closing Xs, and the range is the accounts that continue what's left partway through its last segment. If that segment had no Xs, they also need more segments than what's left, so `01-4550-6` is no range for `01-4550-61`.
@@ -140,11 +152,12 @@ The proofs are about runs that give an answer, and don't rule out a crash. They 
 - Each of the rows that were found below the header gives one line, unless it repeats the header. An amount or a Kind is only missing if its cell is empty.
 - Every line is taken for a heading, a detail or a subtotal, with its own code and amount. A stated Kind is obeyed, and only Kind can make a heading of a line that has an amount.
 - An account's amount is the sum of the details with its code, with the sign reversed if it's revenue that was written as credits. Nothing else is counted.
-- Take a line that has a code and an amount, has no Kind and isn't in question. If accounts are under it, it's their subtotal. If none are, it's a detail, unless it's worded as a total or a warning reports it as a guess. Here an account is a line with a code and an amount, whose Kind is `detail`, or that has no Kind and isn't worded as a total.
+- Take a line that has a code and an amount, has no Kind and isn't in question. If accounts are under it, it's their subtotal, though one that's worded as a total may add up from a heading instead. If none are, it's a detail, unless it's worded as a total or a warning reports it as a guess. Here an account is a line with a code and an amount, whose Kind is `detail`, or that has no Kind and isn't worded as a total.
 - An account whose code is a line's code with more segments added is always under that line, if its last segment has no X.
 - A detail that has no Kind and isn't zero always gets a warning if it equals the sum of the rest of its department, and at least two of those aren't zero. Its department is the codes that differ from it only in the last segment.
 - A detail that has no Kind and isn't zero always gets a warning if its code is round, and a detail in its range has more segments and isn't zero.
 - Each subtotal has one check. Except for a net line, that's against the sum of the details that it was taken to cover. Choosing those details is mostly only tested. If nothing shows which they are, it passes just when it equals the details above it, back to any heading, any subtotal or the top.
+- A total that's tried against both a code and a heading passes just when it equals one of the two sums. It's compared with the nearer, or with the code's in a tie.
 
 **Codes that end in zeros**
 
@@ -192,7 +205,7 @@ Here the accounts under a line are the details that are found while the lines in
 - Whether a line is worded as a total, whether its code ends in just one segment of zeros, and which of two codes that differ only in their padding is the subtotal if one ends in Xs. The proofs use the program's own answers to these.
 - What becomes of a line with a blank amount or one that's worded as a total, which lines are guessed at and how, and refusing an amount with no code.
 - Judging a line on part of a code, and that it gets a warning. Whether a line on a round code adds up, and so is left out.
-- Trying a total from earlier headings, and which heading, group or range a total's wording, round number or partial code points to.
+- Trying a total from earlier headings, and which heading, group or range a total's wording, round number or partial code points to. That a right total stays right when its heading is given a code.
 - Reading the patterns for revenue, the figure that a wrong net is shown, and that a net line is never refused or reported as a guess.
 - The warnings for a missing side and for a pattern that matches nothing, and the sentence on reversed signs.
 - The names, the remarks, the percentages, the default level, the order of rows, the warnings' words and the warning for a mapping that moves nothing.

@@ -37,6 +37,14 @@ test "a department has its heading's name, wherever a line that only says total 
   expect group_labels([rows.join("\n")], 2) == ["1-2 Police"]
 }
 
+test "a fund whose heading has a code doesn't name its only department in a section" {
+  fees = "1,General fund,\n,Fines,\n1-3-1,Parking,5\n,Total General fund,5"
+  wages = "1,General fund,\n,Police,\n1-4-1,Wages,9\n1,Total General fund,9"
+  budget = Budget(2026, lines_of([fees, wages]))
+  expect budget.checks.all(check => check.adds_up())
+  expect Labels(budget.entries, 2).groups.values().map(label => label.name) == ["Fines", "Police"]
+}
+
 // A fund has departments, and each of them has a heading and a total that names it. Any heading may
 // have a code, and each fund uses the same names.
 type Dollars = Int where 1 <= it <= 3

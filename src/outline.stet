@@ -13,12 +13,20 @@ pub type Role = heading | detail(code: Code, amount: Usd) | subtotal(scope: Scop
 
 // The detail lines that a subtotal is meant to add up.
 pub type Scope =
-  | under(stem: Code)     // those in this group, wherever they are in the export
-  | range(stem: Code)     // those that this round number stands for, as 4200 does for 4201 to 4299
-  | partial(Partial)      // those that part of a code stands for, as 42XX does for 4200 to 4299
+  | under(stem: Code)  // those in this group, wherever they are in the export
+  | range(stem: Code)  // those that this round number stands for, as 4200 does for 4201 to 4299
+  | partial(Partial)  // those that part of a code stands for, as 42XX does for 4200 to 4299
   | since(heading: Size)  // those after the heading with this index
-  | above                 // those above it, back to the start of some section
-  | net                   // revenue less spending, for some of those above it or for them all
+  | under_or_since(stem: Code, heading: Size)  // whichever of those two sums is nearer
+  | above  // those above it, back to the start of some section
+  | net  // revenue less spending, for some of those above it or for them all
+
+// The scope is the accounts in this group. A line that's worded as a total may add up from a
+// heading instead.
+pub spec fn Scope.is_of_group(self, group: Code, line: Line) -> Bool {
+  self == :under(group)
+    or (self is :under_or_since(stem, _) and stem == group and is_worded_as_total(line))
+}
 
 // The role has the line's own code and amount, and is the Kind that the line states, if any. Only
 // Kind can make a heading of a line with an amount, so any other is spending or is checked.
@@ -79,7 +87,7 @@ pub spec fn Role.follows_chart(self, line: Line, lines: [Line], was_guessed: Boo
   if line.amount is none or line.stated_kind is not none { return true }
   code = line.code else return true
   if has_accounts_under(lines, code) {
-    self is :subtotal(:under(stem), _) and stem == code.stem()
+    self is :subtotal(scope, _) and scope.is_of_group(code.stem(), line)
   } else {
     self is :detail(_, _) or is_worded_as_total(line) or was_guessed
   }
@@ -96,6 +104,9 @@ data Chart {
   depth: Size,
 }
 
+// `at` is the index of the heading's line.
+data Heading { at: Size, code: Code? }
+
 pub fn classify(lines: [Line], sides: Sides = Sides {}) -> List<Entry> {
   claim if succeeds {
     result.size == lines.size
@@ -107,11 +118,11 @@ pub fn classify(lines: [Line], sides: Sides = Sides {}) -> List<Entry> {
   }
 
   chart = chart_of(lines)
-  var entries = List<Entry>(), headings = Map<Text, Scope>()
+  var entries = List<Entry>(), headings = Map<Text, Heading>()
   for at, line in lines {
     role = role_of(line, chart, headings.get(subject(line.name)), sides)
     if role is :heading and not subject(line.name).is_empty() {
-      headings[subject(line.name)] = chart.group_scope(line) else :since(at)
+      headings[subject(line.name)] = Heading { at, code: line.code }
     }
 
     entries.push(Entry { line, role })
@@ -152,41 +163,41 @@ fn Chart.is_group(self, code: Code) -> Bool {
   @groups.has(stem) or (@fullest.get(stem) else 0) > code.fullness()
 }
 
-fn Chart.group_scope(self, line: Line) -> Scope? {
-  code = try line.code
-  if @is_group(code) { :under(code.stem()) } else { none }
+// Returns the code's stem, if other accounts are under it.
+fn Chart.group(self, code: Code?) -> Code? {
+  if code is some(group) and @is_group(group) { group.stem() } else { none }
 }
 
 fn Chart.is_complete(self, code: Code) -> Bool { code.stem().segments.size >= @depth }
 
-// `section` is the scope of the latest heading that has the same subject as the line.
-fn role_of(line: Line, chart: Chart, section: Scope?, sides: Sides) -> Role {
+// `named` is the latest heading that has the same subject as the line.
+fn role_of(line: Line, chart: Chart, named: Heading?, sides: Sides) -> Role {
   claim if succeeds { result.fits(line) }
   claim if succeeds
       and line.code is some(code)
       and line.amount is not none
       and line.stated_kind is none {
     if chart.is_group(code) {
-      result is :subtotal(:under(stem), _) and stem == code.stem()
+      result is :subtotal(scope, _) and scope.is_of_group(code.stem(), line)
     } else {
       result is :detail(_, _) or is_worded_as_total(line)
     }
   }
 
-  match line.stated_kind else kind_of(line, chart, section is not none) {
+  match line.stated_kind else kind_of(line, chart, named is not none) {
     :heading => :heading
     :detail => {
       code = line.code
         else fail Invalid { row: line.row, message: "a detail line needs an account code" }
       :detail(code, line.amount else 0)
     }
-    :subtotal => :subtotal(scope_of(line, chart, section, sides), line.amount else 0)
+    :subtotal => :subtotal(scope_of(line, chart, named, sides), line.amount else 0)
   }
 }
 
 fn kind_of(line: Line, chart: Chart, names_heading: Bool) -> exports.Kind {
   code = line.code else return if line.amount is none { :heading } else { :subtotal }
-  is_group = chart.group_scope(line) is not none
+  is_group = chart.is_group(code)
   if line.amount is none {
     return if chart.is_complete(code) and not is_group { :detail } else { :heading }
   }
@@ -200,9 +211,21 @@ fn kind_of(line: Line, chart: Chart, names_heading: Bool) -> exports.Kind {
   if is_group or is_total { :subtotal } else { :detail }
 }
 
-fn scope_of(line: Line, chart: Chart, section: Scope?, sides: Sides) -> Scope {
-  if chart.group_scope(line) is some(scope) { return scope }
-  if section is some(scope) { return scope }
+fn scope_of(line: Line, chart: Chart, named: Heading?, sides: Sides) -> Scope {
+  if chart.group(line.code) is some(stem) {
+    // A group's own line may share a heading's name without being its total.
+    if named is some(heading) and heading.code is not none and says_total(line.name) {
+      return :under_or_since(stem, heading.at)
+    }
+
+    return :under(stem)
+  }
+
+  if named is some(heading) {
+    stem = chart.group(heading.code) else return :since(heading.at)
+    return :under_or_since(stem, heading.at)
+  }
+
   if sides.are_apart() and line.code is none and line.amount is not none and says_net(line.name) {
     return :net
   }

@@ -40,14 +40,18 @@ pub fn find_earlier_headings(edit entries: List<Entry>, failed: [Size]) {
     // A group's own line may share a heading's name without being its total.
     is_by_code = is_own_group(scope, entry.line) or scope is :range(_) | :partial(_)
     if is_by_code and not wording.says_total(entry.line.name) { continue }
-    if is_failed.has(at)
-        and not is_own_group(scope, entry.line)
-        and headings.earlier.last_where(start => total - totals_before[start] == stated)
-          is some(start) {
+    reached = headings.earlier.last_where(start => total - totals_before[start] == stated)
+    headings = Namesakes {}
+    start = reached else continue
+    if is_failed.has(at) and not is_own_group(scope, entry.line) {
       entry.role = :subtotal(:since(start), stated)
-      headings = Namesakes { earlier: [start] }
+    } else if scope is :under_or_since(stem, latest) and total - totals_before[latest] != stated {
+      // It reaches back as it would with no code, even if it equals the accounts under that code.
+      entry.role = :subtotal(:under_or_since(stem, start), stated)
     } else {
-      headings = Namesakes {}
+      continue
     }
+
+    headings.earlier.push(start)
   }
 }

@@ -39,9 +39,38 @@ test "a heading that one total has reached back to is the next total's too" {
     == (:since(2), 25)
 }
 
-test "a total on a group's code, or under one heading with that code, has to equal the group" {
+test "a total on a group's code has to equal the group, if its heading has no code" {
   expect last_check([three_pages, "2-1,Wages,5", "1,Total Police,28"]).1 == 23
-  expect last_check(["1,Police,", "1-1,Wages,20", "2-1,Wages,5", ",Total Police,25"]).1 == 20
+}
+
+test "a total under a heading with a code may add up from that heading" {
+  expect last_check(["1,Police,", "1-1,Wages,20", "2-1,Wages,5", ",Total Police,25"]).1 == 25
+  expect last_check(["01-1-1,Wages,20", "01-0000,Other,", "01-0000-1,Dues,5", ",Total Other,5"]).1
+    == 5
+}
+
+const two_sections: Str = "1-0,Police,\n1-1,Wages,20\n,Total Police,20\n1-0,Police,\n1-7,Cruiser,4"
+
+test "a wrong total that's halfway between its two sums is shown the accounts under the code" {
+  total = each(",Total Police", ",Police", "1-0,Total Police", "1-9,Total Police")
+  expect last_check([two_sections, "{total},14"]).1 == 24
+  expect last_check([two_sections, "{total},13.99"]).1 == 4
+}
+
+test "a group's own line that doesn't say total has to equal the group" {
+  expect last_check([two_sections, "1-0,Police,4,{each("", "subtotal")}"]).1 == 24
+}
+
+test "a total on another group's code is compared with that group, and not with its heading's" {
+  expect last_check([two_sections, "2-1,Wages,7", "2-0,Total Police,{each(7, 8)}"]).1 == 7
+}
+
+test "a total under a heading with a code reaches back a page, whatever else it equals" {
+  pages = "1,Police,\n1-11,Wages,20\n1,Police,\n1-12,Overtime,3"
+  subtotal = "{each("", "1", "1-10", "1-1X")},Subtotal Police,23"
+  capital = each("2-71,Radio,0", ",Capital,\n1-71,Cruiser,9")
+  budget = Budget(2026, lines_of([pages, subtotal, "2-11,Wages,5", ",Total Police,28", capital]))
+  expect budget.checks.map(checked => checked.actual) == [23, 28]
 }
 
 // The rest of this file draws exports whose headings and totals come in any order, so that an

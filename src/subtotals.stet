@@ -52,6 +52,13 @@ spec fn is_section_total(entries: [Entry], cents: Int) -> Bool {
   }
 }
 
+// Of the two sums, `actual` is the nearer to what's stated, or the first in a tie. So it's what's
+// stated just when one of them is.
+spec fn is_nearer(actual: Int, stated: Int, first: Int, second: Int) -> Bool {
+  actual == (if (stated - second).abs() < (stated - first).abs() { second } else { first })
+    and (actual == stated) == (first == stated or second == stated)
+}
+
 // The check is of a subtotal, against the details in its scope.
 spec fn Check.is_right(self, entries: [Entry], sides: Sides) -> Bool {
   if @at >= entries.size { return false }
@@ -63,6 +70,13 @@ spec fn Check.is_right(self, entries: [Entry], sides: Sides) -> Bool {
     :range(stem) => actual == cents_in_range(entries, stem)
     :partial(range) => actual == cents_in_partial(entries, range)
     :since(heading) => heading <= @at and actual == detail_cents(above[heading..])
+    :under_or_since(stem, heading) => heading <= @at
+      and is_nearer(
+        actual,
+        stated.units,
+        cents_under(entries, stem),
+        detail_cents(above[heading..]),
+      )
     :above => is_section_total(above, actual)
       and (@actual == stated or not is_section_total(above, stated.units))
     :net => (@actual == stated) == nets.is_right(entries, sides, @at, stated.units)
@@ -91,7 +105,7 @@ pub fn find_ranges(edit entries: List<Entry>) {
   by_range = range_totals(entries)
   for edit entry in entries {
     if entry.role is :subtotal(scope, amount)
-        and scope is not :under(_)
+        and scope is not :under(_) | :under_or_since(_, _)
         and entry.line.code is some(code)
         and amount != 0
         and by_range.amount(code.stem()) == amount {
@@ -103,7 +117,7 @@ pub fn find_ranges(edit entries: List<Entry>) {
 spec fn is_given_range(before: Entry, after: Entry) -> Bool {
   after.line == before.line
     and before.role is :subtotal(scope, stated)
-    and scope is not :under(_)
+    and scope is not :under(_) | :under_or_since(_, _)
     and after.role is :subtotal(:range(_), amount)
     and amount == stated
 }
@@ -115,31 +129,49 @@ pub spec fn are_rescoped(before: [Entry], after: [Entry]) -> Bool {
     entry == before[at]
       or (entry.line == before[at].line
         and before[at].role is :subtotal(scope, stated)
-        and entry.role is :subtotal(_, amount)
+        and entry.role is :subtotal(new_scope, amount)
         and amount == stated
-        and not (entry.line.stated_kind is none and is_own_group(scope, entry.line)))
+        and if entry.line.stated_kind is none and is_own_group(scope, entry.line) {
+          scope is :under_or_since(stem, _)
+            and new_scope is :under_or_since(new_stem, _)
+            and new_stem == stem
+        })
   }
 }
 
 pub fn is_own_group(scope: Scope, line: Line) -> Bool {
-  scope is :under(stem) and line.code is some(code) and stem == code.stem()
+  scope is :under(stem) | :under_or_since(stem, _)
+    and line.code is some(code)
+    and stem == code.stem()
 }
 
 // A subtotal that failed its check covers the range of its partial code, if it adds that up. Only
-// Kind lets it do so in place of a group.
+// Kind lets it do so in place of a group. One that was tried against its heading's code hasn't yet
+// been tried as a round number, either.
 pub fn find_partials(edit entries: List<Entry>, failed: [Size]) {
   claim are_rescoped(old entries, entries)
 
   by_partial = partial_totals(entries)
+  needs_ranges = failed.any(at => borrows_group(entries[at]))
+  by_range = if needs_ranges { range_totals(entries) } else { Ledger {} }
   for at in failed {
     edit entry = entries[at]
-    if entry.role is :subtotal(scope, amount)
-        and (scope is not :under(_) or entry.line.stated_kind is not none)
-        and entry.line.code is some(code)
+    (:subtotal(scope, amount), some(code)) = (entry.role, entry.line.code) else continue
+    is_of_group = scope is :under(_) or is_own_group(scope, entry.line)
+    if borrows_group(entry) and amount != 0 and by_range.amount(code.stem()) == amount {
+      entry.role = :subtotal(:range(code.stem()), amount)
+    } else if (not is_of_group or entry.line.stated_kind is not none)
         and by_partial.get(Partial(code)) == amount {
       entry.role = :subtotal(:partial(Partial(code)), amount)
     }
   }
+}
+
+// The subtotal covers the group of its heading's code, and not that of its own.
+fn borrows_group(entry: Entry) -> Bool {
+  entry.role is :subtotal(scope, _)
+    and scope is :under_or_since(_, _)
+    and not is_own_group(scope, entry.line)
 }
 
 pub fn check(entries: [Entry], sides: Sides = Sides {}) -> List<Check> {
@@ -171,6 +203,10 @@ pub fn check(entries: [Entry], sides: Sides = Sides {}) -> List<Check> {
         :range(stem) => by_range.amount(stem)
         :partial(range) => by_partial.get(range) else 0
         :since(heading) => sections.total - totals_before[heading]
+        :under_or_since(stem, heading) => {
+          (under, since) = (by_group.amount(stem), sections.total - totals_before[heading])
+          if (stated - since).abs() < (stated - under).abs() { since } else { under }
+        }
         :above => if sections.add_up_to(stated) { stated } else { sections.latest_total() }
         :net => by_net_line[at]
       }
