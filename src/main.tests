@@ -1969,3 +1969,55 @@ test "a wrong total under a heading with a code is shown the nearer sum" with sc
         + "\n"
   })
 }
+
+test "a blank account is zero, and doesn't name its department, though another code is longer"
+    with scenarios {
+  with_example(() => {
+    write_export(2026, [
+      ",Police,",
+      "01-4210-110,Chief's salary,100",
+      "01-4210-120,Overtime,50",
+      ",Highway,",
+      "01-4312-730-001,Bridge,25",
+    ])
+    write_export(2027, [
+      ",Police,",
+      "01-4210-110,Chief's salary,",
+      "01-4210-120,Overtime,50",
+      ",Highway,",
+      "01-4312-730-001,Bridge,25",
+    ])
+    write_file("changes.csv", "Year,From,To\n")
+    result = run_command("--level 2 {usual}")
+    expect result.exit_code == 0
+    expect result.stderr == ""
+    expect result.stdout
+      == """
+        2026 to 2027: summary
+        =====================
+        Code     Name     2026 reported  2026 restated   2027  Difference  Reclassified  Real change  Real %
+        01-4210  Police          150.00         150.00  50.00     -100.00          0.00      -100.00  -66.7%
+        01-4312  Highway          25.00          25.00  25.00        0.00          0.00         0.00    0.0%
+        Total                    175.00         175.00  75.00     -100.00          0.00      -100.00  -57.1%
+
+        2026 to 2027: accounts
+        ======================
+        Code             Name            2026 reported  2026 restated   2027  Difference  Reclassified  Real change   Real %
+        01-4210-110      Chief's salary         100.00         100.00   0.00     -100.00          0.00      -100.00  -100.0%
+        01-4210-120      Overtime                50.00          50.00  50.00        0.00          0.00         0.00     0.0%
+        01-4312-730-001  Bridge                  25.00          25.00  25.00        0.00          0.00         0.00     0.0%
+        Total                                   175.00         175.00  75.00     -100.00          0.00      -100.00   -57.1%
+
+        2026 to 2027: money that was reclassified
+        =========================================
+        None.
+
+        Checks
+        ======
+        Year  Detail lines  Subtotals that add up
+        2026             3                 0 of 0
+        2027             3                 0 of 0
+        """
+        + "\n"
+  })
+}
