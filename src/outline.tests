@@ -110,3 +110,43 @@ test "a department of zeros is the whole fund" {
   entries = classify(lines_of(["01-0000,Other,", "01-0000-1,Dues,5", ",Total Other,5"]))
   expect entries[2].role == :subtotal(:under_or_since(code("01"), 0), 5)
 }
+
+// Each of these is in a department of its own, and has two to four segments.
+type Length = Int where 2 <= it <= 4
+type Neighbor = account | zero | marked | blank | totaled | heading
+type Neighbors = List<(Neighbor, Length)> where it.size <= 6
+
+fn code_of(department: Int, length: Length) -> Text { "{department}{"-1".repeat(length - 1)}" }
+
+fn neighbor_rows(neighbor: Neighbor, account: Str) -> Text {
+  match neighbor {
+    :account => "{account},Item,5"
+    :zero => "{account},Item,0"
+    :marked => "{account},Total station,5,detail"
+    :blank => "{account},Item,"
+    :totaled => "{account.cut('-').0},Office,5\n{account},Item,5\n{account},Total,5"
+    :heading => "{account},Office,5,heading"
+  }
+}
+
+test "a blank line is an account of zero if at least half of the accounts are no longer" (
+  neighbors: Neighbors,
+  length: Length,
+) {
+  var rows = List<Text>(), lengths = List<Int>()
+  for at, (neighbor, size) in neighbors {
+    rows.push(neighbor_rows(neighbor, code_of(at + 11, size)))
+    if neighbor is not :blank | :heading { lengths.push(size) }
+  }
+
+  (others, blank) = (rows.join("\n"), code_of(1, length))
+  no_longer = lengths.count(size => size <= length)
+  expect roles(["{blank},Wages,", others])[..1]
+    == if 2 * no_longer >= lengths.size { "d" } else { "h" }
+
+  // Padding or a Kind makes it no more of an account than it was, and nor do accounts under it.
+  expect roles(["{blank}-0,Wages,", others])[..1]
+    == if no_longer == lengths.size { "d" } else { "h" }
+  expect roles(["{blank},Wages,,heading", others])[..1] == "h"
+  expect roles(["{blank},Wages,", "{blank}-1,Grant,5", others])[..1] == "h"
+}
