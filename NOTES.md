@@ -27,7 +27,7 @@
 - Accounts are divided by percentage only, and never by fixed amounts.
 - Codes ignore case, and a dot equals a hyphen. Leading zeros matter, so `01` isn't `1`.
 - Words end at anything that isn't a letter or a digit. A cell such as `01-4210-TOTAL` is read as words, and not as a code.
-- Detail lines with the same code are added together. A complete code with a blank amount is a detail of zero, and an amount of `-` is zero.
+- Detail lines with the same code are added together. An amount of `-` is zero.
 - An amount is never rounded: a fraction of a cent or a decimal comma is refused. So is an export whose amounts, ignoring signs, pass 10^16 dollars, since its totals might not fit.
 - Without `--revenue`, every detail line is spending and counts with its own sign, and there are no net lines.
 - Spaces around a `--revenue` pattern are ignored, as they are around a From. An empty pattern is refused. A message quotes a pattern as it was typed.
@@ -48,7 +48,8 @@
 - Lines in question are weighed by reading the export twice, once as if their Kind were detail. Totals that are only recognized by adding up have a say, and an amount with no code is refused only if it doesn't add up in the reading that's chosen.
 - By rule 9, a line isn't in question if it equals all the accounts under it, longer codes included, or equals them once the longer lines in question are counted.
 - In rule 9, the accounts under a line are the details that are found with the lines in question left out. So of `1-1-0` 5, `1-1-1` 5 and `1-1-9` 10, the first is in question and is counted, with a warning, though it equals the one account that's then under it.
-- A sibling with a blank amount, or one that's worded as a total and has no Kind, doesn't turn an account ending in zeros into a subtotal or put it in question.
+- A sibling with a blank amount, or one that's worded as a total and has no Kind, doesn't turn an account ending in zeros into a subtotal. If longer codes have already made it one, a sibling that's a detail can put it in question, even if it's blank.
+- In README.md's rule for blank amounts, the accounts under a line include blank ones. So a department's heading stays one in a year when all its amounts are blank, unless its code is as long as any that has an amount.
 - A divided account's spare cents go to the parts that lost most by rounding, and to the earlier row in a tie.
 - Changes apply even for a year that has no export.
 - A mapping that applies but moves no account gets a warning. Warnings head the text report, and always go to standard error too.

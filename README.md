@@ -45,6 +45,14 @@ Segments of zeros or Xs that end a code are **padding**, even in a town whose or
 - With a blank amount, `01-4210-110-000` is a heading, and may name its department. As "Total station" it's a subtotal, and is left out, with a warning if it doesn't add up. Write `detail` as its Kind.
 - `01-0000` is the whole fund, and not a department. So a line on that code is compared with the whole fund, unless it says "total" and adds up from a heading that has a code.
 
+### Blank amounts
+A line with a code, a blank amount, no Kind, no padding and no accounts under it is an **account of zero** if at least half of the accounts that have an amount have no more segments than it. So one `01-4312-730-001` doesn't make a heading of a blank `01-4210-110`. Any other blank line is a heading, unless its code is as long as the longest account's, not counting its own padding, and no account with an amount is under it.
+
+The rule has limits, where you need the Kind column:
+- Where most accounts are longer, a short blank account is a heading, and may name its department.
+- Where half of the accounts are as short as it, a heading such as `01-4200,Public safety,` is an account of zero, since the departments in its range aren't under it.
+- The half is counted by lines, before any is judged by whether it adds up. It leaves out those with no Kind that say "total" or have accounts under them.
+
 ### Headings with a code
 A heading such as `01,General fund,` may be in two sections, each with its own total. Take a subtotal that names such a heading, and either says "total" or has no code. Whether or not it repeats the code, it's right if it:
 - equals the accounts under that code, wherever they are in the export, or

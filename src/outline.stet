@@ -102,6 +102,8 @@ data Chart {
   groups: Set<Code>,
   fullest: Map<Code, Size>,  // For each stem, this is the fullness of its fullest account.
   depth: Size,
+  usual_depth: Size,  // This is the fewest segments that half of the accounts have no more than.
+  blank_groups: Set<Code>,  // These have accounts with blank amounts under them.
 }
 
 // `at` is the index of the heading's line.
@@ -134,7 +136,8 @@ pub fn classify(lines: [Line], sides: Sides = Sides {}) -> List<Entry> {
 fn chart_of(lines: [Line]) -> Chart {
   claim every code: Code { result.is_group(code) == has_accounts_under(lines, code) }
 
-  var chart = Chart { groups: Set(), fullest: Map(), depth: 0 }
+  var chart = Chart { groups: Set(), fullest: Map(), depth: 0, usual_depth: 0, blank_groups: Set() }
+  var with_amounts = List<Size>()
   for at, line in lines {
     invariant every code: Code {
       chart.is_group(code) == has_accounts_under(lines[..at], code)
@@ -147,13 +150,25 @@ fn chart_of(lines: [Line]) -> Chart {
       not says_total(line.name)
     }
 
-    if line.amount is none or not may_be_account { continue }
+    if not may_be_account { continue }
+    if line.amount is none {
+      chart.blank_groups.extend(code.parents())
+      continue
+    }
+
+    with_amounts.push(at)
     chart.groups.extend(code.parents())
     edit fullest = chart.fullest.get_or_insert(code.stem(), 0)
     fullest = max(fullest, code.fullness())
     chart.depth = max(chart.depth, code.segments.size)
   }
 
+  // Only now is it known which of those lines are subtotals of the others.
+  depths = with_amounts
+    .filter(at => lines[at].stated_kind == :detail or chart.group(lines[at].code) is none)
+    .filter_map(at => lines[at].code?.segments.size)
+    .sorted()
+  if not depths.is_empty() { chart.usual_depth = depths[(depths.size - 1) / 2] }
   chart
 }
 
@@ -169,6 +184,11 @@ fn Chart.group(self, code: Code?) -> Code? {
 }
 
 fn Chart.is_complete(self, code: Code) -> Bool { code.stem().segments.size >= @depth }
+
+// A few longer codes don't make a heading of a code that's as long as the usual account's.
+fn Chart.is_usual(self, code: Code) -> Bool {
+  code.segments.size >= @usual_depth and code.stem() == code and not @blank_groups.has(code)
+}
 
 // `named` is the latest heading that has the same subject as the line.
 fn role_of(line: Line, chart: Chart, named: Heading?, sides: Sides) -> Role {
@@ -199,7 +219,8 @@ fn kind_of(line: Line, chart: Chart, names_heading: Bool) -> exports.Kind {
   code = line.code else return if line.amount is none { :heading } else { :subtotal }
   is_group = chart.is_group(code)
   if line.amount is none {
-    return if chart.is_complete(code) and not is_group { :detail } else { :heading }
+    is_account_of_zero = not is_group and (chart.is_complete(code) or chart.is_usual(code))
+    return if is_account_of_zero { :detail } else { :heading }
   }
 
   // The word alone isn't enough, since a highway department can buy a "Total station".

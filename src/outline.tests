@@ -76,6 +76,11 @@ test "a blank amount is a heading, or zero for a complete code" {
   expect roles(["01-4210-000,Police,", "01-4210-110,Wages,5", "01-4210-120,Overtime,"]) == "hdd"
 }
 
+test "a short heading stays one when all of its accounts are blank" {
+  others = "1-1,Wages,5\n1-2,Fuel,2\n1-3-1,Bridge,9"
+  expect roles([others, "2-1,Parks,", "2-1-1,Mowing,", "2-1,Total Parks,0"]) == "dddhds"
+}
+
 test "the Kind column overrules the rest" {
   expect roles(["1-0,General,5,detail", "1-1,Wages,5,subtotal", "1-2,Fuel,0,heading"]) == "dsh"
   expect roles([",Reserve,5,detail"]) fails Invalid { row: some(2), .. }
