@@ -118,3 +118,29 @@ Old 90 accounts 10,395.00 0.00 0.00 -10,395.00 -10,395.00 0.00
 END
 grep '^Total' squeezed > totals
 grep '^Total' folded | diff totals -
+
+# Here ten years have each department in two sections under a heading with a code, with a blank
+# account and one that has a longer code. A short round code is a dollar out.
+for year in $(seq 2018 2027); do
+  awk 'BEGIN {
+    print "Account,Description,Amount"
+    for (section = 1; section <= 7; section += 6) {
+      for (department = 1001; department <= 1500; department++) {
+        printf "01-%d1-000,Office %d,\n", department, department
+        for (object = 1; object <= 9; object++) printf "01-%d1-%d1%d,Item,1\n", department, section, object
+        if (section == 1) printf "01-%d1-191,Salary,\n,Total Office %d,9\n", department, department
+        else printf "01-%d1-791-1,Bridge,2\n01-%d1,Total Office %d,11\n", department, department, department
+      }
+    }
+    print "01-10010,Area,21"
+  }' > "$year.csv"
+done
+
+echo 'Year,From,To' > changes.csv
+code=0
+"$PROGRAM" --level 2 --changes changes.csv 20*.csv > report 2> warnings || code=$?
+test "$code" = 1
+tr -s ' ' < report > squeezed
+test "$(grep -c ' 10001 1000 of 1000$' squeezed)" -eq 10
+test "$(grep -c '"Area" was taken for spending' warnings)" -eq 10
+test "$(wc -l < warnings)" -eq 10
