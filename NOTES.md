@@ -1,5 +1,8 @@
 # Notes
 
+## Open questions
+- In README.md's rule for blank amounts, are blank accounts among the "accounts under" a line? For now they are. So a department's heading stays one in a year when all its amounts are blank, unless its code is as long as any that has an amount.
+
 ## Rules that must always hold
 1. Restating never changes a year's total, its revenue, its spending or its net by a cent.
 2. A subtotal or a net line is checked, and is never counted as revenue or spending.
@@ -49,7 +52,6 @@
 - By rule 9, a line isn't in question if it equals all the accounts under it, longer codes included, or equals them once the longer lines in question are counted.
 - In rule 9, the accounts under a line are the details that are found with the lines in question left out. So of `1-1-0` 5, `1-1-1` 5 and `1-1-9` 10, the first is in question and is counted, with a warning, though it equals the one account that's then under it.
 - A sibling with a blank amount, or one that's worded as a total and has no Kind, doesn't turn an account ending in zeros into a subtotal. If longer codes have already made it one, a sibling that's a detail can put it in question, even if it's blank.
-- In README.md's rule for blank amounts, the accounts under a line include blank ones. So a department's heading stays one in a year when all its amounts are blank, unless its code is as long as any that has an amount.
 - A divided account's spare cents go to the parts that lost most by rounding, and to the earlier row in a tie.
 - Changes apply even for a year that has no export.
 - A mapping that applies but moves no account gets a warning. Warnings head the text report, and always go to standard error too.

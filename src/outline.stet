@@ -17,7 +17,7 @@ pub type Scope =
   | range(stem: Code)  // those that this round number stands for, as 4200 does for 4201 to 4299
   | partial(Partial)  // those that part of a code stands for, as 42XX does for 4200 to 4299
   | since(heading: Size)  // those after the heading with this index
-  | under_or_since(stem: Code, heading: Size)  // whichever of those two sums is nearer
+  | under_or_since(stem: Code, heading: Size)  // the nearer of a group's sum and a heading's
   | above  // those above it, back to the start of some section
   | net  // revenue less spending, for some of those above it or for them all
 

@@ -73,6 +73,13 @@ test "a total under a heading with a code reaches back a page, whatever else it 
   expect budget.checks.map(checked => checked.actual) == [23, 28]
 }
 
+test "a range's own line with its heading's name doesn't stop a total, whatever else it equals" {
+  code = each("", "1")
+  range = "{each("1-10", "1-1X")},Police,23,subtotal"
+  pages = "{code},Police,\n1-11,Wages,20\n2-11,Wages,5\n{code},Police,\n1-12,Overtime,3"
+  expect last_check([pages, range, ",Total Police,28"]).1 == 28
+}
+
 // The rest of this file draws exports whose headings and totals come in any order, so that an
 // office is often in several sections. There are few amounts, so that sums often tie.
 type Office = Int where 1 <= it <= 2
@@ -86,15 +93,17 @@ const objects: List<Text> = ["11", "12", "21"]
 type Sum = under_code | in_range | above(Reach)
 
 // The ways to write a total. `ending` follows its office's code, if it has one.
-table Style | ending: Str? | word: Str = "Total " | kind: Str = "" | has_range: Bool = false {
-  worded    | none
-  unworded  | none         | ""
-  repeated  | ""
-  padded    | "-00"
-  nines     | "-99"
-  marked    | "-98"        | ""                   | "subtotal"
-  round     | "-10"        | _                    | _              | true
-  masked    | "-1X"        | _                    | _              | true
+table Style     | ending: Str? | word: Str = "Total " | kind: Str = "" | has_range: Bool = false {
+  worded        | none
+  unworded      | none         | ""
+  repeated      | ""
+  padded        | "-00"
+  nines         | "-99"
+  marked        | "-98"        | ""                   | "subtotal"
+  round         | "-10"        | _                    | _              | true
+  masked        | "-1X"        | _                    | _              | true
+  marked_round  | "-10"        | ""                   | "subtotal"     | true
+  marked_masked | "-1X"        | ""                   | "subtotal"     | true
 }
 
 data Total { office: Office, style: Style, sum: Sum, error: Dollars? }
@@ -175,5 +184,9 @@ fn expect_either_sum(rows: [Row]) {
 test "a total under a heading with a code may equal either sum, and is shown the nearer" (
   rows: Rows,
 ) {
-  expect_either_sum(first_rows + rows)
+  // The rule isn't for a range's own line, which doesn't name a heading.
+  expect_either_sum(
+    first_rows
+      + rows.filter(row => row is not :total(Total { style: :marked_round | :marked_masked, .. }))
+  )
 }

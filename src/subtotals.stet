@@ -7,6 +7,7 @@ import ./nets
 import ./outline { Entry, Role, Scope, detail_cents }
 import ./partials { Partial }
 import ./sides { Sides }
+import ./wording
 
 // `at` is the index of the subtotal's entry.
 pub data Check { at: Size, stated: Usd, actual: Usd }
@@ -147,14 +148,20 @@ pub fn is_own_group(scope: Scope, line: Line) -> Bool {
 
 // A subtotal that failed its check covers the range of its partial code, if it adds that up. Only
 // Kind lets it do so in place of a group. One that was tried against its heading's code hasn't yet
-// been tried as a round number, either.
+// been tried as a round number, either. Unless it says "total", it's tried even if it passed, since
+// a range's own line isn't that heading's total.
 pub fn find_partials(edit entries: List<Entry>, failed: [Size]) {
   claim are_rescoped(old entries, entries)
 
   by_partial = partial_totals(entries)
-  needs_ranges = failed.any(at => borrows_group(entries[at]))
+  var tried = copy failed
+  for at, entry in entries {
+    if borrows_group(entry) and not wording.says_total(entry.line.name) { tried.push(at) }
+  }
+
+  needs_ranges = tried.any(at => borrows_group(entries[at]))
   by_range = if needs_ranges { range_totals(entries) } else { Ledger {} }
-  for at in failed {
+  for at in tried {
     edit entry = entries[at]
     (:subtotal(scope, amount), some(code)) = (entry.role, entry.line.code) else continue
     is_of_group = scope is :under(_) or is_own_group(scope, entry.line)
@@ -167,10 +174,11 @@ pub fn find_partials(edit entries: List<Entry>, failed: [Size]) {
   }
 }
 
-// The subtotal covers the group of its heading's code, and not that of its own.
+// The subtotal has a code, but covers the group of its heading's.
 fn borrows_group(entry: Entry) -> Bool {
   entry.role is :subtotal(scope, _)
     and scope is :under_or_since(_, _)
+    and entry.line.code is not none
     and not is_own_group(scope, entry.line)
 }
 
