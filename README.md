@@ -46,7 +46,7 @@ Segments of zeros or Xs that end a code are **padding**, even in a town whose or
 - `01-0000` is the whole fund, and not a department. So a line on that code is compared with the whole fund, unless it says "total" and adds up from a heading that has a code.
 
 ### Blank amounts
-A line with a code, a blank amount, no Kind, no padding and no accounts under it is an **account of zero** if at least half of the accounts that have an amount have no more segments than it. So one `01-4312-730-001` doesn't make a heading of a blank `01-4210-110`. Any other blank line is a heading, unless its code is as long as the longest account's, not counting its own padding, and no account with an amount is under it.
+A line with a code, a blank amount, no Kind, no padding and no accounts under it is an **account of zero** if at least half of the accounts that have an amount have no more segments than it. So one `01-4312-730-001` doesn't make a heading of a blank `01-4210-110`. Blank accounts count as accounts under a line, so a department's heading stays one in a year when all of its amounts are blank. Any other blank line is a heading, unless its code is as long as the longest account's, not counting its own padding, and no account with an amount is under it.
 
 The rule has limits, where you need the Kind column:
 - Where most accounts are longer, a short blank account is a heading, and may name its department.
