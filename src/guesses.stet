@@ -4,7 +4,7 @@ import ./codes { Code }
 import ./money { Usd }
 import ./outline { Entry }
 import ./partials { Partial }
-import ./subtotals { Sections }
+import ./sections { Sections }
 import ./tallies { Tally }
 import ./wording
 
