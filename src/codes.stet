@@ -116,7 +116,7 @@ pub spec fn Code.is_in_range(self, range: Code) -> Bool {
 
 // Returns the stems of the round numbers that could stand for a range with this code in it. For
 // 1-4210-110 they're 1-4000, 1-4200 and 1-4210-100.
-pub fn Code.ranges(self) -> List<Code> {
+pub fn Code.rounds(self) -> List<Code> {
   claim result.all_distinct(range => range)
   claim every range: Code { result.has(range) == @is_in_range(range) }
 

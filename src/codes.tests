@@ -16,4 +16,4 @@ test "padding is dropped only from the end" {
 
 expect code("01-4210-110").parents().map(parent => parent.text()) == ["", "01", "01-4210"]
 expect code("01-4210-000").parents().map(parent => parent.text()) == ["", "01"]
-expect code("1-4205-110").ranges().map(range => range.text()) == ["1-4000", "1-4200", "1-4205-100"]
+expect code("1-4205-110").rounds().map(round => round.text()) == ["1-4000", "1-4200", "1-4205-100"]

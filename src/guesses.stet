@@ -123,17 +123,17 @@ fn settle_by_range(edit entries: List<Entry>) -> List<Size> {
     if (in_round.total == amount or looks_like_group) and entries[at].line.stated_kind is none {
       doubtful.push(at)
       if in_round.has_subtotal(amount) {
-        entries[at].role = :subtotal(:range(code.stem()), amount)
+        entries[at].role = :subtotal(:range(:round(code.stem())), amount)
         continue
       }
 
       if in_partial.has_subtotal(amount) {
-        entries[at].role = :subtotal(:partial(partial), amount)
+        entries[at].role = :subtotal(:range(:partial(partial)), amount)
         continue
       }
     }
 
-    for stem in code.ranges() { by_round.get_or_insert(stem, Tally {}).add(amount) }
+    for stem in code.rounds() { by_round.get_or_insert(stem, Tally {}).add(amount) }
     if not has_partials { continue }
     for range in partials.around(code) { by_partial.get_or_insert(range, Tally {}).add(amount) }
   }

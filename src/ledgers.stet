@@ -33,14 +33,3 @@ pub fn Ledger.add(edit self, code: Code, amount: Usd) {
 
   @amounts.get_or_insert(code, 0) += amount
 }
-
-pub fn Ledger.add_to_each(edit self, take accounts: List<Code>, amount: Usd) {
-  proved require accounts.all_distinct(code => code)
-
-  claim every code: Code {
-    @amount(code).units
-      == (old self).amount(code).units + if (old accounts).has(code) { amount.units } else { 0 }
-  }
-
-  for code in take accounts { @amounts.get_or_insert(code, 0) += amount }
-}

@@ -99,7 +99,7 @@ fn short_rounds(entries: [Entry]) -> Set<Code> {
     :detail(code, amount) = entry.role else continue
     department = code.department()
     if amount == 0 or departments.has(department) { continue }
-    rounds.extend(department.ranges())
+    rounds.extend(department.rounds())
     departments.add(department)
   }
 

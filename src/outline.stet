@@ -2,7 +2,7 @@
 import ./codes { Code }
 import ./exports { Line }
 import ./money { Usd }
-import ./partials { Partial }
+import ./ranges { Range }
 import ./sheets { Invalid }
 import ./sides { Sides }
 import ./wording { says_net, says_total, subject, words }
@@ -14,8 +14,7 @@ pub type Role = heading | detail(code: Code, amount: Usd) | subtotal(scope: Scop
 // The detail lines that a subtotal is meant to add up.
 pub type Scope =
   | under(stem: Code)  // those in this group, wherever they are in the export
-  | range(stem: Code)  // those that this round number stands for, as 4200 does for 4201 to 4299
-  | partial(Partial)  // those that part of a code stands for, as 42XX does for 4200 to 4299
+  | range(Range)  // those that its code stands for, as 4200 and 42XX do for 4210
   | since(heading: Size)  // those after the heading with this index
   | under_or_since(stem: Code, heading: Size)  // the nearer of a group's sum and a heading's
   | above  // those above it, back to the start of some section

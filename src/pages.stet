@@ -38,7 +38,7 @@ pub fn find_earlier_headings(edit entries: List<Entry>, failed: [Size]) {
     }
 
     // A group's own line may share a heading's name without being its total.
-    is_by_code = is_own_group(scope, entry.line) or scope is :range(_) | :partial(_)
+    is_by_code = is_own_group(scope, entry.line) or scope is :range(_)
     if is_by_code and not wording.says_total(entry.line.name) { continue }
     reached = headings.earlier.last_where(start => total - totals_before[start] == stated)
     headings = Namesakes {}

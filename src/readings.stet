@@ -6,13 +6,13 @@
 import ./codes { Code }
 import ./exports { Line }
 import ./guesses { Guesses }
-import ./ledgers { Ledger }
 import ./lookalikes
 import ./money { Usd }
 import ./outline { Entry }
 import ./pages
 import ./sides { Sides }
 import ./subtotals { Check }
+import ./tallies { Tallies }
 import ./wording
 
 // One way to take an export's lines.
@@ -275,7 +275,7 @@ fn Reading.lines_in_question(self) -> List<Size> {
       and @entries[suspect.check.at].line.code == suspect.code
   }
 
-  var in_question = List<Size>(), questioned_under = Ledger {}
+  var in_question = List<Size>(), questioned_under = Tallies<Code> {}
   for done, Suspect { code, check } in suspects {
     invariant in_question.all_distinct(at => at)
     invariant every at in in_question {
@@ -283,7 +283,7 @@ fn Reading.lines_in_question(self) -> List<Size> {
     }
 
     invariant every group: Code {
-      questioned_under.amount(group).units == questioned_cents(@entries, in_question, group)
+      questioned_under.of(group).total.units == questioned_cents(@entries, in_question, group)
     }
 
     invariant every suspect in suspects[..done] {
@@ -292,7 +292,7 @@ fn Reading.lines_in_question(self) -> List<Size> {
 
     prove not in_question.has(check.at)
     siblings = by_length.get((code.stem(), code.segments.size)) else continue
-    if_counted = check.actual + questioned_under.amount(code.stem())
+    if_counted = check.actual + questioned_under.of(code.stem()).total
     if check.stated == siblings or check.stated == if_counted { continue }
     prove every suspect in suspects[..done + 1] {
       questioned_cents(@entries, in_question + [check.at], suspect.code.stem())

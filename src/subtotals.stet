@@ -1,13 +1,14 @@
 // Checks an export's subtotals against its detail lines.
 import ./codes { Code }
 import ./exports { Line }
-import ./ledgers { Ledger }
 import ./money { Usd }
 import ./nets
 import ./outline { Entry, Scope, detail_cents }
 import ./partials { Partial }
+import ./ranges { Range }
 import ./sections { Sections, is_section_total, one_more_entry }
 import ./sides { Sides }
+import ./tallies { Tallies }
 import ./wording
 
 // `at` is the index of the subtotal's entry.
@@ -17,22 +18,6 @@ pub fn Check.adds_up(self) -> Bool { @stated == @actual }
 
 pub spec fn cents_under(entries: [Entry], group: Code) -> Int {
   entries.sum(entry => if entry.role is :detail(code, amount) and code.is_under(group) {
-    amount.units
-  } else {
-    0
-  })
-}
-
-spec fn cents_in_range(entries: [Entry], range: Code) -> Int {
-  entries.sum(entry => if entry.role is :detail(code, amount) and code.is_in_range(range) {
-    amount.units
-  } else {
-    0
-  })
-}
-
-spec fn cents_in_partial(entries: [Entry], range: Partial) -> Int {
-  entries.sum(entry => if entry.role is :detail(code, amount) and range.has(code) {
     amount.units
   } else {
     0
@@ -54,8 +39,7 @@ spec fn Check.is_right(self, entries: [Entry], sides: Sides) -> Bool {
   above = entries[..@at]
   @stated == stated and match scope {
     :under(stem) => actual == cents_under(entries, stem)
-    :range(stem) => actual == cents_in_range(entries, stem)
-    :partial(range) => actual == cents_in_partial(entries, range)
+    :range(range) => actual == ranges.cents_in(entries, range)
     :since(heading) => heading <= @at and actual == detail_cents(above[heading..])
     :under_or_since(stem, heading) => heading <= @at
       and is_nearer(
@@ -89,16 +73,20 @@ pub fn find_ranges(edit entries: List<Entry>) {
     entry == (old entries)[at] or is_given_range((old entries)[at], entry)
   }
 
-  by_range = range_totals(entries)
+  by_range = ranges.tally(entries, entries.filter_map(entry => round_of(entry)))
   for edit entry in entries {
     if entry.role is :subtotal(scope, amount)
         and scope is not :under(_) | :under_or_since(_, _)
         and entry.line.code is some(code)
         and amount != 0
-        and by_range.amount(code.stem()) == amount {
-      entry.role = :subtotal(:range(code.stem()), amount)
+        and by_range.of(:round(code.stem())).total == amount {
+      entry.role = :subtotal(:range(:round(code.stem())), amount)
     }
   }
+}
+
+fn round_of(entry: Entry) -> Range? {
+  if entry.role is :subtotal(_, _) { :round(try entry.line.code?.stem()) } else { none }
 }
 
 spec fn is_given_range(before: Entry, after: Entry) -> Bool {
@@ -139,23 +127,25 @@ pub fn is_own_group(scope: Scope, line: Line) -> Bool {
 pub fn find_partials(edit entries: List<Entry>, failed: [Size]) {
   claim are_rescoped(old entries, entries)
 
-  by_partial = partial_totals(entries)
   var tried = copy failed
   for at, entry in entries {
     if borrows_group(entry) and not wording.says_total(entry.line.name) { tried.push(at) }
   }
 
-  needs_ranges = tried.any(at => borrows_group(entries[at]))
-  by_range = if needs_ranges { range_totals(entries) } else { Ledger {} }
+  codes = tried.filter_map(at => entries[at].line.code)
+  by_range = ranges.tally(entries, codes.flat_map(code => [
+    Range.round(code.stem()),
+    :partial(Partial(code)),
+  ]))
   for at in tried {
     edit entry = entries[at]
     (:subtotal(scope, amount), some(code)) = (entry.role, entry.line.code) else continue
     is_of_group = scope is :under(_) or is_own_group(scope, entry.line)
-    if borrows_group(entry) and amount != 0 and by_range.amount(code.stem()) == amount {
-      entry.role = :subtotal(:range(code.stem()), amount)
+    if borrows_group(entry) and amount != 0 and by_range.of(:round(code.stem())).total == amount {
+      entry.role = :subtotal(:range(:round(code.stem())), amount)
     } else if (not is_of_group or entry.line.stated_kind is not none)
-        and by_partial.get(Partial(code)) == amount {
-      entry.role = :subtotal(:partial(Partial(code)), amount)
+        and by_range.by_key.get(:partial(Partial(code)))?.total == amount {
+      entry.role = :subtotal(:range(:partial(Partial(code))), amount)
     }
   }
 }
@@ -172,9 +162,7 @@ pub fn check(entries: [Entry], sides: Sides = Sides {}) -> List<Check> {
   claim are_checked(entries, result, sides)
 
   by_group = group_totals(entries)
-  by_range = range_totals(entries)
-  has_partials = entries.any(entry => entry.role is :subtotal(:partial(_), _))
-  by_partial = if has_partials { partial_totals(entries) } else { Map<Partial, Usd>() }
+  by_range = ranges.tally(entries, entries.filter_map(entry => covered_range(entry)))
   by_net_line = nets.figures(entries, sides)
   var checks = List<Check>(), sections = Sections.new(), totals_before = List<Usd>()
   for at, entry in entries {
@@ -193,12 +181,11 @@ pub fn check(entries: [Entry], sides: Sides = Sides {}) -> List<Check> {
     totals_before.push(sections.total)
     if entry.role is :subtotal(scope, stated) {
       actual = match scope {
-        :under(stem) => by_group.amount(stem)
-        :range(stem) => by_range.amount(stem)
-        :partial(range) => by_partial.get(range) else 0
+        :under(stem) => by_group.of(stem).total
+        :range(range) => by_range.of(range).total
         :since(heading) => sections.total - totals_before[heading]
         :under_or_since(stem, heading) => {
-          (under, since) = (by_group.amount(stem), sections.total - totals_before[heading])
+          (under, since) = (by_group.of(stem).total, sections.total - totals_before[heading])
           if (stated - since).abs() < (stated - under).abs() { since } else { under }
         }
         :above => if sections.add_up_to(stated) { stated } else { sections.latest_total() }
@@ -218,10 +205,14 @@ pub fn check(entries: [Entry], sides: Sides = Sides {}) -> List<Check> {
   checks
 }
 
-fn group_totals(entries: [Entry]) -> Ledger {
-  claim every group: Code { result.amount(group).units == cents_under(entries, group) }
+fn covered_range(entry: Entry) -> Range? {
+  if entry.role is :subtotal(:range(range), _) { range } else { none }
+}
 
-  var totals = Ledger {}
+fn group_totals(entries: [Entry]) -> Tallies<Code> {
+  claim every group: Code { result.of(group).total.units == cents_under(entries, group) }
+
+  var totals = Tallies<Code> {}
   for entry in entries {
     :detail(code, amount) = entry.role else continue
     groups = code.parents() + [code.stem()]
@@ -230,41 +221,4 @@ fn group_totals(entries: [Entry]) -> Ledger {
   }
 
   totals
-}
-
-fn range_totals(entries: [Entry]) -> Ledger {
-  claim every range: Code { result.amount(range).units == cents_in_range(entries, range) }
-
-  var totals = Ledger {}
-  for entry in entries {
-    if entry.role is :detail(code, amount) { totals.add_to_each(code.ranges(), amount) }
-  }
-
-  totals
-}
-
-fn partial_totals(entries: [Entry]) -> Map<Partial, Usd> {
-  claim every range: Partial {
-    (result.get(range) else 0).units == cents_in_partial(entries, range)
-  }
-
-  var totals = Map<Partial, Usd>()
-  for entry in entries {
-    if entry.role is :detail(code, amount) {
-      add_to_each(edit totals, partials.around(code), amount)
-    }
-  }
-
-  totals
-}
-
-fn add_to_each(edit totals: Map<Partial, Usd>, ranges: [Partial], amount: Usd) {
-  proved require ranges.all_distinct(range => range)
-
-  claim every range: Partial {
-    (totals.get(range) else 0).units
-      == ((old totals).get(range) else 0).units + if ranges.has(range) { amount.units } else { 0 }
-  }
-
-  for range in ranges { totals.get_or_insert(range, 0) += amount }
 }
