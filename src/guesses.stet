@@ -4,8 +4,9 @@ import ./codes { Code }
 import ./money { Usd }
 import ./outline { Entry }
 import ./partials { Partial }
+import ./ranges { Range }
 import ./sections { Sections }
-import ./tallies { Tally }
+import ./tallies { Tallies, Tally }
 import ./wording
 
 // These hold indexes of entries, in order.
@@ -90,53 +91,64 @@ fn is_doubtful(entry: Entry, is_segmented: Bool, adds_up: Bool) -> Bool {
   }
 }
 
+// A detail that isn't zero. `at` is the index of its entry, and `partial` is its code's.
+data Detail { at: Size, has_kind: Bool, code: Code, amount: Usd, partial: Partial }
+
 // Finds lines such as 01-4200-000 or 01-42 Public safety, which adds up departments 4210 and 4220.
 fn settle_by_range(edit entries: List<Entry>) -> List<Size> {
   proved require every entry in entries { entry.role.fits(entry.line) }
 
   claim are_settled(old entries, entries, result)
 
-  var details = List<(Code, Usd, Size, Partial)>()
-  for at, entry in entries {
-    invariant every detail in details {
-      detail.2 < entries.size and entries[detail.2].role == :detail(detail.0, detail.1)
-    }
-
-    if entry.role is :detail(code, amount) and amount != 0 {
-      details.push((code, amount, at, Partial(code)))
-    }
-  }
-
-  // Most exports have no code that's short or masked, and are spared the work on partial codes.
-  depth = details.map(detail => detail.0.segments.size).max() else 0
-  has_partials = details.any(detail => detail.3.is_masked or detail.3.start.segments.size < depth)
-
-  // A range's members sort after it, so going backward settles an inner range before an outer one.
-  // Of 4200 and 42XX, which are each in the other's range, 4200 is the inner. Lines with a Kind are
-  // settled already, so they're added before any other is judged.
-  details.sort_by(detail => (entries[detail.2].line.stated_kind is not none, detail.3))
-  var doubtful = List<Size>(), by_round = Map<Code, Tally>(), by_partial = Map<Partial, Tally>()
-  for (code, amount, at, partial) in reverse details {
-    in_round = by_round.get(code.stem()) else Tally {}
-    in_partial = by_partial.get(partial) else Tally {}
-    looks_like_group = (code.stem() != code and in_round.lines > 0) or in_partial.lines > 0
-    if (in_round.total == amount or looks_like_group) and entries[at].line.stated_kind is none {
-      doubtful.push(at)
-      if in_round.has_subtotal(amount) {
-        entries[at].role = :subtotal(:range(:round(code.stem())), amount)
-        continue
-      }
-
-      if in_partial.has_subtotal(amount) {
-        entries[at].role = :subtotal(:range(:partial(partial)), amount)
+  details = outermost_first(entries)
+  longest = details.map(detail => detail.code.segments.size).max() else 0
+  with_partials = details.any(detail => detail.partial.may_have_accounts(longest))
+  var doubtful = List<Size>(), by_range = Tallies<Range> {}
+  for detail in reverse details {
+    own: [Range; 2] = [:round(detail.code.stem()), :partial(detail.partial)]
+    if not detail.has_kind and own.any(range => detail.may_stand_for(range, by_range.of(range))) {
+      doubtful.push(detail.at)
+      if own.first_where(range => by_range.of(range).has_subtotal(detail.amount)) is some(range) {
+        entries[detail.at].role = :subtotal(:range(range), detail.amount)
         continue
       }
     }
 
-    for stem in code.rounds() { by_round.get_or_insert(stem, Tally {}).add(amount) }
-    if not has_partials { continue }
-    for range in partials.around(code) { by_partial.get_or_insert(range, Tally {}).add(amount) }
+    by_range.add_to_each(ranges.around(detail.code, with_partials), detail.amount)
   }
 
   doubtful
+}
+
+// A range's members sort after it, so going backward settles an inner range before an outer one. Of
+// 4200 and 42XX, which are each in the other's range, 4200 is the inner. Lines with a Kind are
+// settled already, so they come last, and are added before any other is judged.
+fn outermost_first(entries: [Entry]) -> List<Detail> {
+  claim every detail in result { detail.is_from(entries) }
+
+  var details = List<Detail>()
+  for at, entry in entries {
+    if entry.role is :detail(code, amount) and amount != 0 {
+      has_kind = entry.line.stated_kind is not none
+      details.push(Detail { at, has_kind, code, amount, partial: Partial(code) })
+    }
+  }
+
+  details.sort_by(detail => (detail.has_kind, detail.partial))
+  details
+}
+
+spec fn Detail.is_from(self, entries: [Entry]) -> Bool {
+  @at < entries.size
+    and entries[@at].role == :detail(@code, @amount)
+    and @has_kind == (entries[@at].line.stated_kind is not none)
+}
+
+// Padding or part of a code looks like a group's, so any account in its range is cause for doubt.
+// An unpadded round number, such as 01-4200, is often an ordinary account. If it doesn't equal its
+// range, it's only reported when a longer account is in that range. Whether one is can't be known
+// until the guessing is over, so lookalikes.stet gives that warning.
+fn Detail.may_stand_for(self, range: Range, members: Tally) -> Bool {
+  is_unpadded_round = range is :round(stem) and stem == @code
+  if is_unpadded_round { members.total == @amount } else { members.lines > 0 }
 }

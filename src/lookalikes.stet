@@ -1,5 +1,6 @@
 // Finds the details that look like a total, because they equal all the rest of their department, or
-// are on a short round code. An export can't settle that, so they're still counted.
+// are on a short round code. An export can't settle that, so they're still counted. Both depend on
+// which details are left once the guessing is over, and that's why guesses.stet can't report them.
 import ./codes { Code }
 import ./money { Usd }
 import ./outline { Entry }
