@@ -67,8 +67,8 @@ pub fn Budget.new(year: Year, lines: [Line], sides: Sides = Sides {}) -> Budget 
   }
 
   (reading, in_question) = readings.choose(lines, sides)
-  Reading { entries, guesses, checks, .. } = take reading
-  if guesses.unexplained.first() is some(at) {
+  Reading { entries, doubtful, unexplained, checks, .. } = take reading
+  if unexplained.first() is some(at) {
     fail Invalid {
       row: entries[at].line.row,
       message: "this amount has no account code, and isn't the total of the lines above it",
@@ -81,16 +81,7 @@ pub fn Budget.new(year: Year, lines: [Line], sides: Sides = Sides {}) -> Budget 
     fail Invalid { row: none, message: "there are no detail lines" }
   }
 
-  Budget {
-    year,
-    sides,
-    entries,
-    doubtful: guesses.doubtful,
-    in_question,
-    checks,
-    is_reversed,
-    ledger,
-  }
+  Budget { year, sides, entries, doubtful, in_question, checks, is_reversed, ledger }
 }
 
 fn ledger_of(entries: [Entry], sides: Sides, is_reversed: Bool) -> Ledger {

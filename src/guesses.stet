@@ -9,15 +9,15 @@ import ./sections { Sections }
 import ./tallies { Tallies, Tally }
 import ./wording
 
-// These hold indexes of entries, in order.
+// These hold indexes of entries. A line may be found doubtful more than once.
 pub data Guesses {
-  doubtful: List<Size> = [],
+  doubtful: Set<Size> = Set(),
   unexplained: List<Size> = [],  // These have no code and don't add up, so they may be spending.
 }
 
 // A guess can only turn a line with no Kind into a subtotal of the same amount. It's always
 // reported, and never overrules a subtotal that covers the accounts under a code.
-pub spec fn are_settled(before: [Entry], after: [Entry], doubtful: [Size]) -> Bool {
+pub spec fn are_settled(before: [Entry], after: [Entry], doubtful: Set<Size>) -> Bool {
   after.size == before.size and every at, entry in after {
     entry.line == before[at].line
       and (entry.role == before[at].role
@@ -41,13 +41,11 @@ pub fn settle(edit entries: List<Entry>) -> Guesses {
     invariant are_settled(old entries, entries, guesses.doubtful)
 
     details = detail_count(entries)
-    guesses.doubtful += settle_by_range(edit entries)
-    guesses.doubtful.sort()
-    guesses.doubtful.dedup()
+    guesses.doubtful.add_all(settle_by_range(edit entries))
     if detail_count(entries) == details { return guesses }
 
     again = settle_by_section(edit entries)
-    guesses.doubtful += again.doubtful
+    guesses.doubtful.add_all(again.doubtful)
     still_unexplained = Set.of(again.unexplained)
     guesses.unexplained.retain(at => still_unexplained.has(at))
   }
@@ -66,7 +64,7 @@ fn settle_by_section(edit entries: List<Entry>) -> Guesses {
         and entry.line.amount is some(amount)
         and amount != 0
         and is_doubtful(entry, is_segmented, sections.add_up_to(amount)) {
-      guesses.doubtful.push(at)
+      guesses.doubtful.add(at)
       if sections.add_up_to(amount) {
         entry.role = :subtotal(:above, amount)
       } else if entry.line.code is none {
@@ -95,7 +93,7 @@ fn is_doubtful(entry: Entry, is_segmented: Bool, adds_up: Bool) -> Bool {
 data Detail { at: Size, has_kind: Bool, code: Code, amount: Usd, partial: Partial }
 
 // Finds lines such as 01-4200-000 or 01-42 Public safety, which adds up departments 4210 and 4220.
-fn settle_by_range(edit entries: List<Entry>) -> List<Size> {
+fn settle_by_range(edit entries: List<Entry>) -> Set<Size> {
   proved require every entry in entries { entry.role.fits(entry.line) }
 
   claim are_settled(old entries, entries, result)
@@ -103,11 +101,11 @@ fn settle_by_range(edit entries: List<Entry>) -> List<Size> {
   details = outermost_first(entries)
   longest = details.map(detail => detail.code.segments.size).max() else 0
   with_partials = details.any(detail => detail.partial.may_have_accounts(longest))
-  var doubtful = List<Size>(), by_range = Tallies<Range> {}
+  var doubtful = Set<Size>(), by_range = Tallies<Range> {}
   for detail in reverse details {
     own: [Range; 2] = [:round(detail.code.stem()), :partial(detail.partial)]
     if not detail.has_kind and own.any(range => detail.may_stand_for(range, by_range.of(range))) {
-      doubtful.push(detail.at)
+      doubtful.add(detail.at)
       if own.first_where(range => by_range.of(range).has_subtotal(detail.amount)) is some(range) {
         entries[detail.at].role = :subtotal(:range(range), detail.amount)
         continue

@@ -5,7 +5,7 @@
 // and the export's other subtotals decide.
 import ./codes { Code }
 import ./exports { Line }
-import ./guesses { Guesses }
+import ./guesses
 import ./lookalikes
 import ./money { Usd }
 import ./outline { Entry }
@@ -15,8 +15,14 @@ import ./subtotals { Check }
 import ./tallies { Tallies }
 import ./wording
 
-// One way to take an export's lines.
-pub data Reading { sides: Sides, entries: List<Entry>, guesses: Guesses, checks: List<Check> }
+// One way to take an export's lines. The lists of indexes are in order.
+pub data Reading {
+  sides: Sides,
+  entries: List<Entry>,
+  doubtful: List<Size>,     // The clerk is asked to confirm these entries' roles.
+  unexplained: List<Size>,  // These have no code and don't add up, so they may be spending.
+  checks: List<Check>,
+}
 
 // The lines in question are all counted, or else all are subtotals that don't add up.
 pub spec fn are_decided(entries: [Entry], checks: [Check], in_question: [Size]) -> Bool {
@@ -53,9 +59,9 @@ pub fn choose(lines: [Line], sides: Sides) -> (Reading, List<Size>) {
   claim if succeeds and result is (chosen, questioned) {
     outline.are_read_from(chosen.entries, lines)
       and subtotals.are_checked(chosen.entries, chosen.checks, sides)
-      and follow_chart(chosen.entries, lines, chosen.guesses.doubtful, questioned)
+      and follow_chart(chosen.entries, lines, chosen.doubtful, questioned)
       and are_decided(chosen.entries, chosen.checks, questioned)
-      and lookalikes.are_reported(chosen.entries, chosen.guesses.doubtful)
+      and lookalikes.are_reported(chosen.entries, chosen.doubtful)
   }
 
   claim if succeeds {
@@ -127,13 +133,11 @@ fn Reading.new(lines: [Line], sides: Sides) -> Reading {
     result.sides == sides and subtotals.are_checked(result.entries, result.checks, sides)
   }
 
-  claim if succeeds {
-    lookalikes.are_reported(result.entries, result.guesses.doubtful)
-  }
+  claim if succeeds { lookalikes.are_reported(result.entries, result.doubtful) }
 
   claim if succeeds {
     every at, entry in result.entries {
-      entry.role.follows_chart(entry.line, lines, result.guesses.doubtful.has(at))
+      entry.role.follows_chart(entry.line, lines, result.doubtful.has(at))
     }
   }
 
@@ -148,10 +152,9 @@ fn Reading.new(lines: [Line], sides: Sides) -> Reading {
     checks = subtotals.check(entries, sides)
   }
 
-  guessed.doubtful += lookalikes.find(entries)
-  guessed.doubtful.sort()
-  guessed.doubtful.dedup()
-  Reading { sides, entries, guesses: guessed, checks }
+  guessed.doubtful.extend(lookalikes.find(entries))
+  doubtful = guessed.doubtful.keys().sorted()
+  Reading { sides, entries, doubtful, unexplained: guessed.unexplained, checks }
 }
 
 fn Reading.passed(self) -> Int {
