@@ -25,7 +25,7 @@ pub spec fn are_settled(before: [Entry], after: [Entry], doubtful: Set<Size>) ->
           and entry.line.stated_kind is none
           and entry.role is :subtotal(_, _)
           and entry.role.fits(entry.line)
-          and before[at].role is not :subtotal(:under(_) | :under_or_since(_, _), _)))
+          and before[at].role is not :subtotal(:under(_, _), _)))
   }
 }
 

@@ -2,30 +2,14 @@
 import ./codes { Code }
 import ./exports { Line }
 import ./money { Usd }
-import ./ranges { Range }
+import ./scopes { Heading, Scope }
 import ./sheets { Invalid }
 import ./sides { Sides }
-import ./wording { says_net, says_total, subject, words }
+import ./wording { says_total, subject }
 
 pub data Entry { line: Line, role: Role }
 
 pub type Role = heading | detail(code: Code, amount: Usd) | subtotal(scope: Scope, amount: Usd)
-
-// The detail lines that a subtotal is meant to add up.
-pub type Scope =
-  | under(stem: Code)  // those in this group, wherever they are in the export
-  | range(Range)  // those that its code stands for, as 4200 and 42XX do for 4210
-  | since(heading: Size)  // those after the heading with this index
-  | under_or_since(stem: Code, heading: Size)  // the nearer of a group's sum and a heading's
-  | above  // those above it, back to the start of some section
-  | net  // revenue less spending, for some of those above it or for them all
-
-// The scope is the accounts in this group. A line that's worded as a total may add up from a
-// heading instead.
-pub spec fn Scope.is_of_group(self, group: Code, line: Line) -> Bool {
-  self == :under(group)
-    or (self is :under_or_since(stem, _) and stem == group and is_worded_as_total(line))
-}
 
 // The role has the line's own code and amount, and is the Kind that the line states, if any. Only
 // Kind can make a heading of a line with an amount, so any other is spending or is checked.
@@ -105,9 +89,6 @@ data Chart {
   blank_groups: Set<Code>,  // These have accounts with blank amounts under them.
 }
 
-// `at` is the index of the heading's line.
-data Heading { at: Size, code: Code? }
-
 pub fn classify(lines: [Line], sides: Sides = Sides {}) -> List<Entry> {
   claim if succeeds {
     result.size == lines.size
@@ -123,7 +104,11 @@ pub fn classify(lines: [Line], sides: Sides = Sides {}) -> List<Entry> {
   for at, line in lines {
     role = role_of(line, chart, headings.get(subject(line.name)), sides)
     if role is :heading and not subject(line.name).is_empty() {
-      headings[subject(line.name)] = Heading { at, code: line.code }
+      headings[subject(line.name)] = Heading {
+        at,
+        has_code: line.code is not none,
+        group: chart.group(line.code),
+      }
     }
 
     entries.push(Entry { line, role })
@@ -210,7 +195,8 @@ fn role_of(line: Line, chart: Chart, named: Heading?, sides: Sides) -> Role {
         else fail Invalid { row: line.row, message: "a detail line needs an account code" }
       :detail(code, line.amount else 0)
     }
-    :subtotal => :subtotal(scope_of(line, chart, named, sides), line.amount else 0)
+    :subtotal =>
+      :subtotal(scopes.first_choice(line, chart.group(line.code), named, sides), line.amount else 0)
   }
 }
 
@@ -229,32 +215,6 @@ fn kind_of(line: Line, chart: Chart, names_heading: Bool) -> exports.Kind {
       or not chart.is_complete(code)
       or ends_in_nines(code))
   if is_group or is_total { :subtotal } else { :detail }
-}
-
-fn scope_of(line: Line, chart: Chart, named: Heading?, sides: Sides) -> Scope {
-  if chart.group(line.code) is some(stem) {
-    // A group's own line may share a heading's name without being its total.
-    if named is some(heading) and heading.code is not none and says_total(line.name) {
-      return :under_or_since(stem, heading.at)
-    }
-
-    return :under(stem)
-  }
-
-  if named is some(heading) {
-    stem = chart.group(heading.code) else return :since(heading.at)
-    return :under_or_since(stem, heading.at)
-  }
-
-  if sides.are_apart() and line.code is none and line.amount is not none and says_net(line.name) {
-    return :net
-  }
-
-  if words(line.name).has("grand") and subject(line.name).is_empty() {
-    :under(Code { segments: [] })
-  } else {
-    :above
-  }
 }
 
 pub fn ends_in_nines(code: Code) -> Bool {

@@ -97,9 +97,9 @@ test "a subtotal covers the heading that it names" {
     ",Grand total,5",
   ]))
   expect entries[3].role == :subtotal(:above, 5)
-  expect entries[4].role == :subtotal(:under_or_since(code("1-2"), 1), 5)
+  expect entries[4].role == :subtotal(:under(code("1-2"), 1), 5)
   expect entries[5].role == :subtotal(:since(0), 5)
-  expect entries[6].role == :subtotal(:under(Code { segments: [] }), 5)
+  expect entries[6].role == :subtotal(:under(Code { segments: [] }, none), 5)
 }
 
 test "a line that's marked as a detail makes its group's line a subtotal" {
@@ -113,7 +113,7 @@ test "a code that ends in zeros is padded, even where the ordinary accounts end 
 
 test "a department of zeros is the whole fund" {
   entries = classify(lines_of(["01-0000,Other,", "01-0000-1,Dues,5", ",Total Other,5"]))
-  expect entries[2].role == :subtotal(:under_or_since(code("01"), 0), 5)
+  expect entries[2].role == :subtotal(:under(code("01"), 0), 5)
 }
 
 // Each of these is in a department of its own, and has two to four segments.

@@ -1,7 +1,7 @@
 // A paged export may repeat a heading on a new page, partway through its details.
 import ./money { Usd }
 import ./outline { Entry }
-import ./subtotals { are_rescoped, is_own_group }
+import ./scopes { are_rescoped, is_own_group }
 import ./wording
 
 // The headings of one name since the last total that named it. If that total reached back, and no
@@ -45,9 +45,9 @@ pub fn find_earlier_headings(edit entries: List<Entry>, failed: [Size]) {
     start = reached else continue
     if is_failed.has(at) and not is_own_group(scope, entry.line) {
       entry.role = :subtotal(:since(start), stated)
-    } else if scope is :under_or_since(stem, latest) and total - totals_before[latest] != stated {
+    } else if scope is :under(stem, some(latest)) and total - totals_before[latest] != stated {
       // It reaches back as it would with no code, even if it equals the accounts under that code.
-      entry.role = :subtotal(:under_or_since(stem, start), stated)
+      entry.role = :subtotal(:under(stem, start), stated)
     } else {
       continue
     }

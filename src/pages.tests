@@ -1,6 +1,6 @@
 import ./budgets { Budget }
 import ./helpers { lines_of }
-import ./outline { Scope }
+import ./scopes { Scope }
 
 // Returns what the last row covers, and what the details there come to.
 fn last_check(rows: [Str]) -> (Scope, Usd) {

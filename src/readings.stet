@@ -10,6 +10,7 @@ import ./lookalikes
 import ./money { Usd }
 import ./outline { Entry }
 import ./pages
+import ./scopes
 import ./sides { Sides }
 import ./subtotals { Check }
 import ./tallies { Tallies }
@@ -143,11 +144,11 @@ fn Reading.new(lines: [Line], sides: Sides) -> Reading {
 
   var entries = outline.classify(lines, sides)
   var guessed = guesses.settle(edit entries)
-  subtotals.find_ranges(edit entries)
+  scopes.find_ranges(edit entries)
   var checks = subtotals.check(entries, sides)
   failed = checks.filter(check => not check.adds_up()).map(check => check.at)
   if not failed.is_empty() {
-    subtotals.find_partials(edit entries, failed)
+    scopes.find_partials(edit entries, failed)
     pages.find_earlier_headings(edit entries, failed)
     checks = subtotals.check(entries, sides)
   }

@@ -1,4 +1,5 @@
 import ./helpers { lines_of }
+import ./scopes
 
 fn failures(rows: [Str]) -> List<Check> {
   check(outline.classify(lines_of(rows))).filter(checked => not checked.adds_up())
@@ -50,7 +51,7 @@ test "a group includes a detail that has the group's own code" {
 
 test "a subtotal of nothing doesn't pass for an empty range" {
   var entries = outline.classify(lines_of(["1-11,Wages,5", "1-90,Total,0"]))
-  find_ranges(edit entries)
+  scopes.find_ranges(edit entries)
   expect check(entries) == [Check { at: 1, stated: 0, actual: 5 }]
 }
 
