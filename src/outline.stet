@@ -80,6 +80,16 @@ pub spec fn detail_cents(entries: [Entry]) -> Int {
   entries.sum(entry => if entry.role is :detail(_, amount) { amount.units } else { 0 })
 }
 
+// Returns the most segments that any detail's code has.
+pub fn longest_detail(entries: [Entry]) -> Size {
+  var longest: Size = 0
+  for entry in entries {
+    if entry.role is :detail(code, _) { longest = max(longest, code.segments.size) }
+  }
+
+  longest
+}
+
 // What the export as a whole shows about its chart of accounts.
 data Chart {
   groups: Set<Code>,

@@ -1,7 +1,7 @@
 // A paged export may repeat a heading on a new page, partway through its details.
 import ./money { Usd }
 import ./outline { Entry }
-import ./scopes { are_rescoped, is_own_group }
+import ./scopes { are_rescoped }
 import ./wording
 
 // The headings of one name since the last total that named it. If that total reached back, and no
@@ -38,12 +38,12 @@ pub fn find_earlier_headings(edit entries: List<Entry>, failed: [Size]) {
     }
 
     // A group's own line may share a heading's name without being its total.
-    is_by_code = is_own_group(scope, entry.line) or scope is :range(_)
+    is_by_code = scope.basis(entry.line) is :own_group | :own_range
     if is_by_code and not wording.says_total(entry.line.name) { continue }
     reached = headings.earlier.last_where(start => total - totals_before[start] == stated)
     headings = Namesakes {}
     start = reached else continue
-    if is_failed.has(at) and not is_own_group(scope, entry.line) {
+    if is_failed.has(at) and scope.basis(entry.line) != :own_group {
       entry.role = :subtotal(:since(start), stated)
     } else if scope is :under(stem, some(latest)) and total - totals_before[latest] != stated {
       // It reaches back as it would with no code, even if it equals the accounts under that code.

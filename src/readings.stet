@@ -142,18 +142,15 @@ fn Reading.new(lines: [Line], sides: Sides) -> Reading {
     }
   }
 
+  // Codes and wording give each line a role. Only then is there anything to add up.
   var entries = outline.classify(lines, sides)
-  var guessed = guesses.settle(edit entries)
-  scopes.find_ranges(edit entries)
-  var checks = subtotals.check(entries, sides)
-  failed = checks.filter(check => not check.adds_up()).map(check => check.at)
-  if not failed.is_empty() {
-    scopes.find_partials(edit entries, failed)
-    pages.find_earlier_headings(edit entries, failed)
-    checks = subtotals.check(entries, sides)
-  }
 
+  // A guess can turn a detail into a subtotal, which changes every sum that it was in. So the
+  // guesses come before the two steps that rely on those sums, and that leave the details alone.
+  var guessed = guesses.settle(edit entries)
+  checks = scopes.settle(edit entries, sides)
   guessed.doubtful.extend(lookalikes.find(entries))
+
   doubtful = guessed.doubtful.keys().sorted()
   Reading { sides, entries, doubtful, unexplained: guessed.unexplained, checks }
 }

@@ -1,10 +1,16 @@
-// Decides which details each subtotal covers.
+// Decides which details each subtotal covers. `first_choice` goes by a line's code and wording,
+// before any sum can be trusted. Once it's known which lines are details, `settle` lets the sums
+// have their say. A subtotal that guesses.stet finds begins with the scope that it added up.
 import ./codes { Code }
 import ./exports { Line }
+import ./money { Usd }
 import ./outline { Entry, is_worded_as_total }
+import ./pages
 import ./partials { Partial }
 import ./ranges { Range }
 import ./sides { Sides }
+import ./subtotals { Check }
+import ./tallies { Tallies }
 import ./wording { says_net, says_total, subject, words }
 
 // The detail lines that a subtotal is meant to add up. A heading is given by its index.
@@ -52,35 +58,22 @@ pub fn first_choice(line: Line, group: Code?, named: Heading?, sides: Sides) -> 
   if is_grand_total { :under(Code { segments: [] }, none) } else { :above }
 }
 
-// A subtotal on a round number covers its range if it adds that up, even when Kind or its wording
-// made it a subtotal and no guess was needed.
-pub fn find_ranges(edit entries: List<Entry>) {
-  claim entries.size == (old entries).size and every at, entry in entries {
-    entry == (old entries)[at] or is_given_range((old entries)[at], entry)
-  }
+// Gives each subtotal its final scope, and returns their checks. No detail changes.
+pub fn settle(edit entries: List<Entry>, sides: Sides) -> List<Check> {
+  claim are_rescoped(old entries, entries)
+  claim subtotals.are_checked(entries, result, sides)
 
-  by_range = ranges.tally(entries, entries.filter_map(entry => round_of(entry)))
-  for edit entry in entries {
-    if entry.role is :subtotal(scope, amount)
-        and scope is not :under(_, _)
-        and entry.line.code is some(code)
-        and amount != 0
-        and by_range.of(:round(code.stem())).total == amount {
-      entry.role = :subtotal(:range(:round(code.stem())), amount)
-    }
-  }
-}
+  // Some ranges come before the first choice, so they're tried before a subtotal is called wrong.
+  try_ranges(edit entries, List.filled_by(entries.size, at => at), :first)
+  checks = subtotals.check(entries, sides)
+  wrong = checks.filter(check => not check.adds_up()).map(check => check.at)
+  if wrong.is_empty() { return checks }
 
-fn round_of(entry: Entry) -> Range? {
-  if entry.role is :subtotal(_, _) { :round(try entry.line.code?.stem()) } else { none }
-}
-
-spec fn is_given_range(before: Entry, after: Entry) -> Bool {
-  after.line == before.line
-    and before.role is :subtotal(scope, stated)
-    and scope is not :under(_, _)
-    and after.role is :subtotal(:range(_), amount)
-    and amount == stated
+  // The wrong ones get two more tries. Ranges come first, since a range's own line
+  // isn't a heading's total, and mustn't stop a later one from reaching an earlier page.
+  try_ranges(edit entries, wrong, :if_wrong)
+  pages.find_earlier_headings(edit entries, wrong)
+  subtotals.check(entries, sides)
 }
 
 // All that differs is what some subtotals cover. One with no Kind still covers any accounts under
@@ -92,7 +85,7 @@ pub spec fn are_rescoped(before: [Entry], after: [Entry]) -> Bool {
         and before[at].role is :subtotal(scope, stated)
         and entry.role is :subtotal(new_scope, amount)
         and amount == stated
-        and if entry.line.stated_kind is none and is_own_group(scope, entry.line) {
+        and if entry.line.stated_kind is none and is_under_own_code(scope, entry.line) {
           scope is :under(stem, some(_))
             and new_scope is :under(new_stem, some(_))
             and new_stem == stem
@@ -100,44 +93,93 @@ pub spec fn are_rescoped(before: [Entry], after: [Entry]) -> Bool {
   }
 }
 
-pub fn is_own_group(scope: Scope, line: Line) -> Bool {
+spec fn is_under_own_code(scope: Scope, line: Line) -> Bool {
   scope is :under(stem, _) and line.code is some(code) and stem == code.stem()
 }
 
-// A subtotal that failed its check covers the range of its partial code, if it adds that up. Only
-// Kind lets it do so in place of a group. One that was tried against its heading's code hasn't yet
-// been tried as a round number, either. Unless it says "total", it's tried even if it passed, since
-// a range's own line isn't that heading's total.
-pub fn find_partials(edit entries: List<Entry>, failed: [Size]) {
-  claim are_rescoped(old entries, entries)
+// What a subtotal's scope rests on.
+pub type Basis =
+  | own_group       // the accounts under its own code
+  | own_range       // the accounts that its own code stands for
+  | headings_group  // the accounts under the code of the heading that it names
+  | whole_town      // the words "Grand total"
+  | position        // the details above it
 
-  var tried = copy failed
-  for at, entry in entries {
-    if borrows_group(entry) and not says_total(entry.line.name) { tried.push(at) }
+pub fn Scope.basis(self, line: Line) -> Basis {
+  claim (result == :own_group) == is_under_own_code(self, line)
+
+  match self {
+    :under(stem, _) if line.code?.stem() == stem => :own_group
+    :under(_, some(_)) => :headings_group
+    :under(_, none) => :whole_town
+    :range(_) => :own_range
+    :since(_) | :above | :net => :position
+  }
+}
+
+// When a subtotal is tried against a range of its own code: before its scope so far, only if it's
+// wrong in that scope, or not at all.
+type Turn = first | if_wrong | no_turn
+
+// A subtotal that doesn't say "total" may only share its heading's name, so its own range comes
+// before that heading's group. Only Kind lets a range take the place of its own group.
+table turn_of(basis: Basis, range: Range, says_total: Bool, has_kind: Bool) -> Turn {
+  :position or :own_range   | :round(_)   | _     | _    => :first
+  :position or :own_range   | :partial(_) | _     | _    => :if_wrong
+  :headings_group           | _           | false | _    => :first
+  :headings_group           | _           | true  | _    => :if_wrong
+  :own_group or :whole_town | :partial(_) | _     | true => :if_wrong
+  :own_group or :whole_town | _           | _     | _    => :no_turn
+}
+
+// Each subtotal at these indexes covers the first of this turn's ranges that it adds up, if any.
+fn try_ranges(edit entries: List<Entry>, indexes: [Size], turn: Turn) {
+  claim entries.size == (old entries).size and every at, entry in entries {
+    entry == (old entries)[at] or is_given_range((old entries)[at], entry, turn)
   }
 
-  codes = tried.filter_map(at => entries[at].line.code)
-  by_range = ranges.tally(entries, codes.flat_map(code => [
-    Range.round(code.stem()),
-    :partial(Partial(code)),
-  ]))
-  for at in tried {
+  longest = outline.longest_detail(entries)
+  wanted = indexes.flat_map(at => ranges_to_try(entries[at], turn, longest))
+  by_range = ranges.tally(entries, wanted)
+  for at in indexes {
     edit entry = entries[at]
-    (:subtotal(scope, amount), some(code)) = (entry.role, entry.line.code) else continue
-    is_of_group = scope is :under(_, none) or is_own_group(scope, entry.line)
-    if borrows_group(entry) and amount != 0 and by_range.of(:round(code.stem())).total == amount {
-      entry.role = :subtotal(:range(:round(code.stem())), amount)
-    } else if (not is_of_group or entry.line.stated_kind is not none)
-        and by_range.by_key.get(:partial(Partial(code)))?.total == amount {
-      entry.role = :subtotal(:range(:partial(Partial(code))), amount)
+    :subtotal(_, amount) = entry.role else continue
+    candidates = ranges_to_try(entry, turn, longest)
+    if candidates.first_where(range => adds_up(by_range, range, amount)) is some(range) {
+      entry.role = :subtotal(:range(range), amount)
     }
   }
 }
 
-// The subtotal has a code, but covers the group of its heading's.
-fn borrows_group(entry: Entry) -> Bool {
-  entry.role is :subtotal(scope, _)
-    and scope is :under(_, some(_))
-    and entry.line.code is not none
-    and not is_own_group(scope, entry.line)
+// A group only gives way to a range if the subtotal was wrong and has a Kind, or if it's a
+// heading's, and the subtotal was wrong or isn't worded as that heading's total.
+spec fn is_given_range(before: Entry, after: Entry, turn: Turn) -> Bool {
+  line = before.line
+  after.line == line
+    and before.role is :subtotal(scope, stated)
+    and after.role is :subtotal(:range(_), amount)
+    and amount == stated
+    and if scope is :under(_, or_since) {
+      if or_since is none or is_under_own_code(scope, line) {
+        turn == :if_wrong and line.stated_kind is not none
+      } else {
+        turn == :if_wrong or not is_worded_as_total(line)
+      }
+    }
+}
+
+// `longest` is the most segments that any detail's code has.
+fn ranges_to_try(entry: Entry, turn: Turn, longest: Size) -> List<Range> {
+  line = entry.line
+  (:subtotal(scope, _), some(code)) = (entry.role, line.code) else return []
+  var own: List<Range> = [:round(code.stem())]
+  partial = Partial(code)
+  if partial.may_have_accounts(longest) { own.push(:partial(partial)) }
+  (basis, is_worded) = (scope.basis(line), says_total(line.name))
+  own.filter(range => turn_of(basis, range, is_worded, line.stated_kind is not none) == turn)
+}
+
+// A subtotal of zero never passes for an empty range, and nor for any range of a round number.
+fn adds_up(by_range: Tallies<Range>, range: Range, amount: Usd) -> Bool {
+  by_range.by_key.get(range)?.total == amount and (amount != 0 or range is :partial(_))
 }

@@ -51,8 +51,7 @@ test "a group includes a detail that has the group's own code" {
 
 test "a subtotal of nothing doesn't pass for an empty range" {
   var entries = outline.classify(lines_of(["1-11,Wages,5", "1-90,Total,0"]))
-  scopes.find_ranges(edit entries)
-  expect check(entries) == [Check { at: 1, stated: 0, actual: 5 }]
+  expect scopes.settle(edit entries, Sides {}) == [Check { at: 1, stated: 0, actual: 5 }]
 }
 
 test "a wrong subtotal that names no heading is shown the total of the latest section" {
