@@ -1,4 +1,6 @@
 // Decides which lines of an export are headings, details and subtotals.
+import ./blanks { Blanks }
+import ./charts { Chart, has_accounts_under }
 import ./codes { Code }
 import ./exports { Line }
 import ./money { Usd }
@@ -35,35 +37,6 @@ pub spec fn is_worded_as_total(line: Line) -> Bool {
   says_total(line.name) returns _ and says_total(line.name)
 }
 
-// The line has an amount, and may be an account, going by its Kind or else its wording.
-spec fn is_account(line: Line) -> Bool {
-  line.amount is not none
-    and (line.stated_kind == :detail or (line.stated_kind is none and not is_worded_as_total(line)))
-}
-
-spec fn is_account_inside(line: Line, stem: Code) -> Bool {
-  is_account(line) and line.code is some(code) and code.is_inside(stem)
-}
-
-// Some account is inside the code's group, or has the same stem and is written more fully.
-pub spec fn has_accounts_under(lines: [Line], code: Code) -> Bool {
-  any line in lines {
-    is_account_inside(line, code.stem())
-      or (is_account(line)
-        and line.code is some(account)
-        and account.stem() == code.stem()
-        and account.fullness() > code.fullness())
-  }
-}
-
-// However codes are ranked, a line is never added to an account whose code only continues its own.
-pub proof fn longer_code_is_under(lines: [Line], line: Line, account: Code, code: Code) {
-  require lines.has(line), is_account(line), line.code == account
-  require code.segments.is_prefix_of(account.segments), code.segments.size < account.segments.size
-  require not account.segments[account.segments.size - 1].bytes.has('X')
-  claim has_accounts_under(lines, code)
-}
-
 // Of the lines with a code, an amount and no Kind, one that has accounts under it is their
 // subtotal. Any other is spending, unless it's worded as a total or its role was guessed.
 pub spec fn Role.follows_chart(self, line: Line, lines: [Line], was_guessed: Bool) -> Bool {
@@ -90,15 +63,6 @@ pub fn longest_detail(entries: [Entry]) -> Size {
   longest
 }
 
-// What the export as a whole shows about its chart of accounts.
-data Chart {
-  groups: Set<Code>,
-  fullest: Map<Code, Size>,  // For each stem, this is the fullness of its fullest account.
-  depth: Size,
-  usual_depth: Size,  // This is the fewest segments that half of the accounts have no more than.
-  blank_groups: Set<Code>,  // These have accounts with blank amounts under them.
-}
-
 pub fn classify(lines: [Line], sides: Sides = Sides {}) -> List<Entry> {
   claim if succeeds {
     result.size == lines.size
@@ -109,10 +73,11 @@ pub fn classify(lines: [Line], sides: Sides = Sides {}) -> List<Entry> {
     every entry in result { entry.role.follows_chart(entry.line, lines, false) }
   }
 
-  chart = chart_of(lines)
+  chart = Chart(lines)
+  blanks = Blanks(lines, chart)
   var entries = List<Entry>(), headings = Map<Text, Heading>()
   for at, line in lines {
-    role = role_of(line, chart, headings.get(subject(line.name)), sides)
+    role = role_of(line, chart, blanks, headings.get(subject(line.name)), sides)
     if role is :heading and not subject(line.name).is_empty() {
       headings[subject(line.name)] = Heading {
         at,
@@ -127,65 +92,8 @@ pub fn classify(lines: [Line], sides: Sides = Sides {}) -> List<Entry> {
   entries
 }
 
-fn chart_of(lines: [Line]) -> Chart {
-  claim every code: Code { result.is_group(code) == has_accounts_under(lines, code) }
-
-  var chart = Chart { groups: Set(), fullest: Map(), depth: 0, usual_depth: 0, blank_groups: Set() }
-  var with_amounts = List<Size>()
-  for at, line in lines {
-    invariant every code: Code {
-      chart.is_group(code) == has_accounts_under(lines[..at], code)
-    }
-
-    code = line.code else continue
-    may_be_account = if line.stated_kind is some(kind) {
-      kind is :detail
-    } else {
-      not says_total(line.name)
-    }
-
-    if not may_be_account { continue }
-    if line.amount is none {
-      chart.blank_groups.extend(code.parents())
-      continue
-    }
-
-    with_amounts.push(at)
-    chart.groups.extend(code.parents())
-    edit fullest = chart.fullest.get_or_insert(code.stem(), 0)
-    fullest = max(fullest, code.fullness())
-    chart.depth = max(chart.depth, code.segments.size)
-  }
-
-  // Only now is it known which of those lines are subtotals of the others.
-  depths = with_amounts
-    .filter(at => lines[at].stated_kind == :detail or chart.group(lines[at].code) is none)
-    .filter_map(at => lines[at].code?.segments.size)
-    .sorted()
-  if not depths.is_empty() { chart.usual_depth = depths[(depths.size - 1) / 2] }
-  chart
-}
-
-// Says whether other accounts are under the code.
-fn Chart.is_group(self, code: Code) -> Bool {
-  stem = code.stem()
-  @groups.has(stem) or (@fullest.get(stem) else 0) > code.fullness()
-}
-
-// Returns the code's stem, if other accounts are under it.
-fn Chart.group(self, code: Code?) -> Code? {
-  if code is some(group) and @is_group(group) { group.stem() } else { none }
-}
-
-fn Chart.is_complete(self, code: Code) -> Bool { code.stem().segments.size >= @depth }
-
-// A few longer codes don't make a heading of a code that's as long as the usual account's.
-fn Chart.is_usual(self, code: Code) -> Bool {
-  code.segments.size >= @usual_depth and code.stem() == code and not @blank_groups.has(code)
-}
-
 // `named` is the latest heading that has the same subject as the line.
-fn role_of(line: Line, chart: Chart, named: Heading?, sides: Sides) -> Role {
+fn role_of(line: Line, chart: Chart, blanks: Blanks, named: Heading?, sides: Sides) -> Role {
   claim if succeeds { result.fits(line) }
   claim if succeeds
       and line.code is some(code)
@@ -198,7 +106,7 @@ fn role_of(line: Line, chart: Chart, named: Heading?, sides: Sides) -> Role {
     }
   }
 
-  match line.stated_kind else kind_of(line, chart, named is not none) {
+  match line.stated_kind else kind_of(line, chart, blanks, named is not none) {
     :heading => :heading
     :detail => {
       code = line.code
@@ -210,21 +118,19 @@ fn role_of(line: Line, chart: Chart, named: Heading?, sides: Sides) -> Role {
   }
 }
 
-fn kind_of(line: Line, chart: Chart, names_heading: Bool) -> exports.Kind {
+fn kind_of(line: Line, chart: Chart, blanks: Blanks, names_heading: Bool) -> exports.Kind {
   code = line.code else return if line.amount is none { :heading } else { :subtotal }
-  is_group = chart.is_group(code)
   if line.amount is none {
-    is_account_of_zero = not is_group and (chart.is_complete(code) or chart.is_usual(code))
-    return if is_account_of_zero { :detail } else { :heading }
+    return if blanks.is_account(code, chart) { :detail } else { :heading }
   }
 
   // The word alone isn't enough, since a highway department can buy a "Total station".
   is_total = says_total(line.name)
     and (names_heading
       or subject(line.name).is_empty()
-      or not chart.is_complete(code)
+      or not chart.is_full_length(code)
       or ends_in_nines(code))
-  if is_group or is_total { :subtotal } else { :detail }
+  if chart.is_group(code) or is_total { :subtotal } else { :detail }
 }
 
 pub fn ends_in_nines(code: Code) -> Bool {

@@ -3,6 +3,7 @@
 // A code such as 01-4210-110-000 is an ordinary account in some towns, and in others the subtotal
 // of 01-4210-110-001 and its siblings. Where such a line doesn't equal them, it's "in question",
 // and the export's other subtotals decide.
+import ./charts { has_accounts_under }
 import ./codes { Code }
 import ./exports { Line }
 import ./guesses
@@ -50,7 +51,7 @@ spec fn equals_its_accounts(line: Line, lines: [Line], entries: [Entry]) -> Bool
   line.code is some(code)
     and line.amount is some(amount)
     and line.stated_kind is none
-    and outline.has_accounts_under(lines, code)
+    and has_accounts_under(lines, code)
     and (amount.units == subtotals.cents_under(entries, code.stem())
       or amount.units == sibling_cents(entries, code.stem(), code.segments.size))
 }
@@ -106,7 +107,7 @@ pub fn choose(lines: [Line], sides: Sides) -> (Reading, List<Size>) {
 
   // Marking them doesn't change which codes have accounts under them.
   prove every code: Code {
-    outline.has_accounts_under(marked, code) == outline.has_accounts_under(lines, code)
+    has_accounts_under(marked, code) == has_accounts_under(lines, code)
   }
 
   counting = Reading(marked, sides)
