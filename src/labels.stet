@@ -15,64 +15,77 @@ pub data Labels {
 // A run of detail lines, by how many details come before its start and its end.
 data Span { start: Int, end: Int }
 
-// A group's details, or those on one side. The span may have other details among them.
-data Part { span: Span, details: Int = 0 }
+// A group's details on one side. The span may have other details among them.
+data Part { side: Side, span: Span, details: Int }
+
+// It has a part for each side that it's on.
+data Group { spelling: Text, parts: List<Part> = [] }
 
 // A group is the accounts that share their first `level` segments.
 pub fn Labels.new(entries: [Entry], level: Level, sides: Sides = Sides {}) -> Labels {
-  var accounts = Map<Code, Label>(), groups = Map<Code, Label>()
-  var spans = Map<Code, Span>(), parts = Map<(Code, Side), Part>(), details = 0
-  for entry in entries {
-    :detail(code, _) = entry.role else continue
-    line = entry.line
-    if not accounts.has(code) {
-      accounts[code] = Label { spelling: line.spelling, name: line.name }
+  var labels = Labels { accounts: account_labels(entries), groups: Map(), side_names: Map() }
+  by_stem = names_by_stem(entries)
+  by_span = headings_by_span(entries)
+  for code, Group { spelling, parts } in groups_of(entries, level, sides) {
+    // A group's revenue and its spending may be far apart, with a heading for the whole fund around
+    // them. So only a group that's all on one side takes a heading that has other details too.
+    is_on_one_side = parts.size == 1
+    own_name = labels.accounts.get(code)?.name else by_stem.get(code)
+    name = own_name else heading_over(parts, by_span, allows_others: is_on_one_side)
+    labels.groups[code] = Label { spelling, name }
+    if is_on_one_side or not name.is_empty() { continue }
+    for part in parts {
+      labels.side_names[(code, part.side)] = heading_over([part], by_span)
     }
+  }
 
-    group = code.prefix(level)
-    if not groups.has(group) {
-      groups[group] = Label { spelling: line.spelling.first_bytes(group.text().size), name: "" }
+  labels
+}
+
+// An account's first line gives its label.
+fn account_labels(entries: [Entry]) -> Map<Code, Label> {
+  var labels = Map<Code, Label>()
+  for Entry { line, role } in entries {
+    if role is :detail(code, _) and not labels.has(code) {
+      labels[code] = Label { spelling: line.spelling, name: line.name }
     }
+  }
 
-    spans.get_or_insert(group, Span { start: details, end: details }).end = details + 1
-    if sides.are_apart() {
-      start = Span { start: details, end: details }
-      edit part = parts.get_or_insert((group, sides.side_of(code)), Part { span: start })
-      part.span.end = details + 1
-      part.details += 1
-    }
+  labels
+}
 
+// Finds where each group's details are. It's spelled as in its first one.
+fn groups_of(entries: [Entry], level: Level, sides: Sides) -> Map<Code, Group> {
+  var groups = Map<Code, Group>(), details = 0
+  for Entry { line, role } in entries {
+    :detail(account, _) = role else continue
+    code = account.prefix(level)
+    groups
+      .get_or_insert_by(code, () => Group { spelling: line.spelling.first_bytes(code.text().size) })
+      .add_detail(sides.side_of(account), details)
     details += 1
   }
 
-  by_stem = names_by_stem(entries)
-  by_span = headings_by_span(entries)
-  var side_names = Map<(Code, Side), Text>()
-  for group, span in spans {
-    edit name = groups[group].name
-    own_name = accounts.get(group)?.name else by_stem.get(group)
-    (some(revenue), some(spending)) = (
-      parts.get((group, :revenue)),
-      parts.get((group, :spending)),
-    ) else {
-      name = own_name else by_span.get(span) else ""
-      continue
-    }
-
-    // Its two parts may be far apart, with a heading for the whole fund around them.
-    name = own_name else Part { span, details: revenue.details + spending.details }.heading(by_span)
-    if name.is_empty() {
-      side_names[(group, :revenue)] = revenue.heading(by_span)
-      side_names[(group, :spending)] = spending.heading(by_span)
-    }
-  }
-
-  Labels { accounts, groups, side_names }
+  groups
 }
 
-// Returns the name of a heading that covers these details and no others, or else nothing.
-fn Part.heading(self, by_span: Map<Span, Text>) -> Text {
-  if @details == @span.end - @span.start { by_span.get(@span) else "" } else { "" }
+// `before` is how many of the export's details come before this one.
+fn Group.add_detail(edit self, side: Side, before: Int) {
+  if edit @parts.first_where(each => each.side == side) is some(part) {
+    part.span.end = before + 1
+    part.details += 1
+  } else {
+    @parts.push(Part { side, span: Span { start: before, end: before + 1 }, details: 1 })
+  }
+}
+
+// Returns the name of a heading that begins and ends with these parts' details, or else nothing.
+// The parts are in the order that they begin.
+fn heading_over(parts: [Part], by_span: Map<Span, Text>, allows_others: Bool = false) -> Text {
+  var span = parts[0].span
+  for part in parts { span.end = max(span.end, part.span.end) }
+  has_others = parts.sum(part => part.details) < span.end - span.start
+  if has_others and not allows_others { "" } else { by_span.get(span) else "" }
 }
 
 pub fn Labels.group(self, code: Code, side: Side) -> Label? {
