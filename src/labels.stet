@@ -88,9 +88,11 @@ fn heading_over(parts: [Part], by_span: Map<Span, Text>, allows_others: Bool = f
   if has_others and not allows_others { "" } else { by_span.get(span) else "" }
 }
 
-pub fn Labels.group(self, code: Code, side: Side) -> Label? {
+// With no side, it's the label for the whole group.
+pub fn Labels.group(self, code: Code, side: Side?) -> Label? {
   label = try @groups.get(code)
-  Label { ..label, name: @side_names.get((code, side)) else label.name }
+  shown = side else return label
+  Label { ..label, name: @side_names.get((code, shown)) else label.name }
 }
 
 // Returns the names of the headings and subtotals that have codes. The first for each code wins,

@@ -1,9 +1,10 @@
 // Lays a study out as text, for people to read.
 import printf
 import unicode { Align }
+import ./codes { Code }
 import ./comparisons { Comparison, Figures, Item }
 import ./findings
-import ./folding
+import ./folding { Fold }
 import ./labels { Label }
 import ./money
 import ./sides { Side }
@@ -17,33 +18,7 @@ pub fn text(study: Study, warnings: [Text], folds_old: Bool = false) -> Text {
   }
 
   for _, comparison in reverse study.comparisons {
-    years = "{comparison.year} to {study.current().year}"
-    if study.sides().are_apart() {
-      by_side = Side.all.map(side => (side, comparison.accounts_on(side)))
-      for (side, items) in by_side {
-        sections.push(
-          section(
-            "{years}: {side.name} summary",
-            summary(study, comparison, items, side, folds_old),
-          )
-        )
-      }
-
-      sections.push(section("{years}: net", net(study, comparison)))
-      for (side, items) in by_side {
-        sections.push(
-          section("{years}: {side.name} accounts", accounts(study, comparison, items, folds_old))
-        )
-      }
-    } else {
-      items = comparison.accounts
-      sections.push(
-        section("{years}: summary", summary(study, comparison, items, :spending, folds_old))
-      )
-      sections.push(section("{years}: accounts", accounts(study, comparison, items, folds_old)))
-    }
-
-    sections.push(section("{years}: money that was reclassified", moves(study, comparison)))
+    sections += Chapter { study, comparison, folds_old }.sections()
   }
 
   sections.push(section("Checks", checks(study)))
@@ -52,95 +27,122 @@ pub fn text(study: Study, warnings: [Text], folds_old: Bool = false) -> Text {
 
 fn section(title: Str, body: Str) -> Text { "{title}\n{"=".repeat(title.size)}\n{body}" }
 
-fn summary(
-  study: Study,
-  comparison: Comparison,
-  items: [Item],
-  side: Side,
-  folds_old: Bool,
-) -> Text {
-  rows = if folds_old {
-    fold = folding.groups(items, study.current().ledger, comparison.moves, study.level)
-    group_rows(study, comparison, fold.shown, side) + old_rows(fold.folded, "group")
-  } else {
-    group_rows(study, comparison, comparisons.groups(items, study.level), side)
+// The part of the report that compares one earlier year with the current one.
+data Chapter { study: read Study, comparison: read Comparison, folds_old: Bool }
+
+// The accounts on one side, or all of them if revenue isn't kept apart.
+data Listing { side: Side?, accounts: List<Item> }
+
+fn Listing.title(self, subject: Str) -> Text {
+  if @side is some(side) { "{side.name} {subject}" } else { subject }
+}
+
+// What each line of a table is for.
+type Unit = group | account
+
+fn Chapter.sections(self) -> List<Text> {
+  listings = @listings()
+  summaries = listings.map(listing => @section(listing.title("summary"), @summary(listing)))
+  net: List<Text> = if @study.sides().are_apart() { [@section("net", @net())] } else { [] }
+  accounts =
+    listings.map(listing => @section(listing.title("accounts"), @figures_table(listing, :account)))
+  summaries + net + accounts + [@section("money that was reclassified", @moves())]
+}
+
+fn Chapter.section(self, title: Str, body: Str) -> Text {
+  section("{@comparison.year} to {@study.current().year}: {title}", body)
+}
+
+fn Chapter.listings(self) -> List<Listing> {
+  if not @study.sides().are_apart() {
+    return [Listing { side: none, accounts: @comparison.accounts }]
   }
 
-  figures_table(study, comparison, rows, comparisons.total(items)) + stranded_note(study, items)
+  Side.all.map(side => Listing { side, accounts: @comparison.accounts_on(side) })
 }
 
-fn group_rows(
-  study: Study,
-  comparison: Comparison,
-  groups: [Item],
-  side: Side,
-) -> List<List<Text>> {
-  groups.map(
-    group => figures_row(study.group_label(group.code, side, comparison.year), group.figures)
-  )
+fn Chapter.summary(self, listing: Listing) -> Text {
+  @figures_table(listing, :group) + @stranded_note(listing.accounts)
 }
 
-fn stranded_note(study: Study, items: [Item]) -> Text {
-  stranded = items.filter(account => study.is_stranded(account))
+fn Chapter.stranded_note(self, accounts: [Item]) -> Text {
+  stranded = accounts.filter(account => @study.is_stranded(account))
   if stranded.is_empty() { return "" }
   change = money.show_change(comparisons.total(stranded).real_change())
   count = stranded.size.with_noun("account", "accounts")
-  "\nThe real change includes {change} from {count} that {study.current().year} doesn't have.\n"
+  "\nThe real change includes {change} from {count} that {@study.current().year} doesn't have.\n"
 }
 
-fn net(study: Study, comparison: Comparison) -> Text {
-  (revenue, spending) = (comparison.total_on(:revenue), comparison.total_on(:spending))
-  lines: List<List<Text>> = [
-    ["Side"] + figure_titles(study, comparison),
-    ["Revenue"] + money_cells(revenue) + [real_percent(revenue)],
-    ["Spending"] + money_cells(spending) + [real_percent(spending)],
-    ["Net"] + money_cells(comparison.net()),
-  ]
-  unicode.format_table(lines, [Align.left] + List.filled(7, Align.right))
-}
-
-fn accounts(study: Study, comparison: Comparison, items: [Item], folds_old: Bool) -> Text {
-  rows = if folds_old {
-    fold = folding.accounts(items, study.current().ledger, comparison.moves)
-    account_rows(study, comparison, fold.shown) + old_rows(fold.folded, "account")
-  } else {
-    account_rows(study, comparison, items)
+fn Chapter.figures_table(self, listing: Listing, unit: Unit) -> Text {
+  Fold { shown, folded } = @fold(listing.accounts, unit)
+  var rows: List<List<Text>> = [["Code", "Name"] + @figure_titles()]
+  for item in shown { rows.push(@row(item, unit, listing.side)) }
+  if not folded.is_empty() {
+    label = Label { spelling: "Old", name: folded.size.with_noun(unit.name) }
+    rows.push(figures_row(label, comparisons.total(folded)))
   }
 
-  figures_table(study, comparison, rows, comparisons.total(items))
+  rows.push(figures_row(Label { spelling: "Total", name: "" }, comparisons.total(listing.accounts)))
+  unicode.format_table(rows, List.filled(2, Align.left) + List.filled(7, Align.right))
 }
 
-fn account_rows(study: Study, comparison: Comparison, items: [Item]) -> List<List<Text>> {
-  items.map(
-    account => figures_row(study.account_label(account.code, comparison.year), account.figures)
-      + [study.remark(account)]
-  )
+// Returns a table's lines. Without --fold-old, they're all shown.
+fn Chapter.fold(self, accounts: [Item], unit: Unit) -> Fold {
+  current = @study.current().ledger
+  match (unit, @folds_old) {
+    (:group, false) => Fold { shown: comparisons.groups(accounts, @study.level), folded: [] }
+    (:group, true) => folding.groups(accounts, current, @comparison.moves, @study.level)
+    (:account, false) => Fold { shown: accounts, folded: [] }
+    (:account, true) => folding.accounts(accounts, current, @comparison.moves)
+  }
 }
 
-// Gives the one row that replaces these lines, or no row if there are none.
-fn old_rows(folded: [Item], noun: Str) -> List<List<Text>> {
-  if folded.is_empty() { return [] }
-  label = Label { spelling: "Old", name: folded.size.with_noun(noun) }
-  [figures_row(label, comparisons.total(folded))]
+fn Chapter.row(self, item: Item, unit: Unit, side: Side?) -> List<Text> {
+  match unit {
+    :group => figures_row(@study.group_label(item.code, side, @comparison.year), item.figures)
+    :account => figures_row(@account_label(item.code), item.figures) + [@study.remark(item)]
+  }
 }
 
-fn figures_table(study: Study, comparison: Comparison, rows: [List<Text>], total: Figures) -> Text {
-  var lines: List<List<Text>> = [["Code", "Name"] + figure_titles(study, comparison)]
-  lines.extend(rows)
-  lines.push(figures_row(Label { spelling: "Total", name: "" }, total))
-  unicode.format_table(lines, List.filled(2, Align.left) + List.filled(7, Align.right))
+fn Chapter.account_label(self, code: Code) -> Label { @study.account_label(code, @comparison.year) }
+
+fn Chapter.net(self) -> Text {
+  (revenue, spending) = (@comparison.total_on(:revenue), @comparison.total_on(:spending))
+  rows: List<List<Text>> = [
+    ["Side"] + @figure_titles(),
+    ["Revenue"] + money_cells(revenue) + [real_percent(revenue)],
+    ["Spending"] + money_cells(spending) + [real_percent(spending)],
+    ["Net"] + money_cells(@comparison.net()),
+  ]
+  unicode.format_table(rows, [Align.left] + List.filled(7, Align.right))
 }
 
-fn figure_titles(study: Study, comparison: Comparison) -> List<Text> {
+fn Chapter.figure_titles(self) -> List<Text> {
   [
-    "{comparison.year} reported",
-    "{comparison.year} restated",
-    "{study.current().year}",
+    "{@comparison.year} reported",
+    "{@comparison.year} restated",
+    "{@study.current().year}",
     "Difference",
     "Reclassified",
     "Real change",
     "Real %",
   ]
+}
+
+fn Chapter.moves(self) -> Text {
+  if @comparison.moves.is_empty() { return "None.\n" }
+  var rows: List<List<Text>> = [["In", "From", "To", "{@comparison.year} amount", "Row of changes"]]
+  for move in @comparison.moves {
+    rows.push([
+      "{move.year}",
+      @account_label(move.from).spelling,
+      @account_label(move.to).spelling,
+      money.show(move.amount),
+      "{move.row}",
+    ])
+  }
+
+  unicode.format_table(rows, [:left, :left, :left, :right, :right])
 }
 
 fn figures_row(label: Label, figures: Figures) -> List<Text> {
@@ -163,22 +165,6 @@ fn real_percent(figures: Figures) -> Text {
   if figures.restated <= 0 { return "" }
   percent = 100.0 * F64(figures.real_change()) / F64(figures.restated)
   "{if percent > 0.0 { "+" } else { "" }}{percent.to_fixed(1)}%"
-}
-
-fn moves(study: Study, comparison: Comparison) -> Text {
-  if comparison.moves.is_empty() { return "None.\n" }
-  var rows: List<List<Text>> = [["In", "From", "To", "{comparison.year} amount", "Row of changes"]]
-  for move in comparison.moves {
-    rows.push([
-      "{move.year}",
-      study.account_label(move.from, comparison.year).spelling,
-      study.account_label(move.to, comparison.year).spelling,
-      money.show(move.amount),
-      "{move.row}",
-    ])
-  }
-
-  unicode.format_table(rows, [:left, :left, :left, :right, :right])
 }
 
 fn checks(study: Study) -> Text {

@@ -59,7 +59,7 @@ pub fn Study.account_label(self, code: Code, earlier: Year) -> Label {
   @find_label(code, earlier, labels => labels.accounts.get(code))
 }
 
-pub fn Study.group_label(self, code: Code, side: Side, earlier: Year) -> Label {
+pub fn Study.group_label(self, code: Code, side: Side?, earlier: Year) -> Label {
   @find_label(code, earlier, labels => labels.group(code, side))
 }
 
