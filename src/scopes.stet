@@ -117,19 +117,19 @@ pub fn Scope.basis(self, line: Line) -> Basis {
   }
 }
 
-// When a subtotal is tried against a range of its own code: before its scope so far, only if it's
-// wrong in that scope, or not at all.
-type Turn = first | if_wrong | no_turn
+// When a subtotal is tried against a range of its own code: before the scope that it has, or only
+// if it's wrong in that scope.
+type Turn = first | if_wrong
 
 // A subtotal that doesn't say "total" may only share its heading's name, so its own range comes
 // before that heading's group. Only Kind lets a range take the place of its own group.
-table turn_of(basis: Basis, range: Range, says_total: Bool, has_kind: Bool) -> Turn {
+table turn_of(basis: Basis, range: Range, says_total: Bool, has_kind: Bool) -> Turn? {
   :position or :own_range   | :round(_)   | _     | _    => :first
   :position or :own_range   | :partial(_) | _     | _    => :if_wrong
   :headings_group           | _           | false | _    => :first
   :headings_group           | _           | true  | _    => :if_wrong
   :own_group or :whole_town | :partial(_) | _     | true => :if_wrong
-  :own_group or :whole_town | _           | _     | _    => :no_turn
+  :own_group or :whole_town | _           | _     | _    => none
 }
 
 // Each subtotal at these indexes covers the first of this turn's ranges that it adds up, if any.
