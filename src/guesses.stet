@@ -100,10 +100,10 @@ fn settle_by_range(edit entries: List<Entry>) -> Set<Size> {
 
   details = outermost_first(entries)
   longest = details.map(detail => detail.code.segments.size).max() else 0
-  with_partials = details.any(detail => detail.partial.may_have_accounts(longest))
+  wanted = ranges.Wanted(details.flat_map(detail => ranges.of(detail.code, longest)))
   var doubtful = Set<Size>(), by_range = Tallies<Range> {}
   for detail in reverse details {
-    own: [Range; 2] = [:round(detail.code.stem()), :partial(detail.partial)]
+    own = ranges.of(detail.code, longest)
     if not detail.has_kind and own.any(range => detail.may_stand_for(range, by_range.of(range))) {
       doubtful.add(detail.at)
       if own.first_where(range => by_range.of(range).has_subtotal(detail.amount)) is some(range) {
@@ -112,7 +112,7 @@ fn settle_by_range(edit entries: List<Entry>) -> Set<Size> {
       }
     }
 
-    by_range.add_to_each(ranges.around(detail.code, with_partials), detail.amount)
+    by_range.add_to_each(wanted.around(detail.code), detail.amount)
   }
 
   doubtful

@@ -40,11 +40,6 @@ pub spec fn Partial.has(self, account: Code) -> Bool {
     }
 }
 
-// Most codes are neither masked nor shorter than the longest, so no account can be in their range.
-pub fn Partial.may_have_accounts(self, longest: Size) -> Bool {
-  @is_masked or @start.segments.size < longest
-}
-
 // Returns the ranges that the account is in.
 pub fn around(account: Code) -> List<Partial> {
   claim result.all_distinct(range => range)

@@ -23,35 +23,76 @@ pub spec fn cents_in(entries: [Entry], range: Range) -> Int {
   })
 }
 
-// Returns the ranges that the account is in. Most of those are partial, and few exports have a line
-// on one, so they can be left out.
-pub fn around(account: Code, with_partials: Bool) -> List<Range> {
+// Returns the ranges that the code may stand for, the round one first. Most codes have none, since
+// no account could be in them. `longest` is the most segments that any account has.
+pub fn of(code: Code, longest: Size) -> List<Range> {
+  var found = List<Range>()
+  stem = code.stem()
+  last = stem.segments.last() else return found
+  is_partial = last.ends_with("X") or stem.segments.size < longest
+  if last.ends_with("0") { found.push(:round(stem)) }
+  if is_partial { found.push(:partial(Partial(code))) }
+  found
+}
+
+// The ranges that are worth adding up, because some line may stand for them. An account is in many
+// others, most of them partial.
+pub type Wanted { pub readonly ranges: Set<Range>, has_partial: Bool }
+  claim @has_partial or every range in @ranges { range is :round(_) }
+
+pub fn Wanted.new(ranges: [Range]) -> Wanted {
+  claim every range: Range { result.ranges.has(range) == ranges.has(range) }
+
+  Wanted { ranges: Set.of(ranges), has_partial: ranges.any(range => range is :partial(_)) }
+}
+
+// Returns those that the account is in.
+pub fn Wanted.around(self, account: Code) -> List<Range> {
   claim result.all_distinct(range => range)
   claim every range: Range {
-    result.has(range) == (range.has(account) and (with_partials or range is :round(_)))
+    result.has(range) == (@ranges.has(range) and range.has(account))
   }
 
   var found = List<Range>()
-  for stem in take account.rounds() { found.push(:round(stem)) }
-  if with_partials {
-    for partial in take partials.around(account) { found.push(:partial(partial)) }
+  if @ranges.is_empty() { return found }
+  stems = account.rounds()
+  spec all_stems = stems
+  for done, stem in take stems {
+    invariant every range: Range {
+      found.has(range)
+        == (@ranges.has(range) and range is :round(seen) and all_stems[..done].has(seen))
+    }
+
+    range = Range.round(stem)
+    if @ranges.has(range) { found.push(range) }
+  }
+
+  if not @has_partial { return found }
+  parts = partials.around(account)
+  spec all_parts = parts
+  spec rounds = found
+  for done, partial in take parts {
+    invariant every range: Range {
+      found.has(range)
+        == (rounds.has(range)
+          or (@ranges.has(range) and range is :partial(seen) and all_parts[..done].has(seen)))
+    }
+
+    range = Range.partial(partial)
+    if @ranges.has(range) { found.push(range) }
   }
 
   found
 }
 
-pub fn has_partial(ranges: [Range]) -> Bool { ranges.any(range => range is :partial(_)) }
+// Adds up the details in each of these ranges.
+pub fn tally(entries: [Entry], ranges: [Range]) -> Tallies<Range> {
+  claim every range in ranges { result.of(range).total.units == cents_in(entries, range) }
 
-// Adds up the details in each of the wanted ranges. Any other may be left out.
-pub fn tally(entries: [Entry], wanted: [Range]) -> Tallies<Range> {
-  claim every range in wanted { result.of(range).total.units == cents_in(entries, range) }
-
+  wanted = Wanted(ranges)
   var by_range = Tallies<Range> {}
-  if wanted.is_empty() { return by_range }
-  with_partials = has_partial(wanted)
   for entry in entries {
-    :detail(code, amount) = entry.role else continue
-    by_range.add_to_each(around(code, with_partials), amount)
+    if entry.role is :detail(code, amount) { by_range.add_to_each(wanted.around(code), amount) }
   }
 
   by_range

@@ -6,7 +6,6 @@ import ./exports { Line }
 import ./money { Usd }
 import ./outline { Entry, is_worded_as_total }
 import ./pages
-import ./partials { Partial }
 import ./ranges { Range }
 import ./sides { Sides }
 import ./subtotals { Check }
@@ -69,8 +68,8 @@ pub fn settle(edit entries: List<Entry>, sides: Sides) -> List<Check> {
   wrong = checks.filter(check => not check.adds_up()).map(check => check.at)
   if wrong.is_empty() { return checks }
 
-  // The wrong ones get two more tries. Ranges come first, since a range's own line
-  // isn't a heading's total, and mustn't stop a later one from reaching an earlier page.
+  // The wrong ones get two more tries. Ranges come first, since a range's own line isn't a
+  // heading's total, and mustn't stop a later one from reaching an earlier page.
   try_ranges(edit entries, wrong, :if_wrong)
   pages.find_earlier_headings(edit entries, wrong)
   subtotals.check(entries, sides)
@@ -172,14 +171,13 @@ spec fn is_given_range(before: Entry, after: Entry, turn: Turn) -> Bool {
 fn ranges_to_try(entry: Entry, turn: Turn, longest: Size) -> List<Range> {
   line = entry.line
   (:subtotal(scope, _), some(code)) = (entry.role, line.code) else return []
-  var own: List<Range> = [:round(code.stem())]
-  partial = Partial(code)
-  if partial.may_have_accounts(longest) { own.push(:partial(partial)) }
+  own = ranges.of(code, longest)
+  if own.is_empty() { return own }
   (basis, is_worded) = (scope.basis(line), says_total(line.name))
   own.filter(range => turn_of(basis, range, is_worded, line.stated_kind is not none) == turn)
 }
 
-// A subtotal of zero never passes for an empty range, and nor for any range of a round number.
+// An empty range has no tally, so nothing adds it up. Nor does zero ever add up a round number's.
 fn adds_up(by_range: Tallies<Range>, range: Range, amount: Usd) -> Bool {
   by_range.by_key.get(range)?.total == amount and (amount != 0 or range is :partial(_))
 }
