@@ -1,4 +1,4 @@
-import ./helpers { lines_of, revisions_of }
+import ./helpers { budget_of, revisions_of }
 
 fn summary(items: [Item]) -> List<Text> {
   items.map(item => {
@@ -8,8 +8,8 @@ fn summary(items: [Item]) -> List<Text> {
 }
 
 test "a department that seems to double has hardly grown" {
-  earlier = Budget(2026, lines_of(["2-1,Dispatch,95", "1-1,Police,100", "3-1,Parade,4"]))
-  current = Budget(2027, lines_of(["1-1,Police,103", "1-5,Dispatch,97", "4-1,Compost,6"]))
+  earlier = budget_of(["2-1,Dispatch,95", "1-1,Police,100", "3-1,Parade,4"])
+  current = budget_of(["1-1,Police,103", "1-5,Dispatch,97", "4-1,Compost,6"], year: 2027)
   comparison = compare(earlier, current, revisions_of(["2027,2-1,1-5"]))
   expect summary(comparison.accounts) == [
     "1-1: 3.00 = 0.00 + 3.00",

@@ -1,12 +1,11 @@
-import ./budgets { Budget }
-import ./helpers { code, lines_of }
+import ./helpers { budget_of, code }
 import ./ledgers { Ledger }
 import ./money { Usd }
 import ./sheets { Invalid }
 
 // Returns the name of each line that was in doubt, and whether it's counted as spending.
-fn guesses_for(rows: [Str]) -> List<(Text, Bool)> {
-  budget = Budget(2026, lines_of(rows))
+fn guesses_for(rows: [Text]) -> List<(Text, Bool)> {
+  budget = budget_of(rows)
   entries = budget.entries
   expect budget.checks.all(check => check.adds_up())
   budget.doubtful.map(at => (entries[at].line.name, entries[at].role is :detail(_, _)))
@@ -52,8 +51,8 @@ test "a total is found below lines that include a round number's subtotal" {
 }
 
 test "an amount with no code isn't refused just because a round number was guessed at" {
-  rows = ["1-100,Salaries,12", "1-110,Wages,10", "1-120,Overtime,2", ",Police,24"]
-  checks = Budget(2026, lines_of(rows)).checks
+  rows: List<Text> = ["1-100,Salaries,12", "1-110,Wages,10", "1-120,Overtime,2", ",Police,24"]
+  checks = budget_of(rows).checks
   expect checks.map(check => (check.stated, check.actual)) == [(12, 12), (24, 12)]
 }
 
@@ -121,7 +120,7 @@ test "a known subtotal on part of a code adds up its range" {
 }
 
 test "a total on part of a code still covers the heading that it adds up from" {
-  budget = Budget(2026, lines_of([",Police,", "1-4210-1,Wages,5", "1-42,Total Police,5"]))
+  budget = budget_of([",Police,", "1-4210-1,Wages,5", "1-42,Total Police,5"])
   expect budget.entries[2].role == :subtotal(:since(0), 5)
 }
 
@@ -203,7 +202,7 @@ fn books_of(town: Functions) -> Books {
 
 test "right subtotals are never spending, however their kinds are nested" (town: Functions) {
   books = books_of(town)
-  budget = Budget(2026, lines_of([books.rows.join("\n")]))
+  budget = budget_of(books.rows)
   expect budget.ledger == books.spent
   expect budget.checks.all(check => check.adds_up())
 }
@@ -214,12 +213,12 @@ test "a clerk who confirms the guesses gets the same figures, and no new warning
 ) {
   books = books_of(town)
   var rows = copy books.rows
-  guessed = Budget(2026, lines_of([rows.join("\n")])).doubtful
+  guessed = budget_of(rows).doubtful
   for at in guessed {
     if confirms_all or at % 2 == 0 { rows[at] += ",subtotal" }
   }
 
-  budget = Budget(2026, lines_of([rows.join("\n")]))
+  budget = budget_of(rows)
   expect budget.ledger == books.spent
   expect budget.checks.all(check => check.adds_up())
   expect budget.doubtful == guessed.filter(at => not rows[at].ends_with("subtotal"))
@@ -255,7 +254,7 @@ test "a short round code is judged as a padded one is, if its range has longer a
   var rows = members.map(((member, spent)) => "{member_codes[member]},Item,{spent}")
   at = Int(place) % (rows.size + 1)
   rows.insert(at, "{round}{padding},Safety,{amount},{kind?.name else ""}")
-  budget = Budget(2026, lines_of([rows.join("\n"), "3-1-1,Reserve,7"]))
+  budget = budget_of(rows + ["3-1-1,Reserve,7"])
   expect (budget.entries[at].role is :subtotal(_, _))
     == (kind == :subtotal or (is_open and equals_range and range.size >= 2))
   expect budget.doubtful.count(each => each == at)
@@ -325,7 +324,7 @@ fn is_reported(export: Export, at: Size) -> Bool {
 
 fn expect_as_modeled(export: Export) {
   rows = export.map(line => "{line.code()},Item,{line.amount(export)},{line.kind?.name else ""}")
-  budget = Budget(2026, lines_of([rows.join("\n"), "3-1-1,Reserve,7"]))
+  budget = budget_of(rows + ["3-1-1,Reserve,7"])
   for at, line in export {
     expect (budget.entries[at].role is :detail(_, _)) == line.is_spending(export)
     expect budget.doubtful.count(each => each == at) == Int(is_reported(export, at))

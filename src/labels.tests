@@ -1,7 +1,6 @@
-import ./budgets { Budget }
-import ./helpers { code, lines_of }
+import ./helpers { budget_of, code, lines_of }
 
-fn group_labels(rows: [Str], level: Level) -> List<Text> {
+fn group_labels(rows: [Text], level: Level) -> List<Text> {
   labels = Labels(outline.classify(lines_of(rows)), level)
   labels.groups.map((_, label) => "{label.spelling} {label.name}")
 }
@@ -16,7 +15,9 @@ test "a group is named by the line that has its code" {
 }
 
 test "a heading with no code names only a group that it covers exactly" {
-  rows = [",Safety,", ",Police,", "1-2-1,Wages,5", ",Fire,", "1-3-1,Wages,5", ",Total Safety,10"]
+  rows: List<Text> = [
+    ",Safety,", ",Police,", "1-2-1,Wages,5", ",Fire,", "1-3-1,Wages,5", ",Total Safety,10",
+  ]
   expect group_labels(rows, 2) == ["1-2 Police", "1-3 Fire"]
   expect group_labels(rows, 1) == ["1 Safety"]
   expect group_labels(rows[..5], 1) == ["1 "]
@@ -34,13 +35,13 @@ test "a department has its heading's name, wherever a line that only says total 
   var rows: List<Text> = ["{each("", "1-2", "1-2-0")},Police,", "1-2-1,Wages,5", "1-2-2,Fuel,2"]
   total = "{each("", "1-2", "1-2-0", "1-2-X")},{each("", "Total", "Sub-total:")},7"
   rows.insert(each(0..=3), total)
-  expect group_labels([rows.join("\n")], 2) == ["1-2 Police"]
+  expect group_labels(rows, 2) == ["1-2 Police"]
 }
 
 test "a fund whose heading has a code doesn't name its only department in a section" {
   fees = "1,General fund,\n,Fines,\n1-3-1,Parking,5\n,Total General fund,5"
   wages = "1,General fund,\n,Police,\n1-4-1,Wages,9\n1,Total General fund,9"
-  budget = Budget(2026, lines_of([fees, wages]))
+  budget = budget_of([fees, wages])
   expect budget.checks.all(check => check.adds_up())
   expect Labels(budget.entries, 2).groups.values().map(label => label.name) == ["Fines", "Police"]
 }
@@ -90,8 +91,8 @@ test "page breaks change no check and no name" (funds: Funds, breaks: List<u8>) 
     pages[at] += "\nTown of Alder\n{rows[at].open.join("\n")}"
   }
 
-  whole = Budget(2026, lines_of([rows.map(printed => printed.row).join("\n")]))
-  paged = Budget(2026, lines_of([pages.join("\n")]))
+  whole = budget_of(rows.map(printed => printed.row))
+  paged = budget_of(pages)
   expect paged.checks.size == whole.checks.size and paged.checks.all(check => check.adds_up())
   for level in 1..=2 {
     expect Labels(paged.entries, level) == Labels(whole.entries, level)
@@ -100,7 +101,7 @@ test "page breaks change no check and no name" (funds: Funds, breaks: List<u8>) 
 
 // Returns the names of department 1 as revenue and as spending. Objects that begin with 3 are
 // revenue.
-fn names_by_side(rows: [Str]) -> List<Text> {
+fn names_by_side(rows: [Text]) -> List<Text> {
   labels = Labels(outline.classify(lines_of(rows)), 1, sides.parse(["*-3*"]))
   Side.all.map(side => labels.group(code("1"), side)?.name else panic("the export has the group"))
 }

@@ -110,7 +110,7 @@ test "another column can be compared in place of Amount" with scenarios {
 // and its remark.
 data Outcome { exit_code: Int, accounts: List<Text>, warnings: List<Text> }
 
-fn outcome_of(before: [Str], after: [Str], table_rows: [Str] = []) -> Outcome {
+fn outcome_of(before: [Text], after: [Text], table_rows: [Text] = []) -> Outcome {
   write_file("2026.csv", export_of(before))
   write_file("2027.csv", export_of(after))
   write_file("changes.csv", changes_of(table_rows))
@@ -137,16 +137,13 @@ const police: List<Text> = [
 test "wages keep their money when grant wages are added beside them" with scenarios {
   with_example(() => {
     kind = each("", "detail")
-    expect outcome_of(
-      [police.join("\n")],
-      [
-        ",Police,",
-        "01-4210-110-000,Wages,5000,{kind}",
-        "01-4210-110-001,Grant wages,1000",
-        "01-4210-210-000,Health insurance,700",
-        ",Total Police,6700",
-      ],
-    )
+    expect outcome_of(police, [
+      ",Police,",
+      "01-4210-110-000,Wages,5000,{kind}",
+      "01-4210-110-001,Grant wages,1000",
+      "01-4210-210-000,Health insurance,700",
+      ",Total Police,6700",
+    ])
       == Outcome {
         exit_code: if kind == "" { 1 } else { 0 },
         accounts: [
@@ -196,18 +193,15 @@ test "an account that ends in zeros moves with its department" with scenarios {
 
 test "a line that equals its accounts stays a subtotal while another is counted" with scenarios {
   with_example(() => {
-    expect outcome_of(
-      [police.join("\n")],
-      [
-        ",Police,",
-        "01-4210-110-000,Wages,5000",
-        "01-4210-110-001,Grant wages,1000",
-        "01-4210-210-000,Insurance,750",
-        "01-4210-210-001,Health,600",
-        "01-4210-210-002,Dental,150",
-        ",Total Police,6750",
-      ],
-    )
+    expect outcome_of(police, [
+      ",Police,",
+      "01-4210-110-000,Wages,5000",
+      "01-4210-110-001,Grant wages,1000",
+      "01-4210-210-000,Insurance,750",
+      "01-4210-210-001,Health,600",
+      "01-4210-210-002,Dental,150",
+      ",Total Police,6750",
+    ])
       == Outcome {
         exit_code: 1,
         accounts: [
@@ -224,17 +218,14 @@ test "a line that equals its accounts stays a subtotal while another is counted"
 
 test "a right subtotal on a code that ends in zeros needs no warning" with scenarios {
   with_example(() => {
-    expect outcome_of(
-      [police.join("\n")],
-      [
-        ",Police,",
-        "01-4210-110-000,Wages,6000",
-        "01-4210-110-001,Regular wages,5000",
-        "01-4210-110-002,Grant wages,1000",
-        "01-4210-210-000,Health insurance,700",
-        ",Total Police,6700",
-      ],
-    )
+    expect outcome_of(police, [
+      ",Police,",
+      "01-4210-110-000,Wages,6000",
+      "01-4210-110-001,Regular wages,5000",
+      "01-4210-110-002,Grant wages,1000",
+      "01-4210-210-000,Health insurance,700",
+      ",Total Police,6700",
+    ])
       == Outcome {
         exit_code: 0,
         accounts: [
@@ -637,9 +628,9 @@ test "the year comes from the file's own name" {
 
 // Runs on these two exports, with revenue under the codes whose second segment begins with 3.
 fn run_apart(
-  before: [Str],
-  after: [Str],
-  table_rows: [Str] = [],
+  before: [Text],
+  after: [Text],
+  table_rows: [Text] = [],
   options: Str = "",
 ) -> CommandResult {
   write_file("2026.csv", export_of(before))
@@ -1156,7 +1147,12 @@ test "a year with no revenue is reported, with warnings" with scenarios {
 }
 
 // Runs on these two exports, with the old codes folded.
-fn run_folded(before: [Str], after: [Str], table_rows: [Str], options: Str = "") -> CommandResult {
+fn run_folded(
+  before: [Text],
+  after: [Text],
+  table_rows: [Text],
+  options: Str = "",
+) -> CommandResult {
   write_file("2026.csv", export_of(before))
   write_file("2027.csv", export_of(after))
   write_file("changes.csv", changes_of(table_rows))
@@ -1259,7 +1255,7 @@ test "a group is old on a side where the current export has none of its accounts
   })
 }
 
-fn write_export(year: Int, rows: [Str]) {
+fn write_export(year: Int, rows: [Text]) {
   write_file("{year}.csv", "Account,Description,Amount\n{rows.join("\n")}\n")
 }
 

@@ -1,17 +1,16 @@
 import ./budgets { Budget }
-import ./helpers { ledger, lines_of }
+import ./helpers { budget_of, ledger }
 import ./sheets { Invalid }
 
-// Revenue is under 3.
-fn budget_of(rows: [Str]) -> Budget { Budget(2026, lines_of(rows), sides.parse(["3"])) }
+const revenue: List<Text> = ["3"]
 
 fn net_rows(budget: Budget) -> List<Size> {
   budget.entries.filter(entry => entry.role is :subtotal(:net, _)).map(entry => entry.line.row)
 }
 
 // Returns the figure that's given for each wrong subtotal or net line.
-fn corrections(rows: [Str]) -> List<Usd> {
-  budget_of(rows).checks.filter(check => not check.adds_up()).map(check => check.actual)
+fn corrections(rows: [Text]) -> List<Usd> {
+  budget_of(rows, revenue).checks.filter(check => not check.adds_up()).map(check => check.actual)
 }
 
 const town: Str = "3-1,Taxes,100\n4-1,Wages,70"
@@ -19,7 +18,7 @@ const town: Str = "3-1,Taxes,100\n4-1,Wages,70"
 test "a net line is never counted, refused or guessed at, whatever its amount" {
   name =
     each(",Net", "NET:,", ",Surplus/(Deficit)", ",Total deficit", "Excess of revenue,over cost")
-  budget = budget_of([town, "{name},{each(30, 170, 0, 5)},{each("", "subtotal")}"])
+  budget = budget_of([town, "{name},{each(30, 170, 0, 5)},{each("", "subtotal")}"], revenue)
   expect net_rows(budget) == [4] and budget.checks.size == 1 and budget.doubtful.is_empty()
   expect budget.ledger == ledger([("3-1", 100), ("4-1", 70)])
 }
@@ -35,12 +34,12 @@ test "a line with a code, no amount, another Kind or a heading's name isn't a ne
     ",Surplus property,\n3-2,Vehicles,5\n,Total Surplus property,5",
     "3-2,Surplus property,\n3-2-1,Vehicles,5\n,Surplus property,5",
   )
-  expect net_rows(budget_of([town, line])).is_empty()
-  expect budget_of([town, ",Net,30,detail"]) fails Invalid { row: some(4), .. }
+  expect net_rows(budget_of([town, line], revenue)).is_empty()
+  expect budget_of([town, ",Net,30,detail"], revenue) fails Invalid { row: some(4), .. }
 }
 
 test "without revenue there are no net lines" {
-  expect Budget(2026, lines_of([town, ",Net,30"])) fails Invalid { row: some(4), .. }
+  expect budget_of([town, ",Net,30"]) fails Invalid { row: some(4), .. }
 }
 
 test "a net line is right with either sign, for the whole export or from any heading or subtotal" {
@@ -69,7 +68,7 @@ test "a wrong net is shown the details since the previous one, or the whole expo
 
 test "a net line starts a section, and has a say on lines in question, as a subtotal does" {
   expect corrections([town, ",Net,30", "4-2,Pipes,2", ",Subtotal,2"]).is_empty()
-  budget = budget_of(["3-1-0,Taxes,-100", "3-1-1,Refunds,10", "4-1-1,Wages,70", ",Net,20"])
+  budget = budget_of(["3-1-0,Taxes,-100", "3-1-1,Refunds,10", "4-1-1,Wages,70", ",Net,20"], revenue)
   expect budget.ledger == ledger([("3-1-0", 100), ("3-1-1", -10), ("4-1-1", 70)])
 }
 
@@ -115,7 +114,7 @@ fn model_correction(rows: [Row], at: Int, stated: Int) -> Int? {
 
 test "net lines are checked as a plain model says" (above: List<Row>, below: List<Row>) {
   rows = above + [Row.spending(1)] + below
-  budget = budget_of([List.filled_by(rows.size, at => rows[at].text(at)).join("\n")])
+  budget = budget_of(List.filled_by(rows.size, at => rows[at].text(at)), revenue)
   for at, row in rows {
     :net(stated) = row else continue
     checked =

@@ -2,7 +2,7 @@ import unicode
 import ./helpers { code, lines_of }
 
 // Returns a letter for each line's role.
-fn roles(rows: [Str]) -> Text {
+fn roles(rows: [Text]) -> Text {
   classify(lines_of(rows))
     .map(entry => match entry.role {
       :heading => "h"

@@ -1,10 +1,9 @@
-import ./budgets { Budget }
-import ./helpers { lines_of }
+import ./helpers { budget_of }
 import ./scopes { Scope }
 
 // Returns what the last row covers, and what the details there come to.
-fn last_check(rows: [Str]) -> (Scope, Usd) {
-  budget = Budget(2026, lines_of(rows))
+fn last_check(rows: [Text]) -> (Scope, Usd) {
+  budget = budget_of(rows)
   checked = budget.checks.last() else panic("the last row is a subtotal")
   :subtotal(scope, _) = budget.entries[checked.at].role else panic("only subtotals are checked")
   (scope, checked.actual)
@@ -69,7 +68,7 @@ test "a total under a heading with a code reaches back a page, whatever else it 
   pages = "1,Police,\n1-11,Wages,20\n1,Police,\n1-12,Overtime,3"
   subtotal = "{each("", "1", "1-10", "1-1X")},Subtotal Police,23"
   capital = each("2-71,Radio,0", ",Capital,\n1-71,Cruiser,9")
-  budget = Budget(2026, lines_of([pages, subtotal, "2-11,Wages,5", ",Total Police,28", capital]))
+  budget = budget_of([pages, subtotal, "2-11,Wages,5", ",Total Police,28", capital])
   expect budget.checks.map(checked => checked.actual) == [23, 28]
 }
 
@@ -142,7 +141,7 @@ fn figures(rows: [Row], codes_headings: Bool, codes_totals: Bool) -> Map<Size, U
     })
   }
 
-  budget = Budget(2026, lines_of([printed.join("\n")]))
+  budget = budget_of(printed)
   Map.of(budget.checks, checked => (checked.at, checked.actual))
 }
 

@@ -1,19 +1,17 @@
 import ./budgets { Budget }
 import ./findings
-import ./helpers { code, ledger, lines_of }
+import ./helpers { budget_of, code, ledger }
 import ./ledgers { Ledger }
 import ./money { Usd }
 import ./sheets { Invalid }
 import ./studies { Study }
 
-fn budget_of(rows: [Text]) -> Budget { Budget(2027, lines_of([rows.join("\n")])) }
-
 fn warnings_for(budget: Budget) -> List<Text> {
-  findings.warnings(Study([Budget(2026, lines_of(["1-1,Wages,5"])), budget], [], none))
+  findings.warnings(Study([budget_of(["1-1,Wages,5"], year: 2025), budget], [], none))
 }
 
-fn rows_in_question(rows: [Str]) -> List<Size> {
-  budget = Budget(2027, lines_of(rows))
+fn rows_in_question(rows: [Text]) -> List<Size> {
+  budget = budget_of(rows)
   budget.in_question.map(at => budget.entries[at].line.row)
 }
 
@@ -88,9 +86,9 @@ test "an amount with no code is refused if it doesn't add up in the chosen readi
 
 // Leaving Wages out would count the department's total.
 test "the accounts under a line are those found with the lines in question left out" {
-  rows = ["1-1-0,Wages,5", "1-1-1,Grant,5", "1-1-9,Department,10"]
+  rows: List<Text> = ["1-1-0,Wages,5", "1-1-1,Grant,5", "1-1-9,Department,10"]
   expect rows_in_question(rows) == [2]
-  expect Budget(2027, lines_of(rows)).ledger == ledger([("1-1-0", 5), ("1-1-1", 5)])
+  expect budget_of(rows).ledger == ledger([("1-1-0", 5), ("1-1-1", 5)])
 }
 
 // What a town uses an object's project 000 for.
@@ -237,7 +235,7 @@ test "lines in question are judged as a plain model does, and always with a warn
   var warnings = warnings_for(budget)
   lookalikes = warnings.split_off(max(warnings.size - lookalike_rows.size, 0))
   expect lookalikes.map(warning => Text(warning.cut(';').0))
-    == lookalike_rows.map(row => "2027 export, row {row}: \"Item\" was taken for spending")
+    == lookalike_rows.map(row => "2026 export, row {row}: \"Item\" was taken for spending")
 
   about_kind = warnings.filter(warning => warning.contains("Kind column"))
   expect warnings.size == about_kind.size + wrong_totals
@@ -249,7 +247,7 @@ test "lines in question are judged as a plain model does, and always with a warn
   } else {
     expect about_kind.size == questioned_rows.size
     for at, row in questioned_rows {
-      expect about_kind[at].starts_with("2027 export, row {row}: the subtotal is")
+      expect about_kind[at].starts_with("2026 export, row {row}: the subtotal is")
       expect about_kind[at].contains("writing detail in a Kind column would count it")
     }
   }

@@ -1,7 +1,7 @@
 import ./helpers { ledger, revisions_of }
 
 // Restates 2024's spending under the chart of 2027.
-fn restated(amounts: [(Str, Usd)], rows: [Str]) -> Ledger {
+fn restated(amounts: [(Str, Usd)], rows: [Text]) -> Ledger {
   restate(ledger(amounts), 2024, 2027, revisions_of(rows), Sides {}).ledger
 }
 
@@ -11,7 +11,7 @@ test "accounts are moved and merged, and the rest stay" {
 }
 
 test "a divided account loses no cent, whatever its sign" {
-  thirds = ["2025,1,2,33.33", "2025,1,3,33.33", "2025,1,4,33.34"]
+  thirds: List<Text> = ["2025,1,2,33.33", "2025,1,3,33.33", "2025,1,4,33.34"]
   expect restated([("1", 1)], thirds) == ledger([("2", 0.33), ("3", 0.33), ("4", 0.34)])
   expect restated([("1", -0.02)], thirds) == ledger([("2", -0.01), ("3", 0), ("4", -0.01)])
 }

@@ -1,7 +1,7 @@
 // Compares whole runs, from the files' text to the CSV, with a plain model of the rules.
 import csv
 import random
-import ./helpers { lines_of, revisions_of }
+import ./helpers { budget_of, lines_of, revisions_of }
 import ./mappings { Tie }
 import ./money
 import ./findings
@@ -135,10 +135,10 @@ test "the spreadsheet matches a plain model" (
 ) {
   table_rows = distinct(second).map(rule => rule_text(2027, rule))
     + distinct(first).map(rule => rule_text(2026, rule))
-  revisions = revisions_of([table_rows.join("\n")])
+  revisions = revisions_of(table_rows)
   years: List<Budget> = [
-    Budget(2027, lines_of([export_text(current)])),
-    Budget(2025, lines_of([export_text(earlier)])),
+    budget_of([export_text(current)], year: 2027),
+    budget_of([export_text(earlier)], year: 2025),
   ]
   expect years.all(budget => budget.checks.all(check => check.adds_up()))
   expect years.map(budget => budget.doubtful.size)
@@ -205,7 +205,7 @@ fn odd_row(edit rng: random.Rng) -> Text {
 test "an odd export is refused or reported, and its details are all that's spent" (seed: u64) {
   var rng = random.new(seed)
   rows = List.filled_by(1 + rng.below(10), _ => odd_row(edit rng))
-  lines = lines_of([rows.join("\n")])
+  lines = lines_of(rows)
   budget = Budget(2026, lines) catch Invalid { row, .. } {
     expect row is none or lines.any(line => line.row == row and line.code is none)
     return
@@ -228,7 +228,7 @@ test "an odd export with revenue puts each detail on one side, and checks each n
     odd_row(edit rng)
   })
 
-  lines = lines_of([rows.join("\n")])
+  lines = lines_of(rows)
   revenue = sides.parse(["1*"])
   budget = Budget(2026, lines, revenue) catch Invalid { row, .. } {
     expect row is none

@@ -1,7 +1,7 @@
 import ./helpers { lines_of }
 import ./scopes
 
-fn failures(rows: [Str]) -> List<Check> {
+fn failures(rows: [Text]) -> List<Check> {
   check(outline.classify(lines_of(rows))).filter(checked => not checked.adds_up())
 }
 
@@ -25,13 +25,13 @@ const nested: List<Text> = [
   ",Grand total,166",
 ]
 
-test "nested subtotals of every kind add up" { expect failures([nested.join("\n")]).is_empty() }
+test "nested subtotals of every kind add up" { expect failures(nested).is_empty() }
 
 test "a subtotal that's a cent out is the only one blamed" {
   at = each(0, 5, 7, 8, 11, 12, 14, 15, 16)
   var rows = copy nested
   rows[at] += ".01"
-  expect failures([rows.join("\n")]).map(failure => failure.at) == [at]
+  expect failures(rows).map(failure => failure.at) == [at]
 }
 
 test "a subtotal that misses its section's first line fails" {
