@@ -10,6 +10,9 @@ const current: Str = embed "../example/2027.csv"
 const table_of_changes: Str = embed "../example/changes.csv"
 const usual = "--changes changes.csv 2026.csv 2027.csv"
 
+fn with_empty_disk(scene: fn()) { scenarios.run(main, autostart: false, scene: scene) }
+
+// The disk has the example's files for the usual command.
 fn with_example(scene: fn()) {
   scenarios.run(
     main,
@@ -17,6 +20,18 @@ fn with_example(scene: fn()) {
     files: [("2026.csv", earlier), ("2027.csv", current), ("changes.csv", table_of_changes)],
     scene,
   )
+}
+
+fn write_export(year: Int, rows: [Text]) { write_file("{year}.csv", export_of(rows)) }
+
+fn write_changes(rows: [Text]) { write_file("changes.csv", changes_of(rows)) }
+
+// Runs the usual command on these exports for 2026 and 2027, and this table of changes.
+fn run_on(before: [Text], after: [Text], changes: [Text] = [], options: Str = "") -> CommandResult {
+  write_export(2026, before)
+  write_export(2027, after)
+  write_changes(changes)
+  run_command("{usual} {options}")
 }
 
 // Says whether the output has this line, ignoring how its columns are padded.
@@ -45,10 +60,9 @@ test "the police only seem to double" with scenarios {
 }
 
 test "money under a code that the current chart lacks stays visible" with scenarios {
-  with_example(() => {
-    write_file("2026.csv", export_of(["09.1.1,Parade,5", "09.1.2,Band,7"]))
-    write_file("changes.csv", changes_of(["2027,09-1-2,01-4201-110"]))
-    result = run_command(usual)
+  with_empty_disk(() => {
+    result =
+      run_on(["09.1.1,Parade,5", "09.1.2,Band,7"], ["01-1,Wages,6"], ["2027,09-1-2,01-4201-110"])
     expect shows(result, "09.1.1 Parade 5.00 5.00 0.00 -5.00 0.00 -5.00 -100.0% not in 2027")
     expect shows(result, "01-4201-110 0.00 7.00 0.00 0.00 +7.00 -7.00 -100.0% not in 2027")
     expect shows(result, "The real change includes -12.00 from 2 accounts that 2027 doesn't have.")
@@ -56,15 +70,17 @@ test "money under a code that the current chart lacks stays visible" with scenar
 }
 
 test "a comparison that needs a look is written, with warnings" with scenarios {
-  with_example(() => {
-    write_file("2026.csv", export_of(["01-1,Wages,5", "01-2,Total station,9", ",Total,15"]))
-    write_file("changes.csv", changes_of(["2027,1,2", "2026,01,03"]))
+  with_empty_disk(() => {
     warnings = [
       "2026 export, row 4: the subtotal is 15.00, but its detail lines come to 14.00",
       "2026 export, row 3: \"Total station\" was taken for spending; write detail or subtotal in a Kind column to settle it",
       "changes, row 2: 1 moved no account in 2027",
     ]
-    result = run_command(usual)
+    result = run_on(
+      ["01-1,Wages,5", "01-2,Total station,9", ",Total,15"],
+      ["01-1,Wages,6"],
+      ["2027,1,2", "2026,01,03"],
+    )
     expect result.exit_code == 1
     expect result.stderr == warnings.map(warning => "restate: warning: {warning}\n").join("")
     expect warnings.all(warning => shows(result, "- {warning}"))
@@ -77,14 +93,15 @@ test "a comparison that needs a look is written, with warnings" with scenarios {
 }
 
 test "warnings name the sheet's own rows, and can't break the report's lines" with scenarios {
-  with_example(() => {
+  with_empty_disk(() => {
     write_file(
       "2026.csv",
       "Town of Alder\n\n" + export_of([
         "1-1-0,Wages,5", "", "1-1-1,Grant,1", ",\"Police\nDept\",6", ",Grand total,7",
       ]),
     )
-    write_file("changes.csv", changes_of([]))
+    write_export(2027, ["01-1,Wages,6"])
+    write_changes([])
     expect run_command(usual).stdout.lines()[2..6] == [
       "- 2026 export, row 8: the subtotal is 7.00, but its detail lines come to 6.00",
       "- {counted("2026 export, row 4")}",
@@ -95,10 +112,10 @@ test "warnings name the sheet's own rows, and can't break the report's lines" wi
 }
 
 test "another column can be compared in place of Amount" with scenarios {
-  with_example(() => {
+  with_empty_disk(() => {
     write_file("2026.csv", "Account,Description,Amount,Spent\n1-1,Wages,5,4")
     write_file("2027.csv", "Account,Description,Spent,Amount\n1-1,Wages,6,9")
-    write_file("changes.csv", changes_of([]))
+    write_changes([])
     expect shows(
       run_command("{usual} --amount Spent"),
       "Total 4.00 4.00 6.00 +2.00 0.00 +2.00 +50.0%",
@@ -110,11 +127,8 @@ test "another column can be compared in place of Amount" with scenarios {
 // and its remark.
 data Outcome { exit_code: Int, accounts: List<Text>, warnings: List<Text> }
 
-fn outcome_of(before: [Text], after: [Text], table_rows: [Text] = []) -> Outcome {
-  write_file("2026.csv", export_of(before))
-  write_file("2027.csv", export_of(after))
-  write_file("changes.csv", changes_of(table_rows))
-  result = run_command("{usual} --csv --level 2")
+fn outcome_of(before: [Text], after: [Text], changes: [Text] = []) -> Outcome {
+  result = run_on(before, after, changes, "--csv --level 2")
   Outcome {
     exit_code: result.exit_code,
     accounts: csv.rows(result.stdout, ',')[1..]
@@ -135,7 +149,7 @@ const police: List<Text> = [
 ]
 
 test "wages keep their money when grant wages are added beside them" with scenarios {
-  with_example(() => {
+  with_empty_disk(() => {
     kind = each("", "detail")
     expect outcome_of(police, [
       ",Police,",
@@ -162,7 +176,7 @@ test "wages keep their money when grant wages are added beside them" with scenar
 }
 
 test "an account that ends in zeros moves with its department" with scenarios {
-  with_example(() => {
+  with_empty_disk(() => {
     expect outcome_of(
       [
         "01-4210-000-000,Police,5000",
@@ -192,7 +206,7 @@ test "an account that ends in zeros moves with its department" with scenarios {
 }
 
 test "a line that equals its accounts stays a subtotal while another is counted" with scenarios {
-  with_example(() => {
+  with_empty_disk(() => {
     expect outcome_of(police, [
       ",Police,",
       "01-4210-110-000,Wages,5000",
@@ -217,7 +231,7 @@ test "a line that equals its accounts stays a subtotal while another is counted"
 }
 
 test "a right subtotal on a code that ends in zeros needs no warning" with scenarios {
-  with_example(() => {
+  with_empty_disk(() => {
     expect outcome_of(police, [
       ",Police,",
       "01-4210-110-000,Wages,6000",
@@ -240,7 +254,7 @@ test "a right subtotal on a code that ends in zeros needs no warning" with scena
 }
 
 test "a subtotal isn't doubled when its only account ends in zeros" with scenarios {
-  with_example(() => {
+  with_empty_disk(() => {
     subtotal = each("01-4210-110", "01-4210-110-XXX")
     rows = "{subtotal},Wages,5000\n01-4210-110-000,Regular wages,5000"
     expect outcome_of([rows], [rows])
@@ -249,7 +263,7 @@ test "a subtotal isn't doubled when its only account ends in zeros" with scenari
 }
 
 test "a line that no total shows to be spending is left out, with advice" with scenarios {
-  with_example(() => {
+  with_empty_disk(() => {
     before = ",Police,\n01-4210-110,Wages,1000\n01-4210-120,Overtime,200"
     after = "01-4210-000,Police,1301\n01-4210-110,Wages,1100\n01-4210-120,Overtime,200"
     left_out = Outcome {
@@ -277,7 +291,7 @@ fn guessed(row: Int, name: Str, taken_for: Str) -> Text {
 }
 
 test "a subtotal on part of a code doesn't double the town" with scenarios {
-  with_example(() => {
+  with_empty_disk(() => {
     expect outcome_of([old_police], ["01-42,Public safety,1800", new_police, fire]) == Outcome {
       exit_code: 1,
       accounts: police_accounts + fire_accounts,
@@ -287,7 +301,7 @@ test "a subtotal on part of a code doesn't double the town" with scenarios {
 }
 
 test "subtotals whose codes end in Xs are found inside each other, or marked" with scenarios {
-  with_example(() => {
+  with_empty_disk(() => {
     kind = each("", "subtotal")
     guesses = [guessed(2, "Public safety", "a subtotal"), guessed(6, "Payroll", "a subtotal")]
     expect outcome_of(
@@ -309,7 +323,7 @@ test "subtotals whose codes end in Xs are found inside each other, or marked" wi
 }
 
 test "part of a code that doesn't equal its range is counted, with a warning" with scenarios {
-  with_example(() => {
+  with_empty_disk(() => {
     expect outcome_of([old_police], ["01-42,Public safety,1801", new_police, fire]) == Outcome {
       exit_code: 1,
       accounts: ["01-42 0.00 1801.00 new"] + police_accounts + fire_accounts,
@@ -319,7 +333,7 @@ test "part of a code that doesn't equal its range is counted, with a warning" wi
 }
 
 test "a line that equals the rest of its department is counted, with a warning" with scenarios {
-  with_example(() => {
+  with_empty_disk(() => {
     expect outcome_of([old_police], [new_police, "01-4210-998,Police,1300", fire]) == Outcome {
       exit_code: 1,
       accounts: police_accounts + ["01-4210-998 0.00 1300.00 new"] + fire_accounts,
@@ -329,7 +343,7 @@ test "a line that equals the rest of its department is counted, with a warning" 
 }
 
 test "a line that equals only some of its department needs no warning" with scenarios {
-  with_example(() => {
+  with_empty_disk(() => {
     expect outcome_of(
       [old_police],
       [
@@ -359,7 +373,7 @@ test "a line that equals only some of its department needs no warning" with scen
 }
 
 test "a department keeps its total and its name across a page break" with scenarios {
-  with_example(() => {
+  with_empty_disk(() => {
     expect outcome_of(
       [old_police],
       [
@@ -382,7 +396,9 @@ test "a department keeps its total and its name across a page break" with scenar
 }
 
 test "a file that's saved on Windows keeps its apostrophes and dashes" with scenarios {
-  with_example(() => {
+  with_empty_disk(() => {
+    write_export(2026, ["1-1,Clerk,4"])
+    write_changes([])
     write_file("2027.csv", concat([
       export_of(["1-1,Clerk"]),
       [0x92],
@@ -395,7 +411,7 @@ test "a file that's saved on Windows keeps its apostrophes and dashes" with scen
 }
 
 test "the spreadsheet's user is told of changes that weren't applied" with scenarios {
-  with_example(() => {
+  with_empty_disk(() => {
     expect outcome_of(
       [old_police],
       [",Police,", "01-4211-110,Wages,1100", "01-4211-120,Overtime,200"],
@@ -417,7 +433,7 @@ test "the spreadsheet's user is told of changes that weren't applied" with scena
 }
 
 test "the largest amounts can be divided and compared" with scenarios {
-  with_example(() => {
+  with_empty_disk(() => {
     expect outcome_of(
       ["1-1,Refund,-10000000000000000"],
       ["1-2,Wages,10000000000000000"],
@@ -432,11 +448,13 @@ test "the largest amounts can be divided and compared" with scenarios {
 }
 
 test "the spreadsheet has a row for each account, and runs no formula" with scenarios {
-  with_example(() => {
-    write_file("2026.csv", export_of(["A1.5,=1+1,1000", ",Total,1000"]))
-    write_file("2027.csv", export_of(["A2,Police,", "A2.5,\"Pay, day\",1003.50"]))
-    write_file("changes.csv", changes_of(["2027,A1,A2"]))
-    result = run_command("{usual} --csv")
+  with_empty_disk(() => {
+    result = run_on(
+      ["A1.5,=1+1,1000", ",Total,1000"],
+      ["A2,Police,", "A2.5,\"Pay, day\",1003.50"],
+      ["2027,A1,A2"],
+      "--csv",
+    )
     expect result.exit_code == 0
     expect result.stdout.split_text("\r\n").list() == [
       "\u{feff}Year,Current year,Group,Group name,Account,Description,Reported,Restated,Current,Difference,Reclassified,Real change,Remark",
@@ -498,25 +516,25 @@ fn expect_report(town: Town, level: Depth?) {
 
 test "a drawn town's spreadsheet matches a plain model" (years: Years, rules: Rules, level: Depth?)
     with scenarios {
-  with_example(() => expect_spreadsheet(Town(years, rules), level))
+  with_empty_disk(() => expect_spreadsheet(Town(years, rules), level))
 }
 
 test "a drawn town's report matches a plain model" (years: Years, rules: Rules, level: Depth?)
     with scenarios {
-  with_example(() => expect_report(Town(years, rules), level))
+  with_empty_disk(() => expect_report(Town(years, rules), level))
 }
 
 test "a busy town's report and spreadsheet match a plain model" with scenarios {
   seed = each(0..towns.busy_towns)
   (town, level) = (Town.busy(u64(seed)), Depth.of(seed % 5))
-  with_example(() => {
+  with_empty_disk(() => {
     expect_report(town, level)
     expect_spreadsheet(town, level)
   })
 }
 
 fn expect_sides(town: Town, level: Depth?) {
-  with_example(() => {
+  with_empty_disk(() => {
     expect_report(town, level)
     expect_report(town.without_crossings(), level)
     expect_spreadsheet(town.without_crossings(), level)
@@ -574,13 +592,13 @@ test "a drawn town's folded report matches a plain model, and adds up" (
 ) with scenarios {
   var town = Town(years, rules)
   if revenue is some(earnings) { town = town.earning(earnings).without_crossings() }
-  with_example(() => expect_folded(town, level))
+  with_empty_disk(() => expect_folded(town, level))
 }
 
 test "a busy town's folded report matches a plain model, and adds up" with scenarios {
   seed = each(0..towns.busy_towns)
   town = each(Town.busy(u64(seed)), Town.busy_earning(u64(seed)).without_crossings())
-  with_example(() => expect_folded(town, Depth.of(seed % 5)))
+  with_empty_disk(() => expect_folded(town, Depth.of(seed % 5)))
 }
 
 const earliest: Str = embed "../example/2025.csv"
@@ -606,7 +624,7 @@ test "bad input is refused by its file and row" with scenarios {
     expect run_command("--changes changes.csv 2027.csv").exit_code == 2
     expect run_command("{usual} --level 0").exit_code == 2
 
-    write_file("changes.csv", changes_of(["2027,01-4299,02-1", "2027,01-*-430,03-1-1"]))
+    write_changes(["2027,01-4299,02-1", "2027,01-*-430,03-1-1"])
     expect run_command(usual) == refused(
       "changes.csv, row 3: this and row 2 are equally specific for 01-4299-430; add a row for that account"
     )
@@ -626,25 +644,15 @@ test "the year comes from the file's own name" {
   expect year_in(each("2026/budget.csv", "2025-2026.csv", "20260701.csv", "0026.csv")) is none
 }
 
-// Runs on these two exports, with revenue under the codes whose second segment begins with 3.
-fn run_apart(
-  before: [Text],
-  after: [Text],
-  table_rows: [Text] = [],
-  options: Str = "",
-) -> CommandResult {
-  write_file("2026.csv", export_of(before))
-  write_file("2027.csv", export_of(after))
-  write_file("changes.csv", changes_of(table_rows))
-  run_command("{usual} --revenue *-3* {options}")
-}
+// Revenue is under the codes whose second segment begins with 3.
+const apart = "--revenue *-3*"
 
 const fees_and_wages: Str = "01-3401-101,Detail fees,300\n01-4210-110,Wages,1000"
 
 test "the spreadsheet keeps its order, and gives each account's side" with scenarios {
-  with_example(() => {
+  with_empty_disk(() => {
     rows = "09-4000-1,Rent,5\n{fees_and_wages}"
-    result = run_apart([rows], [rows], options: "--csv --revenue 09")
+    result = run_on([rows], [rows], options: "{apart} --csv --revenue 09")
     expect result.exit_code == 0
     expect csv.rows(result.stdout, ',').map(row => "{row[4]} {row[12..].join(",")}") == [
       "Account Remark,Side",
@@ -664,34 +672,36 @@ test "a bad pattern for revenue is refused and quoted" with scenarios {
 }
 
 test "a row that would move part of an account to the other side is refused" with scenarios {
-  with_example(() => {
-    expect run_apart(
+  with_empty_disk(() => {
+    expect run_on(
       [fees_and_wages],
       ["01-3401-101,Detail fees,280", "01-4210-110,Wages,1100"],
       ["2027,01-3401-101,01-3401-101,90", "2027,01-3401-101,01-4210-110,10"],
+      apart,
     ) == refused("changes.csv, row 3: this moves 01-3401-101 from revenue to spending")
   })
 }
 
 test "a move to the other side is refused for an account of zero, and if it's undone"
     with scenarios {
-  with_example(() => {
-    write_file("2025.csv", export_of([fees_and_wages, "01-4299-110,Wages,{each("", "0", "5")}"]))
-    expect run_apart(
+  with_empty_disk(() => {
+    write_export(2025, [fees_and_wages, "01-4299-110,Wages,{each("", "0", "5")}"])
+    expect run_on(
       [fees_and_wages],
       [fees_and_wages],
       ["2027,01-3299,01-4299", "2026,01-4299,01-3299"],
-      "2025.csv",
+      "{apart} 2025.csv",
     ) == refused("changes.csv, row 3: this moves 01-4299-110 from spending to revenue")
   })
 }
 
 test "a row between the sides that moves nothing only gets a warning" with scenarios {
-  with_example(() => {
-    result = run_apart(
+  with_empty_disk(() => {
+    result = run_on(
       [fees_and_wages],
       [fees_and_wages],
       ["2027,01-3401,01-4210", "2027,01-3401-101,01-3401-102"],
+      apart,
     )
     expect result.exit_code == 1
     expect result.stderr == "restate: warning: changes, row 2: 01-3401 moved no account in 2027\n"
@@ -708,11 +718,12 @@ fn section(result: CommandResult, title: Str) -> List<Text> {
 const figure_titles = "2026 reported 2026 restated 2027 Difference Reclassified Real change Real %"
 
 test "each side has its own summary and accounts, with the net between them" with scenarios {
-  with_example(() => {
-    result = run_apart(
+  with_empty_disk(() => {
+    result = run_on(
       [fees_and_wages, "01-3401-102,Permits,20", "01-4299-110,Wages,7", "01-4583-610,Parade,3"],
       ["01-3401-101,Detail fees,1500", "01-4210-110,Wages,1100"],
       ["2027,01-4299,01-4210"],
+      apart,
     )
     expect outputs.sections_of(result.stdout)
         .map(each => Text(each.title.trim_prefix("2026 to 2027: ")))
@@ -743,8 +754,8 @@ test "each side has its own summary and accounts, with the net between them" wit
 
 test "a side with no accounts still has its total, and the net never has a percentage"
     with scenarios {
-  with_example(() => {
-    result = run_apart(["01-3401-101,Fees,300"], ["01-3401-101,Fees,330"])
+  with_empty_disk(() => {
+    result = run_on(["01-3401-101,Fees,300"], ["01-3401-101,Fees,330"], options: apart)
     expect section(result, each("spending summary", "spending accounts"))
       == ["Code Name {figure_titles}", "Total 0.00 0.00 0.00 0.00 0.00 0.00"]
     expect section(result, ": net")[3] == "Net 300.00 300.00 330.00 +30.00 0.00 +30.00"
@@ -752,23 +763,23 @@ test "a side with no accounts still has its total, and the net never has a perce
 }
 
 test "the net of the largest amounts can be compared" with scenarios {
-  with_example(() => {
+  with_empty_disk(() => {
     most = "10,000,000,000,000,000.00"
-    result = run_apart(["1-4,Wages,\"{most}\""], ["1-3,Taxes,\"{most}\""])
+    result = run_on(["1-4,Wages,\"{most}\""], ["1-3,Taxes,\"{most}\""], options: apart)
     expect section(result, ": net")[3]
       == "Net -{most} -{most} {most} +20,000,000,000,000,000.00 0.00 +20,000,000,000,000,000.00"
   })
 }
 
 test "a department on both sides is in both summaries, and has each side's name" with scenarios {
-  with_example(() => {
+  with_empty_disk(() => {
     rows = ",Police fees,\n01-4210-310,Fines,30\n,Police,\n01-4210-110,Wages,90"
-    result = run_apart([rows], [rows], options: "--revenue *-*-3*")
+    result = run_on([rows], [rows], options: "{apart} --revenue *-*-3*")
     expect section(result, "revenue summary")[1]
       == "01-4210 Police fees 30.00 30.00 30.00 0.00 0.00 0.00 0.0%"
     expect section(result, "spending summary")[1]
       == "01-4210 Police 90.00 90.00 90.00 0.00 0.00 0.00 0.0%"
-    sheet = run_apart([rows], [rows], options: "--revenue *-*-3* --csv").stdout
+    sheet = run_on([rows], [rows], options: "{apart} --revenue *-*-3* --csv").stdout
     expect csv.rows(sheet, ',').map(row => row[3]) == ["Group name", "Police", "Police fees"]
   })
 }
@@ -778,10 +789,10 @@ fn reversal(year: Int) -> Text {
 }
 
 test "the clerk is told last of each export that was reversed, with no warning" with scenarios {
-  with_example(() => {
+  with_empty_disk(() => {
     credits = "01-3401-101,Detail fees,(300)\n01-4210-110,Wages,1000"
     table_rows = "2026,09,08\n2027,01-3401-101,01-3401-102"
-    result = run_apart([credits], [credits], [table_rows])
+    result = run_on([credits], [credits], [table_rows], apart)
     notes: List<Text> = [
       "The changes for 2026 don't fall between these exports, and weren't applied.",
       reversal(2026),
@@ -791,7 +802,7 @@ test "the clerk is told last of each export that was reversed, with no warning" 
     expect section(result, "Checks")[3..] == notes
     expect shows(result, "2027 01-3401-101 01-3401-102 300.00 3")
 
-    sheet = run_apart([credits], [credits], [table_rows], "--csv")
+    sheet = run_on([credits], [credits], [table_rows], "{apart} --csv")
     expect sheet.exit_code == 0
     expect sheet.stderr == notes.map(note => "restate: {note}\n").join("")
   })
@@ -799,9 +810,12 @@ test "the clerk is told last of each export that was reversed, with no warning" 
 
 test "a wrong net gets a warning among the wrong subtotals, and is counted with them"
     with scenarios {
-  with_example(() => {
-    result =
-      run_apart([fees_and_wages, ",Net,700"], [fees_and_wages, ",Deficit,500", ",Grand total,1"])
+  with_empty_disk(() => {
+    result = run_on(
+      [fees_and_wages, ",Net,700"],
+      [fees_and_wages, ",Deficit,500", ",Grand total,1"],
+      options: apart,
+    )
     expect result.exit_code == 1
     expect section(result, "Warnings") == [
       "- 2027 export, row 4: the net is 500.00, but revenue less spending comes to -700.00",
@@ -812,13 +826,13 @@ test "a wrong net gets a warning among the wrong subtotals, and is counted with 
 }
 
 test "a missing side and a pattern that matches no detail are warned of last" with scenarios {
-  with_example(() => {
-    write_file("2025.csv", export_of(["01-4210-110,Wages,900"]))
-    result = run_apart(
+  with_empty_disk(() => {
+    write_export(2025, ["01-4210-110,Wages,900"])
+    result = run_on(
       ["07-1,Parks,", "01-4210-110,Wages,1000", "08-3000-1,Rent,"],
       ["01-3401-101,Fees,300", ",Total,1"],
       ["2027,05,06", "2027,08-3000,09-3000"],
-      "--revenue 07,08,a.b*,09,01-3401 2025.csv",
+      "{apart} --revenue 07,08,a.b*,09,01-3401 2025.csv",
     )
     expect result.exit_code == 1
     expect section(result, "Warnings") == [
@@ -837,7 +851,7 @@ const with_revenue: [(Str, [u8])] = embed "../example/revenue/"
 const revenue_report: Str = embed "../example/revenue/report.txt"
 
 test "the example with revenue has its net, which is refused without the option" with scenarios {
-  with_example(() => {
+  with_empty_disk(() => {
     for (name, bytes) in with_revenue { write_file("./{name}", bytes) }
     expect run_command("{usual} --revenue *-3*")
       == CommandResult { exit_code: 0, stdout: revenue_report }
@@ -848,43 +862,30 @@ test "the example with revenue has its net, which is refused without the option"
 }
 
 test "credits are reversed before an account is divided" with scenarios {
-  with_example(() => {
-    write_file(
-      "changes.csv",
-      """
-        Year,From,To,Share
-        2027,01-3220-101,01-3220-101,50
-        2027,01-3220-101,01-3220-102,50
-        """,
+  with_empty_disk(() => {
+    result = run_on(
+      [
+        ",Licenses,",
+        "01-3220-101,Permits,(1000.01)",
+        "01-3220-109,Refunds,40",
+        ",Total Licenses,(960.01)",
+        ",Police,",
+        "01-4210-110,Wages,900",
+        ",Grand total,-60.01",
+        ",Net,-60.01",
+      ],
+      [
+        ",Licenses,",
+        "01-3220-101,Permits,520",
+        "01-3220-102,Dog licenses,510",
+        "01-3220-109,Refunds,-30",
+        ",Police,",
+        "01-4210-110,Wages,1000",
+        ",Surplus/(Deficit),0",
+      ],
+      ["2027,01-3220-101,01-3220-101,50", "2027,01-3220-101,01-3220-102,50"],
+      "--csv --revenue 01-3*",
     )
-    write_file(
-      "2026.csv",
-      """
-        Account,Description,Amount
-        ,Licenses,
-        01-3220-101,Permits,(1000.01)
-        01-3220-109,Refunds,40
-        ,Total Licenses,(960.01)
-        ,Police,
-        01-4210-110,Wages,900
-        ,Grand total,-60.01
-        ,Net,-60.01
-        """,
-    )
-    write_file(
-      "2027.csv",
-      """
-        Account,Description,Amount
-        ,Licenses,
-        01-3220-101,Permits,520
-        01-3220-102,Dog licenses,510
-        01-3220-109,Refunds,-30
-        ,Police,
-        01-4210-110,Wages,1000
-        ,Surplus/(Deficit),0
-        """,
-    )
-    result = run_command("--csv --revenue 01-3* {usual}")
     expect result.exit_code == 0
     expect result.stderr == "restate: {reversal(2026)}\n"
     expect result.stdout.split_text("\r\n").list()[1..] == [
@@ -898,52 +899,36 @@ test "credits are reversed before an account is divided" with scenarios {
 }
 
 test "each fund may have a net, and one for them all may come first" with scenarios {
-  with_example(() => {
-    write_file(
-      "changes.csv",
-      """
-        Year,From,To
-        2026,01-R10,01-3110
-        2026,02-R20,02-3402
-        2027,01-4299,01-4210
-        """,
-    )
-    write_file(
-      "2025.csv",
-      """
-        Account,Description,Amount
-        ,Taxes,
-        01-R10-101,Property tax,1000
-        ,Dispatch,
-        01-4299-110,Wages,930
-        ,Net General Fund,70
-        ,Water charges,
-        02-R20-101,Meters,200
-        ,Water works,
-        02-4332-110,Wages,245
-        ,Deficit of Water Fund,45
-        ,Net of all funds,25
-        """,
-    )
-    write_file(
-      "2027.csv",
-      """
-        Account,Description,Amount
-        ,Net of all funds,117
-        ,Taxes,
-        01-3110-101,Property tax,1100
-        ,Surplus property,
-        01-3501-101,Vehicles,12
-        01-3501-102,Land,35
-        ,Total Surplus property,47
-        ,Police,
-        01-4210-110,Wages,990
-        ,Water charges,
-        02-3402-101,Meters,220
-        ,Water works,
-        02-4332-110,Wages,260
-        """,
-    )
+  with_empty_disk(() => {
+    write_changes(["2026,01-R10,01-3110", "2026,02-R20,02-3402", "2027,01-4299,01-4210"])
+    write_export(2025, [
+      ",Taxes,",
+      "01-R10-101,Property tax,1000",
+      ",Dispatch,",
+      "01-4299-110,Wages,930",
+      ",Net General Fund,70",
+      ",Water charges,",
+      "02-R20-101,Meters,200",
+      ",Water works,",
+      "02-4332-110,Wages,245",
+      ",Deficit of Water Fund,45",
+      ",Net of all funds,25",
+    ])
+    write_export(2027, [
+      ",Net of all funds,117",
+      ",Taxes,",
+      "01-3110-101,Property tax,1100",
+      ",Surplus property,",
+      "01-3501-101,Vehicles,12",
+      "01-3501-102,Land,35",
+      ",Total Surplus property,47",
+      ",Police,",
+      "01-4210-110,Wages,990",
+      ",Water charges,",
+      "02-3402-101,Meters,220",
+      ",Water works,",
+      "02-4332-110,Wages,260",
+    ])
     result = run_command("--csv --revenue *-3*,*.r* --changes changes.csv 2025.csv 2027.csv")
     expect result.exit_code == 0
     expect result.stderr == ""
@@ -963,47 +948,40 @@ test "each fund may have a net, and one for them all may come first" with scenar
 }
 
 test "departments that earn and spend are reported on each side" with scenarios {
-  with_example(() => {
-    write_file("changes.csv", changes_of([]))
-    write_file(
-      "2026.csv",
-      """
-        Account,Description,Amount
-        ,Revenues,
-        ,Police,
-        01-4210-310,Detail fees,-300
-        ,Library,
-        01-4550-320,Fines,-50
-        ,Total Revenues,-350
-        ,Expenditures,
-        ,Police,
-        01-4210-110,Wages,1000
-        ,Library,
-        01-4550-110,Wages,400
-        ,Total Expenditures,1400
-        ,Net cost,1050
-        """,
+  with_empty_disk(() => {
+    result = run_on(
+      [
+        ",Revenues,",
+        ",Police,",
+        "01-4210-310,Detail fees,-300",
+        ",Library,",
+        "01-4550-320,Fines,-50",
+        ",Total Revenues,-350",
+        ",Expenditures,",
+        ",Police,",
+        "01-4210-110,Wages,1000",
+        ",Library,",
+        "01-4550-110,Wages,400",
+        ",Total Expenditures,1400",
+        ",Net cost,1050",
+      ],
+      [
+        ",Revenues,",
+        ",Police,",
+        "01-4210-310,Detail fees,330",
+        ",Parks,",
+        "01-4520-330,Pool passes,90",
+        ",Total Revenues,420",
+        ",Expenditures,",
+        ",Police,",
+        "01-4210-110,Wages,1100",
+        ",Library,",
+        "01-4550-110,Wages,410",
+        ",Total Expenditures,1510",
+        ",Excess of revenues over expenditures,-1000",
+      ],
+      options: "--revenue *-*-3*",
     )
-    write_file(
-      "2027.csv",
-      """
-        Account,Description,Amount
-        ,Revenues,
-        ,Police,
-        01-4210-310,Detail fees,330
-        ,Parks,
-        01-4520-330,Pool passes,90
-        ,Total Revenues,420
-        ,Expenditures,
-        ,Police,
-        01-4210-110,Wages,1100
-        ,Library,
-        01-4550-110,Wages,410
-        ,Total Expenditures,1510
-        ,Excess of revenues over expenditures,-1000
-        """,
-    )
-    result = run_command("--revenue *-*-3* {usual}")
     expect result.exit_code == 1
     expect result.stderr
       == "restate: warning: 2027 export, row 14: the net is -1,000.00, but revenue less spending comes to -1,090.00\n"
@@ -1069,27 +1047,12 @@ test "departments that earn and spend are reported on each side" with scenarios 
 }
 
 test "a year with no revenue is reported, with warnings" with scenarios {
-  with_example(() => {
-    write_file("changes.csv", changes_of([]))
-    write_file(
-      "2026.csv",
-      """
-        Account,Description,Amount
-        ,Police,
-        01-4210-110,Wages,1000
-        """,
+  with_empty_disk(() => {
+    result = run_on(
+      [",Police,", "01-4210-110,Wages,1000"],
+      [",Taxes,", "01-3110-101,Property tax,1200", ",Police,", "01-4210-110,Wages,1100"],
+      options: "--revenue *-3*,09",
     )
-    write_file(
-      "2027.csv",
-      """
-        Account,Description,Amount
-        ,Taxes,
-        01-3110-101,Property tax,1200
-        ,Police,
-        01-4210-110,Wages,1100
-        """,
-    )
-    result = run_command("--revenue *-3*,09 {usual}")
     expect result.exit_code == 1
     expect result.stderr
       == "restate: warning: 2026 export: there's no revenue\n"
@@ -1146,25 +1109,13 @@ test "a year with no revenue is reported, with warnings" with scenarios {
   })
 }
 
-// Runs on these two exports, with the old codes folded.
-fn run_folded(
-  before: [Text],
-  after: [Text],
-  table_rows: [Text],
-  options: Str = "",
-) -> CommandResult {
-  write_file("2026.csv", export_of(before))
-  write_file("2027.csv", export_of(after))
-  write_file("changes.csv", changes_of(table_rows))
-  run_command("{usual} --fold-old {options}")
-}
-
 test "old accounts are folded just above the total, and one of zero isn't old" with scenarios {
-  with_example(() => {
-    result = run_folded(
+  with_empty_disk(() => {
+    result = run_on(
       ["1-1,Wages,5", "1-2,Fuel,-2", "1-3,Oil,4", "1-4,Tires,0"],
       ["1-3,Oil,0", "2-1,Wages,6", "2-2,Fuel,-2", "2-3,Oil,4", "2-4,Tires,1"],
       ["2027,1,2"],
+      "--fold-old",
     )
     expect section(result, "accounts")[1..] == [
       "1-3 Oil 4.00 0.00 0.00 -4.00 -4.00 0.00",
@@ -1179,9 +1130,13 @@ test "old accounts are folded just above the total, and one of zero isn't old" w
 }
 
 test "an account with no mapping isn't folded, even if it's zero" with scenarios {
-  with_example(() => {
-    result =
-      run_folded(["1-1,Wages,5", "3-1,Parade,4", "3-2,Band,0"], ["2-1,Wages,5"], ["2027,1,2"])
+  with_empty_disk(() => {
+    result = run_on(
+      ["1-1,Wages,5", "3-1,Parade,4", "3-2,Band,0"],
+      ["2-1,Wages,5"],
+      ["2027,1,2"],
+      "--fold-old",
+    )
     expect section(result, "accounts")[1..] == [
       "2-1 Wages 0.00 5.00 5.00 +5.00 +5.00 0.00 0.0%",
       "3-1 Parade 4.00 4.00 0.00 -4.00 0.00 -4.00 -100.0% not in 2027",
@@ -1193,11 +1148,12 @@ test "an account with no mapping isn't folded, even if it's zero" with scenarios
 }
 
 test "money that a mapping leaves under an old code isn't folded" with scenarios {
-  with_example(() => {
-    result = run_folded(
+  with_empty_disk(() => {
+    result = run_on(
       ["1-1,Wages,5", "1-2,Fuel,10"],
       ["2-2,Fuel,4"],
       ["2027,1-1,9-1", "2027,1-2,1-2,60", "2027,1-2,2-2,40"],
+      "--fold-old",
     )
     expect section(result, "accounts")[1..] == [
       "1-2 Fuel 10.00 6.00 0.00 -10.00 -4.00 -6.00 -100.0% not in 2027",
@@ -1212,17 +1168,18 @@ test "money that a mapping leaves under an old code isn't folded" with scenarios
 test "folding does nothing to the spreadsheet, or to a report with no old codes" with scenarios {
   with_example(() => {
     expect run_command("{usual} --csv --fold-old") == run_command("{usual} --csv")
-    result = run_folded(["1-1,Wages,5"], ["1-1,Wages,6", "1-2,Fuel,1"], [])
+    result = run_on(["1-1,Wages,5"], ["1-1,Wages,6", "1-2,Fuel,1"], options: "--fold-old")
     expect result.exit_code == 0 and result == run_command(usual)
   })
 }
 
 test "an old group keeps its line if money is left in it, and the note says so" with scenarios {
-  with_example(() => {
-    result = run_folded(
+  with_empty_disk(() => {
+    result = run_on(
       ["1-1,Wages,5", "3-1,Parade,4", "4-1,Fuel,2"],
       ["2-1,Wages,5", "4-2,Oil,0"],
       ["2027,1,2"],
+      "--fold-old",
     )
     expect section(result, "summary")[1..] == [
       "2 0.00 5.00 5.00 +5.00 +5.00 0.00 0.0%",
@@ -1236,12 +1193,12 @@ test "an old group keeps its line if money is left in it, and the note says so" 
 }
 
 test "a group is old on a side where the current export has none of its accounts" with scenarios {
-  with_example(() => {
-    result = run_folded(
+  with_empty_disk(() => {
+    result = run_on(
       ["1,Pool,", "1-3,Passes,8", "1-1,Wages,20"],
       ["1,Recreation,", "1-1,Wages,20", "2-3,Passes,8"],
       ["2027,1-3,2-3"],
-      "--revenue *-3",
+      "--fold-old --revenue *-3",
     )
     expect section(result, "revenue summary")[1..] == [
       "2 0.00 8.00 8.00 +8.00 +8.00 0.00 0.0%",
@@ -1255,33 +1212,31 @@ test "a group is old on a side where the current export has none of its accounts
   })
 }
 
-fn write_export(year: Int, rows: [Text]) {
-  write_file("{year}.csv", "Account,Description,Amount\n{rows.join("\n")}\n")
-}
-
 test "a department that was merged away is one line in each table, except in the spreadsheet"
     with scenarios {
-  with_example(() => {
-    write_export(2026, [
-      "01-4210-000,Police,",
-      "01-4210-110,Wages,520000",
-      "01-4299-000,Dispatch,",
-      "01-4299-110,Wages,231000",
-      "01-4299-430,Radio maintenance,12000",
-      "01-4312-000,Highway,",
-      "01-4312-110,Wages,300000",
-      ",Grand total,1063000",
-    ])
-    write_export(2027, [
-      "01-4210-000,Police,",
-      "01-4210-110,Wages,782000",
-      "01-4210-430,Radios,11000",
-      "01-4312-000,Highway,",
-      "01-4312-110,Wages,310000",
-      ",Grand total,1103000",
-    ])
-    write_file("changes.csv", "Year,From,To\n2027,01-4299,01-4210\n")
-    result = run_command("--fold-old {usual}")
+  with_empty_disk(() => {
+    result = run_on(
+      [
+        "01-4210-000,Police,",
+        "01-4210-110,Wages,520000",
+        "01-4299-000,Dispatch,",
+        "01-4299-110,Wages,231000",
+        "01-4299-430,Radio maintenance,12000",
+        "01-4312-000,Highway,",
+        "01-4312-110,Wages,300000",
+        ",Grand total,1063000",
+      ],
+      [
+        "01-4210-000,Police,",
+        "01-4210-110,Wages,782000",
+        "01-4210-430,Radios,11000",
+        "01-4312-000,Highway,",
+        "01-4312-110,Wages,310000",
+        ",Grand total,1103000",
+      ],
+      ["2027,01-4299,01-4210"],
+      "--fold-old",
+    )
     expect result.exit_code == 0 and result.stderr == ""
     expect result.stdout
       == """
@@ -1330,27 +1285,26 @@ test "a department that was merged away is one line in each table, except in the
 }
 
 test "an old account is folded in a department that stays" with scenarios {
-  with_example(() => {
-    write_export(2026, [
-      "01-4210-000,Police,",
-      "01-4210-110,Wages,1000",
-      "01-4210-210,Health insurance,300.25",
-      "01-4210-220,Dental,40",
-    ])
-    write_export(2027, [
-      "01-4155-000,Benefits,",
-      "01-4155-210,Health insurance,330",
-      "01-4155-220,Dental,44",
-      "01-4210-000,Police,",
-      "01-4210-110,Wages,1100",
-      "01-4210-220,Dental,0",
-      "01-4210-740,Cruiser,500",
-    ])
-    write_file(
-      "changes.csv",
-      "Year,From,To\n2027,01-4210-210,01-4155-210\n2027,01-4210-220,01-4155-220\n",
+  with_empty_disk(() => {
+    result = run_on(
+      [
+        "01-4210-000,Police,",
+        "01-4210-110,Wages,1000",
+        "01-4210-210,Health insurance,300.25",
+        "01-4210-220,Dental,40",
+      ],
+      [
+        "01-4155-000,Benefits,",
+        "01-4155-210,Health insurance,330",
+        "01-4155-220,Dental,44",
+        "01-4210-000,Police,",
+        "01-4210-110,Wages,1100",
+        "01-4210-220,Dental,0",
+        "01-4210-740,Cruiser,500",
+      ],
+      ["2027,01-4210-210,01-4155-210", "2027,01-4210-220,01-4155-220"],
+      "--fold-old",
     )
-    result = run_command("--fold-old {usual}")
     expect result.exit_code == 0 and result.stderr == ""
     expect result.stdout
       == """
@@ -1389,7 +1343,7 @@ test "an old account is folded in a department that stays" with scenarios {
 }
 
 test "each earlier year is folded on its own" with scenarios {
-  with_example(() => {
+  with_empty_disk(() => {
     write_export(2025, [
       "01-100-000,Clerk,", "01-100-110,Wages,900", "01-100-340,Computers,100.01",
       "01-200-000,Library,", "01-200-110,Wages,400", "01-200-690,Refunds,-25",
@@ -1403,10 +1357,10 @@ test "each earlier year is folded on its own" with scenarios {
       "01-4150-340,Computers,150", "01-4550-000,Library,", "01-4550-110,Wages,440",
       "01-4550-340,Computers,90", "01-4550-690,Refunds,-10",
     ])
-    write_file("changes.csv", changes_of([
+    write_changes([
       "2026,01-100,01-4140,", "2026,01-200,01-4550,", "2027,01-4140-340,01-4150-340,60",
       "2027,01-4140-340,01-4550-340,40",
-    ]))
+    ])
     result = run_command("--fold-old --changes changes.csv 2025.csv 2026.csv 2027.csv")
     expect result.exit_code == 0 and result.stderr == ""
     expect result.stdout
@@ -1478,24 +1432,26 @@ test "each earlier year is folded on its own" with scenarios {
 }
 
 test "revenue and spending are folded apart, and the net isn't" with scenarios {
-  with_example(() => {
-    write_export(2026, [
-      "01-4520-000,Recreation,",
-      "01-4520-310,Pool passes,-800",
-      "01-4520-110,Wages,2000",
-      "01-4522-000,Pool,",
-      "01-4522-110,Lifeguards,600",
-      "01-4522-620,Chlorine,90",
-    ])
-    write_export(2027, [
-      "01-4150-000,Finance,",
-      "01-4150-310,Pool passes,850",
-      "01-4520-000,Recreation,",
-      "01-4520-110,Wages,2700",
-      "01-4520-620,Chlorine,100",
-    ])
-    write_file("changes.csv", "Year,From,To\n2027,01-4520-310,01-4150-310\n2027,01-4522,01-4520\n")
-    result = run_command("--fold-old --revenue *-*-3* {usual}")
+  with_empty_disk(() => {
+    result = run_on(
+      [
+        "01-4520-000,Recreation,",
+        "01-4520-310,Pool passes,-800",
+        "01-4520-110,Wages,2000",
+        "01-4522-000,Pool,",
+        "01-4522-110,Lifeguards,600",
+        "01-4522-620,Chlorine,90",
+      ],
+      [
+        "01-4150-000,Finance,",
+        "01-4150-310,Pool passes,850",
+        "01-4520-000,Recreation,",
+        "01-4520-110,Wages,2700",
+        "01-4520-620,Chlorine,100",
+      ],
+      ["2027,01-4520-310,01-4150-310", "2027,01-4522,01-4520"],
+      "--fold-old --revenue *-*-3*",
+    )
     expect result.exit_code == 0 and result.stderr == ""
     expect result.stdout
       == """
@@ -1555,21 +1511,23 @@ test "revenue and spending are folded apart, and the net isn't" with scenarios {
 }
 
 test "an old fund is folded at level 1, and its warning stays" with scenarios {
-  with_example(() => {
-    write_export(2026, [
-      "01,General fund,",
-      "01-4312-110,Wages,3000",
-      "02,Sewer fund,",
-      "02-4326-110,Wages,700",
-      "02-4326-410,Power,300",
-      "02,Total Sewer fund,1001",
-    ])
-    write_export(2027, [
-      "01,General fund,", "01-4312-110,Wages,3100", "01-4326-110,Wages,720",
-      "01-4326-410,Power,330",
-    ])
-    write_file("changes.csv", "Year,From,To\n2027,02,01\n")
-    result = run_command("--fold-old --level 1 {usual}")
+  with_empty_disk(() => {
+    result = run_on(
+      [
+        "01,General fund,",
+        "01-4312-110,Wages,3000",
+        "02,Sewer fund,",
+        "02-4326-110,Wages,700",
+        "02-4326-410,Power,300",
+        "02,Total Sewer fund,1001",
+      ],
+      [
+        "01,General fund,", "01-4312-110,Wages,3100", "01-4326-110,Wages,720",
+        "01-4326-410,Power,330",
+      ],
+      ["2027,02,01"],
+      "--fold-old --level 1",
+    )
     expect result.exit_code == 1
     expect result.stderr
       == "restate: warning: 2026 export, row 7: the subtotal is 1,001.00, but its detail lines come to 1,000.00\n"
@@ -1612,11 +1570,12 @@ test "an old fund is folded at level 1, and its warning stays" with scenarios {
 }
 
 test "a table with nothing to fold has no line for it" with scenarios {
-  with_example(() => {
-    write_export(2026, ["01-4210-000,Police,", "01-4210-110,Wages,1000"])
-    write_export(2027, ["01-4210-000,Police,", "01-4210-110,Wages,1050", "01-4210-620,Supplies,25"])
-    write_file("changes.csv", "Year,From,To\n")
-    result = run_command("--fold-old {usual}")
+  with_empty_disk(() => {
+    result = run_on(
+      ["01-4210-000,Police,", "01-4210-110,Wages,1000"],
+      ["01-4210-000,Police,", "01-4210-110,Wages,1050", "01-4210-620,Supplies,25"],
+      options: "--fold-old",
+    )
     expect result.exit_code == 0 and result.stderr == ""
     expect result.stdout
       == """
@@ -1648,15 +1607,11 @@ test "a table with nothing to fold has no line for it" with scenarios {
 }
 
 test "a short round code that's a dollar out is counted, with a warning" with scenarios {
-  with_example(() => {
-    write_export(2026, ["01-4210-110,Wages,450", "01-4220-110,Wages,400"])
-    write_export(2027, [
-      "01-4200,Public safety,901",
-      "01-4210-110,Wages,500",
-      "01-4220-110,Wages,400",
-    ])
-    write_file("changes.csv", "Year,From,To\n")
-    result = run_command(usual)
+  with_empty_disk(() => {
+    result = run_on(
+      ["01-4210-110,Wages,450", "01-4220-110,Wages,400"],
+      ["01-4200,Public safety,901", "01-4210-110,Wages,500", "01-4220-110,Wages,400"],
+    )
     expect result.exit_code == 1
     expect result.stderr == "restate: warning: {guessed(2, "Public safety", "spending")}\n"
     expect result.stdout
@@ -1696,14 +1651,15 @@ test "a short round code that's a dollar out is counted, with a warning" with sc
 }
 
 test "a short round code that adds up only part of its range gets a warning" with scenarios {
-  with_example(() => {
-    write_export(2026, ["01-4311-110,Wages,90", "01-4312-110,Wages,380", "01-4323-110,Wages,70"])
-    write_export(2027, [
-      "01-4311-110,Wages,100", "01-4312-110,Wages,400", "01-4300,Highways,500",
-      "01-4323-110,Wages,70",
-    ])
-    write_file("changes.csv", "Year,From,To\n")
-    result = run_command("--csv {usual}")
+  with_empty_disk(() => {
+    result = run_on(
+      ["01-4311-110,Wages,90", "01-4312-110,Wages,380", "01-4323-110,Wages,70"],
+      [
+        "01-4311-110,Wages,100", "01-4312-110,Wages,400", "01-4300,Highways,500",
+        "01-4323-110,Wages,70",
+      ],
+      options: "--csv",
+    )
     expect result.exit_code == 1
     expect result.stderr == "restate: warning: {guessed(4, "Highways", "spending")}\n"
     rows = [
@@ -1718,11 +1674,12 @@ test "a short round code that adds up only part of its range gets a warning" wit
 }
 
 test "a round code among codes no longer than itself is an ordinary account" with scenarios {
-  with_example(() => {
-    write_export(2026, ["01-4200,Administration,880", "01-4210,Police,450", "01-4220,Fire,400"])
-    write_export(2027, ["01-4200,Administration,901", "01-4210,Police,500", "01-4220,Fire,400"])
-    write_file("changes.csv", "Year,From,To\n")
-    result = run_command("--csv {usual}")
+  with_empty_disk(() => {
+    result = run_on(
+      ["01-4200,Administration,880", "01-4210,Police,450", "01-4220,Fire,400"],
+      ["01-4200,Administration,901", "01-4210,Police,500", "01-4220,Fire,400"],
+      options: "--csv",
+    )
     expect result.exit_code == 0
     expect result.stderr == ""
     rows = [
@@ -1736,7 +1693,7 @@ test "a round code among codes no longer than itself is an ordinary account" wit
 }
 
 test "a second table of changes is refused, and isn't dropped" with scenarios {
-  with_example(() => {
+  with_empty_disk(() => {
     write_export(2026, ["01-4150-340,Computers,40", "01-4299-110,Wages,100"])
     write_export(2027, ["01-4155-340,Computers,40", "01-4210-110,Wages,100"])
     write_file("a.csv", "Year,From,To\n2027,01-4299,01-4210\n")
@@ -1759,12 +1716,12 @@ test "an option that has one value is refused the second time, however it's writ
 }
 
 test "a flag may be repeated, and so may --revenue, which adds patterns" with scenarios {
-  with_example(() => {
+  with_empty_disk(() => {
     for year in 2026..=2027 {
       write_export(year, ["1-1,Taxes,9", "2-1,Fees,2", "3-1,Wages,5"])
     }
 
-    write_file("changes.csv", changes_of([]))
+    write_changes([])
     flag = each("--csv", "--fold-old")
     once = run_command("{usual} {flag} --revenue 1,2")
     expect once.exit_code == 0
@@ -1773,18 +1730,20 @@ test "a flag may be repeated, and so may --revenue, which adds patterns" with sc
 }
 
 test "a department that was cut keeps its line in a folded summary" with scenarios {
-  with_example(() => {
-    write_export(2026, [
-      "01-4210-000,Police,", "01-4210-110,Wages,1000", "01-4299-000,Dispatch,",
-      "01-4299-110,Wages,230", "01-4515-000,Pool,", "01-4515-110,Lifeguards,80",
-      "01-4515-620,Chlorine,0", "01-4583-000,Celebrations,", "01-4583-610,Bicentennial,65",
-    ])
-    write_export(2027, [
-      "01-4210-000,Police,", "01-4210-110,Wages,1300", "01-4520-000,Recreation,",
-      "01-4520-110,Wages,90",
-    ])
-    write_file("changes.csv", "Year,From,To\n2027,01-4299,01-4210\n2027,01-4515-110,01-4520-110\n")
-    result = run_command("--fold-old {usual}")
+  with_empty_disk(() => {
+    result = run_on(
+      [
+        "01-4210-000,Police,", "01-4210-110,Wages,1000", "01-4299-000,Dispatch,",
+        "01-4299-110,Wages,230", "01-4515-000,Pool,", "01-4515-110,Lifeguards,80",
+        "01-4515-620,Chlorine,0", "01-4583-000,Celebrations,", "01-4583-610,Bicentennial,65",
+      ],
+      [
+        "01-4210-000,Police,", "01-4210-110,Wages,1300", "01-4520-000,Recreation,",
+        "01-4520-110,Wages,90",
+      ],
+      ["2027,01-4299,01-4210", "2027,01-4515-110,01-4520-110"],
+      "--fold-old",
+    )
     expect result.exit_code == 0
     expect result.stderr == ""
     expect result.stdout
@@ -1828,35 +1787,36 @@ test "a department that was cut keeps its line in a folded summary" with scenari
 }
 
 test "a fund whose heading has a code may be totaled as revenue and as spending" with scenarios {
-  with_example(() => {
-    write_export(2026, [
-      ",REVENUES,",
-      "01,General fund,",
-      "01-3110-101,Property tax,900",
-      "01-3220-101,Licenses,180",
-      ",Total General fund,1080",
-      ",EXPENDITURES,",
-      "01,General fund,",
-      "01-4210-110,Wages,520",
-      "01-4312-110,Wages,300",
-      ",Total General fund,820",
-      ",Net surplus,260",
-    ])
-    write_export(2027, [
-      ",REVENUES,",
-      "01,General fund,",
-      "01-3110-101,Property tax,940",
-      "01-3220-101,Licenses,190",
-      "01,Total General fund,1130",
-      ",EXPENDITURES,",
-      "01,General fund,",
-      "01-4210-110,Wages,560",
-      "01-4312-110,Wages,310",
-      "01,Total General fund,870",
-      ",Net surplus,260",
-    ])
-    write_file("changes.csv", "Year,From,To\n")
-    result = run_command("--revenue *-3* {usual}")
+  with_empty_disk(() => {
+    result = run_on(
+      [
+        ",REVENUES,",
+        "01,General fund,",
+        "01-3110-101,Property tax,900",
+        "01-3220-101,Licenses,180",
+        ",Total General fund,1080",
+        ",EXPENDITURES,",
+        "01,General fund,",
+        "01-4210-110,Wages,520",
+        "01-4312-110,Wages,300",
+        ",Total General fund,820",
+        ",Net surplus,260",
+      ],
+      [
+        ",REVENUES,",
+        "01,General fund,",
+        "01-3110-101,Property tax,940",
+        "01-3220-101,Licenses,190",
+        "01,Total General fund,1130",
+        ",EXPENDITURES,",
+        "01,General fund,",
+        "01-4210-110,Wages,560",
+        "01-4312-110,Wages,310",
+        "01,Total General fund,870",
+        ",Net surplus,260",
+      ],
+      options: "--revenue *-3*",
+    )
     expect result.exit_code == 0
     expect result.stderr == ""
     expect result.stdout
@@ -1911,19 +1871,19 @@ test "a fund whose heading has a code may be totaled as revenue and as spending"
 }
 
 test "a wrong total under a heading with a code is shown the nearer sum" with scenarios {
-  with_example(() => {
-    write_export(2026, [
-      ",PERSONNEL,", "01-4210-000,Police,", "01-4210-110,Wages,480", "01-4210-120,Overtime,20",
-      ",Total Police,500", ",CAPITAL,", "01-4210-000,Police,", "01-4210-730,Cruiser,250",
-      "01-4210-740,Radio,40", ",Total Police,791",
-    ])
-    write_export(2027, [
-      ",PERSONNEL,", "01-4210-000,Police,", "01-4210-110,Wages,500", "01-4210-120,Overtime,20",
-      ",Total Police,520", ",CAPITAL,", "01-4210-000,Police,", "01-4210-730,Cruiser,300",
-      "01-4210-740,Radio,30", ",Total Police,331",
-    ])
-    write_file("changes.csv", "Year,From,To\n")
-    result = run_command(usual)
+  with_empty_disk(() => {
+    result = run_on(
+      [
+        ",PERSONNEL,", "01-4210-000,Police,", "01-4210-110,Wages,480", "01-4210-120,Overtime,20",
+        ",Total Police,500", ",CAPITAL,", "01-4210-000,Police,", "01-4210-730,Cruiser,250",
+        "01-4210-740,Radio,40", ",Total Police,791",
+      ],
+      [
+        ",PERSONNEL,", "01-4210-000,Police,", "01-4210-110,Wages,500", "01-4210-120,Overtime,20",
+        ",Total Police,520", ",CAPITAL,", "01-4210-000,Police,", "01-4210-730,Cruiser,300",
+        "01-4210-740,Radio,30", ",Total Police,331",
+      ],
+    )
     expect result.exit_code == 1
     expect result.stderr
       == [
@@ -1968,23 +1928,24 @@ test "a wrong total under a heading with a code is shown the nearer sum" with sc
 
 test "a blank account is zero, and doesn't name its department, though another code is longer"
     with scenarios {
-  with_example(() => {
-    write_export(2026, [
-      ",Police,",
-      "01-4210-110,Chief's salary,100",
-      "01-4210-120,Overtime,50",
-      ",Highway,",
-      "01-4312-730-001,Bridge,25",
-    ])
-    write_export(2027, [
-      ",Police,",
-      "01-4210-110,Chief's salary,",
-      "01-4210-120,Overtime,50",
-      ",Highway,",
-      "01-4312-730-001,Bridge,25",
-    ])
-    write_file("changes.csv", "Year,From,To\n")
-    result = run_command("--level 2 {usual}")
+  with_empty_disk(() => {
+    result = run_on(
+      [
+        ",Police,",
+        "01-4210-110,Chief's salary,100",
+        "01-4210-120,Overtime,50",
+        ",Highway,",
+        "01-4312-730-001,Bridge,25",
+      ],
+      [
+        ",Police,",
+        "01-4210-110,Chief's salary,",
+        "01-4210-120,Overtime,50",
+        ",Highway,",
+        "01-4312-730-001,Bridge,25",
+      ],
+      options: "--level 2",
+    )
     expect result.exit_code == 0
     expect result.stderr == ""
     expect result.stdout
