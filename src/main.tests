@@ -1,46 +1,28 @@
 // These tests run the real main on a simulated machine.
 import csv
 import server/scenarios { CommandResult, run_command, start_command, write_file }
-import ./helpers { changes_of, export_of }
+import ./helpers { export_of }
 import ./outputs
 import ./towns { Crossed, Depth, Earnings, Rules, Tied, Town, Years }
+import ./runs/commands {
+  Outcome, counted, guessed, outcome_of, refused, run_on, section, shows, usual, write_changes,
+  write_export,
+}
 
 const earlier: Str = embed "../example/2026.csv"
 const current: Str = embed "../example/2027.csv"
 const table_of_changes: Str = embed "../example/changes.csv"
-const usual = "--changes changes.csv 2026.csv 2027.csv"
 
-fn with_empty_disk(scene: fn()) { scenarios.run(main, autostart: false, scene: scene) }
+pub fn with_empty_disk(scene: fn()) { scenarios.run(main, autostart: false, scene: scene) }
 
 // The disk has the example's files for the usual command.
-fn with_example(scene: fn()) {
+pub fn with_example(scene: fn()) {
   scenarios.run(
     main,
     autostart: false,
     files: [("2026.csv", earlier), ("2027.csv", current), ("changes.csv", table_of_changes)],
     scene,
   )
-}
-
-fn write_export(year: Int, rows: [Text]) { write_file("{year}.csv", export_of(rows)) }
-
-fn write_changes(rows: [Text]) { write_file("changes.csv", changes_of(rows)) }
-
-// Runs the usual command on these exports for 2026 and 2027, and this table of changes.
-fn run_on(before: [Text], after: [Text], changes: [Text] = [], options: Str = "") -> CommandResult {
-  write_export(2026, before)
-  write_export(2027, after)
-  write_changes(changes)
-  run_command("{usual} {options}")
-}
-
-// Says whether the output has this line, ignoring how its columns are padded.
-fn shows(result: CommandResult, line: Str) -> Bool {
-  result.stdout.lines().any(printed => printed.words().list().join(" ") == line)
-}
-
-fn refused(message: Str) -> CommandResult {
-  CommandResult { exit_code: 2, stderr: "restate: {message}\n" }
 }
 
 test "the police only seem to double" with scenarios {
@@ -121,24 +103,6 @@ test "another column can be compared in place of Amount" with scenarios {
       "Total 4.00 4.00 6.00 +2.00 0.00 +2.00 +50.0%",
     )
   })
-}
-
-// Runs on these two exports. Each account is given as its code, its restated and current amounts,
-// and its remark.
-data Outcome { exit_code: Int, accounts: List<Text>, warnings: List<Text> }
-
-fn outcome_of(before: [Text], after: [Text], changes: [Text] = []) -> Outcome {
-  result = run_on(before, after, changes, "--csv --level 2")
-  Outcome {
-    exit_code: result.exit_code,
-    accounts: csv.rows(result.stdout, ',')[1..]
-      .map(row => Text("{row[4].trim_prefix("'")} {row[7]} {row[8]} {row[12]}".trim())),
-    warnings: result.stderr.lines().map(line => Text(line.trim_prefix("restate: warning: "))),
-  }
-}
-
-fn counted(place: Str) -> Text {
-  "{place}: taken for spending despite a code that ends in zeros, since more subtotals add up that way; write detail or subtotal in a Kind column to settle it"
 }
 
 const police: List<Text> = [
@@ -285,10 +249,6 @@ const new_police: Str = ",Police,\n01-4210-110,Wages,1100\n01-4210-120,Overtime,
 const fire: Str = ",Fire,\n01-4220-110,Wages,500"
 const police_accounts: List<Text> = ["01-4210-110 1000.00 1100.00", "01-4210-120 200.00 200.00"]
 const fire_accounts: List<Text> = ["01-4220-110 0.00 500.00 new"]
-
-fn guessed(row: Int, name: Str, taken_for: Str) -> Text {
-  "2027 export, row {row}: \"{name}\" was taken for {taken_for}; write detail or subtotal in a Kind column to settle it"
-}
 
 test "a subtotal on part of a code doesn't double the town" with scenarios {
   with_empty_disk(() => {
@@ -706,13 +666,6 @@ test "a row between the sides that moves nothing only gets a warning" with scena
     expect result.exit_code == 1
     expect result.stderr == "restate: warning: changes, row 2: 01-3401 moved no account in 2027\n"
   })
-}
-
-// Returns the lines of the report's section whose title ends with this, without their padding.
-fn section(result: CommandResult, title: Str) -> List<Text> {
-  found = outputs.sections_of(result.stdout).first_where(each => each.title.ends_with(title))
-    else panic("the report has no section called {title}")
-  found.lines
 }
 
 const figure_titles = "2026 reported 2026 restated 2027 Difference Reclassified Real change Real %"
