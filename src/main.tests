@@ -57,6 +57,43 @@ test "another column can be compared in place of Amount" with scenarios {
   })
 }
 
+test "the years' exports may differ in their separators, columns and ways to write amounts"
+    with scenarios {
+  with_empty_disk(() => {
+    write_file(
+      "2026.csv",
+      """
+        Town of Alder;;;
+        Account Number;Name;Amount;Actual
+        ;Police;;
+        01.4210.110;Wages;1300;$1,200.50
+        01.4210.690;Refunds;0;(75.00)
+        01.4210.740;Cruiser;900;-
+        ;Total Police;2200;1,125.50
+        """,
+    )
+    write_file(
+      "2027.csv",
+      """
+        Account,Description,Actual,Amount
+        ,Police,,
+        01-4210-110,Wages,1250,1400
+        01-4210-690,Refunds,20-,0
+        01-4210-740,Cruiser,880,0
+        """,
+    )
+    write_file("changes.csv", "Year,From,To\n")
+    result = run_command("{usual} --csv --amount Actual")
+    expect result.exit_code == 0 and result.stderr == ""
+    expect result.stdout.split_text("\r\n").list()[1..] == [
+      `"2026","2027","'01-4210","Police","'01-4210-110","Wages","1200.50","1200.50","1250.00","49.50","0.00","49.50",""`,
+      `"2026","2027","'01-4210","Police","'01-4210-690","Refunds","-75.00","-75.00","-20.00","55.00","0.00","55.00",""`,
+      `"2026","2027","'01-4210","Police","'01-4210-740","Cruiser","0.00","0.00","880.00","880.00","0.00","880.00","new"`,
+      "",
+    ]
+  })
+}
+
 test "a second table of changes is refused, and isn't dropped" with scenarios {
   with_empty_disk(() => {
     write_export(2026, ["01-4150-340,Computers,40", "01-4299-110,Wages,100"])

@@ -1,7 +1,6 @@
 // Whole runs on headings that are repeated or have codes, and on blank amounts.
 import server/scenarios { run_command }
 import ../main { with_empty_disk }
-import ../towns { Town }
 import ./commands { Outcome, outcome_of, run_on, shows, usual }
 import ./samples { fire, fire_accounts, old_police, police_accounts }
 
@@ -168,6 +167,33 @@ test "a wrong total under a heading with a code is shown the nearer sum" with sc
   })
 }
 
+test "a heading with a code may be repeated on a new page, and in a new section" with scenarios {
+  with_empty_disk(() => {
+    result = run_on(
+      [
+        ",PERSONNEL,", "01-4210,Police,", "01-4210-110,Wages,480", "01-4210,Police,",
+        "01-4210-120,Overtime,20", ",Total Police,500", ",CAPITAL,", "01-4210,Police,",
+        "01-4210-730,Cruiser,40", ",Total Police,40",
+      ],
+      [
+        ",PERSONNEL,", "01-4210,Police,", "01-4210-110,Wages,495", "01-4210-120,Overtime,25",
+        ",Total Police,520", ",CAPITAL,", "01-4210,Police,", "01-4210-730,Cruiser,50",
+        ",Total Police,310",
+      ],
+      options: "--csv",
+    )
+    expect result.exit_code == 1
+    expect result.stderr
+      == "restate: warning: 2027 export, row 10: the subtotal is 310.00, but its detail lines come to 570.00\n"
+    expect result.stdout.split_text("\r\n").list()[1..] == [
+      `"2026","2027","'01-4210","Police","'01-4210-110","Wages","480.00","480.00","495.00","15.00","0.00","15.00",""`,
+      `"2026","2027","'01-4210","Police","'01-4210-120","Overtime","20.00","20.00","25.00","5.00","0.00","5.00",""`,
+      `"2026","2027","'01-4210","Police","'01-4210-730","Cruiser","40.00","40.00","50.00","10.00","0.00","10.00",""`,
+      "",
+    ]
+  })
+}
+
 test "a blank account is zero, and doesn't name its department, though another code is longer"
     with scenarios {
   with_empty_disk(() => {
@@ -218,5 +244,28 @@ test "a blank account is zero, and doesn't name its department, though another c
         2027             3                 0 of 0
         """
         + "\n"
+  })
+}
+
+test "a heading stays one in a year when all of its accounts are blank" with scenarios {
+  with_empty_disk(() => {
+    result = run_on(
+      [
+        "01-4520,Parks,", "01-4520-110,Mowing,30", "01-4550,Library,400", ",Highway,",
+        "01-4312-110,Wages,90",
+      ],
+      [
+        "01-4520,Parks,", "01-4520-110,Mowing,", "01-4550,Library,420", ",Highway,",
+        "01-4312-110,Wages,95",
+      ],
+      options: "--csv --level 2",
+    )
+    expect result.exit_code == 0 and result.stderr == ""
+    expect result.stdout.split_text("\r\n").list()[1..] == [
+      `"2026","2027","'01-4312","Highway","'01-4312-110","Wages","90.00","90.00","95.00","5.00","0.00","5.00",""`,
+      `"2026","2027","'01-4520","Parks","'01-4520-110","Mowing","30.00","30.00","0.00","-30.00","0.00","-30.00",""`,
+      `"2026","2027","'01-4550","Library","'01-4550","Library","400.00","400.00","420.00","20.00","0.00","20.00",""`,
+      "",
+    ]
   })
 }

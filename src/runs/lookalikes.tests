@@ -172,3 +172,44 @@ test "a line that equals only some of its department needs no warning" with scen
       }
   })
 }
+
+test "a round code, a code of nines and a total station are each judged by the sums"
+    with scenarios {
+  with_empty_disk(() => {
+    result = run_on(
+      [
+        ",Police,", "01-4210-110,Wages,450", ",Fire,", "01-4220-110,Wages,380", ",Highway,",
+        "01-4312-110,Wages,290",
+      ],
+      [
+        "01-4200-000,Public safety,950",
+        ",Police,",
+        "01-4210-110,Wages,500",
+        "01-4210-120,Overtime,50",
+        "01-4210-999,Department,550",
+        ",Fire,",
+        "01-4220-110,Wages,400",
+        ",Highway,",
+        "01-4312-110,Wages,300",
+        "01-4312-740,Total station,9",
+        ",Grand total,1259",
+      ],
+      options: "--csv",
+    )
+    warnings = [
+      guessed(2, "Public safety", "a subtotal"),
+      guessed(6, "Department", "a subtotal"),
+      guessed(11, "Total station", "spending"),
+    ]
+    expect result.exit_code == 1
+    expect result.stderr == warnings.map(warning => "restate: warning: {warning}\n").join("")
+    expect result.stdout.split_text("\r\n").list()[1..] == [
+      `"2026","2027","'01-4210","Police","'01-4210-110","Wages","450.00","450.00","500.00","50.00","0.00","50.00",""`,
+      `"2026","2027","'01-4210","Police","'01-4210-120","Overtime","0.00","0.00","50.00","50.00","0.00","50.00","new"`,
+      `"2026","2027","'01-4220","Fire","'01-4220-110","Wages","380.00","380.00","400.00","20.00","0.00","20.00",""`,
+      `"2026","2027","'01-4312","Highway","'01-4312-110","Wages","290.00","290.00","300.00","10.00","0.00","10.00",""`,
+      `"2026","2027","'01-4312","Highway","'01-4312-740","Total station","0.00","0.00","9.00","9.00","0.00","9.00","new"`,
+      "",
+    ]
+  })
+}

@@ -2,7 +2,6 @@
 import server/scenarios { run_command, write_file }
 import ../helpers { export_of }
 import ../main { with_empty_disk }
-import ../towns { Town }
 import ./commands {
   Outcome, counted, outcome_of, run_on, shows, usual, write_changes, write_export,
 }

@@ -129,6 +129,30 @@ test "a department on both sides is in both summaries, and has each side's name"
   })
 }
 
+test "each side has its heading's name, unless a line has the group's code" with scenarios {
+  with_empty_disk(() => {
+    result = run_on(
+      [
+        ",Police fees,", "01-4210-310,Fines,30", ",Library fees,", "01-4550-310,Fines,8",
+        ",Police,", "01-4210-110,Wages,900", "01-4550,Library,", "01-4550-110,Wages,400",
+      ],
+      [
+        ",Police fees,", "01-4210-310,Fines,32", ",Library fees,", "01-4550-310,Fines,10",
+        ",Police,", "01-4210-110,Wages,902", "01-4550,Library,", "01-4550-110,Wages,402",
+      ],
+      options: "--csv --revenue *-*-3*",
+    )
+    expect result.exit_code == 0 and result.stderr == ""
+    expect result.stdout.split_text("\r\n").list()[1..] == [
+      `"2026","2027","'01-4210","Police","'01-4210-110","Wages","900.00","900.00","902.00","2.00","0.00","2.00","","spending"`,
+      `"2026","2027","'01-4210","Police fees","'01-4210-310","Fines","30.00","30.00","32.00","2.00","0.00","2.00","","revenue"`,
+      `"2026","2027","'01-4550","Library","'01-4550-110","Wages","400.00","400.00","402.00","2.00","0.00","2.00","","spending"`,
+      `"2026","2027","'01-4550","Library","'01-4550-310","Fines","8.00","8.00","10.00","2.00","0.00","2.00","","revenue"`,
+      "",
+    ]
+  })
+}
+
 test "departments that earn and spend are reported on each side" with scenarios {
   with_empty_disk(() => {
     result = run_on(
