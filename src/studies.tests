@@ -1,4 +1,5 @@
-// Compares whole runs, from the files' text to the CSV, with a plain model of the rules.
+// Whole studies, from the files' text to the output: on a small model, and then on damaged and odd
+// exports.
 import csv
 import random
 import ./helpers { budget_of, lines_of, revisions_of }
@@ -9,7 +10,15 @@ import ./exports
 import ./report
 import ./sheets { Invalid }
 import ./spreadsheet
+import ./towns { dollars }
 
+// The model in towns.tests has more kinds of code, of mapping and of output. This one is kept for
+// what that one lacks:
+// - Each department is totaled three ways at once: on its padded code, as a "Subtotal", and on a
+//   code of nines that names a heading with no code.
+// - There's no limit on the number of lines or of rules.
+// - It divides an account by plain rounding, and not by the program's own method.
+//
 // The town has three departments with three objects each, so that mappings often overlap.
 type Part = Int where 1 <= it <= 3
 type Cents = Int where -99_999 <= it <= 99_999
@@ -27,10 +36,6 @@ data Rule {
 }
 
 type Balances = Map<(Int, Int), Int>
-
-fn dollars(cents: Int) -> Text {
-  "{if cents < 0 { "-" } else { "" }}{cents.abs() / 100}.{(cents.abs() % 100).zero_pad(2)}"
-}
 
 fn part_text(part: Part?) -> Text {
   if part is some(number) { "{number}" } else { "*" }
