@@ -18,14 +18,11 @@
 - Codes ignore case, and a dot equals a hyphen. Leading zeros matter, so `01` isn't `1`.
 - Words end at anything that isn't a letter or a digit. A cell such as `01-4210-TOTAL` is read as words, and not as a code.
 - An amount of `-` is zero. An amount is never rounded: a fraction of a cent or a decimal comma is refused. So is an export whose amounts, ignoring signs, pass 10^16 dollars, since its totals might not fit.
-- Without `--revenue`, every detail line is spending and counts with its own sign, and there are no net lines.
 - Spaces around a `--revenue` pattern are ignored, as they are around a From. An empty pattern is refused. A message quotes a pattern as it was typed.
 - Net lines have a say on lines in question, like any subtotal. Each reading of the export decides from its own details whether revenue is reversed.
 - A wrong net's warning comes among those of the wrong subtotals, in the order of their rows. It gives the line's amount as it's written. Each export whose signs were reversed has its own sentence, earliest first, after the one on changes that weren't applied.
-- A warning that a line was "taken for spending" means that it was counted, on whichever side its code is.
 - Of several rows that would move an account to the other side, the one that's named is the first that's met in restating the earliest export that has one.
 - A detail gets the warning for equaling the rest of its department either with the other lines of its own code or without them. So a total that's printed twice on one code is reported too.
-- A subtotal covers the accounts under its code, or else the heading that it names, or either if that heading has a code. One on a round number, such as `01-4200-000`, or on part of a code, covers its range if it adds that up. A "Grand total" covers everything. Any other has to equal the details above it, back to some heading, some subtotal or the top.
 - Under a heading with a code, a total on a round number or part of a code is also right if it equals its range. So is one on an ordinary code that adds up from the heading, and has `subtotal` as its Kind in place of the word "total". A total on another group's code is compared with its own group, or with the details since the heading.
 - A total that adds up from the latest heading of its name doesn't let that heading name more departments, if the heading has accounts under its code. So "Total General fund" doesn't rename a section's only department.
 - Lines that stand for the same range aren't in each other's. `01-4200` is judged before `01-42XX`, and is in its range. But if `01-42XX-XXX` is then counted, it's a longer account, and `01-4200` gets a warning too. Two lines with one code count as two of a range's accounts.
@@ -35,7 +32,6 @@
 - A sibling with a blank amount, or one that's worded as a total and has no Kind, doesn't turn an account ending in zeros into a subtotal. If longer codes have already made it one, a sibling that's a detail can put it in question, even if it's blank.
 - A divided account's spare cents go to the parts that lost most by rounding, and to the earlier row in a tie.
 - Changes apply even for a year that has no export.
-- A mapping that applies but moves no account gets a warning. Warnings head the text report, and always go to standard error too.
 - Names and spellings come from the current export if it has the account or group, or else the year that it's compared with, or else the earliest that has it. That holds even if the export has the group only on the other side, and gives it no name.
 - A group takes the name on a line of its own code, unless that's just "Total", or else that of a heading that covers just its accounts, or else that of one that covers just its accounts on the side that's shown. The CSV gives the name for the account's side. A group that's all on one side also takes the name of a heading that begins and ends with its accounts, and has others between them.
 - The codes are in the first that an export has of the columns Account Code, Account Number, Account No, Account and Code. The names are in Description, Account Description, Account Name or Name. Share may be called Percent.

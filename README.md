@@ -1,21 +1,81 @@
 # Town Budget Year Restater
 
-A department can seem to double just because the accounts were reorganized. This command restates earlier years under the current chart of accounts, and shows how much of each difference is reclassification and how much is real.
+At a budget hearing, a department can seem to double just because the accounts were reorganized. This command is for the town clerk who has to explain that. It restates earlier years under the current chart of accounts, and shows how much of each difference is reclassification and how much is real.
+
+It's proved that restating never changes a year's total by a cent. Telling an export's accounts from its subtotals is partly proved and partly only tested, and printing the report is only tested. [The last section](#whats-proved-and-whats-tested) has the details.
+
+## A first run
+You need each year's budget as a CSV file, which is called its export, and a table of the codes that changed. Here's the export for 2026, which is in example/small/2026.csv. It mixes headings, accounts and totals, and only the accounts are counted.
+
+    Account,Description,Amount
+    ,Police,
+    01-4210-110,Wages,200000
+    01-4210-620,Fuel,36000
+    ,Total Police,236000
+    ,Dispatch,
+    01-4299-110,Wages,231000
+    ,Grand total,467000
+
+In 2027, dispatch has joined the police:
+
+    Account,Description,Amount
+    ,Police,
+    01-4210-110,Wages,444000
+    01-4210-620,Fuel,35000
+    ,Grand total,479000
+
+The table of changes says so. From 2027 on, each account that began with 01-4299 begins with 01-4210:
+
+    Year,From,To
+    2027,01-4299,01-4210
+
+Build the program and run it, from the project's top folder:
 
     stet build
-    tmp/main --changes example/changes.csv example/2025.csv example/2026.csv example/2027.csv
+    tmp/main --changes example/small/changes.csv example/small/2026.csv example/small/2027.csv
 
-The latest export is the current year. For each earlier one, the report has a summary by department, a line for every account, and the money that each mapping moved. Here are two lines of [the example's report](example/report.txt):
+The report begins with a summary by department:
 
-    Code     Name       2026 reported  2026 restated        2027   Difference  Reclassified  Real change  Real %
-    01-4210  Police        236,000.00     475,800.00  487,000.00  +251,000.00   +239,800.00   +11,200.00   +2.4%
-    01-4299  Dispatch      243,000.00           0.00        0.00  -243,000.00   -243,000.00         0.00
+    2026 to 2027: summary
+    =====================
+    Code     Name      2026 reported  2026 restated        2027   Difference  Reclassified  Real change  Real %
+    01-4210  Police       236,000.00     467,000.00  479,000.00  +243,000.00   +231,000.00   +12,000.00   +2.6%
+    01-4299  Dispatch     231,000.00           0.00        0.00  -231,000.00   -231,000.00         0.00
+    Total                 467,000.00     467,000.00  479,000.00   +12,000.00          0.00   +12,000.00   +2.6%
 
-An account with no mapping stays under its old code. Look at any that are marked `not in 2027` or `new`, since a mapping may be missing or mistyped.
+The police seem to have gained 243,000. But 231,000 of that was already being spent on dispatch, so the real increase is 12,000, or 2.6%.
 
+- **2026 reported** is what that year's export says, and **2026 restated** is the same money under the codes of 2027.
+- **Difference** runs from the reported amount to that of 2027. It's the sum of the next two columns.
+- **Reclassified** is money that only changed codes, so its Total is always zero.
+- **Real change** is the rest, and **Real %** gives it as a share of the restated amount.
+
+After the summary come a line for every account, the money that each row of changes moved, and a count of the subtotals that add up. An account with no mapping in the table stays under its old code. Look at any that are marked `not in 2027` or `new`, since a mapping may be missing or mistyped.
+
+You can name more than two exports. The latest is the current year, and each of the others is compared with it. The folder example has a town with three years, and [its report](example/report.txt).
+
+## What to do about a warning
+A warning doesn't stop the run, but the figures may be wrong until you've dealt with it. Warnings head the text report, and always go to standard error too. Their row numbers are those that a spreadsheet shows.
+
+Most are settled by adding a column called **Kind** to the export, and writing `detail`, `subtotal` or `heading` on the line in doubt. Only a detail is counted, and the other lines can leave that column blank.
+
+| If the warning says | Then |
+|-|-|
+| the subtotal is …, but its detail lines come to … | The report uses the detail lines. Look for a mistyped amount, an account that was left out or a subtotal that was counted, and mend it or give it a Kind. If the line is itself an account, write `detail`. Some [right totals](#what-a-subtotal-is-checked-against) get this warning too. |
+| taken for a subtotal | The line was left out because it adds up, which may be chance. Write `subtotal` to confirm that, or `detail` to count it. |
+| taken for spending | The line was counted, on whichever side its code is, though it looks like a total. Write `detail` to confirm that, or `subtotal` to leave it out. |
+| moved no account | That row of changes did nothing. Check its Year and its From, since a spreadsheet may have turned `01` into `1`. |
+| the net is …, but revenue less spending comes to … | Check the export's amounts, and that `--revenue` covers just its revenue. |
+| there's no revenue, there's no spending, or a pattern matches no account | Check the patterns that you gave `--revenue`. |
+
+If an input is refused, there's no report. The message names the file, and the row if one is at fault.
+
+The exit code is 0 if there were no warnings, 1 if the comparison was written with warnings, 2 if an input was refused, and 3 if the output couldn't be written. A pipe that's closed early, as by `head`, gives 141.
+
+## Options
 | Option | What it does |
 |-|-|
-| `--csv` | Writes a row for each account and year, for a spreadsheet. A code that could be taken for a date or a number gets a `'` in front. |
+| `--csv` | Writes a row for each account and year, for a spreadsheet. A code that a spreadsheet would change, such as `01-4210` or `0110`, gets a `'` in front. But one with a month's name, such as `10-DEC`, gets none. |
 | `--amount Actual` | Compares the column with this title, in place of Amount. |
 | `--level 1` | Summarizes by this many leading segments. The default is all but the last. |
 | `--revenue '*-3*,09'` | Keeps these codes apart from spending, and gives the net. See [Revenue and the net](#revenue-and-the-net). |
@@ -23,7 +83,20 @@ An account with no mapping stays under its old code. Look at any that are marked
 
 A second `--changes`, `--amount` or `--level` is refused, even if it has the same value. So put all the changes in one table.
 
-The exit code is 0 if all is well, 1 if the comparison was written with warnings, 2 if an input was refused, and 3 if the output couldn't be written. A pipe that's closed early, as by `head`, gives 141.
+## The table of changes
+Each row is a mapping, or a part of one. This table pools, merges and divides accounts, and its Note column is ignored:
+
+    Year,From,To,Share,Note
+    2026,01-*-210,01-4155-210,,Health insurance is pooled
+    2027,01-4299,01-4210,,Dispatch joins the police
+    2027,01-4299-430,01-4194-430,,except for its radios
+    2027,01-4150-340,01-4150-340,60,Computer services are divided
+    2027,01-4150-340,01-4210-340,40,
+
+- **Year** is the first year that uses the new code. Years apply in order, and one year's rows apply all at once. Changes dated in or before the earliest export's year, or after the latest's, aren't applied. The text report says so, and with `--csv` the same sentence goes to standard error. It isn't a warning, and doesn't alter the exit code.
+- **From** is a code or its leading segments, and `*` matches any one segment. The mapping that spells out the most segments wins. If two tie for an account, the run is refused.
+- **To** replaces the segments that From has, and any later ones are kept. A `*` keeps the segment in that position. To merge a whole department into one account, write From as `01-4299-*`.
+- **Share** is a percentage, for dividing an account over several rows. The shares have to come to 100, and a blank means 100.
 
 ## The exports
 Each is a CSV file with a four-digit year in its name, and the columns Account, Description and Amount. Titles above those, and other columns, are ignored. A file that isn't UTF-8 is read as Windows-1252. A code's segments are separated by hyphens or dots. Amounts can be written as `1200`, `"$1,200.50"`, `-75` or `(75.00)`.
@@ -33,9 +106,7 @@ A heading has no amount. A line with an amount is a **subtotal** if:
 - it has no code
 - it says "total" or "subtotal", and either says nothing else, names a heading above it, or has a code that's short, padded or ends in a segment of nines
 
-The other lines are **details**, and only they are counted. A subtotal that doesn't add up gets a warning, and doesn't stop the run.
-
-A heading may be repeated on a new page. A total that doesn't add up from the heading it names is also tried from earlier headings of that name, nearest first, back to the last total that named it. If it adds up from one, that heading covers all those details, and can name them in the summary. So a department whose heading has no code needs such a total to keep its name across pages, and a page's own "Subtotal Police" makes the final total seem wrong.
+The other lines are **details**, and only they are counted.
 
 Some lines could be either, such as `01-4312-740 Total station`, or a `01-4200-000` that equals departments 4210 and 4220 together. These are judged by whether they add up, with a warning. To settle any line yourself, add a Kind column and write `detail`, `subtotal` or `heading` there.
 
@@ -44,6 +115,11 @@ A subtotal that has an ordinary account's code and doesn't say "total", such as 
 Segments of zeros or Xs that end a code are **padding**, even in a town whose ordinary accounts end in `-000`. That has two limits:
 - With a blank amount, `01-4210-110-000` is a heading, and may name its department. As "Total station" it's a subtotal, and is left out, with a warning if it doesn't add up. Write `detail` as its Kind.
 - `01-0000` is the whole fund, and not a department. So a line on that code is compared with the whole fund, unless it says "total" and adds up from a heading that has a code.
+
+### What a subtotal is checked against
+A subtotal covers the accounts under its code, or else the heading that it names, or [either one](#headings-with-a-code) if that heading has a code. One on a round number, such as `01-4200-000`, or on part of a code, covers its range if it adds that up. A "Grand total" covers everything. Any other has to equal the details above it, back to some heading, some subtotal or the top.
+
+A heading may be repeated on a new page. A total that doesn't add up from the heading it names is also tried from earlier headings of that name, nearest first, back to the last total that named it. If it adds up from one, that heading covers all those details, and can name them in the summary. So a department whose heading has no code needs such a total to keep its name across pages, and a page's own "Subtotal Police" makes the final total seem wrong.
 
 ### Blank amounts
 A line with a code, a blank amount, no Kind, no padding and no accounts under it is an **account of zero** if at least half of the accounts that have an amount have no more segments than it. So one `01-4312-730-001` doesn't make a heading of a blank `01-4210-110`. Blank accounts count as accounts under a line, so a department's heading stays one in a year when all of its amounts are blank. Any other blank line is a heading, unless its code is as long as the longest account's, not counting its own padding, and no account with an amount is under it.
@@ -93,21 +169,8 @@ The rule has limits, where you need the Kind column:
 - If some of an export's lines in question are accounts and others are wrong subtotals, they're still all counted or all left out.
 - An account that ends in two segments of zeros, or is worded as a total, is a subtotal once there are accounts under it.
 
-## The table of changes
-    Year,From,To,Share,Note
-    2026,01-*-210,01-4155-210,,Health insurance is pooled
-    2027,01-4299,01-4210,,Dispatch joins the police
-    2027,01-4299-430,01-4194-430,,except for its radios
-    2027,01-4150-340,01-4150-340,60,Computer services are divided
-    2027,01-4150-340,01-4210-340,40,
-
-- **Year** is the first year that uses the new code. Years apply in order, and one year's rows apply all at once. Changes dated in or before the earliest export's year, or after the latest's, aren't applied. The text report says so, and with `--csv` the same sentence goes to standard error. It isn't a warning, and doesn't alter the exit code.
-- **From** is a code or its leading segments, and `*` matches any one segment. The mapping that spells out the most segments wins. If two tie for an account, the run is refused.
-- **To** replaces the segments that From has, and any later ones are kept. A `*` keeps the segment in that position. To merge a whole department into one account, write From as `01-4299-*`.
-- **Share** is a percentage, for dividing an account over several rows. The shares have to come to 100, and a blank means 100.
-
 ## Revenue and the net
-Without `--revenue`, every detail is spending. If the exports have revenue too, say which codes it's under:
+Without `--revenue`, every detail is spending, with its own sign, and there are no net lines. If the exports have revenue too, say which codes it's under:
 
     cd example/revenue
     ../../tmp/main --revenue '*-3*' --changes changes.csv 2026.csv 2027.csv

@@ -45,6 +45,27 @@ test "the example's report has each figure under its title" with scenarios {
   })
 }
 
+const readme: Str = embed "../README.md"
+const small_example: [(Str, [u8])] = embed "../example/small/"
+
+fn readme_shows(text: Str) -> Bool {
+  readme.contains("\n\n{text.trim().lines().map(line => "    {line}\n").join("")}\n")
+}
+
+test "README.md's first run has the files and the summary that it shows" with scenarios {
+  with_empty_disk(() => {
+    for (name, bytes) in small_example {
+      expect readme_shows(bytes.utf8_lossy())
+      write_file("example/small/{name}", bytes)
+    }
+
+    arguments = "--changes example/small/changes.csv example/small/2026.csv example/small/2027.csv"
+    result = run_command(arguments)
+    expect result.exit_code == 0 and readme_shows("stet build\ntmp/main {arguments}")
+    expect readme_shows(result.stdout.cut_text("\n\n").0)
+  })
+}
+
 test "another column can be compared in place of Amount" with scenarios {
   with_empty_disk(() => {
     write_file("2026.csv", "Account,Description,Amount,Spent\n1-1,Wages,5,4")
