@@ -72,6 +72,23 @@ If an input is refused, there's no report. The message names the file, and the r
 
 The exit code is 0 if there were no warnings, 1 if the comparison was written with warnings, 2 if an input was refused, and 3 if the output couldn't be written. A pipe that's closed early, as by `head`, gives 141.
 
+## How a run can be wrong with no warning
+The best guard is to end each export with a "Grand total" row that has the town's own figure. A line that's wrongly counted, or an amount that's misread, then gets a warning. Also compare the report's Total with that figure.
+
+1. **A subtotal that looks like an account is counted.** That happens to a recap with Xs in the middle of its code, such as `01-XXXX-110 All wages`. It also happens to an ordinary code that adds up part of a department, several departments or a lone account, and to a wrong total on a code such as `01-4210-999`, or on `01-4200` among codes of its own length. Write `subtotal` as its Kind, or delete the row.
+2. **A net with a code is counted,** as `01-9999-999 Net surplus` would be. Clear its code.
+3. **An account that equals the accounts under it is left out.** Wages of 500 on `01-4210-110-000` are lost beside grant wages of 500 on `01-4210-110-001`. Write `detail` as its Kind.
+4. **An export that's pasted twice is doubled,** and each department's total still adds up. Check the count of detail lines at the end of the report, and export it again.
+5. **A damaged row can be misread.** One that's cut off before its amount is zero. An unquoted `1,500.00` is 1.00 if a spare column follows, `45.000` is 45.00, and two bare `"` as ditto marks swallow a row. Mend it in a spreadsheet, and save it as CSV again.
+6. **An unusual layout can be misread.** A code that's spread over several columns is cut down to its Account column, a table above the header row is ignored, and the footer `01-09-2027,Page,1` is an account. Keep one table, with whole codes in one column, and delete page numbers and footers.
+7. **A column of shares with another title is ignored,** such as "Share %", or one of dollars. A lone row of 40 then moves the whole account. Call the column Share, and write percentages in it.
+8. **A missing or mistyped mapping shows as a real change.** Look at each account that's marked `not in 2027` or `new`, and mend the table.
+9. **Revenue and signs can mislead.** Revenue that `--revenue` doesn't cover is added to spending. Spending that's written as negative is added to the net, and a "Deficit" of 100 passes for a surplus of 100. Check the patterns, write spending as positive, and compare the report's Net with the town's.
+10. **A wrong total can pass its check,** if it equals just the last section, or under a heading with a code, the other of its two sums. The report's figures aren't affected. Call the final total "Grand total".
+11. **The summary can be grouped or named wrongly.** One longer code turns it into a list of accounts, so give `--level`. A department with no heading of its own can take the name of an empty one above it or of a blank total, and any can take that of a row such as "Page 2". Give it a heading with its own code.
+12. **Real % may round an exact half either way,** and a tiny cut shows as -0.0%. The dollars are exact, so work it out from them if it matters.
+13. **A spreadsheet may turn a code such as `10-DEC` into a date,** when it opens the output of `--csv`. Import the Group and Account columns as text.
+
 ## Options
 | Option | What it does |
 |-|-|
@@ -99,7 +116,9 @@ Each row is a mapping, or a part of one. This table pools, merges and divides ac
 - **Share** is a percentage, for dividing an account over several rows. The shares have to come to 100, and a blank means 100.
 
 ## The exports
-Each is a CSV file with a four-digit year in its name, and the columns Account, Description and Amount. Titles above those, and other columns, are ignored. A file that isn't UTF-8 is read as Windows-1252. A code's segments are separated by hyphens or dots. Amounts can be written as `1200`, `"$1,200.50"`, `-75` or `(75.00)`.
+Each is a CSV file with a four-digit year in its name, and the columns Account, Description and Amount. Titles above those, and other columns, are ignored. A file that isn't UTF-8 is read as Windows-1252. A code's segments are separated by hyphens or dots. Amounts can be written as `1200`, `"$1,200.50"`, `-75` or `(75.00)`. A file in UTF-16 is refused, and so are lines that end in a bare CR, and a row with more cells than the header, even if they're empty.
+
+A very large export with no headings is slow, if its subtotals have to be guessed at. The time goes with the square of its size, so a small town won't notice, but ten years of 10,000 accounts can take minutes. Headings, or a Kind on each subtotal, bring that down to seconds.
 
 A heading has no amount. A line with an amount is a **subtotal** if:
 - other accounts are under its code, as `01-4210-110` is under `01-4210` and `01-4210-000`, and `01-4210-110-000` is under `01-4210-110` and `01-4210-110-XXX`, but see [Codes that end in zeros](#codes-that-end-in-zeros)
@@ -120,6 +139,8 @@ Segments of zeros or Xs that end a code are **padding**, even in a town whose or
 A subtotal covers the accounts under its code, or else the heading that it names, or [either one](#headings-with-a-code) if that heading has a code. One on a round number, such as `01-4200-000`, or on part of a code, covers its range if it adds that up. A "Grand total" covers everything. Any other has to equal the details above it, back to some heading, some subtotal or the top.
 
 A heading may be repeated on a new page. A total that doesn't add up from the heading it names is also tried from earlier headings of that name, nearest first, back to the last total that named it. If it adds up from one, that heading covers all those details, and can name them in the summary. So a department whose heading has no code needs such a total to keep its name across pages, and a page's own "Subtotal Police" makes the final total seem wrong.
+
+Two more kinds of right total get a warning, though the report's figures are right. One is `,Police,500` in a recap at the end, if other departments have come since its heading, and that heading has no code. The other is the total of `01-4210-00`, if there's also a program `01-4210-01`, since those zeros are padding.
 
 ### Blank amounts
 A line with a code, a blank amount, no Kind, no padding and no accounts under it is an **account of zero** if at least half of the accounts that have an amount have no more segments than it. So one `01-4312-730-001` doesn't make a heading of a blank `01-4210-110`. Blank accounts count as accounts under a line, so a department's heading stays one in a year when all of its amounts are blank. Any other blank line is a heading, unless its code is as long as the longest account's, not counting its own padding, and no account with an amount is under it.
@@ -216,7 +237,7 @@ The Old line says how many lines it replaces, and has their sums. A table with n
 The Totals, the rest of the report, the warnings and the exit code stay the same. With `--csv` the option does nothing.
 
 ## What's proved, and what's tested
-The proofs are about runs that give an answer, and don't rule out a crash. They go from an export's rows and the table's mappings as far as the figures, and stop before the printing. Every total below is a sum of the lines that were taken for details. So a subtotal that's mistaken for an account still makes it too large, and an account that's mistaken for a subtotal is missing from it. [The exports](#the-exports) says when that can happen.
+The proofs are about runs that give an answer, and don't rule out a crash. They go from an export's rows and the table's mappings as far as the figures, and stop before the printing. Every total below is a sum of the lines that were taken for details. So a subtotal that's mistaken for an account still makes it too large, and an account that's mistaken for a subtotal is missing from it. [The exports](#the-exports) says when that can happen, and [the list above](#how-a-run-can-be-wrong-with-no-warning) says when there's no warning.
 
 ### Proved
 **Reading an export**
