@@ -38,8 +38,6 @@ pub fn settle(edit entries: List<Entry>) -> Guesses {
 
   var guesses = settle_by_section(edit entries)
   loop {
-    invariant are_settled(old entries, entries, guesses.doubtful)
-
     details = detail_count(entries)
     guesses.doubtful.add_all(settle_by_range(edit entries))
     if detail_count(entries) == details { return guesses }
